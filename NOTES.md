@@ -1,0 +1,36 @@
+# Notes
+
+## Open questions
+- **Can a correction add or remove a row, or change how often a block repeats?** The brief only has corrections to a line, and any of those would renumber rows that people have already knitted. So a published pattern's rows are fixed. For such a change the designer retires the pattern and publishes a new one, and knitters who have begun can still finish the old one.
+- **Is there one designer, or several?** There may be several, and each pattern belongs to the one who wrote it.
+- **Are patterns sold?** The brief doesn't say so. Anyone may join, and everyone who has joined may read every published pattern.
+
+## Rules that must always hold
+Who may see and do what:
+- A visitor can only join or sign in.
+- A knitter reads published patterns and their corrections, and keeps projects of their own.
+- A designer can also write patterns, and publish and correct her own. She can see who has an account, and invite or disable knitters.
+- An admin is a designer who also gives out roles.
+
+The rules:
+1. Only its designer changes a pattern. Another designer can't, and nor can an admin.
+2. Nobody else sees or changes a draft.
+3. Nobody else sees or changes my size, my row or my notes, or learns which patterns I'm knitting. That includes designers and admins.
+4. A published pattern never disappears, and its rows are never renumbered. Its lines change only by corrections, and a correction is never edited or removed.
+5. A correction applies to every pass through a repeat.
+6. A correction for other sizes changes nothing in my project.
+7. The rows that I'm told to undo go back to the first one that I knitted from the wrong text, and no further. Once I've undone them, no wrong row is left but those that I chose to leave.
+8. A row that I knitted from the corrected text is never counted as wrong.
+9. My project is always in one of its pattern's sizes, and never past that size's last row.
+
+## Other rules
+- The row that's saved is the last one finished. Rows are numbered from 1 through the whole pattern, so one line may have different row numbers in different sizes.
+- A row is wrong if the instruction or the stitch count that it was knitted from differs from today's. So if a designer corrects a line back to what it was, only the rows knitted in between are wrong.
+- A correction leaves out any size whose line it wouldn't change, or that skips the block, even if that size was ticked.
+- If a line is corrected twice, a project shows only the later correction. The pattern's own page lists them all, for every size.
+- If a row is corrected while it's on the counter, the knitter is asked which text they knitted. Someone who jumps forward over a corrected line is asked too.
+- A knitter may leave wrong rows in. The correction stays on their board with its count, but no longer counts toward the rows to undo. If that line is corrected again, they're asked again.
+- A move from a screen that's out of date is refused, so two devices can't count one row twice.
+- A project's size is fixed. To change size, start another project.
+- A retired pattern isn't listed and can't be started. It can still be read, corrected and finished.
+- A pattern has up to 12 sizes, 5,000 rows in each size and 500 corrections. A person has up to 100 projects.
