@@ -1,0 +1,23 @@
+// What a pattern says about itself, apart from its rows. A form shows the message that follows each
+// `where`.
+pub type Title = Text
+  where not it.is_blank() and it.char_count() <= 80, "Enter a title of up to 80 characters."
+
+pub type Paragraph = Text where it.char_count() <= 1_000, "Keep this to 1,000 characters."
+
+// The colours of the swatch that stands for a pattern.
+pub table Colourway | label: Str {
+  voe               | "Voe blues"
+  moorit            | "Moorit browns"
+  heather           | "Heather purples"
+  shaela            | "Shaela greys"
+  madder            | "Madder reds"
+  moss              | "Moss greens"
+}
+
+pub data Details {
+  title: Title,
+  description: Paragraph = "",
+  materials: Paragraph = "",
+  colourway: Colourway = :voe,
+}

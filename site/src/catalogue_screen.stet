@@ -1,0 +1,29 @@
+// The patterns that a knitter can choose from.
+import ../../src/patterns { Summary }
+import ./layout { Shell }
+
+view CatalogueScreen() at "/" in Shell {
+  live listed = await Server.patterns.list()
+
+  <title>"Patterns"</title>
+  <header>
+    <hgroup>
+      <h1>"Patterns"</h1>
+      <p>"Choose one and save your size. Its corrections will find you."</p>
+    </hgroup>
+  </header>
+  if @listed.is_empty() { <p class="empty">"No patterns have been published yet."</p> }
+  <ul class="tiles">
+    for pattern in @listed { <PatternTile pattern={pattern}/> }
+  </ul>
+}
+
+pub view PatternTile(pattern: Summary) {
+  <li class="tile">
+    <div>
+      <h2><a href="/patterns/{pattern.id}">{pattern.details.title}</a></h2>
+      <p class="muted">"By {pattern.designer}"</p>
+      <p class="excerpt">{pattern.details.description}</p>
+    </div>
+  </li>
+}
