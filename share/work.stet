@@ -1,0 +1,86 @@
+// A piece of knitting: which text each row was knitted from, and so how many rows to undo.
+//
+// A row number alone can't say that. Two knitters at row 30 may have passed row 12 on different
+// sides of its correction, and only one of them has anything to undo.
+import ./guide { Edition, Fix, Guide, Row, Wording }
+
+// A finished row. If the knitter has been told that it's wrong and has chosen to leave it in,
+// `left_in` is the edition that they were looking at.
+pub data Knitted { edition: Edition, left_in: Edition? = none }
+
+pub type RowState = ahead | right | wrong | left_in
+
+// `knitted` has an item for each of the first few `rows`.
+pub data Work { rows: List<Row>, fixes: List<Fix>, knitted: List<Knitted> }
+  where knitted.size <= rows.size
+
+pub fn Work.new(guide: Guide, knitted: [Knitted]) -> Work {
+  Work { rows: guide.rows(), fixes: guide.fixes, knitted }
+}
+
+pub fn Work.rows_done(self) -> Size { @knitted.size }
+pub fn Work.latest_edition(self) -> Edition { @fixes.size }
+
+// How a row reads now. Here and below, `index` is one less than the row's number.
+pub fn Work.wording(self, index: Int) -> Wording { @wording_in(@latest_edition(), index) }
+
+pub fn Work.wording_in(self, edition: Edition, index: Int) -> Wording {
+  @rows[index].wording(@fixes, edition)
+}
+
+pub fn Work.state(self, index: Int) -> RowState {
+  require 0 <= index < @rows.size
+
+  spec now = @rows[index].wording(@fixes, @fixes.size)
+  claim (result is :ahead) == (index >= @knitted.size)
+  claim if @knitted.get(index) is some(row) {
+    (result is :right) == (@rows[index].wording(@fixes, row.edition) == now)
+  }
+
+  // Nothing is passed over unless the knitter chose that, knowing how the row reads now.
+  claim if result is :left_in {
+    @knitted[index].left_in is some(seen) and @rows[index].wording(@fixes, seen) == now
+  }
+
+  knitted = @knitted.get(index) else return :ahead
+  current = @wording(index)
+  if @wording_in(knitted.edition, index) == current { return :right }
+  if knitted.left_in is some(edition) and @wording_in(edition, index) == current { return :left_in }
+  :wrong
+}
+
+pub fn Work.rows_to_undo(self) -> Size {
+  // No wrong row would be kept, and the last row to come out is itself wrong.
+  claim result <= @knitted.size
+  claim every i in 0..@knitted.size - result { @state(i) is not :wrong }
+  claim if result > 0 { @state(@knitted.size - result) is :wrong }
+
+  for index in 0..@rows_done() {
+    if @state(index) is :wrong { return @rows_done() - index }
+  }
+
+  0
+}
+
+// Knits forward from `edition`, or undoes rows, until `rows_done` of them are finished.
+pub fn Work.move_to(edit self, rows_done: Size, edition: Edition) {
+  require rows_done <= @rows.size
+
+  claim @knitted.size == rows_done
+  claim every i, row in @knitted { row == ((old @knitted).get(i) else Knitted { edition }) }
+
+  @knitted.truncate(rows_done)
+  @knitted.grow_by(rows_done - @knitted.size, Knitted { edition })
+}
+
+// A knitter who undoes what they're told to, and knits on from the latest text, has nothing more to
+// undo.
+pub fn undoing_puts_it_right(take work: Work, rows_done: Size) -> Bool {
+  claim result
+
+  kept = work.rows_done() - work.rows_to_undo()
+  if not kept <= rows_done <= work.rows.size { return true }
+  work.move_to(kept, work.latest_edition())
+  work.move_to(rows_done, work.latest_edition())
+  work.rows_to_undo() == 0
+}
