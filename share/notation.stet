@@ -1,0 +1,115 @@
+// Reads a pattern as its designer types it. A heading begins a block, and any other line is a row:
+//
+//     # Brim [4 (5, 6) times]
+//     *K2, p2* to end. [96 (108, 120) sts]
+//
+// The editor's preview and the server both use this, so what she sees is what's published.
+import unicode
+import ./grading { Mistake }
+import ./guide { Block, Guide, Instruction, Repeats, Stitches, Wording }
+import ./sheet { Grade, max_rows, max_sizes, Sheet }
+
+// `line` counts from 1, and is none if the mistake isn't in any one line.
+pub data Unreadable { line: Size? = none, message: Text }
+
+pub fn Unreadable.sentence(self) -> Text {
+  if @line is some(line) { "Line {line}: {@message}" } else { @message }
+}
+
+pub fn read(sizes: Str, lines: Str) -> Sheet {
+  var grades = read_sizes(sizes).map(name => Grade { name, blocks: [] })
+  for index, line in lines.lines() {
+    add_line(edit grades, tidy(line)) catch mistake {
+      fail Unreadable { line: index + 1, message: mistake.message }
+    }
+  }
+
+  for grade in grades { check_rows(grade) }
+  Sheet { grades }
+}
+
+// Text that's pasted from a PDF has no-break spaces, and a change of spacing isn't a correction.
+fn tidy(text: Str) -> Text {
+  unicode.trim(text).replace("\u{a0}", " ").words().list().join(" ")
+}
+
+fn read_sizes(text: Str) -> List<Text> {
+  names = text.split(',').list().map(name => tidy(name)).filter(name => not name.is_empty())
+  if not 1 <= names.size <= max_sizes {
+    fail Unreadable { message: "List from 1 to {max_sizes} sizes, with commas between them." }
+  }
+
+  if names.any(name => name.char_count() > 24) {
+    fail Unreadable { message: "Keep each size's name to 24 characters." }
+  }
+
+  if Set.of(names.map(name => unicode.name_key(name))).size < names.size {
+    fail Unreadable { message: "Two sizes have the same name." }
+  }
+
+  names
+}
+
+fn add_line(edit grades: List<Grade>, line: Str) {
+  if line.is_empty() { return }
+  if line.strip_prefix("#") is some(heading) { return add_block(edit grades, heading) }
+
+  (text, stitches) = cut_brackets(line, ["stitches", "stitch", "sts", "st"])
+    else fail Mistake { message: "End the row with its stitch count, as in [96 sts]." }
+  if grades[0].blocks.is_empty() { add_block(edit grades, "Start") }
+  for size, wording in read_wordings(text, stitches, grades.size) {
+    edit blocks = grades[size].blocks
+    blocks[blocks.size - 1].lines.push(wording)
+  }
+}
+
+fn add_block(edit grades: List<Grade>, heading: Str) {
+  (name, times) = cut_brackets(heading, ["times", "time"]) else (heading.trim(), "1")
+  if name.has('[') or name.has(']') {
+    fail Mistake { message: "End the heading with its repeats, as in [4 times]." }
+  }
+
+  if not 1 <= name.char_count() <= 60 {
+    fail Mistake { message: "Give the block a name of up to 60 characters." }
+  }
+
+  for size, count in grading.read(times, grades.size) {
+    repeats = Repeats.of(count.parse_digits(10) else -1)
+      else fail Mistake { message: "A block is worked from 0 to 999 times, as in [4 times]." }
+    grades[size].blocks.push(Block { name, repeats, lines: [] })
+  }
+}
+
+// Cuts "Knit. [40 sts]" into "Knit." and "40".
+fn cut_brackets(line: Str, units: [Str]) -> (Text, Text)? {
+  (text, inside) = (try line.strip_suffix("]")).cut_last('[')
+  (numbers, unit) = (try inside).trim().cut_last(' ')
+  if not units.has((try unit).lower_ascii()) { return none }
+  (text.trim(), numbers)
+}
+
+// One line's wording in each size. A correction is read by this too.
+pub fn read_wordings(text: Str, stitches: Str, size_count: Size) -> List<Wording> {
+  (texts, counts) = (grading.read(tidy(text), size_count), grading.read(tidy(stitches), size_count))
+  List.filled_by(size_count, size => Wording {
+    text: Instruction.of(texts[size])
+      else fail Mistake { message: "Write an instruction of up to 400 characters." },
+    stitches: Stitches.of(counts[size].parse_digits(10) else -1)
+      else fail Mistake { message: "A stitch count is a whole number from 0 to 9999." },
+  })
+}
+
+fn check_rows(grade: Grade) {
+  if grade.blocks.first_where(block => block.lines.is_empty()) is some(block) {
+    fail Unreadable { message: "There are no rows under “{block.name}”." }
+  }
+
+  rows = Guide { blocks: grade.blocks }.row_count()
+  if rows == 0 {
+    fail Unreadable { message: "Size {grade.name} has no rows yet." }
+  }
+
+  if rows > max_rows {
+    fail Unreadable { message: "Size {grade.name} has more than {max_rows.with_commas()} rows." }
+  }
+}

@@ -1,0 +1,67 @@
+pub const hat_sizes = "S, M, L"
+
+// Most of the tests knit this hat. These are its rows, worked out by hand:
+//
+//        Cast on  Rib       Knit      Extra  Crown  Finish
+//     S  1        2 4       3 5              6      7
+//     M  1        2 4 6     3 5 7            8      9
+//     L  1        2 4 6 8   3 5 7 9   10     11     12
+pub const hat_lines = """
+  Cast on 80 (88, 96). [80 (88, 96) sts]
+
+  # Brim [2 (3, 4) times]
+  K2, p2 to end. [80 (88, 96) sts]
+  Knit. [80 (88, 96) sts]
+
+  # Extra depth [0 (0, 1) times]
+  Purl. [80 (88, 96) sts]
+
+  # Crown
+  *K 8 (9, 10), k2tog* to end. [72 (80, 88) sts]
+  Draw up. [0 sts]
+  """
+
+test "each size gets its own numbers and repeats" {
+  hat = read(hat_sizes, hat_lines)
+  expect hat.size_names() == ["S", "M", "L"]
+  expect hat.sizes().map(size => hat.guide(size).row_count()) == [7, 9, 12]
+  expect hat.guide(1).blocks.map(block => block.name) == ["Start", "Brim", "Extra depth", "Crown"]
+  expect hat.guide(1).rows()[7].published == Wording { text: "*K 9, k2tog* to end.", stitches: 80 }
+}
+
+test "pasted text may have odd spaces, and square brackets of its own" {
+  scarf = read(" A ,B,", "\t[K1,  p1] 4\u{a0}(5) times. [ 8 (10) Sts ] \r\n")
+  expect scarf.guide(1).rows()[0].published == Wording { text: "[K1, p1] 5 times.", stitches: 10 }
+}
+
+test "a mistake is explained, with its line" {
+  (lines, sentence) = each(
+    ("K [4 sts]\n\nPurl.", "Line 3: End the row with its stitch count, as in [96 sts]."),
+    ("Brim [4 times]", "Line 1: End the row with its stitch count, as in [96 sts]."),
+    ("K [4 (5, 6) sts]", "Line 1: “4 (5, 6)” has 3 numbers for 2 sizes."),
+    ("K [-4 sts]", "Line 1: A stitch count is a whole number from 0 to 9999."),
+    ("K [99999999999999999999 sts]", "Line 1: A stitch count is a whole number from 0 to 9999."),
+    ("[4 sts]", "Line 1: Write an instruction of up to 400 characters."),
+    ("# Rib [4 times", "Line 1: End the heading with its repeats, as in [4 times]."),
+    ("# Rib [1000 times]", "Line 1: A block is worked from 0 to 999 times, as in [4 times]."),
+    ("#", "Line 1: Give the block a name of up to 60 characters."),
+    ("K [4 sts]\n# Rib", "There are no rows under “Rib”."),
+    ("# Rib [1 (0) times]\nK [4 sts]", "Size L has no rows yet."),
+  )
+  expect read("S, L", lines) fails e and e.sentence() == sentence
+}
+
+test "a size has up to 5,000 rows" {
+  edging = "# Edging [500 times]\n" + "K [4 sts]\n".repeat(10)
+  expect read("Hap", edging).guide(0).row_count() == 5_000
+  expect read("Hap", "K [4 sts]\n" + edging) fails e
+    and e.message == "Size Hap has more than 5,000 rows."
+}
+
+expect read("S, s", "") fails e and e.message == "Two sizes have the same name."
+expect read(" , ", "") fails e and e.message.starts_with("List from 1 to 12 sizes")
+
+test "any text is read or refused" (sizes: Text, text: Text, count: Text) {
+  found = read(sizes, "#{text} [2 times]\n{text} [{count} sts]") catch _ { return }
+  expect found.guide(0).row_count() > 0
+}
