@@ -21,3 +21,7 @@ pub data Details {
   materials: Paragraph = "",
   colourway: Colourway = :voe,
 }
+
+// A pattern as its designer types it. notation.stet reads its sizes and lines.
+pub data Manuscript { details: Details, sizes: Paragraph = "", lines: Text = "" }
+  where lines.char_count() <= 60_000, "Keep the lines to 60,000 characters."

@@ -1,8 +1,27 @@
 // Who may see and do what. Queries and mutations get their rows from these functions, and don't
 // test the user themselves.
 import calls
-import server/backend { User }
+import server/backend { Staff, User }
+import server/private_rows
+import ../share/details { Manuscript }
 import ./state { Pattern, State }
+
+// ## Drafts
+
+pub fn draft_ids(db: State, designer: Staff) -> List<Text> {
+  db.drafts.all().under(designer.id).reversed().keys().map(key => key.1)
+}
+
+pub fn draft(db: State, designer: Staff, id: Str) -> Manuscript {
+  claim if succeeds { db.drafts.row((designer.id, id))?.owner == designer.id }
+
+  reader = private_rows.read_as(designer.id)
+  if db.drafts.get((designer.id, id)) is some(stored) and stored.read(reader) is some(found) {
+    return found.manuscript
+  }
+
+  fail calls.not_found("That draft isn't here. It may have been published or deleted.")
+}
 
 // ## Patterns
 

@@ -1,21 +1,28 @@
 // What the server saves, and the rules that it follows. Rows are held in memory, and each change is
 // synced to a log on disk before the reply is sent.
 import server/members
+import server/private_rows { Private }
 import server/saved_state
 import server/store
-import ../share/details { Details }
+import ../share/details { Details, Manuscript }
 import ./roles { Role }
 
 // A form shows the message that follows each `where`.
 pub type UserName = Text
   where not it.is_blank() and it.char_count() <= 100, "Enter a name of up to 100 characters."
 
+pub data Draft { manuscript: Manuscript }
+
 pub data Pattern { designer_id: Text, details: Details }
+
+// The owner's id and then the row's, so that one person's rows are next to each other.
+pub type OwnedKey = (Text, Text)
 
 pub type State {
   // By user id. Show these to others, and not email addresses.
   pub names: store.Table<Text, UserName> = store.Table(),
   pub patterns: store.Table<Text, Pattern> = store.Table(),  // by id
+  pub drafts: store.Table<OwnedKey, Private<Draft>> = store.Table(),
 }
 
 pub State is store.Tables
@@ -42,7 +49,7 @@ pub State is saved_state.Stored {
   // nothing is saved. Each `proved require` has `stet prove` show that no mutation breaks its rule.
   fn rules(before: State, after: State, edit tx: saved_state.Tx) {
     // A new table won't compile until it's listed here. Give it a rule, or write `name: _`.
-    State { names, patterns } = after
+    State { names, patterns, drafts } = after
 
     only_own_name = names.all_changes(before.names, (member_id, _, _) => member_id == tx.user_id)
     tx.guard_rule(
@@ -59,5 +66,15 @@ pub State is saved_state.Stored {
 
     kept_designers = tx.keeps_rule("only its designer changes a pattern", only_own_patterns)
     proved require kept_designers
+
+    only_own_drafts =
+      drafts.all_changes(before.drafts, (key, _, row) => is_own(tx.user_id, key, row))
+    kept_drafts = tx.keeps_rule("nobody else changes a draft", only_own_drafts)
+    proved require kept_drafts
   }
+}
+
+// `row` is none if it's being removed.
+fn is_own<T>(user_id: Str, key: OwnedKey, row: Private<T>?) -> Bool {
+  key.0 == user_id and (row is none or row?.owner == user_id)
 }

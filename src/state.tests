@@ -8,10 +8,15 @@ fn hat_by(designer_id: Str) -> Pattern {
   Pattern { designer_id, details: Details { title: "Hat" } }
 }
 
-// Ina has published a hat.
+fn inas_draft(title: Str) -> Private<Draft> {
+  Private("ina", Draft { manuscript: Manuscript { details: Details { title } } })
+}
+
+// Ina has published a hat, and is writing some mitts.
 fn sample_state() -> State {
   var db = State {}
   db.patterns.insert("hat", hat_by("ina"))
+  db.drafts.insert(("ina", "mitts"), inas_draft("Mitts"))
   db
 }
 
@@ -41,4 +46,11 @@ test "nobody takes over a pattern, or publishes in another's name" {
   expect is_allowed("bo", designer, db => db.patterns.put("new", hat_by("bo")))
   expect not is_allowed("bo", admin, db => db.patterns.put("hat", hat_by("bo")))
   expect not is_allowed("bo", admin, db => db.patterns.put("new", hat_by("ina")))
+}
+
+test "nobody else changes a draft" {
+  hap = inas_draft("Hap")
+  expect is_allowed("ina", designer, db => db.drafts.put(("ina", "hap"), hap))
+  expect not is_allowed("bo", admin, db => db.drafts.put((each("ina", "bo"), "hap"), hap))
+  expect not is_allowed("bo", admin, db => db.drafts.remove(("ina", "mitts")))
 }

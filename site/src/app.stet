@@ -5,9 +5,11 @@ import site
 import ./layout { Layout }
 import ./account_screen
 import ./catalogue_screen
+import ./draft_screen
 import ./people_screen
 import ./reset_screens
 import ./sign_in { SignInForm }
+import ./studio_screen
 
 // The page's settings, which an ordinary app leaves as they are.
 const config = site.Config {}

@@ -38,6 +38,11 @@ pub view Shell(children: view()) in Layout {
         <a href="/" aria-current={if is_in([""]) { "page" }}>
           <Icon name={icons.book_open}/>"Patterns"
         </a>
+        if @is_designer {
+          <a href="/studio" aria-current={if is_in(["studio", "drafts"]) { "page" }}>
+            <Icon name={icons.pencil_ruler}/>"Studio"
+          </a>
+        }
       </nav>
       <div class="row"><AccountMenu name={@name} is_designer={@is_designer}/></div>
     </header>

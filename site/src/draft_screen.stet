@@ -1,0 +1,75 @@
+// Where a designer types a pattern.
+import calls
+import editing { Draft }
+import router
+import extra/code_view
+import widgets/dialog
+import widgets/toasts
+import ../../src/drafts
+import ./details_fields { DetailsFields }
+import ./layout { Field, Shell }
+
+view DraftScreen(id: Text) at "/drafts/{id}" in Shell {
+  live saved = await Server.drafts.one(id)
+  live decision = calls.deciding_on(@saved)
+  var draft = Draft.of(@saved.manuscript)
+
+  task guard_typing {
+    run while @draft.value() != @saved.manuscript
+
+    await router.ask_before_leaving("Leave without saving your draft?")
+  }
+
+  fn delete() {
+    if not await dialog.confirm("Delete this draft?", accept: "Delete it", is_destructive: true) {
+      return
+    }
+
+    await Server.drafts.delete(@decision.seen)
+    router.replace("/studio")
+  }
+
+  <title>{@saved.manuscript.details.title}</title>
+  <header>
+    <hgroup>
+      <h1>{@saved.manuscript.details.title}</h1>
+      <p>"This is a draft, which only you can see."</p>
+    </hgroup>
+    <button class="ghost" on.click={await delete()}>"Delete"</button>
+    <button form="manuscript">"Save draft"</button>
+  </header>
+  <form
+    id="manuscript"
+    edits={edit @draft}
+    key={id}
+    on.submit={
+      await Server.drafts.save(id, form)
+      toasts.show("Draft saved", kind: :success)
+    }
+  >
+    <DetailsFields details={edit @draft.details}/>
+    <Field label="Sizes" placeholder="Child, Adult, Large" value={edit @draft.sizes}/>
+    <div>
+      <label for="lines">"Lines"</label>
+      <NotationHelp/>
+      <code_view.DraftCodeField id="lines" value={edit @draft.lines}/>
+    </div>
+  </form>
+}
+
+view NotationHelp() {
+  <dl class="help">
+    <div>
+      <dt><code>"K2, p2 to end. [96 sts]"</code></dt>
+      <dd>"Write one line for each row, and end it with the stitch count."</dd>
+    </div>
+    <div>
+      <dt><code>"K 10 (12, 14), turn."</code></dt>
+      <dd>"Wherever the sizes differ, give a number for each."</dd>
+    </div>
+    <div>
+      <dt><code>"# Brim [4 (5, 6) times]"</code></dt>
+      <dd>"A heading starts a block. A size that works it 0 times skips it."</dd>
+    </div>
+  </dl>
+}

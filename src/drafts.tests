@@ -1,0 +1,62 @@
+import test_tabs { css }
+import server/scenarios { TestClient }
+import ./account { joined, signed_in }
+import ./main { play }
+import ./people { invited }
+
+pub fn designer(name: Str) -> TestClient { invited(name, :designer).0 }
+
+test "a designer saves an unfinished draft, comes back to it and deletes it"
+    with scenarios, test_tabs {
+  play(() => {
+    ina = designer("ina")
+    tab = ina.open_tab("/")
+    tab.click("Studio")
+    tab.type("New pattern's title", "Hap")
+    tab.click("Start a draft")
+    tab.type("Lines", "Cast on some")
+    tab.click("Save draft")
+
+    phone = ina.open_tab("/studio", browser: "phone")
+    phone.click("Hap")
+    expect phone.value("Lines") == "Cast on some"
+    phone.type("Lines", "No good")
+    phone.click("Delete")
+    phone.click("Delete it")
+    expect phone.is_visible("You have no drafts.")
+  })
+}
+
+test "a save doesn't overwrite one from another device unasked" with scenarios, test_tabs {
+  play(() => {
+    ina = designer("ina")
+    id = ina.send(Server.drafts.add("Hap"))
+    (laptop, phone) = (ina.open_tab("/drafts/{id}"), ina.open_tab("/drafts/{id}", browser: "phone"))
+    laptop.type("Sizes", "Half")
+    phone.type("Sizes", "Full")
+    laptop.click("Save draft")
+    phone.click("Save draft")
+    expect phone.has_text(css("body"), "This changed to “Half” while you were editing")
+    expect ina.send(Server.drafts.one(id)).manuscript.sizes == "Half"
+  })
+}
+
+test "a knitter has no studio" with scenarios, test_tabs {
+  play(() => {
+    ann = joined("ann")
+    expect not ann.open_tab("/").is_visible("Studio")
+    expect ann.send(Server.drafts.add("Hap")) fails e and e.kind is :forbidden
+  })
+}
+
+test "not even an admin can read or change someone else's draft" with scenarios {
+  play(() => {
+    (ina, admin) = (designer("ina"), signed_in("admin"))
+    draft = ina.send(Server.drafts.one(ina.send(Server.drafts.add("Hap"))))
+    change = Edit.of(draft.manuscript, draft.manuscript)
+    expect admin.send(Server.drafts.list()).is_empty()
+    expect admin.send(Server.drafts.one(draft.id)) fails e and e.kind is :not_found
+    expect admin.send(Server.drafts.save(draft.id, change)) fails e and e.kind is :not_found
+    expect admin.send(Server.drafts.delete(Seen.of(draft))) fails e and e.kind is :not_found
+  })
+}
