@@ -1,5 +1,6 @@
-import test_tabs { css }
+import test_tabs { BrowserTab, css }
 import server/scenarios { TestClient }
+import ../share/notation { hat_lines, hat_sizes }
 import ./account { joined, signed_in }
 import ./main { play }
 import ./people { invited }
@@ -59,4 +60,29 @@ test "not even an admin can read or change someone else's draft" with scenarios 
     expect admin.send(Server.drafts.save(draft.id, change)) fails e and e.kind is :not_found
     expect admin.send(Server.drafts.delete(Seen.of(draft))) fails e and e.kind is :not_found
   })
+}
+
+test "the preview unfolds each size as she types, or points to a mistake"
+    with scenarios, test_tabs {
+  play(() => {
+    ina = designer("ina")
+    tab = ina.open_tab("/drafts/{ina.send(Server.drafts.add("Hat"))}")
+    tab.type("Sizes", hat_sizes)
+    tab.type("Lines", hat_lines)
+    expect column(tab, 1) == "1 | 2 | 3 | 4 | 5 | 6 | 7"
+    expect column(tab, 2)
+      == "Cast on 80. | K2, p2 to end. | Knit. | K2, p2 to end. | Knit. | *K 8, k2tog* to end. | Draw up."
+    expect column(tab, 4)
+      == "Start | Brim, 1 of 2 | Brim, 1 of 2 | Brim, 2 of 2 | Brim, 2 of 2 | Crown | Crown"
+    tab.click("L")
+    expect column(tab, 3) == "96 | ".repeat(10) + "88 | 0"
+
+    tab.type("Sizes", "S, M")
+    expect tab.is_visible("Line 1: “80 (88, 96)” has 3 numbers for 2 sizes.")
+  })
+}
+
+// The cells of one column of the screen's table.
+pub fn column(tab: BrowserTab, position: Int) -> Text {
+  tab.texts(css("tbody tr > :nth-child({position})")).join(" | ")
 }

@@ -5,9 +5,12 @@ import router
 import extra/code_view
 import widgets/dialog
 import widgets/toasts
+import ../../share/notation
+import ../../share/sheet { Sheet }
 import ../../src/drafts
 import ./details_fields { DetailsFields }
 import ./layout { Field, Shell }
+import ./size_tabs { SizeTabs }
 
 view DraftScreen(id: Text) at "/drafts/{id}" in Shell {
   live saved = await Server.drafts.one(id)
@@ -55,6 +58,27 @@ view DraftScreen(id: Text) at "/drafts/{id}" in Shell {
       <code_view.DraftCodeField id="lines" value={edit @draft.lines}/>
     </div>
   </form>
+  <Preview sizes={@draft.sizes.text()} lines={@draft.lines.text()}/>
+}
+
+type Reading = read(Sheet) | unreadable(Text)
+
+fn try_reading(sizes: Str, lines: Str) -> Reading {
+  :read(notation.read(sizes, lines) catch mistake { return :unreadable(mistake.sentence()) })
+}
+
+view Preview(sizes: Str, lines: Str) {
+  <section>
+    <h2>"What a knitter will see"</h2>
+    if lines.is_blank() {
+      <p class="empty">"As you type, each size's rows will be numbered here."</p>
+    } else {
+      match try_reading(sizes, lines) {
+        :read(sheet) => <SizeTabs sheet={sheet}/>
+        :unreadable(why) => <p class="alert warning" role="status">{why}</p>
+      }
+    }
+  </section>
 }
 
 view NotationHelp() {
