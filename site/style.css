@@ -19,6 +19,7 @@ h2 { font-size: 1.35rem }
 .tile > div { display: grid; gap: .4rem; justify-items: start; padding: 1rem 1.15rem 1.15rem; overflow-wrap: anywhere }
 .tile h2 a { color: inherit; text-decoration: none }
 .tile h2 a::after { content: ""; position: absolute; inset: 0 }
+.badges { display: flex; flex-wrap: wrap; gap: .35rem }
 .excerpt { display: -webkit-box; overflow: hidden; -webkit-box-orient: vertical; -webkit-line-clamp: 3 }
 
 .field-pairs { display: grid; grid-template-columns: repeat(auto-fit, minmax(min(100%, max(18rem, 40%)), 1fr)); gap: 1rem 1.5rem; align-items: start }

@@ -4,6 +4,7 @@ import calls
 import server/backend { Staff, User }
 import server/private_rows
 import ../share/details { Manuscript }
+import ./roles { Role }
 import ./state { Pattern, State }
 
 // ## Drafts
@@ -25,10 +26,14 @@ pub fn draft(db: State, designer: Staff, id: Str) -> Manuscript {
 
 // ## Patterns
 
-// The newest comes first.
+// The one that was begun most recently comes first.
 pub fn pattern_ids(db: State) -> List<Text> { db.patterns.all().reversed().keys() }
 
 // Anyone who is signed in may read a published pattern.
 pub fn pattern(db: State, _user: User, id: Str) -> Pattern {
   db.patterns.get(id) else fail calls.not_found("There's no such pattern.")
+}
+
+pub fn may_change(user: User, published: Pattern) -> Bool {
+  published.designer_id == user.id and user.role >= Role.designer.rank()
 }

@@ -3,8 +3,9 @@ import calls { Edit, Seen }
 import server/backend { Staff, Tx }
 import server/private_rows { Private }
 import ../share/details { Details, Manuscript, Title }
+import ../share/notation
 import ./access
-import ./state { Draft, State }
+import ./state { Draft, Pattern, State }
 
 pub data SavedDraft { key id: Text, manuscript: Manuscript }
 pub data ListedDraft { key id: Text, details: Details }
@@ -19,26 +20,56 @@ export query one(designer: Staff, db: State, id: Text) -> SavedDraft {
   SavedDraft { id, manuscript: access.draft(db, designer, id) }
 }
 
+fn put(edit db: State, tx: Tx, id: Str, manuscript: Manuscript) {
+  db.drafts.put((tx.user_id, id), Private(tx.user_id, Draft { manuscript }))
+}
+
 export mutation add(designer: Staff, edit db: State, edit tx: Tx, title: Title) -> Text {
   id = tx.new_id()
-  manuscript = Manuscript { details: Details { title } }
-  db.drafts.insert((designer.id, id), Private(designer.id, Draft { manuscript }))
+  put(edit db, tx, id, Manuscript { details: Details { title } })
   id
 }
 
 export mutation save(
   designer: Staff,
   edit db: State,
+  edit tx: Tx,
   id: Text,
   change: Edit<Manuscript>,
 ) -> Manuscript {
   manuscript = change.over(access.draft(db, designer, id))
-  db.drafts.put((designer.id, id), Private(designer.id, Draft { manuscript }))
+  put(edit db, tx, id, manuscript)
   manuscript
 }
 
-export mutation delete(designer: Staff, edit db: State, seen: Seen<SavedDraft>) {
+export mutation delete(designer: Staff, edit db: State, edit tx: Tx, seen: Seen<SavedDraft>) {
   id = seen.value.id
   seen.check_unchanged(SavedDraft { id, manuscript: access.draft(db, designer, id) })
-  db.drafts.remove((designer.id, id))
+  db.drafts.remove((tx.user_id, id))
+}
+
+// This publishes what's in her form, saved or not, since that's what she has previewed. The pattern
+// keeps the draft's id.
+export mutation publish(
+  designer: Staff,
+  edit db: State,
+  edit tx: Tx,
+  id: Text,
+  change: Edit<Manuscript>,
+) -> Manuscript {
+  manuscript = change.over(access.draft(db, designer, id))
+  sheet = notation.read(manuscript.sizes, manuscript.lines) catch mistake {
+    fail calls.invalid(mistake.sentence())
+  }
+
+  pattern = Pattern {
+    designer_id: tx.user_id,
+    details: manuscript.details,
+    sheet,
+    published_at: tx.now,
+  }
+
+  db.patterns.insert(id, pattern)
+  db.drafts.remove((tx.user_id, id))
+  manuscript
 }

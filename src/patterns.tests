@@ -1,7 +1,27 @@
-import test_tabs { open_tab }
-import server/scenarios { anonymous }
-import ./account { join_by_form }
+import calls { Edit }
+import test_tabs { css, open_tab }
+import server/scenarios { TestClient, anonymous }
+import ../share/details { Manuscript }
+import ../share/notation { hat_lines, hat_sizes }
+import ./account { join_by_form, joined }
+import ./drafts { column, designer }
 import ./main { play }
+
+pub fn publish(author: TestClient, manuscript: Manuscript) -> Text {
+  id = author.send(Server.drafts.add(manuscript.details.title))
+  blank = author.send(Server.drafts.one(id)).manuscript
+  _ = author.send(Server.drafts.publish(id, Edit.of(blank, manuscript)))
+  id
+}
+
+// share/notation.tests lists this hat's rows.
+pub fn publish_hat(author: TestClient) -> Text {
+  publish(author, Manuscript {
+    details: Details { title: "Hat" },
+    sizes: hat_sizes,
+    lines: hat_lines,
+  })
+}
 
 test "a newcomer finds no patterns, and a sign-out clears every tab" with scenarios, test_tabs {
   play(() => {
@@ -13,5 +33,32 @@ test "a newcomer finds no patterns, and a sign-out clears every tab" with scenar
     other.click("Sign out")
     expect tab.is_visible("Sign in")
     expect anonymous().send(Server.patterns.list()) fails e and e.kind is :signed_out
+  })
+}
+
+test "a draft is published once it can be read, and knitters then find it"
+    with scenarios, test_tabs {
+  play(() => {
+    (ina, ann) = (designer("ina"), joined("ann"))
+    id = ina.send(Server.drafts.add("Hat"))
+    editor = ina.open_tab("/drafts/{id}")
+    editor.type("Sizes", hat_sizes)
+    editor.click("Publish")
+    editor.click("Publish it")
+    expect editor.is_visible("Size S has no rows yet.")
+    expect ann.send(Server.patterns.list()).is_empty()
+
+    editor.type("Lines", hat_lines)
+    editor.click("Publish")
+    editor.click("Publish it")
+    expect editor.address() == "/patterns/{id}"
+    expect ina.send(Server.drafts.list()).is_empty()
+
+    tab = ann.open_tab("/")
+    tab.click("Patterns")
+    expect tab.texts(css(".tile .badge")) == ["S", "M", "L"]
+    tab.click("Hat")
+    tab.click("M")
+    expect column(tab, 3) == "88 | 88 | 88 | 88 | 88 | 88 | 88 | 80 | 0"
   })
 }

@@ -5,6 +5,7 @@ import server/private_rows { Private }
 import server/saved_state
 import server/store
 import ../share/details { Details, Manuscript }
+import ../share/sheet { Sheet }
 import ./roles { Role }
 
 // A form shows the message that follows each `where`.
@@ -13,7 +14,7 @@ pub type UserName = Text
 
 pub data Draft { manuscript: Manuscript }
 
-pub data Pattern { designer_id: Text, details: Details }
+pub data Pattern { designer_id: Text, details: Details, sheet: Sheet, published_at: Moment }
 
 // The owner's id and then the row's, so that one person's rows are next to each other.
 pub type OwnedKey = (Text, Text)
@@ -66,6 +67,17 @@ pub State is saved_state.Stored {
 
     kept_designers = tx.keeps_rule("only its designer changes a pattern", only_own_patterns)
     proved require kept_designers
+
+    // A project records rows by number and editions by count, so it relies on this.
+    only_corrected = patterns.all_changes(before.patterns, (_, old_pattern, new_pattern) => {
+      was = old_pattern else return true
+      new_pattern is some(now)
+        and now.sheet.grades == was.sheet.grades
+        and now.sheet.corrections.starts_with(was.sheet.corrections)
+    })
+
+    kept_history = tx.keeps_rule("published lines change only by a new correction", only_corrected)
+    proved require kept_history
 
     only_own_drafts =
       drafts.all_changes(before.drafts, (key, _, row) => is_own(tx.user_id, key, row))

@@ -1,11 +1,16 @@
 // These tests break each rule in `State.rules` on purpose. The mutations never do, so nothing else
 // would notice if a rule were weakened or removed.
+import ../share/guide { Place, says }
+import ../share/sheet { Correction, correction, cuffs }
 
 const designer = Role.designer.rank()
 const admin = Role.admin.rank()
 
+fn ribbing() -> Correction { correction(Place { block: 1, line: 0 }, [says("Rib"), none]) }
+
 fn hat_by(designer_id: Str) -> Pattern {
-  Pattern { designer_id, details: Details { title: "Hat" } }
+  sheet = Sheet { ..cuffs(), corrections: [ribbing()] }
+  Pattern { designer_id, details: Details { title: "Hat" }, sheet, published_at: Moment.epoch() }
 }
 
 fn inas_draft(title: Str) -> Private<Draft> {
@@ -53,4 +58,19 @@ test "nobody else changes a draft" {
   expect is_allowed("ina", designer, db => db.drafts.put(("ina", "hap"), hap))
   expect not is_allowed("bo", admin, db => db.drafts.put((each("ina", "bo"), "hap"), hap))
   expect not is_allowed("bo", admin, db => db.drafts.remove(("ina", "mitts")))
+}
+
+fn may_edit_sheet(change: fn(edit Sheet)) -> Bool {
+  var hat = hat_by("ina")
+  change(edit hat.sheet)
+  is_allowed("ina", designer, db => db.patterns.put("hat", hat))
+}
+
+test "published lines change only by a new correction" {
+  expect may_edit_sheet(hat => hat.corrections.push(ribbing()))
+  expect not may_edit_sheet(hat => hat.corrections.clear())
+  expect not may_edit_sheet(hat => { hat.corrections[0].wordings[1] = says("Rib") })
+  expect not may_edit_sheet(hat => { hat.grades[0].blocks[1].repeats = 4 })
+  expect not may_edit_sheet(hat => { hat.grades[0].blocks[1].lines[0] = says("Rib") })
+  expect not is_allowed("ina", designer, db => db.patterns.remove("hat"))
 }

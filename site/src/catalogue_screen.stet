@@ -24,6 +24,9 @@ pub view PatternTile(pattern: Summary) {
       <h2><a href="/patterns/{pattern.id}">{pattern.details.title}</a></h2>
       <p class="muted">"By {pattern.designer}"</p>
       <p class="excerpt">{pattern.details.description}</p>
+      <p class="badges">
+        for size in pattern.sizes { <span class="badge">{size}</span> }
+      </p>
     </div>
   </li>
 }

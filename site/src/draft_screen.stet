@@ -12,10 +12,13 @@ import ./details_fields { DetailsFields }
 import ./layout { Field, Shell }
 import ./size_tabs { SizeTabs }
 
+const warning = "Afterwards you can correct any line, but you can't add or remove rows or sizes, or change a repeat."
+
 view DraftScreen(id: Text) at "/drafts/{id}" in Shell {
   live saved = await Server.drafts.one(id)
   live decision = calls.deciding_on(@saved)
   var draft = Draft.of(@saved.manuscript)
+  var is_publishing = false
 
   task guard_typing {
     run while @draft.value() != @saved.manuscript
@@ -39,15 +42,22 @@ view DraftScreen(id: Text) at "/drafts/{id}" in Shell {
       <p>"This is a draft, which only you can see."</p>
     </hgroup>
     <button class="ghost" on.click={await delete()}>"Delete"</button>
-    <button form="manuscript">"Save draft"</button>
   </header>
   <form
-    id="manuscript"
     edits={edit @draft}
     key={id}
     on.submit={
-      await Server.drafts.save(id, form)
-      toasts.show("Draft saved", kind: :success)
+      if not @is_publishing {
+        await Server.drafts.save(id, form)
+        toasts.show("Draft saved", kind: :success)
+      } else if await dialog.confirm(
+        "Publish this pattern?",
+        detail: warning,
+        accept: "Publish it",
+      ) {
+        await Server.drafts.publish(id, form)
+        router.replace("/patterns/{id}")
+      }
     }
   >
     <DetailsFields details={edit @draft.details}/>
@@ -57,6 +67,10 @@ view DraftScreen(id: Text) at "/drafts/{id}" in Shell {
       <NotationHelp/>
       <code_view.DraftCodeField id="lines" value={edit @draft.lines}/>
     </div>
+    <footer>
+      <button on.click={@is_publishing = false}>"Save draft"</button>
+      <button class="primary" on.click={@is_publishing = true}>"Publish"</button>
+    </footer>
   </form>
   <Preview sizes={@draft.sizes.text()} lines={@draft.lines.text()}/>
 }

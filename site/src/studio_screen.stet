@@ -2,10 +2,14 @@
 import icons { Icon }
 import router
 import ../../src/drafts
+import ../../src/patterns
+import ./catalogue_screen { PatternTile }
 import ./layout { Shell }
 
 view StudioScreen() at "/studio" in Shell {
   live unfinished = await Server.drafts.list()
+  live listed = await Server.patterns.list()
+  live published = @listed.filter(pattern => pattern.may_change)
 
   <title>"Studio"</title>
   <header>
@@ -43,6 +47,13 @@ view StudioScreen() at "/studio" in Shell {
           </div>
         </li>
       }
+    </ul>
+  </section>
+  <section>
+    <h2>"Published"</h2>
+    if @published.is_empty() { <p class="empty">"You haven't published anything yet."</p> }
+    <ul class="tiles">
+      for pattern in @published { <PatternTile pattern={pattern}/> }
     </ul>
   </section>
 }

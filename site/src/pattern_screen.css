@@ -1,0 +1,1 @@
+.about { white-space: pre-line; overflow-wrap: anywhere }
