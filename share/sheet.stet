@@ -28,6 +28,10 @@ pub fn Sheet.guide(self, size: Int) -> Guide {
   Guide { blocks: @grades[size].blocks, fixes }
 }
 
+pub fn Sheet.wordings(self, place: Place) -> List<Wording?> {
+  @sizes().map(size => @wording(size, place))
+}
+
 // How a line reads now, or none if this size never knits it.
 pub fn Sheet.wording(self, size: Int, place: Place) -> Wording? {
   @wording_after(@corrections.size, size, place)

@@ -1,7 +1,7 @@
 // Who may see and do what. Queries and mutations get their rows from these functions, and don't
 // test the user themselves.
 import calls
-import server/backend { Staff, User }
+import server/backend { Staff, Tx, User }
 import server/private_rows
 import ../share/details { Manuscript }
 import ./roles { Role }
@@ -30,10 +30,23 @@ pub fn draft(db: State, designer: Staff, id: Str) -> Manuscript {
 pub fn pattern_ids(db: State) -> List<Text> { db.patterns.all().reversed().keys() }
 
 // Anyone who is signed in may read a published pattern.
-pub fn pattern(db: State, _user: User, id: Str) -> Pattern {
+pub fn pattern(db: State, id: Str) -> Pattern {
   db.patterns.get(id) else fail calls.not_found("There's no such pattern.")
 }
 
 pub fn may_change(user: User, published: Pattern) -> Bool {
-  published.designer_id == user.id and user.role >= Role.designer.rank()
+  is_its_designer(user.id, user.role, published)
+}
+
+pub fn pattern_to_change(db: State, tx: Tx, id: Str) -> Pattern {
+  published = pattern(db, id)
+  if not is_its_designer(tx.user_id, tx.role, published) {
+    fail calls.forbidden("Only its designer can change this pattern.")
+  }
+
+  published
+}
+
+fn is_its_designer(user_id: Str, rank: Int, published: Pattern) -> Bool {
+  published.designer_id == user_id and rank >= Role.designer.rank()
 }

@@ -2,6 +2,7 @@ import server/access_test { Customer }
 import server/scenarios { anonymous }
 import server/two_worlds
 import ./account { joined, signed_in }
+import ./corrections { correct, rib, small }
 import ./main { play }
 import ./patterns { publish_hat }
 import ./people { invited }
@@ -47,11 +48,12 @@ fn set_up_users(name: Str) -> Customer {
   expect signed_out.post("/_calls/sign_out", "").status() == 204
   ((clerk, _), (leaver, leaver_id)) =
     (invited("clerk-{name}", :designer), invited("left-{name}", :designer))
-  _ = publish_hat(admin)
+  hat = publish_hat(admin)
+  correct(admin, hat, rib, [small], "K1, p1 to end.")
   Customer {
     people: [user],
     staff: [copy admin, copy clerk],  // They may see every user's data.
-    staff_only: ["/_calls/people/*", "/_calls/drafts/*"],
+    staff_only: ["/_calls/people/*", "/_calls/drafts/*", "/_calls/corrections/*"],
     refused: [(signed_out, "/_calls/account/my_name"), (clerk, only_for_admins)],
     leavers: [(leaver, admin.new_call(Server.people.set_disabled(leaver_id, true)))],
   }

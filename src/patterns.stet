@@ -24,7 +24,7 @@ pub data Published {
 }
 
 fn summary(db: State, user: User, id: Str) -> Summary {
-  pattern = access.pattern(db, user, id)
+  pattern = access.pattern(db, id)
   Summary {
     id,
     details: pattern.details,
@@ -39,7 +39,7 @@ export query list(user: User, db: State) -> List<Summary> {
 }
 
 export query one(user: User, db: State, id: Text) -> Published {
-  pattern = access.pattern(db, user, id)
+  pattern = access.pattern(db, id)
   Published {
     id,
     details: pattern.details,

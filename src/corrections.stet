@@ -1,0 +1,35 @@
+// Posting a correction. This touches nobody's project, since each knitter's board is worked out
+// when they look at it.
+import calls { Seen }
+import server/backend { Tx }
+import ../share/guide { Place, Wording }
+import ../share/proposal { Proposal }
+import ../share/sheet { Correction, max_corrections }
+import ./access
+import ./state { State }
+
+// A line as its designer saw it in each size, so that she can't undo a newer correction unawares.
+pub data ShownLine { pattern_id: Text, place: Place, wordings: List<Wording?> }
+
+export mutation post(edit db: State, edit tx: Tx, seen: Seen<ShownLine>, proposal: Proposal) {
+  (pattern_id, place) = (seen.value.pattern_id, seen.value.place)
+  var pattern = access.pattern_to_change(db, tx, pattern_id)
+  seen.check_unchanged(
+    ShownLine { pattern_id, place, wordings: pattern.sheet.wordings(place) },
+    message: "This line has been corrected since you opened it. Check it, and post again.",
+  )
+  if pattern.sheet.corrections.size >= max_corrections {
+    fail calls.invalid("This pattern has no room for more corrections. Publish it afresh.")
+  }
+
+  wordings = proposal.wordings(pattern.sheet.grades.size) catch mistake {
+    fail calls.invalid(mistake.message)
+  }
+
+  correction = Correction { place, wordings, reason: proposal.reason.trim(), posted_at: tx.now }
+  if not pattern.sheet.correct(correction) {
+    fail calls.invalid("That wouldn't change the line in any size that you've ticked.")
+  }
+
+  db.patterns.put(pattern_id, pattern)
+}

@@ -1,0 +1,76 @@
+import calls { ExportCall }
+import server/scenarios { TestClient }
+import ./account { joined, signed_in }
+import ./drafts { designer }
+import ./main { play }
+import ./patterns { publish_hat }
+import ./people { invited }
+
+// The hat's sizes and lines.
+pub const small = 0
+pub const medium = 1
+pub const large = 2
+pub const rib = Place { block: 1, line: 0 }
+pub const knit = Place { block: 1, line: 1 }
+pub const crown = Place { block: 3, line: 0 }
+
+// The call that corrects one of the hat's lines as it reads now, and keeps its stitch counts.
+pub fn correcting(
+  reader: TestClient,
+  hat: Str,
+  place: Place,
+  sizes: [Int],
+  text: Str,
+) -> ExportCall<()> {
+  wordings = reader.send(Server.patterns.one(hat)).sheet.wordings(place)
+  stitches = if place == crown { "72 (80, 88)" } else { "80 (88, 96)" }
+  seen = Seen.of(ShownLine { pattern_id: hat, place, wordings })
+  Server.corrections.post(seen, Proposal { sizes, text, stitches, reason: "My slip." })
+}
+
+pub fn correct(author: TestClient, hat: Str, place: Place, sizes: [Int], text: Str) {
+  author.send(correcting(author, hat, place, sizes, text))
+}
+
+test "only its designer corrects a pattern, and only while she is one" with scenarios {
+  play(() => {
+    ((ina, ina_id), admin) = (invited("ina", :designer), signed_in("admin"))
+    hat = publish_hat(ina)
+    correct(ina, hat, rib, [small], "K1, p1 to end.")
+    admin.send(Server.people.set_role(ina_id, :knitter))
+    for other in [joined("ann"), designer("bo"), admin, copy ina] {
+      expect not other.send(Server.patterns.one(hat)).may_change
+      expect correct(other, hat, rib, [small], "Purl.") fails e
+        and e.message == "Only its designer can change this pattern."
+    }
+
+    expect ina.send(Server.patterns.one(hat)).sheet.corrections.size == 1
+  })
+}
+
+test "a correction that changes nothing, or can't be read, is refused" with scenarios {
+  play(() => {
+    ina = designer("ina")
+    hat = publish_hat(ina)
+    for place in [knit, Place { block: 9, line: -1 }] {
+      expect correct(ina, hat, place, [small, large], " Knit. ") fails e
+        and e.message == "That wouldn't change the line in any size that you've ticked."
+    }
+
+    expect correct(ina, hat, knit, [], "Purl.") fails e and e.message == "Tick at least one size."
+    expect correct(ina, hat, knit, [small], " ") fails e
+      and e.message.starts_with("Write an instruction")
+  })
+}
+
+test "a screen that's out of date can't correct over a newer correction" with scenarios {
+  play(() => {
+    ina = designer("ina")
+    hat = publish_hat(ina)
+    same_line = correcting(ina, hat, rib, [small, medium], "K3, p1 to end.")
+    other_line = correcting(ina, hat, knit, [medium], "Purl.")
+    correct(ina, hat, rib, [medium], "K1, p1 to end.")
+    expect ina.send(same_line) fails e and e.message.contains("corrected since you opened it")
+    ina.send(other_line)
+  })
+}
