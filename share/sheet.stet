@@ -18,6 +18,10 @@ pub data Sheet { grades: List<Grade>, corrections: List<Correction> = [] }
 pub fn Sheet.sizes(self) -> List<Int> { List.filled_by(@grades.size, size => size) }
 pub fn Sheet.size_names(self) -> List<Text> { @grades.map(grade => grade.name) }
 
+pub fn Sheet.line_name(self, place: Place) -> Text {
+  "{@grades[0].blocks[place.block].name}, line {place.line + 1}"
+}
+
 pub fn Correction.for_size(self, size: Int) -> Fix? {
   some(some(wording)) = @wordings.get(size) else return none
   Fix { place: @place, wording, reason: @reason, posted_at: @posted_at }

@@ -2,7 +2,7 @@ import server/access_test { Customer }
 import server/scenarios { anonymous }
 import server/two_worlds
 import ./account { joined, signed_in }
-import ./corrections { correct, rib, small }
+import ./corrections { correct, medium, rib, small }
 import ./main { play }
 import ./patterns { publish_hat }
 import ./people { invited }
@@ -49,7 +49,7 @@ fn set_up_users(name: Str) -> Customer {
   ((clerk, _), (leaver, leaver_id)) =
     (invited("clerk-{name}", :designer), invited("left-{name}", :designer))
   hat = publish_hat(admin)
-  correct(admin, hat, rib, [small], "K1, p1 to end.")
+  correct(admin, hat, rib, [small, medium], "K1, p1 to end.")
   Customer {
     people: [user],
     staff: [copy admin, copy clerk],  // They may see every user's data.

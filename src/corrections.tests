@@ -1,4 +1,5 @@
 import calls { ExportCall }
+import test_tabs { css }
 import server/scenarios { TestClient }
 import ./account { joined, signed_in }
 import ./drafts { designer }
@@ -72,5 +73,25 @@ test "a screen that's out of date can't correct over a newer correction" with sc
     correct(ina, hat, rib, [medium], "K1, p1 to end.")
     expect ina.send(same_line) fails e and e.message.contains("corrected since you opened it")
     ina.send(other_line)
+  })
+}
+
+test "the form shows what each size will be told, and the line then reads that way"
+    with scenarios, test_tabs {
+  play(() => {
+    ina = designer("ina")
+    tab = ina.open_tab("/patterns/{publish_hat(ina)}")
+    tab.click("Correct Crown, line 1 for S, M, L")
+    expect tab.value("Instruction") == "*K 8 (9, 10), k2tog* to end."
+    tab.click("Post correction")
+    expect tab.is_visible("That wouldn't change the line in any size that you've ticked.")
+
+    tab.type("Instruction", "*K 8 (9, 10), ssk* to end.")
+    tab.click("M")
+    expect tab.texts(css(".effects dd"))[1] == "No change, so won't be told"
+    expect tab.texts(css(".effects ins")) == ["ssk", "ssk"]
+    tab.click("Post correction")
+    expect tab.texts(css(".variant p"))[4..6]
+      == ["S, L: *K 8 (10), ssk* to end. [72 (88) sts]", "M: *K 9, k2tog* to end. [80 sts]"]
   })
 }

@@ -58,6 +58,17 @@ test "a draft is published once it can be read, and knitters then find it"
     tab.click("Patterns")
     expect tab.texts(css(".tile .badge")) == ["S", "M", "L"]
     tab.click("Hat")
+    expect tab.texts(css(".block .badge")) == ["Work 2 (3, 4) times", "Work 0 (0, 1) times"]
+    expect tab.texts(css(".variant p")) == [
+      "Cast on 80 (88, 96). [80 (88, 96) sts]",
+      "K2, p2 to end. [80 (88, 96) sts]",
+      "Knit. [80 (88, 96) sts]",
+      "L: Purl. [96 sts]",
+      "*K 8 (9, 10), k2tog* to end. [72 (80, 88) sts]",
+      "Draw up. [0 sts]",
+    ]
+    expect tab.count(css(".variant button")) == 0
+    tab.click("Row by row")
     tab.click("M")
     expect column(tab, 3) == "88 | 88 | 88 | 88 | 88 | 88 | 88 | 80 | 0"
   })

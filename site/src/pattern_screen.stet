@@ -1,18 +1,38 @@
 // A published pattern.
 import locale
+import widgets/tabs
 import ../../src/patterns { Published }
 import ./layout { Shell }
 import ./size_tabs { SizeTabs }
+import ./written_lines { WrittenLines }
 
-view PatternScreen(id: Text) at "/patterns/{id}" in Shell {
+table Part | label: Str {
+  written  | "As written"
+  rows     | "Row by row"
+}
+
+view PatternScreen(id: Text, edit show: Part = :written) at "/patterns/{id}" in Shell {
   live pattern = await Server.patterns.one(id)
 
   <title>{@pattern.details.title}</title>
   <About pattern={@pattern}/>
-  <section>
-    <h2>"Row by row"</h2>
-    <SizeTabs sheet={@pattern.sheet}/>
-  </section>
+  <div>
+    <tabs.Tabs
+      id="parts"
+      aria-label="Parts of the pattern"
+      items={Part.all}
+      selected={@show}
+      on.select={@show = value}
+    >
+      view label(part) { {part.label} }
+    </tabs.Tabs>
+    <tabs.Panel id="parts">
+      match @show {
+        :written => <WrittenLines pattern={@pattern}/>
+        :rows => <SizeTabs sheet={@pattern.sheet}/>
+      }
+    </tabs.Panel>
+  </div>
 }
 
 view About(pattern: Published) {

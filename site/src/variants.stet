@@ -1,0 +1,30 @@
+// Puts a line's sizes back together, as a printed pattern would have them.
+import ../../share/grading
+import ../../share/guide { Wording }
+import ../../share/sheet { Sheet }
+
+// The sizes that share a line's words. There's one, until a correction gives some sizes others.
+pub data Variant { sizes: List<Int>, text: Text, stitches: Text }
+
+pub fn variants_of(wordings: [Wording?]) -> List<Variant> {
+  var groups = List<List<(Int, Wording)>>()
+  for size, found in wordings {
+    wording = found else continue
+    at = groups.find_where(group => grading.differ_only_in_numbers(group[0].1.text, wording.text))
+    if at is some(index) {
+      groups[index].push((size, wording))
+    } else {
+      groups.push([(size, wording)])
+    }
+  }
+
+  groups.map(group => Variant {
+    sizes: group.map(((size, _)) => size),
+    text: grading.write(group.map(((_, wording)) => Text(wording.text))),
+    stitches: grading.write(group.map(((_, wording)) => "{wording.stitches}")),
+  })
+}
+
+pub fn name_sizes(sheet: Sheet, sizes: [Int]) -> Text {
+  sizes.map(size => sheet.grades[size].name).join(", ")
+}
