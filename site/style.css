@@ -22,6 +22,10 @@ h2 { font-size: 1.35rem }
 .badges { display: flex; flex-wrap: wrap; gap: .35rem }
 .excerpt { display: -webkit-box; overflow: hidden; -webkit-box-orient: vertical; -webkit-line-clamp: 3 }
 
+.correction { display: grid; gap: .6rem; padding: 1rem 1.15rem; border: 1px solid var(--border); border-inline-start: 4px solid var(--tone, var(--input)); border-radius: var(--radius); background: var(--card); overflow-wrap: anywhere }
+.reason { font-size: .9rem }
+.reason span { display: inline-block }
+
 .field-pairs { display: grid; grid-template-columns: repeat(auto-fit, minmax(min(100%, max(18rem, 40%)), 1fr)); gap: 1rem 1.5rem; align-items: start }
 
 .sign-in { width: 100%; max-width: 24rem; margin-inline: auto }

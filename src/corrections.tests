@@ -95,3 +95,18 @@ test "the form shows what each size will be told, and the line then reads that w
       == ["S, L: *K 8 (10), ssk* to end. [72 (88) sts]", "M: *K 9, k2tog* to end. [80 sts]"]
   })
 }
+
+test "the pattern's log has each correction's sizes and what it replaced"
+    with scenarios, test_tabs {
+  play(() => {
+    ina = designer("ina")
+    hat = publish_hat(ina)
+    correct(ina, hat, knit, [small, medium, large], "Purl.")
+    correct(ina, hat, knit, [large], "Slip.")
+    tab = joined("ann").open_tab("/patterns/{hat}?show=corrections")
+    expect tab.texts(css(".correction h3")) == ["Brim, line 2", "Brim, line 2"]
+    expect tab.texts(css(".correction .badge")) == ["Only L", "All sizes"]
+    expect tab.texts(css("del")) == ["Purl", "Knit"] and tab.texts(css("ins")) == ["Slip", "Purl"]
+    expect tab.texts(css(".reason"))[0] == "“My slip.” Posted Mar 1, 2027"
+  })
+}

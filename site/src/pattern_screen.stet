@@ -2,13 +2,15 @@
 import locale
 import widgets/tabs
 import ../../src/patterns { Published }
+import ./correction_log { CorrectionLog }
 import ./layout { Shell }
 import ./size_tabs { SizeTabs }
 import ./written_lines { WrittenLines }
 
-table Part | label: Str {
-  written  | "As written"
-  rows     | "Row by row"
+table Part    | label: Str {
+  written     | "As written"
+  rows        | "Row by row"
+  corrections | "Corrections"
 }
 
 view PatternScreen(id: Text, edit show: Part = :written) at "/patterns/{id}" in Shell {
@@ -29,6 +31,7 @@ view PatternScreen(id: Text, edit show: Part = :written) at "/patterns/{id}" in 
     <tabs.Panel id="parts">
       match @show {
         :written => <WrittenLines pattern={@pattern}/>
+        :corrections => <CorrectionLog sheet={@pattern.sheet}/>
         :rows => <SizeTabs sheet={@pattern.sheet}/>
       }
     </tabs.Panel>
