@@ -9,7 +9,9 @@
 }
 
 h1 { font-size: 2.1rem }
-h2 { font-size: 1.35rem }
+h2 { font-family: var(--font-heading); font-size: 1.45rem }
+p { margin: 0 }
+[role=tabpanel] { padding-top: 1rem }
 .brand { font-family: var(--font-heading); font-size: 1.4rem }
 
 /* A tile's link covers the whole of it. */
@@ -22,7 +24,14 @@ h2 { font-size: 1.35rem }
 .badges { display: flex; flex-wrap: wrap; gap: .35rem }
 .excerpt { display: -webkit-box; overflow: hidden; -webkit-box-orient: vertical; -webkit-line-clamp: 3 }
 
+.band { overflow: hidden; border-radius: .75rem }
+
 .correction { display: grid; gap: .6rem; padding: 1rem 1.15rem; border: 1px solid var(--border); border-inline-start: 4px solid var(--tone, var(--input)); border-radius: var(--radius); background: var(--card); overflow-wrap: anywhere }
+
+/* A change is to one line, so it needs neither a count of paragraphs nor their spacing. */
+.change > :first-child { display: none }
+.change :is(div, p) { margin: 0; padding: 0; border: 0 }
+
 .reason { font-size: .9rem }
 .reason span { display: inline-block }
 

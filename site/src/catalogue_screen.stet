@@ -1,6 +1,7 @@
 // The patterns that a knitter can choose from.
 import ../../src/patterns { Summary }
 import ./layout { Shell }
+import ./swatch { Swatch }
 
 view CatalogueScreen() at "/" in Shell {
   live listed = await Server.patterns.list()
@@ -20,6 +21,7 @@ view CatalogueScreen() at "/" in Shell {
 
 pub view PatternTile(pattern: Summary) {
   <li class="tile">
+    <Swatch colourway={pattern.details.colourway}/>
     <div>
       <h2><a href="/patterns/{pattern.id}">{pattern.details.title}</a></h2>
       <p class="muted">"By {pattern.designer}"</p>

@@ -5,6 +5,7 @@ import ../../src/patterns { Published }
 import ./correction_log { CorrectionLog }
 import ./layout { Shell }
 import ./size_tabs { SizeTabs }
+import ./swatch { Swatch }
 import ./written_lines { WrittenLines }
 
 table Part    | label: Str {
@@ -17,6 +18,7 @@ view PatternScreen(id: Text, edit show: Part = :written) at "/patterns/{id}" in 
   live pattern = await Server.patterns.one(id)
 
   <title>{@pattern.details.title}</title>
+  <div class="band"><Swatch colourway={@pattern.details.colourway} width={145}/></div>
   <About pattern={@pattern}/>
   <div>
     <tabs.Tabs

@@ -5,6 +5,7 @@ import ../../src/drafts
 import ../../src/patterns
 import ./catalogue_screen { PatternTile }
 import ./layout { Shell }
+import ./swatch { Swatch }
 
 view StudioScreen() at "/studio" in Shell {
   live unfinished = await Server.drafts.list()
@@ -41,6 +42,7 @@ view StudioScreen() at "/studio" in Shell {
     <ul class="tiles">
       for draft in @unfinished {
         <li class="tile">
+          <Swatch colourway={draft.details.colourway}/>
           <div>
             <h2><a href="/drafts/{draft.id}">{draft.details.title}</a></h2>
             <span class="badge"><Icon name={icons.lock}/>"Only you can see this"</span>
