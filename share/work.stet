@@ -2,7 +2,7 @@
 //
 // A row number alone can't say that. Two knitters at row 30 may have passed row 12 on different
 // sides of its correction, and only one of them has anything to undo.
-import ./guide { Edition, Fix, Guide, Row, Wording }
+import ./guide { Edition, Fix, Guide, Place, Row, Wording }
 
 // A finished row. If the knitter has been told that it's wrong and has chosen to leave it in,
 // `left_in` is the edition that they were looking at.
@@ -60,6 +60,33 @@ pub fn Work.rows_to_undo(self) -> Size {
   }
 
   0
+}
+
+// The first row of this line that's in this state.
+pub fn Work.first_pass(self, place: Place, state: RowState) -> Int? {
+  for index, row in @rows {
+    if row.place == place and @state(index) == state { return index }
+  }
+
+  none
+}
+
+// Whether there's such a fix, and no later one to the same line.
+pub fn Work.is_in_force(self, fix_index: Int) -> Bool {
+  @fixes.get(fix_index) is some(fix)
+    and @fixes[fix_index + 1..].all(later => later.place != fix.place)
+}
+
+// Records whether the knitter will live with the rows that this fix has shown to be wrong.
+pub fn Work.set_left_in(edit self, fix_index: Size, is_left_in: Bool) {
+  claim @knitted.size == old @knitted.size
+
+  place = @fixes[fix_index].place
+  for index in 0..@rows_done() {
+    if @rows[index].place == place and @state(index) is not :right {
+      @knitted[index].left_in = if is_left_in { fix_index + 1 } else { none }
+    }
+  }
 }
 
 // Knits forward from `edition`, or undoes rows, until `rows_done` of them are finished.
