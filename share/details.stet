@@ -1,5 +1,4 @@
-// What a pattern says about itself, apart from its rows. A form shows the message that follows each
-// `where`.
+// What people type about patterns and projects. A form shows the message that follows each `where`.
 pub type Title = Text
   where not it.is_blank() and it.char_count() <= 80, "Enter a title of up to 80 characters."
 
@@ -25,3 +24,8 @@ pub data Details {
 // A pattern as its designer types it. notation.stet reads its sizes and lines.
 pub data Manuscript { details: Details, sizes: Paragraph = "", lines: Text = "" }
   where lines.char_count() <= 60_000, "Keep the lines to 60,000 characters."
+
+pub type Label = Text where it.char_count() <= 60, "Keep the label to 60 characters."
+
+// What a knitter writes for themselves about a project.
+pub data Notes { label: Label = "", text: Paragraph = "" }

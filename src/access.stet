@@ -5,7 +5,7 @@ import server/backend { Staff, Tx, User }
 import server/private_rows
 import ../share/details { Manuscript }
 import ./roles { Role }
-import ./state { Pattern, State }
+import ./state { Pattern, Project, State }
 
 // ## Drafts
 
@@ -49,4 +49,22 @@ pub fn pattern_to_change(db: State, tx: Tx, id: Str) -> Pattern {
 
 fn is_its_designer(user_id: Str, rank: Int, published: Pattern) -> Bool {
   published.designer_id == user_id and rank >= Role.designer.rank()
+}
+
+// ## Projects
+
+pub fn project_ids(db: State, user: User) -> List<Text> {
+  db.projects.all().under(user.id).reversed().keys().map(key => key.1)
+}
+
+// No role lets anyone see another's project, or tell it from one that doesn't exist.
+pub fn project(db: State, user: User, id: Str) -> Project {
+  claim if succeeds { db.projects.row((user.id, id))?.owner == user.id }
+
+  reader = private_rows.read_as(user.id)
+  if db.projects.get((user.id, id)) is some(stored) and stored.read(reader) is some(found) {
+    return found
+  }
+
+  fail calls.not_found("That isn't one of your projects.")
 }

@@ -6,6 +6,8 @@ import ./corrections { correct, medium, rib, small }
 import ./main { play }
 import ./patterns { publish_hat }
 import ./people { invited }
+import ./projects { cast_on, moving }
+import ./drafts
 
 // This fails if a user can see or change what's another's, or use what's only for designers. It
 // finds each export by itself, so only what's meant to be shared is listed.
@@ -16,12 +18,42 @@ test "each route keeps users apart" with scenarios {
     :shared("/_calls/reset/*"),
     :shared("/_calls/patterns/list"),
     :shared("/_calls/patterns/one"),
+    :shared_input("POST /_calls/projects/start", "pattern_id"),
   ])
 }
 
-// The test above lets a `:shared` route send anything. This one plays a scene twice, changing only
-// a secret, and fails if any route then sends an outsider something different. Copy it for each
-// thing that your app hides, such as a private title or a bid.
+// The test above lets a `:shared` route send anything. These play a scene twice, changing only a
+// secret, and fail if any route then sends an outsider something different.
+test "nobody else can tell which pattern, size or row a knitter is on" with scenarios {
+  set_time_limit(5m)
+  two_worlds.run(play, worlds => {
+    (admin, ann, bo) = (signed_in("admin"), joined("ann"), joined("bo"))
+    (hat, other_hat) = (publish_hat(admin), publish_hat(admin))
+    _ = cast_on(bo, hat, small, 2)
+    _ = worlds.secretly_either(
+      owner: ann,
+      outsiders: [bo, admin, anonymous()],
+      () => ann.post_call(moving(ann, cast_on(ann, hat, small, 1), 6)),
+      () => ann.post_call(moving(ann, cast_on(ann, other_hat, medium, 0), 1)),
+    )
+    correct(admin, hat, rib, [small], "K1, p1 to end.")
+  })
+}
+
+test "nobody else can tell what a designer is drafting" with scenarios {
+  set_time_limit(5m)
+  two_worlds.run(play, worlds => {
+    ((ina, _), admin) = (invited("ina", :designer), signed_in("admin"))
+    _ = worlds.secretly_either(
+      owner: ina,
+      outsiders: [admin, anonymous()],
+      () => ina.post_call(Server.drafts.add("Hap")),
+      () => ina.post_call(Server.drafts.add("Kep")),
+    )
+    _ = publish_hat(admin)
+  })
+}
+
 test "only staff can tell what a member's email address is" with scenarios {
   set_time_limit(5m)
   two_worlds.run(play, worlds => {
@@ -50,6 +82,7 @@ fn set_up_users(name: Str) -> Customer {
     (invited("clerk-{name}", :designer), invited("left-{name}", :designer))
   hat = publish_hat(admin)
   correct(admin, hat, rib, [small, medium], "K1, p1 to end.")
+  _ = cast_on(user, hat, small, 3)
   Customer {
     people: [user],
     staff: [copy admin, copy clerk],  // They may see every user's data.

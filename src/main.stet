@@ -17,8 +17,9 @@ import ./people
 import ./routes
 import ./state { database }
 
-// Nothing else can look inside a private row, and each of these does so only for its owner.
-claim never uses private_rows.read_as except [access.draft]
+// Nothing else can look inside a private row. The first two do so only for its owner, and the rules
+// return nothing.
+claim never uses private_rows.read_as except [access.draft, access.project, state.State.rules]
 
 fn main() {
   system.private_file_modes()  // so that this machine's other users can't read what it saves

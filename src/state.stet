@@ -4,8 +4,9 @@ import server/members
 import server/private_rows { Private }
 import server/saved_state
 import server/store
-import ../share/details { Details, Manuscript }
+import ../share/details { Details, Manuscript, Notes }
 import ../share/sheet { Sheet }
+import ../share/work { Knitted }
 import ./roles { Role }
 
 // A form shows the message that follows each `where`.
@@ -16,6 +17,15 @@ pub data Draft { manuscript: Manuscript }
 
 pub data Pattern { designer_id: Text, details: Details, sheet: Sheet, published_at: Moment }
 
+// `moves` goes up at each change of row, so that a late request can't pass for a new one.
+pub data Project {
+  pattern_id: Text,
+  size: Size,
+  knitted: List<Knitted> = [],
+  moves: Int = 0,
+  notes: Notes = Notes {},
+}
+
 // The owner's id and then the row's, so that one person's rows are next to each other.
 pub type OwnedKey = (Text, Text)
 
@@ -24,6 +34,7 @@ pub type State {
   pub names: store.Table<Text, UserName> = store.Table(),
   pub patterns: store.Table<Text, Pattern> = store.Table(),  // by id
   pub drafts: store.Table<OwnedKey, Private<Draft>> = store.Table(),
+  pub projects: store.Table<OwnedKey, Private<Project>> = store.Table(),
 }
 
 pub State is store.Tables
@@ -50,7 +61,7 @@ pub State is saved_state.Stored {
   // nothing is saved. Each `proved require` has `stet prove` show that no mutation breaks its rule.
   fn rules(before: State, after: State, edit tx: saved_state.Tx) {
     // A new table won't compile until it's listed here. Give it a rule, or write `name: _`.
-    State { names, patterns, drafts } = after
+    State { names, patterns, drafts, projects } = after
 
     only_own_name = names.all_changes(before.names, (member_id, _, _) => member_id == tx.user_id)
     tx.guard_rule(
@@ -83,10 +94,29 @@ pub State is saved_state.Stored {
       drafts.all_changes(before.drafts, (key, _, row) => is_own(tx.user_id, key, row))
     kept_drafts = tx.keeps_rule("nobody else changes a draft", only_own_drafts)
     proved require kept_drafts
+
+    only_own_projects =
+      projects.all_changes(before.projects, (key, _, row) => is_own(tx.user_id, key, row))
+    kept_projects = tx.keeps_rule("nobody else changes a project", only_own_projects)
+    proved require kept_projects
+
+    projects_fit = projects.all_changes(before.projects, (_, _, row) => {
+      stored = row else return true
+      stored.read(private_rows.read_as(stored.owner)) is some(project) and after.fits(project)
+    })
+
+    kept_fit = tx.keeps_rule("a project is at a size and a row that its pattern has", projects_fit)
+    proved require kept_fit
   }
 }
 
 // `row` is none if it's being removed.
 fn is_own<T>(user_id: Str, key: OwnedKey, row: Private<T>?) -> Bool {
   key.0 == user_id and (row is none or row?.owner == user_id)
+}
+
+fn State.fits(self, project: Project) -> Bool {
+  @patterns.get(project.pattern_id) is some(pattern)
+    and project.size < pattern.sheet.grades.size
+    and project.knitted.size <= pattern.sheet.guide(project.size).row_count()
 }

@@ -17,11 +17,12 @@ fn inas_draft(title: Str) -> Private<Draft> {
   Private("ina", Draft { manuscript: Manuscript { details: Details { title } } })
 }
 
-// Ina has published a hat, and is writing some mitts.
+// Ina has published a hat, and is writing some mitts. Ann has started the hat.
 fn sample_state() -> State {
   var db = State {}
   db.patterns.insert("hat", hat_by("ina"))
   db.drafts.insert(("ina", "mitts"), inas_draft("Mitts"))
+  db.projects.insert(("ann", "1"), Private("ann", Project { pattern_id: "hat", size: 0 }))
   db
 }
 
@@ -73,4 +74,23 @@ test "published lines change only by a new correction" {
   expect not may_edit_sheet(hat => { hat.grades[0].blocks[1].repeats = 4 })
   expect not may_edit_sheet(hat => { hat.grades[0].blocks[1].lines[0] = says("Rib") })
   expect not is_allowed("ina", designer, db => db.patterns.remove("hat"))
+}
+
+test "nobody else changes a project" {
+  anns = Private("ann", Project { pattern_id: "hat", size: 1 })
+  expect is_allowed("ann", db => db.projects.put(("ann", "2"), anns))
+  expect not is_allowed("ina", admin, db => db.projects.put((each("ann", "ina"), "1"), anns))
+  expect not is_allowed("ina", admin, db => db.projects.remove(("ann", "1")))
+}
+
+test "a project is at a size and a row that its pattern has" {
+  (pattern_id, size, rows, fits) = each(
+    ("hat", 0, 8, true),
+    ("hat", 0, 9, false),
+    ("hat", 1, 9, true),
+    ("hat", 2, 0, false),
+    ("mitts", 0, 0, false),
+  )
+  project = Project { pattern_id, size, knitted: List.filled(rows, Knitted { edition: 0 }) }
+  expect is_allowed("ann", db => db.projects.put(("ann", "2"), Private("ann", project))) == fits
 }

@@ -1,0 +1,103 @@
+// A knitter's own projects: a pattern, a size, and the rows that they've finished.
+import calls { Seen }
+import server/backend { Tx, User }
+import server/private_rows { Private }
+import ../share/details { Details, Notes }
+import ../share/guide { Guide }
+import ../share/work { Knitted, Work }
+import ./access
+import ./state { Project, State }
+
+const max_projects = 100
+
+// Where a screen shows a project to be. A move from anywhere else is refused.
+pub data Position { id: Text, moves: Int }
+
+// The page works the board out from this, with the code in share/.
+pub data OpenProject {
+  position: Position,
+  pattern_id: Text,
+  details: Details,
+  size_name: Text,
+  notes: Notes,
+  guide: Guide,
+  knitted: List<Knitted>,
+}
+
+fn open(db: State, user: User, id: Str) -> OpenProject {
+  project = access.project(db, user, id)
+  pattern = access.pattern(db, project.pattern_id)
+  OpenProject {
+    position: Position { id, moves: project.moves },
+    pattern_id: project.pattern_id,
+    details: pattern.details,
+    size_name: pattern.sheet.grades[project.size].name,
+    notes: project.notes,
+    guide: pattern.sheet.guide(project.size),
+    knitted: project.knitted,
+  }
+}
+
+export query one(user: User, db: State, id: Text) -> OpenProject { open(db, user, id) }
+
+export mutation start(
+  user: User,
+  edit db: State,
+  edit tx: Tx,
+  pattern_id: Text,
+  size: Int,
+) -> Text {
+  pattern = access.pattern(db, pattern_id)
+  if not 0 <= size < pattern.sheet.grades.size {
+    fail calls.invalid("Choose one of this pattern's sizes.", field: "size")
+  }
+
+  if access.project_ids(db, user).size >= max_projects {
+    fail calls.invalid("You have {max_projects} projects. Remove one to start another.")
+  }
+
+  id = tx.new_id()
+  db.projects.insert((tx.user_id, id), Private(tx.user_id, Project { pattern_id, size }))
+  id
+}
+
+// Only the knitter knows which text any new rows were knitted from, so the page passes `edition`.
+export mutation move_to(
+  user: User,
+  edit db: State,
+  edit tx: Tx,
+  seen: Seen<Position>,
+  rows_done: Int,
+  edition: Int,
+) {
+  (project, found) = at_position(db, user, seen)
+  var work = found
+  if not 0 <= rows_done <= work.rows.size {
+    fail calls.invalid("Enter a row from 0 to {work.rows.size}.", field: "rows_done")
+  }
+
+  if not 0 <= edition <= work.latest_edition() {
+    fail calls.invalid("The pattern has never had that text. Reload the page, and try again.")
+  }
+
+  work.move_to(rows_done, edition)
+  put(edit db, tx, seen.value.id, Project {
+    ..project,
+    knitted: work.knitted,
+    moves: project.moves + 1,
+  })
+}
+
+fn at_position(db: State, user: User, seen: Seen<Position>) -> (Project, Work) {
+  project = access.project(db, user, seen.value.id)
+  seen.check_unchanged(
+    Position { id: seen.value.id, moves: project.moves },
+    message: "Your row was changed on another screen. Check it, and try again.",
+  )
+  guide = access.pattern(db, project.pattern_id).sheet.guide(project.size)
+  (project, Work(guide, project.knitted))
+}
+
+fn put(edit db: State, tx: Tx, id: Str, take project: Project) {
+  db.projects.put((tx.user_id, id), Private(tx.user_id, project))
+}
