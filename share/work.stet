@@ -71,6 +71,16 @@ pub fn Work.first_pass(self, place: Place, state: RowState) -> Int? {
   none
 }
 
+// The indexes of the fixes to any row that would be knitted on the way to `rows_done`.
+pub fn Work.fixes_before(self, rows_done: Int) -> List<Size> {
+  var found = List<Size>()
+  for index, fix in @fixes {
+    if @first_pass(fix.place, :ahead) is some(row) and row < rows_done { found.push(index) }
+  }
+
+  found
+}
+
 // Whether there's such a fix, and no later one to the same line.
 pub fn Work.is_in_force(self, fix_index: Int) -> Bool {
   @fixes.get(fix_index) is some(fix)

@@ -3,7 +3,7 @@ import calls { Seen }
 import server/backend { Tx, User }
 import server/private_rows { Private }
 import ../share/details { Details, Notes }
-import ../share/guide { Guide }
+import ../share/guide { Edition, Guide }
 import ../share/work { Knitted, Work }
 import ./access
 import ./state { Project, State }
@@ -22,6 +22,7 @@ pub data OpenProject {
   notes: Notes,
   guide: Guide,
   knitted: List<Knitted>,
+  reached_in: Edition,
 }
 
 fn open(db: State, user: User, id: Str) -> OpenProject {
@@ -35,6 +36,7 @@ fn open(db: State, user: User, id: Str) -> OpenProject {
     notes: project.notes,
     guide: pattern.sheet.guide(project.size),
     knitted: project.knitted,
+    reached_in: project.reached_in,
   }
 }
 
@@ -57,7 +59,8 @@ export mutation start(
   }
 
   id = tx.new_id()
-  db.projects.insert((tx.user_id, id), Private(tx.user_id, Project { pattern_id, size }))
+  reached_in = pattern.sheet.guide(size).fixes.size
+  put(edit db, tx, id, Project { pattern_id, size, reached_in })
   id
 }
 
@@ -85,6 +88,7 @@ export mutation move_to(
     ..project,
     knitted: work.knitted,
     moves: project.moves + 1,
+    reached_in: work.latest_edition(),
   })
 }
 

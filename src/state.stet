@@ -5,6 +5,7 @@ import server/private_rows { Private }
 import server/saved_state
 import server/store
 import ../share/details { Details, Manuscript, Notes }
+import ../share/guide { Edition }
 import ../share/sheet { Sheet }
 import ../share/work { Knitted }
 import ./roles { Role }
@@ -23,6 +24,7 @@ pub data Project {
   size: Size,
   knitted: List<Knitted> = [],
   moves: Int = 0,
+  reached_in: Edition = 0,  // The latest edition when the knitter came to their next row.
   notes: Notes = Notes {},
 }
 

@@ -8,6 +8,7 @@ import ./catalogue_screen
 import ./draft_screen
 import ./pattern_screen
 import ./people_screen
+import ./project_screen
 import ./reset_screens
 import ./sign_in { SignInForm }
 import ./studio_screen

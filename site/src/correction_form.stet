@@ -16,7 +16,9 @@ pub view CorrectionForm(pattern: Published, place: Place, start: Variant, on.clo
   live sheet = pattern.sheet
   live decision =
     calls.deciding_on(ShownLine { pattern_id: pattern.id, place, wordings: @sheet.wordings(place) })
-  var draft = Draft.of(Proposal { sizes: start.sizes, text: start.text, stitches: start.stitches })
+  var draft = Draft<Proposal>.blank().preset((edit new) => {
+    new.set(Proposal { sizes: start.sizes, text: start.text, stitches: start.stitches })
+  })
 
   <dialog.Dialog class="roomy" aria-label="Correct a line" on.close={on.close()}>
     <form

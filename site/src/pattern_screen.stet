@@ -1,7 +1,9 @@
 // A published pattern.
 import locale
+import router
 import widgets/tabs
 import ../../src/patterns { Published }
+import ../../src/projects
 import ./correction_log { CorrectionLog }
 import ./layout { Shell }
 import ./size_tabs { SizeTabs }
@@ -19,7 +21,10 @@ view PatternScreen(id: Text, edit show: Part = :written) at "/patterns/{id}" in 
 
   <title>{@pattern.details.title}</title>
   <div class="band"><Swatch colourway={@pattern.details.colourway} width={145}/></div>
-  <About pattern={@pattern}/>
+  <div class="introduction">
+    <About pattern={@pattern}/>
+    <CastOnForm pattern={@pattern}/>
+  </div>
   <div>
     <tabs.Tabs
       id="parts"
@@ -49,4 +54,32 @@ view About(pattern: Published) {
     <p>{pattern.details.description}</p>
     <p class="muted">{pattern.details.materials}</p>
   </div>
+}
+
+view CastOnForm(pattern: Published) {
+  <form
+    class="card"
+    on.submit={
+      id = await Server.projects.start(pattern.id, form)
+      router.push("/projects/{id}")
+    }
+  >
+    <div>
+      <label>
+        "Your size"
+        <select name="size" required>
+          <option value="">"Choose a size"</option>
+          for size, grade in pattern.sheet.grades key size {
+            <option value="{size}">
+              "{grade.name} ({pattern.sheet.guide(size).row_count().with_noun("row", "rows")})"
+            </option>
+          }
+        </select>
+      </label>
+    </div>
+    <button class="primary">"Cast on"</button>
+    <small class="muted">
+      "Already under way? You can set your row next. Nobody else sees it."
+    </small>
+  </form>
 }

@@ -5,7 +5,7 @@
 .madder { --deep: #591c1c; --mid: #a0382c; --pale: #eab897; --accent: #f0c24b }
 .moss { --deep: #23382a; --mid: #4f6f42; --pale: #c3cf9c; --accent: #eda145 }
 
-.swatch { display: block; width: 100%; height: 7.5rem; background: color-mix(in srgb, var(--deep) 75%, black) }
+.swatch { display: block; width: 100%; height: var(--swatch-height, 7.5rem); background: color-mix(in srgb, var(--deep) 75%, black) }
 .ground { fill: var(--deep) }
 .motif { fill: var(--pale) }
 :is(.edge, .inner, .middle) .ground { fill: var(--mid) }

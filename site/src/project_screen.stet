@@ -1,0 +1,26 @@
+// One project: the row to knit next, and the corrections for its size.
+import ../../share/work { Work }
+import ../../src/projects
+import ./counter { Counter }
+import ./layout { Shell }
+import ./swatch { Swatch }
+
+view ProjectScreen(id: Text) at "/projects/{id}" in Shell {
+  live project = await Server.projects.one(id)
+  live work = Work(@project.guide, @project.knitted)
+
+  <title>{@project.details.title}</title>
+  <header>
+    <div class="band wide-only"><Swatch colourway={@project.details.colourway} width={49}/></div>
+    <hgroup>
+      <h1>{@project.details.title}</h1>
+      <p>
+        "Size {@project.size_name} · "
+        <a href="/patterns/{@project.pattern_id}">"See the pattern"</a>
+      </p>
+    </hgroup>
+  </header>
+  <div class="workbench">
+    <div class="stack"><Counter project={@project} work={@work}/></div>
+  </div>
+}
