@@ -1,5 +1,6 @@
+import calls { Seen }
 import server/access_test { Customer }
-import server/scenarios { anonymous }
+import server/scenarios { TestClient, anonymous }
 import server/two_worlds
 import ./account { joined, signed_in }
 import ./corrections { correct, medium, rib, small }
@@ -37,6 +38,7 @@ test "nobody else can tell which pattern, size or row a knitter is on" with scen
       () => ann.post_call(moving(ann, cast_on(ann, other_hat, medium, 0), 1)),
     )
     correct(admin, hat, rib, [small], "K1, p1 to end.")
+    for outsider in [bo, admin] { leave_in(outsider, cast_on(outsider, hat, small, 3)) }
   })
 }
 
@@ -82,7 +84,7 @@ fn set_up_users(name: Str) -> Customer {
     (invited("clerk-{name}", :designer), invited("left-{name}", :designer))
   hat = publish_hat(admin)
   correct(admin, hat, rib, [small, medium], "K1, p1 to end.")
-  _ = cast_on(user, hat, small, 3)
+  leave_in(user, cast_on(user, hat, small, 3))
   Customer {
     people: [user],
     staff: [copy admin, copy clerk],  // They may see every user's data.
@@ -90,4 +92,9 @@ fn set_up_users(name: Str) -> Customer {
     refused: [(signed_out, "/_calls/account/my_name"), (clerk, only_for_admins)],
     leavers: [(leaver, admin.new_call(Server.people.set_disabled(leaver_id, true)))],
   }
+}
+
+fn leave_in(knitter: TestClient, project: Str) {
+  position = knitter.send(Server.projects.one(project)).position
+  knitter.send(Server.projects.set_left_in(Seen.of(position), 0, true))
 }

@@ -92,6 +92,25 @@ export mutation move_to(
   })
 }
 
+// A knitter may prefer a small error to undoing many rows, and may change their mind.
+export mutation set_left_in(
+  user: User,
+  edit db: State,
+  edit tx: Tx,
+  seen: Seen<Position>,
+  fix_index: Size,
+  is_left_in: Bool,
+) {
+  (project, found) = at_position(db, user, seen)
+  var work = found
+  if not work.is_in_force(fix_index) {
+    fail calls.invalid("That line has been corrected again. Read the new correction first.")
+  }
+
+  work.set_left_in(fix_index, is_left_in)
+  put(edit db, tx, seen.value.id, Project { ..project, knitted: work.knitted })
+}
+
 fn at_position(db: State, user: User, seen: Seen<Position>) -> (Project, Work) {
   project = access.project(db, user, seen.value.id)
   seen.check_unchanged(

@@ -3,7 +3,7 @@ import test_tabs { BrowserTab, css }
 import server/scenarios { TestClient, anonymous, wait }
 import ../share/guide { Place }
 import ./account { joined, signed_in }
-import ./corrections { correct, crown, large, medium, rib, small }
+import ./corrections { correct, crown, knit, large, medium, rib, small }
 import ./drafts { designer }
 import ./main { play }
 import ./patterns { publish_hat }
@@ -74,6 +74,7 @@ test "nobody else can read or change a project, whatever their role" with scenar
     expect anonymous().send(Server.projects.one(scene.project)) fails e and e.kind is :signed_out
     for other in [joined("bo"), scene.ina, signed_in("admin")] {
       expect other.send(Server.projects.one(scene.project)) fails e and e.kind is :not_found
+      expect other.send(Server.projects.set_left_in(seen, 0, true)) fails e and e.kind is :not_found
       expect other.send(Server.projects.move_to(seen, 0, 0)) fails e and e.kind is :not_found
     }
   })
@@ -155,5 +156,86 @@ test "someone who jumps over corrected rows has to say which text they knitted"
     tab.click(tab.texts(css("fieldset label")).filter(label => label.contains(choice))[0])
     tab.click("Save my row")
     expect scene.shown().knitted.size == 8 and scene.rows_to_undo() == to_undo
+  })
+}
+
+// ## The board
+
+fn cards(tab: BrowserTab, group: Str) -> Text {
+  tab.texts(css("#{group} h3, #{group} .badge")).join(" | ")
+}
+
+fn verdict(tab: BrowserTab) -> Text { tab.texts(css(".verdict h2")).join("") }
+
+test "each knitter sees just their size's corrections, with their own rows and counts"
+    with scenarios, test_tabs {
+  play(() => {
+    scene = ann_has_knitted(5)
+    (bo, cy) = (joined("bo"), joined("cy"))
+    bo_tab = bo.open_tab("/projects/{cast_on(bo, scene.hat, large, 11)}")
+    cy_tab = cy.open_tab("/projects/{cast_on(cy, scene.hat, small, 7)}")
+    tab = scene.open()
+    correct(scene.ina, scene.hat, crown, [medium, large], "*K 8 (9, 10), ssk* to end.")
+    correct(scene.ina, scene.hat, knit, [medium, large], "Purl.")
+    wait(2s)
+
+    expect verdict(tab) == "Undo 3 rows"
+    expect tab.is_visible(
+      "Row 3 is the first that you knitted from the wrong text. Take out rows 3 to 5."
+    )
+    expect cards(tab, "passed") == "Rows 3, 5 and 7 | 3 rows to undo"
+    expect cards(tab, "ahead") == "Row 8 | Next at row 8"
+    expect tab.texts(css(".now")) == ["Purl. [88 sts]", "*K 9, ssk* to end. [80 sts]"]
+    expect tab.texts(css("del")) == ["Knit", "k2tog"]
+    expect tab.is_visible(
+      "You knitted row 3 from the earlier text. This line comes again at row 7."
+    )
+
+    expect verdict(bo_tab) == "Undo 9 rows" and cards(bo_tab, "ahead") == ""
+    expect cards(bo_tab, "passed") == "Rows 3, 5, 7 and 9 | 9 rows to undo | Row 11 | 1 row to undo"
+    expect verdict(cy_tab) == "" and cy_tab.is_visible("No corrections for size S")
+  })
+}
+
+test "undoing the rows and knitting them again clears a correction" with scenarios, test_tabs {
+  play(() => {
+    scene = ann_has_knitted(5)
+    scene.correct(rib, "K1, p1 to end.")
+    tab = scene.open()
+    tab.click(css(".verdict button", text: "I've undone 4 rows"))
+    tab.click("Move my counter back")
+    expect counter(tab).starts_with("Row 2 of 9 | Brim, 1 of 3 | K1, p1 to end.")
+    expect verdict(tab) == "" and cards(tab, "ahead") == "Rows 2, 4 and 6 | This row"
+    for row in 2..=6 { tab.click("Row {row} done") }
+    expect verdict(tab) == "" and cards(tab, "passed") == "Rows 2, 4 and 6 | Knitted as corrected"
+  })
+}
+
+test "a knitter leaves one error in, puts another right, and thinks again"
+    with scenarios, test_tabs {
+  play(() => {
+    scene = ann_has_knitted(9)
+    scene.correct(rib, "K1, p1 to end.")
+    scene.correct(crown, "*K 9, ssk* to end.")
+    tab = scene.open()
+    expect verdict(tab) == "Undo 8 rows"
+    tab.click(css("h2 + .correction button", text: "Leave it in"))
+    expect verdict(tab) == "Undo 2 rows"
+    tab.click(css(".correction button", text: "I've undone 2 rows"))
+    tab.click("Move my counter back")
+    expect verdict(tab) == "" and cards(tab, "passed") == "Rows 2, 4 and 6 | Left in, 6 rows back"
+    tab.click("Count it again")
+    expect verdict(tab) == "Undo 6 rows"
+  })
+}
+
+test "leaving a correction in can't wave away a newer one that hasn't been read" with scenarios {
+  play(() => {
+    scene = ann_has_knitted(5)
+    scene.correct(rib, "K1, p1 to end.")
+    scene.correct(rib, "K3, p1 to end.")
+    leaving = Server.projects.set_left_in(Seen.of(scene.shown().position), 0, true)
+    expect scene.ann.send(leaving) fails e and e.message.contains("corrected again")
+    expect scene.rows_to_undo() == 4
   })
 }

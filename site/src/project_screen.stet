@@ -1,6 +1,8 @@
 // One project: the row to knit next, and the corrections for its size.
+import ../../share/board
 import ../../share/work { Work }
 import ../../src/projects
+import ./board_view { Board, Verdict }
 import ./counter { Counter }
 import ./layout { Shell }
 import ./swatch { Swatch }
@@ -8,6 +10,7 @@ import ./swatch { Swatch }
 view ProjectScreen(id: Text) at "/projects/{id}" in Shell {
   live project = await Server.projects.one(id)
   live work = Work(@project.guide, @project.knitted)
+  live notices = board.notices(@work)
 
   <title>{@project.details.title}</title>
   <header>
@@ -20,7 +23,9 @@ view ProjectScreen(id: Text) at "/projects/{id}" in Shell {
       </p>
     </hgroup>
   </header>
+  <Verdict position={@project.position} work={@work}/>
   <div class="workbench">
     <div class="stack"><Counter project={@project} work={@work}/></div>
+    <Board project={@project} work={@work} notices={@notices}/>
   </div>
 }
