@@ -35,6 +35,14 @@ p { margin: 0 }
 .reason { font-size: .9rem }
 .reason span { display: inline-block }
 
+.rows-table tr:has(.up-next) { --row-background: var(--selected); font-weight: 600 }
+
+/* On a phone the block's name makes way for the instruction. */
+@media (max-width: 40rem) {
+  .rows-table tr > :nth-child(4) { display: none }
+  .rows-table tr > * { padding-inline: .4rem }
+}
+
 .field-pairs { display: grid; grid-template-columns: repeat(auto-fit, minmax(min(100%, max(18rem, 40%)), 1fr)); gap: 1rem 1.5rem; align-items: start }
 
 .sign-in { width: 100%; max-width: 24rem; margin-inline: auto }

@@ -1,12 +1,13 @@
 import calls { ExportCall }
 import test_tabs { BrowserTab, css }
 import server/scenarios { TestClient, anonymous, wait }
+import ../share/details { Manuscript }
 import ../share/guide { Place }
 import ./account { joined, signed_in }
 import ./corrections { correct, crown, knit, large, medium, rib, small }
-import ./drafts { designer }
+import ./drafts { column, designer }
 import ./main { play }
-import ./patterns { publish_hat }
+import ./patterns { publish, publish_hat }
 
 // Ina has published the hat, and Ann is knitting it in size M.
 pub data Scene { ina: TestClient, ann: TestClient, hat: Text, project: Text }
@@ -237,5 +238,43 @@ test "leaving a correction in can't wave away a newer one that hasn't been read"
     leaving = Server.projects.set_left_in(Seen.of(scene.shown().position), 0, true)
     expect scene.ann.send(leaving) fails e and e.message.contains("corrected again")
     expect scene.rows_to_undo() == 4
+  })
+}
+
+test "the strip and the table mark every corrected pass, and the rows to undo"
+    with scenarios, test_tabs {
+  play(() => {
+    scene = ann_has_knitted(6)
+    scene.correct(knit, "Purl.")
+    tab = scene.open()
+    expect tab.texts(css("figcaption span"))
+      == ["2 to keep", "4 to undo", "3 to go", "Corrected row"]
+    expect tab.attribute(css("rect.ahead"), "width") == "9"
+    expect tab.attribute(css("rect.kept"), "width") == "2"
+    expect tab.attribute(css("rect.undo"), "x") == "2"
+      and tab.attribute(css("rect.undo"), "width") == "4"
+    expect tab.attribute(css("path.pins"), "d") == "M2.5 0v6M4.5 0v6M6.5 0v6"
+    expect column(tab, 2)
+      == "Cast on 88. | "
+        + "K2, p2 to end. | Purl. Corrected | ".repeat(3)
+        + "*K 9, k2tog* to end. | Draw up."
+    expect column(tab, 5).starts_with("Done | Done | Wrong | To undo | Wrong | To undo | Up next")
+  })
+}
+
+test "the table turns its page as the knitter does" with scenarios, test_tabs {
+  play(() => {
+    lines = "# Body [60 times]\nKnit. [40 sts]"
+    scarf = publish(designer("ina"), Manuscript {
+      details: Details { title: "Scarf" },
+      sizes: "Long",
+      lines,
+    })
+
+    ann = joined("ann")
+    tab = ann.open_tab("/projects/{cast_on(ann, scarf, 0, 49)}")
+    expect column(tab, 1).starts_with("26 | 27")
+    tab.click("Row 50 done")
+    expect column(tab, 1).starts_with("51 | 52")
   })
 }

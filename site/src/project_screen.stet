@@ -5,6 +5,8 @@ import ../../src/projects
 import ./board_view { Board, Verdict }
 import ./counter { Counter }
 import ./layout { Shell }
+import ./rows_table { RowsTable }
+import ./strip { StripWithKey }
 import ./swatch { Swatch }
 
 view ProjectScreen(id: Text) at "/projects/{id}" in Shell {
@@ -25,7 +27,14 @@ view ProjectScreen(id: Text) at "/projects/{id}" in Shell {
   </header>
   <Verdict position={@project.position} work={@work}/>
   <div class="workbench">
-    <div class="stack"><Counter project={@project} work={@work}/></div>
+    <div class="stack">
+      <Counter project={@project} work={@work}/>
+      <StripWithKey work={@work} pins={@notices.flat_map(notice => notice.rows)}/>
+    </div>
     <Board project={@project} work={@work} notices={@notices}/>
   </div>
+  <section>
+    <h2>"Every row in your size"</h2>
+    <RowsTable guide={@project.guide} knitted={@project.knitted}/>
+  </section>
 }
