@@ -21,7 +21,7 @@ p { margin: 0 }
 .tile > div { display: grid; gap: .4rem; justify-items: start; padding: 1rem 1.15rem 1.15rem; overflow-wrap: anywhere }
 .tile h2 a { color: inherit; text-decoration: none }
 .tile h2 a::after { content: ""; position: absolute; inset: 0 }
-.badges { display: flex; flex-wrap: wrap; gap: .35rem }
+.badges { display: flex; flex-wrap: wrap; gap: .35rem; margin-top: .35rem }
 .excerpt { display: -webkit-box; overflow: hidden; -webkit-box-orient: vertical; -webkit-line-clamp: 3 }
 
 .band { overflow: hidden; border-radius: .75rem }

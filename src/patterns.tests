@@ -27,6 +27,7 @@ test "a newcomer finds no patterns, and a sign-out clears every tab" with scenar
   play(() => {
     tab = open_tab("/")
     join_by_form(tab, "ann")
+    tab.click("Choose a pattern")
     expect tab.is_visible("No patterns have been published yet.")
     other = open_tab("/")
     other.click("Account menu")

@@ -1,8 +1,9 @@
 // A knitter's own projects: a pattern, a size, and the rows that they've finished.
-import calls { Seen }
+import calls { Edit, Seen }
 import server/backend { Tx, User }
 import server/private_rows { Private }
-import ../share/details { Details, Notes }
+import ../share/board
+import ../share/details { Colourway, Details, Notes }
 import ../share/guide { Edition, Guide }
 import ../share/work { Knitted, Work }
 import ./access
@@ -42,6 +43,37 @@ fn open(db: State, user: User, id: Str) -> OpenProject {
 
 export query one(user: User, db: State, id: Text) -> OpenProject { open(db, user, id) }
 
+pub data ListedProject {
+  key id: Text,
+  title: Text,
+  colourway: Colourway,
+  label: Text,
+  size_name: Text,
+  row_count: Int,
+  rows_done: Int,
+  rows_to_undo: Int,
+  corrections_ahead: Int,
+}
+
+fn listed(project: OpenProject) -> ListedProject {
+  work = Work(project.guide, project.knitted)
+  ListedProject {
+    id: project.position.id,
+    title: project.details.title,
+    colourway: project.details.colourway,
+    label: project.notes.label,
+    size_name: project.size_name,
+    row_count: work.rows.size,
+    rows_done: work.rows_done(),
+    rows_to_undo: work.rows_to_undo(),
+    corrections_ahead: board.notices(work).count(notice => notice.standing is :ahead),
+  }
+}
+
+export query list(user: User, db: State) -> List<ListedProject> {
+  access.project_ids(db, user).map(id => listed(open(db, user, id)))
+}
+
 export mutation start(
   user: User,
   edit db: State,
@@ -73,8 +105,8 @@ export mutation move_to(
   rows_done: Int,
   edition: Int,
 ) {
-  (project, found) = at_position(db, user, seen)
-  var work = found
+  project = at_position(db, user, seen)
+  var work = work_on(db, project)
   if not 0 <= rows_done <= work.rows.size {
     fail calls.invalid("Enter a row from 0 to {work.rows.size}.", field: "rows_done")
   }
@@ -101,8 +133,8 @@ export mutation set_left_in(
   fix_index: Size,
   is_left_in: Bool,
 ) {
-  (project, found) = at_position(db, user, seen)
-  var work = found
+  project = at_position(db, user, seen)
+  var work = work_on(db, project)
   if not work.is_in_force(fix_index) {
     fail calls.invalid("That line has been corrected again. Read the new correction first.")
   }
@@ -111,14 +143,35 @@ export mutation set_left_in(
   put(edit db, tx, seen.value.id, Project { ..project, knitted: work.knitted })
 }
 
-fn at_position(db: State, user: User, seen: Seen<Position>) -> (Project, Work) {
+export mutation save_notes(
+  user: User,
+  edit db: State,
+  edit tx: Tx,
+  id: Text,
+  change: Edit<Notes>,
+) -> Notes {
+  project = access.project(db, user, id)
+  notes = change.over(project.notes)
+  put(edit db, tx, id, Project { ..project, notes })
+  notes
+}
+
+export mutation remove(user: User, edit db: State, edit tx: Tx, seen: Seen<Position>) {
+  _ = at_position(db, user, seen)
+  db.projects.remove((tx.user_id, seen.value.id))
+}
+
+fn at_position(db: State, user: User, seen: Seen<Position>) -> Project {
   project = access.project(db, user, seen.value.id)
   seen.check_unchanged(
     Position { id: seen.value.id, moves: project.moves },
     message: "Your row was changed on another screen. Check it, and try again.",
   )
-  guide = access.pattern(db, project.pattern_id).sheet.guide(project.size)
-  (project, Work(guide, project.knitted))
+  project
+}
+
+fn work_on(db: State, project: Project) -> Work {
+  Work(access.pattern(db, project.pattern_id).sheet.guide(project.size), project.knitted)
 }
 
 fn put(edit db: State, tx: Tx, id: Str, take project: Project) {

@@ -76,6 +76,10 @@ test "nobody else can read or change a project, whatever their role" with scenar
     for other in [joined("bo"), scene.ina, signed_in("admin")] {
       expect other.send(Server.projects.one(scene.project)) fails e and e.kind is :not_found
       expect other.send(Server.projects.set_left_in(seen, 0, true)) fails e and e.kind is :not_found
+      expect other.send(Server.projects.list()).is_empty()
+      expect other.send(Server.projects.remove(seen)) fails e and e.kind is :not_found
+      noting = Server.projects.save_notes(scene.project, Edit.of(Notes {}, Notes { label: "Mine" }))
+      expect other.send(noting) fails e and e.kind is :not_found
       expect other.send(Server.projects.move_to(seen, 0, 0)) fails e and e.kind is :not_found
     }
   })
@@ -276,5 +280,49 @@ test "the table turns its page as the knitter does" with scenarios, test_tabs {
     expect column(tab, 1).starts_with("26 | 27")
     tab.click("Row 50 done")
     expect column(tab, 1).starts_with("51 | 52")
+  })
+}
+
+// ## The list of projects
+
+test "each project has its own figures, and one with rows to undo comes first"
+    with scenarios, test_tabs {
+  play(() => {
+    scene = ann_has_knitted(5)
+    for (size, rows_done) in [(large, 1), (small, 2), (small, 7)] {
+      _ = cast_on(scene.ann, scene.hat, size, rows_done)
+    }
+
+    correct(scene.ina, scene.hat, rib, [medium, large], "K1, p1 to end.")
+    correct(scene.ina, scene.hat, crown, [medium, large], "Decrease.")
+    tab = scene.ann.open_tab("/")
+    expect tab.texts(css(".tile .muted, .tile .badge")) == [
+      "Size M · 5 of 9 rows", "4 rows to undo", "1 correction ahead",
+      "Size S · 2 of 7 rows", "All clear",
+      "Size L · 1 of 12 rows", "2 corrections ahead",
+      "Size S · 7 of 7 rows", "Finished",
+    ]
+    expect tab.attribute(css(".tile:first-child .strip"), "aria-label")
+      == "5 of 9 rows knitted, 4 to undo"
+  })
+}
+
+test "a knitter labels a project, and later removes it" with scenarios, test_tabs {
+  play(() => {
+    tab = ann_has_knitted(5).open()
+    tab.click("Project menu")
+    tab.click("Label and notes")
+    tab.type("Label", "For Magnie")
+    tab.type("Yarn, needles and changes of your own", "3 mm needles")
+    tab.click("Save notes")
+    expect tab.is_visible("3 mm needles")
+    tab.click("Your knitting")
+    expect tab.is_visible("For Magnie · Size M · 5 of 9 rows")
+
+    tab.click("Hat")
+    tab.click("Project menu")
+    tab.click("Remove this project")
+    tab.click("Remove it")
+    expect tab.is_visible("Nothing on your needles yet")
   })
 }

@@ -6,6 +6,7 @@ import ./layout { Layout }
 import ./account_screen
 import ./catalogue_screen
 import ./draft_screen
+import ./knitting_screen
 import ./pattern_screen
 import ./people_screen
 import ./project_screen

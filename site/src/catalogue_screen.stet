@@ -3,7 +3,7 @@ import ../../src/patterns { Summary }
 import ./layout { Shell }
 import ./swatch { Swatch }
 
-view CatalogueScreen() at "/" in Shell {
+view CatalogueScreen() at "/patterns" in Shell {
   live listed = await Server.patterns.list()
 
   <title>"Patterns"</title>

@@ -35,7 +35,10 @@ pub view Shell(children: view()) in Layout {
     <header>
       <a class="brand" href="/"><Icon name={icons.volleyball}/>"Makkin"</a>
       <nav>
-        <a href="/" aria-current={if is_in([""]) { "page" }}>
+        <a href="/" aria-current={if is_in(["", "projects"]) { "page" }}>
+          <Icon name={icons.shopping_basket}/>"Your knitting"
+        </a>
+        <a href="/patterns" aria-current={if is_in(["patterns"]) { "page" }}>
           <Icon name={icons.book_open}/>"Patterns"
         </a>
         if @is_designer {
