@@ -10,7 +10,7 @@
 
 h1 { font-size: 2.1rem }
 h2 { font-family: var(--font-heading); font-size: 1.45rem }
-p { margin: 0 }
+p, :is(.tile, .correction, .verdict, .counter) :is(h2, h3) { margin: 0 }
 [role=tabpanel] { padding-top: 1rem }
 .brand { font-family: var(--font-heading); font-size: 1.4rem }
 
@@ -30,11 +30,12 @@ p { margin: 0 }
 
 /* A change is to one line, so it needs neither a count of paragraphs nor their spacing. */
 .change > :first-child { display: none }
-.change :is(div, p) { margin: 0; padding: 0; border: 0 }
+.change, .change :is(div, p) { margin: 0; padding: 0; border: 0; background: none }
 
 .reason { font-size: .9rem }
 .reason span { display: inline-block }
 
+.rows-table td .badge { margin-inline: 0 }
 .rows-table tr:has(.up-next) { --row-background: var(--selected); font-weight: 600 }
 
 /* On a phone the block's name makes way for the instruction. */

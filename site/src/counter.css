@@ -1,7 +1,7 @@
 .counter { padding: 1.5rem }
 .next-row { --gap: .75rem }
 h2 { font-size: 2.4rem; line-height: 1.1 }
-h2 small { font-size: 1.2rem; font-weight: 400 }
+h2 small { display: inline; font-size: 1.2rem; font-weight: 400 }
 
 /* The room for two lines keeps the button from moving at most rows. */
 .instruction { min-height: 2lh; font-size: 1.5rem; line-height: 1.35; overflow-wrap: anywhere }

@@ -10,6 +10,7 @@ data ListedRow {
   stitches: Int,
   block: Text,
   is_corrected: Bool,
+  is_to_undo: Bool,
   progress: Text,
 }
 
@@ -44,7 +45,10 @@ pub view RowsTable(guide: Guide, knitted: [Knitted]? = none) {
             "{row.text} "
             if row.is_corrected { <span class="badge warning">"Corrected"</span> }
           }
-          "progress" => <span class.up-next={row.number == @work.rows_done() + 1}>
+          "progress" => <span
+            class.danger={row.is_to_undo}
+            class.up-next={row.number == @work.rows_done() + 1}
+          >
             {row.progress}
           </span>
           else => "{@table.cell_text(row, field)}"
@@ -75,6 +79,7 @@ fn list_rows(guide: Guide, work: Work) -> List<ListedRow> {
       stitches: wording.stitches,
       block: block_and_pass(guide, row),
       is_corrected: work.fixes.any(fix => fix.place == row.place),
+      is_to_undo: kept <= index < work.rows_done(),
       progress: match work.state(index) {
         :ahead => if index == work.rows_done() { "Up next" } else { "" }
         :wrong => "Wrong"
