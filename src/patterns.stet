@@ -1,5 +1,6 @@
 // Published patterns, which everyone who is signed in may read.
-import server/backend { User }
+import calls { Edit, Seen }
+import server/backend { Tx, User }
 import ../share/details { Details }
 import ../share/sheet { Sheet }
 import ./access
@@ -11,8 +12,11 @@ pub data Summary {
   details: Details,
   designer: Text,
   sizes: List<Text>,
+  is_retired: Bool,
   may_change: Bool,
 }
+
+pub data Listing { id: Text, is_retired: Bool }
 
 pub data Published {
   id: Text,
@@ -20,6 +24,7 @@ pub data Published {
   designer: Text,
   published_at: Moment,
   sheet: Sheet,
+  listing: Listing,
   may_change: Bool,
 }
 
@@ -30,6 +35,7 @@ fn summary(db: State, user: User, id: Str) -> Summary {
     details: pattern.details,
     designer: account.name_of(db, pattern.designer_id),
     sizes: pattern.sheet.size_names(),
+    is_retired: pattern.is_retired,
     may_change: access.may_change(user, pattern),
   }
 }
@@ -46,6 +52,27 @@ export query one(user: User, db: State, id: Text) -> Published {
     designer: account.name_of(db, pattern.designer_id),
     published_at: pattern.published_at,
     sheet: pattern.sheet,
+    listing: Listing { id, is_retired: pattern.is_retired },
     may_change: access.may_change(user, pattern),
   }
+}
+
+export mutation save_details(
+  edit db: State,
+  edit tx: Tx,
+  id: Text,
+  change: Edit<Details>,
+) -> Details {
+  pattern = access.pattern_to_change(db, tx, id)
+  details = change.over(pattern.details)
+  db.patterns.put(id, Pattern { ..pattern, details })
+  details
+}
+
+// A pattern is never deleted, since someone may be halfway through it.
+export mutation set_retired(edit db: State, edit tx: Tx, seen: Seen<Listing>, is_retired: Bool) {
+  id = seen.value.id
+  pattern = access.pattern_to_change(db, tx, id)
+  seen.check_unchanged(Listing { id, is_retired: pattern.is_retired })
+  db.patterns.put(id, Pattern { ..pattern, is_retired })
 }

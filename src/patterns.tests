@@ -1,11 +1,11 @@
-import calls { Edit }
 import test_tabs { css, open_tab }
 import server/scenarios { TestClient, anonymous }
 import ../share/details { Manuscript }
 import ../share/notation { hat_lines, hat_sizes }
-import ./account { join_by_form, joined }
+import ./account { join_by_form, joined, signed_in }
 import ./drafts { column, designer }
 import ./main { play }
+import ./projects { ann_has_knitted, moving }
 
 pub fn publish(author: TestClient, manuscript: Manuscript) -> Text {
   id = author.send(Server.drafts.add(manuscript.details.title))
@@ -72,5 +72,43 @@ test "a draft is published once it can be read, and knitters then find it"
     tab.click("Row by row")
     tab.click("M")
     expect column(tab, 3) == "88 | 88 | 88 | 88 | 88 | 88 | 88 | 80 | 0"
+  })
+}
+
+test "a retired pattern can be finished but not started" with scenarios, test_tabs {
+  play(() => {
+    scene = ann_has_knitted(3)
+    (ann, starting) = (scene.ann, Server.projects.start(scene.hat, 0))
+    tab = scene.ina.open_tab("/patterns/{scene.hat}")
+    tab.click("Retire")
+    expect ann.open_tab("/patterns").count(css(".tile")) == 0
+    expect ann.send(starting) fails e and e.message == "Its designer has retired this pattern."
+    ann.send(moving(ann, scene.project, 9))
+
+    tab.click("Studio")
+    tab.click("Hat")
+    tab.click("Bring it back")
+    _ = ann.send(starting)
+  })
+}
+
+test "only its designer renames or retires a pattern" with scenarios, test_tabs {
+  play(() => {
+    ina = designer("ina")
+    hat = publish_hat(ina)
+    tab = ina.open_tab("/patterns/{hat}")
+    tab.click("Edit details")
+    tab.type("Title", "Kep")
+    tab.click("Save details")
+    expect tab.texts(css("h1")) == ["Kep"]
+
+    shown = ina.send(Server.patterns.one(hat))
+    renaming = Server.patterns.save_details(hat, Edit.of(shown.details, Details { title: "Mine" }))
+    retiring = Server.patterns.set_retired(Seen.of(shown.listing), true)
+    for other in [joined("ann"), designer("bo"), signed_in("admin")] {
+      expect not other.open_tab("/patterns/{hat}").is_visible("Edit details")
+      expect other.send(renaming) fails e and e.kind is :forbidden
+      expect other.send(retiring) fails e and e.kind is :forbidden
+    }
   })
 }

@@ -82,6 +82,7 @@ export mutation start(
   size: Int,
 ) -> Text {
   pattern = access.pattern(db, pattern_id)
+  if pattern.is_retired { fail calls.invalid("Its designer has retired this pattern.") }
   if not 0 <= size < pattern.sheet.grades.size {
     fail calls.invalid("Choose one of this pattern's sizes.", field: "size")
   }

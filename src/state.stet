@@ -16,7 +16,13 @@ pub type UserName = Text
 
 pub data Draft { manuscript: Manuscript }
 
-pub data Pattern { designer_id: Text, details: Details, sheet: Sheet, published_at: Moment }
+pub data Pattern {
+  designer_id: Text,
+  details: Details,
+  sheet: Sheet,
+  published_at: Moment,
+  is_retired: Bool = false,
+}
 
 // `moves` goes up at each change of row, so that a late request can't pass for a new one.
 pub data Project {

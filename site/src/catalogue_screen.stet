@@ -4,7 +4,8 @@ import ./layout { Shell }
 import ./swatch { Swatch }
 
 view CatalogueScreen() at "/patterns" in Shell {
-  live listed = await Server.patterns.list()
+  live published = await Server.patterns.list()
+  live listed = @published.filter(pattern => not pattern.is_retired)
 
   <title>"Patterns"</title>
   <header>
@@ -27,6 +28,7 @@ pub view PatternTile(pattern: Summary) {
       <p class="muted">"By {pattern.designer}"</p>
       <p class="excerpt">{pattern.details.description}</p>
       <p class="badges">
+        if pattern.is_retired { <span class="badge warning">"Retired"</span> }
         for size in pattern.sizes { <span class="badge">{size}</span> }
       </p>
     </div>

@@ -5,6 +5,7 @@ import widgets/tabs
 import ../../src/patterns { Published }
 import ../../src/projects
 import ./correction_log { CorrectionLog }
+import ./designer_tools { DesignerTools }
 import ./layout { Shell }
 import ./size_tabs { SizeTabs }
 import ./swatch { Swatch }
@@ -23,7 +24,13 @@ view PatternScreen(id: Text, edit show: Part = :written) at "/patterns/{id}" in 
   <div class="band"><Swatch colourway={@pattern.details.colourway} width={145}/></div>
   <div class="introduction">
     <About pattern={@pattern}/>
-    <CastOnForm pattern={@pattern}/>
+    if @pattern.listing.is_retired {
+      <p class="card">
+        "This pattern has been retired. If you've already cast on, you can finish it."
+      </p>
+    } else {
+      <CastOnForm pattern={@pattern}/>
+    }
   </div>
   <div>
     <tabs.Tabs
@@ -53,6 +60,7 @@ view About(pattern: Published) {
     </hgroup>
     <p>{pattern.details.description}</p>
     <p class="muted">{pattern.details.materials}</p>
+    if pattern.may_change { <DesignerTools pattern={pattern}/> }
   </div>
 }
 
