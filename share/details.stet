@@ -21,9 +21,11 @@ pub data Details {
   colourway: Colourway = :voe,
 }
 
+pub const max_characters = 60_000
+
 // A pattern as its designer types it. notation.stet reads its sizes and lines.
 pub data Manuscript { details: Details, sizes: Paragraph = "", lines: Text = "" }
-  where lines.char_count() <= 60_000, "Keep the lines to 60,000 characters."
+  where lines.char_count() <= max_characters, "Keep the lines to 60,000 characters."
 
 pub type Label = Text where it.char_count() <= 60, "Keep the label to 60 characters."
 

@@ -2,9 +2,10 @@
 import calls { Edit, Seen }
 import server/backend { Staff, Tx }
 import server/private_rows { Private }
-import ../share/details { Details, Manuscript, Title }
+import ../share/details { Details, Manuscript, max_characters, Title }
 import ../share/notation
 import ./access
+import ./reprint
 import ./state { Draft, Pattern, State }
 
 pub data SavedDraft { key id: Text, manuscript: Manuscript }
@@ -27,6 +28,17 @@ fn put(edit db: State, tx: Tx, id: Str, manuscript: Manuscript) {
 export mutation add(designer: Staff, edit db: State, edit tx: Tx, title: Title) -> Text {
   id = tx.new_id()
   put(edit db, tx, id, Manuscript { details: Details { title } })
+  id
+}
+
+// For a change that a correction can't make, such as another row or another size.
+export mutation copy_pattern(_: Staff, edit db: State, edit tx: Tx, pattern_id: Text) -> Text {
+  pattern = access.pattern_to_change(db, tx, pattern_id)
+  lines = reprint.lines(pattern.sheet)
+  if lines.char_count() > max_characters { fail calls.invalid("This pattern is too long to copy.") }
+
+  (id, sizes) = (tx.new_id(), pattern.sheet.size_names().join(", "))
+  put(edit db, tx, id, Manuscript { details: pattern.details, sizes, lines })
   id
 }
 

@@ -92,7 +92,7 @@ test "a retired pattern can be finished but not started" with scenarios, test_ta
   })
 }
 
-test "only its designer renames or retires a pattern" with scenarios, test_tabs {
+test "only its designer renames, copies or retires a pattern" with scenarios, test_tabs {
   play(() => {
     ina = designer("ina")
     hat = publish_hat(ina)
@@ -101,6 +101,9 @@ test "only its designer renames or retires a pattern" with scenarios, test_tabs 
     tab.type("Title", "Kep")
     tab.click("Save details")
     expect tab.texts(css("h1")) == ["Kep"]
+    tab.click("Copy to a new draft")
+    expect tab.value("Sizes") == "S, M, L"
+      and tab.value("Lines").contains("# Brim [2 (3, 4) times]")
 
     shown = ina.send(Server.patterns.one(hat))
     renaming = Server.patterns.save_details(hat, Edit.of(shown.details, Details { title: "Mine" }))
@@ -108,6 +111,7 @@ test "only its designer renames or retires a pattern" with scenarios, test_tabs 
     for other in [joined("ann"), designer("bo"), signed_in("admin")] {
       expect not other.open_tab("/patterns/{hat}").is_visible("Edit details")
       expect other.send(renaming) fails e and e.kind is :forbidden
+      expect other.send(Server.drafts.copy_pattern(hat)) fails e and e.kind is :forbidden
       expect other.send(retiring) fails e and e.kind is :forbidden
     }
   })

@@ -6,11 +6,11 @@ import widgets/toasts
 import ../../share/guide { Place, Wording }
 import ../../share/proposal { Proposal }
 import ../../share/sheet { Sheet }
+import ../../share/variants { Variant }
 import ../../src/corrections { ShownLine }
 import ../../src/patterns { Published }
 import ./change { Change, line_text }
 import ./layout { Field }
-import ./variants { Variant }
 
 pub view CorrectionForm(pattern: Published, place: Place, start: Variant, on.close) {
   live sheet = pattern.sheet

@@ -2,8 +2,8 @@
 import locale
 import ../../share/guide { Wording }
 import ../../share/sheet { Sheet }
+import ../../share/variants { name_sizes, variants_of }
 import ./change { Change }
-import ./variants { name_sizes, variants_of }
 
 pub view CorrectionLog(sheet: Sheet) {
   if sheet.corrections.is_empty() { <p class="empty">"This pattern has had no corrections."</p> }
@@ -38,7 +38,7 @@ view Entry(sheet: Sheet, index: Size) {
 }
 
 fn graded_text(wordings: [Wording?]) -> Text {
-  variants_of(wordings).map(variant => "{variant.text} [{variant.stitches} sts]").join("\n")
+  variants_of(wordings).map(variant => variant.line()).join("\n")
 }
 
 pub view Reason(reason: Str, posted_at: Moment) {

@@ -1,7 +1,9 @@
 // What a designer can do to her published pattern, besides correcting it.
 import calls
 import editing { Draft }
+import router
 import widgets/dialog
+import ../../src/drafts
 import ../../src/patterns { Published }
 import ./details_fields { DetailsFields }
 
@@ -12,6 +14,14 @@ pub view DesignerTools(pattern: Published) {
 
   <div class="row">
     <button on.click={@is_editing = true}>"Edit details"</button>
+    <button
+      on.click={
+        id = await Server.drafts.copy_pattern(pattern.id)
+        router.push("/drafts/{id}")
+      }
+    >
+      "Copy to a new draft"
+    </button>
     <button on.click={await Server.patterns.set_retired(@decision.seen, not @is_retired)}>
       if @is_retired { "Bring it back" } else { "Retire" }
     </button>

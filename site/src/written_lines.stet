@@ -1,16 +1,15 @@
 // A pattern as it would be printed, with every size together and the corrections written in.
-import ../../share/grading
 import ../../share/guide { Place }
+import ../../share/variants { graded_repeats, name_sizes, Variant, variants_of }
 import ../../src/patterns { Published }
 import ./correction_form { CorrectionForm }
-import ./variants { name_sizes, Variant, variants_of }
 
 pub view WrittenLines(pattern: Published) {
   <p class="muted">
     "Numbers are for these sizes, in order: {pattern.sheet.size_names().join(", ")}."
   </p>
   for block, written in pattern.sheet.grades[0].blocks key block {
-    repeats = grading.write(pattern.sheet.grades.map(grade => "{grade.blocks[block].repeats}"))
+    repeats = graded_repeats(pattern.sheet, block)
     <div class="block" class.repeated={repeats != "1"}>
       <div class="row">
         <h2>{written.name}</h2>

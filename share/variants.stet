@@ -1,10 +1,12 @@
 // Puts a line's sizes back together, as a printed pattern would have them.
-import ../../share/grading
-import ../../share/guide { Wording }
-import ../../share/sheet { Sheet }
+import ./grading
+import ./guide { Wording }
+import ./sheet { Sheet }
 
 // The sizes that share a line's words. There's one, until a correction gives some sizes others.
 pub data Variant { sizes: List<Int>, text: Text, stitches: Text }
+
+pub fn Variant.line(self) -> Text { "{@text} [{@stitches} sts]" }
 
 pub fn variants_of(wordings: [Wording?]) -> List<Variant> {
   var groups = List<List<(Int, Wording)>>()
@@ -27,4 +29,9 @@ pub fn variants_of(wordings: [Wording?]) -> List<Variant> {
 
 pub fn name_sizes(sheet: Sheet, sizes: [Int]) -> Text {
   sizes.map(size => sheet.grades[size].name).join(", ")
+}
+
+// For example, "4 (5, 6)".
+pub fn graded_repeats(sheet: Sheet, block: Int) -> Text {
+  grading.write(sheet.grades.map(grade => "{grade.blocks[block].repeats}"))
 }

@@ -1,0 +1,20 @@
+import ../share/guide { says }
+import ../share/notation
+import ../share/notation { hat_lines, hat_sizes }
+import ../share/sheet { correction }
+import ./corrections { crown }
+
+test "a reprint has the same rows in each size, with corrected numbers" {
+  var hat = notation.read(hat_sizes, hat_lines)
+  expect hat.correct(correction(crown, [none, says("*K 7, k2tog* to end.", stitches: 80), none]))
+  wanted = notation.read(hat_sizes, hat_lines.replace("(9, 10)", "(7, 10)"))
+  size = each(0..3)
+  expect notation.read(hat_sizes, lines(hat)).guide(size).rows() == wanted.guide(size).rows()
+}
+
+test "a line whose sizes have different words has to be settled before it's published" {
+  var hat = notation.read(hat_sizes, hat_lines)
+  expect hat.correct(correction(crown, [none, says("Ssk.", stitches: 80), none]))
+  expect lines(hat).contains("S, L: *K 8 (10), k2tog* to end. [72 (88) sts] / M: Ssk. [80 sts]")
+  expect notation.read(hat_sizes, lines(hat)) fails e and e.line == 12
+}
