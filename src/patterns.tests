@@ -116,3 +116,14 @@ test "only its designer renames, copies or retires a pattern" with scenarios, te
     }
   })
 }
+
+test "the first admin puts her own name on her patterns" with scenarios, test_tabs {
+  play(() => {
+    admin = signed_in("admin")
+    _ = publish_hat(admin)
+    tab = admin.open_tab("/account")
+    tab.type("Your name", "Ina Isbister")
+    tab.click("Save name")
+    expect joined("ann").open_tab("/patterns").is_visible("By Ina Isbister")
+  })
+}
