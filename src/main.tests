@@ -1,6 +1,10 @@
 // Scenes run the real main on a simulated network, disk and clock.
+import tasks
+import test_tabs { css }
 import server/scenarios
-import ./account { joined }  // so that stet eval has it
+import server/scenarios { anonymous, kill, start, wait }
+import ./corrections { correcting, knit, medium, rib }
+import ./projects { ann_has_knitted, counter, moving }
 
 // Starts the server and runs a scene. Put any settings that the server needs here, as in "LIMIT=5".
 pub fn play(scene: fn()) {
@@ -13,4 +17,91 @@ pub fn play(scene: fn()) {
   ]
 
   scenarios.run(main, settings: settings, scene)
+}
+
+test "the server starts with no settings and no data" with scenarios {
+  scenarios.run(main, () => { expect anonymous().get("/healthz").status() == 200 })
+}
+
+// ## Between people and devices
+
+test "of three devices that finish the same row at once, one is counted" with scenarios {
+  play(() => {
+    scene = ann_has_knitted(3)
+    finishing = moving(scene.ann, scene.project, 4)
+    replies = simulate(only: [], () => tasks.map_index(3, _ => scene.ann.post_call(finishing)))
+    expect replies.count(reply => reply.status() == 200) == 1
+    expect scene.shown().knitted.size == 4
+  })
+}
+
+test "a row that's finished as its correction is posted is wrong, whichever arrives first"
+    with scenarios {
+  play(() => {
+    scene = ann_has_knitted(1)
+    finishing = moving(scene.ann, scene.project, 2)
+    posting = correcting(scene.ina, scene.hat, rib, [medium], "K1, p1 to end.")
+    _ = simulate(only: [], () => tasks.map_index(2, i => {
+      if i == 0 { scene.ann.post_call(finishing) } else { scene.ina.post_call(posting) }
+    }))
+
+    expect scene.rows_to_undo() == 1
+  })
+}
+
+test "a late request is refused, even if the knitter is back at the same row" with scenarios {
+  play(() => {
+    scene = ann_has_knitted(5)
+    late = moving(scene.ann, scene.project, 1)
+    for row in [1, 5] { scene.ann.send(moving(scene.ann, scene.project, row)) }
+    expect scene.ann.send(late) fails e and e.code == "changed_elsewhere"
+  })
+}
+
+test "a screen that has been overtaken says so, and shows the saved row" with scenarios, test_tabs {
+  play(() => {
+    scene = ann_has_knitted(1)
+    tab = scene.open()
+    tab.set_network(:late_request(2s))
+    tab.click("Row 2 done")
+    scene.ann.send(moving(scene.ann, scene.project, 6))
+    wait(6s)
+    expect tab.has_text(css("body"), "Your row was changed on another screen.")
+    expect counter(tab).starts_with("Row 7 of 9")
+  })
+}
+
+test "a row is counted once, whatever the network does" with scenarios, test_tabs {
+  play(() => {
+    tab = ann_has_knitted(1).open()
+    tab.set_network(each(:lost_request(1), :lost_reply(1), :repeat(5s)))
+    tab.click("Row 2 done")
+    wait(45s)
+    expect counter(tab).starts_with("Row 3 of 9") and not tab.screen().contains("another screen")
+  })
+}
+
+test "a correction is posted once, even if the server crashes or its disk fails" with scenarios {
+  play(() => {
+    scene = ann_has_knitted(5)
+    posting = correcting(scene.ina, scene.hat, rib, [medium], "K1, p1 to end.")
+    same_call = scene.ina.with_header("idempotency-key", "rib")
+    _ = simulate(() => same_call.post_call(posting))
+    same_call.send(posting)
+    expect scene.shown().guide.fixes.size == 1 and scene.rows_to_undo() == 4
+  })
+}
+
+test "a restart keeps which text each row was knitted from" with scenarios {
+  play(() => {
+    scene = ann_has_knitted(1)
+    scene.correct(rib, "K1, p1 to end.")
+    scene.ann.send(moving(scene.ann, scene.project, 6))
+    scene.correct(knit, "Purl.")
+    before = scene.shown()
+    kill()
+    wait(72h)
+    start([])
+    expect scene.shown() == before and scene.rows_to_undo() == 4
+  })
 }
