@@ -42,11 +42,10 @@ fn notice(work: Work, fix_index: Size) -> Notice {
   }
 
   fix = work.fixes[fix_index]
-  indexes = List.filled_by(work.rows.size, index => index)
-  rows = indexes.filter(index => work.rows[index].place == fix.place)
-  wrong = work.first_pass(fix.place, :wrong)
-  left_in = work.first_pass(fix.place, :left_in)
-  next_row = work.first_pass(fix.place, :ahead)
+  rows = work.passes_over(fix.place)
+  wrong = work.first_of(rows, :wrong)
+  left_in = work.first_of(rows, :left_in)
+  next_row = work.first_of(rows, :ahead)
   first_wrong = if wrong is none { left_in } else { wrong }
   Notice {
     fix_index,

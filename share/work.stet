@@ -62,20 +62,39 @@ pub fn Work.rows_to_undo(self) -> Size {
   0
 }
 
-// The first row of this line that's in this state.
-pub fn Work.first_pass(self, place: Place, state: RowState) -> Int? {
+// The indexes of the rows that knit this line.
+pub fn Work.passes_over(self, place: Place) -> List<Int> {
+  claim every index, row in @rows { result.has(index) == (row.place == place) }
+  claim every index in result { 0 <= index < @rows.size }
+
+  var passes = List<Int>()
   for index, row in @rows {
-    if row.place == place and @state(index) == state { return index }
+    if row.place == place { passes.push(index) }
   }
 
-  none
+  passes
+}
+
+// The earliest of these rows that's in this state.
+pub fn Work.first_of(self, indexes: [Int], state: RowState) -> Int? {
+  claim every index in indexes {
+    if @state(index) == state { result is some(first) and first <= index }
+  }
+
+  claim if result is some(first) { indexes.has(first) and @state(first) == state }
+
+  indexes.filter(index => @state(index) == state).min()
+}
+
+pub fn Work.next_pass(self, place: Place) -> Int? {
+  @rows_done() + try @rows[@rows_done()..].find_where(row => row.place == place)
 }
 
 // The indexes of the fixes to any row that would be knitted on the way to `rows_done`.
 pub fn Work.fixes_before(self, rows_done: Int) -> List<Size> {
   var found = List<Size>()
   for index, fix in @fixes {
-    if @first_pass(fix.place, :ahead) is some(row) and row < rows_done { found.push(index) }
+    if @next_pass(fix.place) is some(row) and row < rows_done { found.push(index) }
   }
 
   found

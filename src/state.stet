@@ -108,11 +108,12 @@ pub State is saved_state.Stored {
     kept_projects = tx.keeps_rule("nobody else changes a project", only_own_projects)
     proved require kept_projects
 
-    projects_fit = projects.all_changes(before.projects, (_, _, row) => {
-      stored = row else return true
-      stored.read(private_rows.read_as(stored.owner)) is some(project) and after.fits(project)
-    })
-
+    projects_fit = projects.all_new_values(
+      before.projects,
+      row => row.read(private_rows.read_as(row.owner))
+        .map(it => (it.pattern_id, it.size, it.knitted.size)),
+      reached => reached is some((pattern_id, size, row)) and after.has_row(pattern_id, size, row),
+    )
     kept_fit = tx.keeps_rule("a project is at a size and a row that its pattern has", projects_fit)
     proved require kept_fit
   }
@@ -123,8 +124,8 @@ fn is_own<T>(user_id: Str, key: OwnedKey, row: Private<T>?) -> Bool {
   key.0 == user_id and (row is none or row?.owner == user_id)
 }
 
-fn State.fits(self, project: Project) -> Bool {
-  @patterns.get(project.pattern_id) is some(pattern)
-    and project.size < pattern.sheet.grades.size
-    and project.knitted.size <= pattern.sheet.guide(project.size).row_count()
+fn State.has_row(self, pattern_id: Str, size: Size, row: Int) -> Bool {
+  @patterns.get(pattern_id) is some(pattern)
+    and size < pattern.sheet.grades.size
+    and row <= pattern.sheet.guide(size).row_count()
 }

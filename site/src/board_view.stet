@@ -75,6 +75,7 @@ pub view Board(project: OpenProject, work: Work, notices: [Notice]) {
 }
 
 view NoticeCard(position: Position, work: Work, notice: Notice) {
+  live decision = calls.deciding_on(position)
   live is_left_in = notice.standing is :left_in
 
   <article class="correction {notice.standing.name}">
@@ -97,11 +98,7 @@ view NoticeCard(position: Position, work: Work, notice: Notice) {
         <button
           class="ghost"
           on.click={
-            await Server.projects.set_left_in(
-              calls.Seen.of(position),
-              notice.fix_index,
-              not @is_left_in,
-            )
+            await Server.projects.set_left_in(@decision.seen, notice.fix_index, not @is_left_in)
           }
         >
           if @is_left_in { "Count it again" } else { "Leave it in" }

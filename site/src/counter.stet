@@ -13,6 +13,7 @@ pub view Counter(project: OpenProject, work: Work) {
   var is_setting_row = false
 
   fn move_to(rows_done: Int, edition: Edition) {
+    // allow(unchecked-edit): the counter follows another device, and its button names the row.
     await Server.projects.move_to(Seen.of(project.position), rows_done, edition)
   }
 

@@ -53,7 +53,7 @@ view EditionChoice(work: Work, passed: [Size]) {
         <input type="radio" name="edition" value="{index + 1}" required/>
         if index == passed.last() {
           "As it reads now, with every correction"
-        } else if work.first_pass(fix.place, :ahead) is some(row) {
+        } else if work.next_pass(fix.place) is some(row) {
           "As it read once row {row + 1} was corrected, on {locale.date_time(fix.posted_at)}"
         }
       </label>

@@ -1,0 +1,92 @@
+#!/usr/bin/env python3
+"""Runs the built server at every limit at once: 12 sizes, 5,000 rows, 500 corrections and 100
+projects. It fails if a count is wrong, or if the list of projects takes too long."""
+import json
+import os
+import subprocess
+import tempfile
+import time
+import urllib.error
+import urllib.request
+
+SIZES, LINES, REPEATS, PROJECTS = 12, 500, 10, 100
+ROWS = LINES * REPEATS
+
+SITE = f"http://127.0.0.1:{os.environ['PORT']}"
+browser = urllib.request.build_opener(
+    urllib.request.ProxyHandler({}), urllib.request.HTTPCookieProcessor()
+)
+
+
+def call(name, **arguments):
+    headers = {"Content-Type": "application/json", "Origin": SITE}
+    request = urllib.request.Request(f"{SITE}/_calls/{name}", json.dumps(arguments).encode(), headers)
+    try:
+        return json.load(browser.open(request, timeout=30))
+    except urllib.error.HTTPError as refusal:
+        raise RuntimeError(f"{name}: {refusal.read().decode()}") from None
+
+
+def wait_for_server():
+    for _ in range(300):
+        try:
+            return browser.open(f"{SITE}/healthz", timeout=1)
+        except OSError:
+            time.sleep(0.1)
+    raise RuntimeError("the server didn't start")
+
+
+def publish():
+    id = call("drafts/add", title="Hap")
+    blank = call("drafts/one", id=id)["manuscript"]
+    sizes = ", ".join(f"Size {size}" for size in range(SIZES))
+    lines = f"# Lace [{REPEATS} times]\n" + "Knit. [300 sts]\n" * LINES
+    call("drafts/publish", id=id, change={"was": blank, "now": {**blank, "sizes": sizes, "lines": lines}})
+    return id
+
+
+def correct(pattern, line, was, now):
+    wordings = [{"text": was, "stitches": 300}] * SIZES
+    seen = {"pattern_id": pattern, "place": {"block": 0, "line": line}, "wordings": wordings}
+    call("corrections/post", seen=seen, proposal={"sizes": list(range(SIZES)), "text": now, "stitches": "300"})
+
+
+def check():
+    call("account/sign_in", email="ina@example.com", password="a-long-password")
+    pattern = publish()
+    for line in range(LINES):
+        correct(pattern, line, "Knit.", "Purl.")
+    try:
+        correct(pattern, 0, "Purl.", "Slip.")
+        raise AssertionError("a correction over the limit was posted")
+    except RuntimeError as refusal:
+        assert "no room for more corrections" in str(refusal), refusal
+
+    # Each project has missed only the last correction, which is to row 500 and its repeats.
+    for _ in range(PROJECTS):
+        id = call("projects/start", pattern_id=pattern, size=SIZES - 1)
+        call("projects/move_to", seen={"id": id, "moves": 0}, rows_done=ROWS, edition=LINES - 1)
+
+    began = time.monotonic()
+    listed = call("projects/list")
+    seconds = time.monotonic() - began
+    print(f"listed {len(listed)} projects in {seconds:.2f} s")
+    assert [project["rows_to_undo"] for project in listed] == [4501] * PROJECTS
+    assert seconds < 10
+
+
+with tempfile.TemporaryDirectory() as folder:
+    settings = {
+        "DATA": f"{folder}/data",
+        "ADMIN_EMAIL": "ina@example.com",
+        "ADMIN_PASSWORD": "a-long-password",
+    }
+    server = subprocess.Popen(
+        ["timeout", "120", os.environ["PROGRAM"]], env={**os.environ, **settings}, stderr=subprocess.DEVNULL
+    )
+    try:
+        wait_for_server()
+        check()
+    finally:
+        server.terminate()
+        server.wait()
