@@ -59,6 +59,11 @@ pub fn Sheet.wording_after(self, count: Size, size: Int, place: Place) -> Wordin
 pub fn Sheet.correct(edit self, proposed: Correction) -> Bool {
   claim @grades == old @grades and @corrections.starts_with(old @corrections)
 
+  // Nobody is bothered by a correction that has no text for their size.
+  claim every size in 0..@grades.size {
+    if proposed.wordings.get(size) is not some(some(_)) { @guide(size) == (old self).guide(size) }
+  }
+
   // A size gets the correction if it's meant for that size and changes one of its lines. Any other
   // size's guide is just as it was.
   claim every size in 0..@grades.size {
