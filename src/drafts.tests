@@ -9,6 +9,7 @@ pub fn designer(name: Str) -> TestClient { invited(name, :designer).0 }
 
 test "a designer saves an unfinished draft, comes back to it and deletes it"
     with scenarios, test_tabs {
+  set_time_limit(2m)  // The editor needs a real browser.
   play(() => {
     ina = designer("ina")
     tab = ina.open_tab("/")
@@ -16,7 +17,10 @@ test "a designer saves an unfinished draft, comes back to it and deletes it"
     tab.type("New pattern's title", "Hap")
     tab.click("Start a draft")
     tab.type("Lines", "Cast on some")
+    tab.click("Studio")  // The page asks before leaving, and a test's tab says no.
     tab.click("Save draft")
+    tab.click("Studio")
+    expect tab.address() == "/studio"
 
     phone = ina.open_tab("/studio", browser: "phone")
     phone.click("Hap")
@@ -29,6 +33,7 @@ test "a designer saves an unfinished draft, comes back to it and deletes it"
 }
 
 test "a save doesn't overwrite one from another device unasked" with scenarios, test_tabs {
+  set_time_limit(2m)  // The editor needs a real browser.
   play(() => {
     ina = designer("ina")
     id = ina.send(Server.drafts.add("Hap"))
@@ -64,6 +69,7 @@ test "not even an admin can read or change someone else's draft" with scenarios 
 
 test "the preview unfolds each size as she types, or points to a mistake"
     with scenarios, test_tabs {
+  set_time_limit(2m)  // The editor needs a real browser.
   play(() => {
     ina = designer("ina")
     tab = ina.open_tab("/drafts/{ina.send(Server.drafts.add("Hat"))}")

@@ -39,6 +39,7 @@ test "a newcomer finds no patterns, and a sign-out clears every tab" with scenar
 
 test "a draft is published once it can be read, and knitters then find it"
     with scenarios, test_tabs {
+  set_time_limit(2m)  // The editor needs a real browser.
   play(() => {
     (ina, ann) = (designer("ina"), joined("ann"))
     id = ina.send(Server.drafts.add("Hat"))
@@ -93,6 +94,7 @@ test "a retired pattern can be finished but not started" with scenarios, test_ta
 }
 
 test "only its designer renames, copies or retires a pattern" with scenarios, test_tabs {
+  set_time_limit(2m)  // The editor needs a real browser.
   play(() => {
     ina = designer("ina")
     hat = publish_hat(ina)

@@ -185,9 +185,7 @@ test "each knitter sees just their size's corrections, with their own rows and c
     wait(2s)
 
     expect verdict(tab) == "Undo 3 rows"
-    expect tab.is_visible(
-      "Row 3 is the first that you knitted from the wrong text. Take out rows 3 to 5."
-    )
+    expect tab.is_visible("You knitted row 3 from the wrong text. Take out rows 3 to 5.")
     expect cards(tab, "passed") == "Rows 3, 5 and 7 | 3 rows to undo"
     expect cards(tab, "ahead") == "Row 8 | Next at row 8"
     expect tab.texts(css(".now")) == ["Purl. [88 sts]", "*K 9, ssk* to end. [80 sts]"]

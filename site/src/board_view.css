@@ -1,4 +1,4 @@
-.verdict { display: flex; flex-wrap: wrap; gap: .75rem 1.25rem; align-items: center; margin-bottom: .75rem; padding: 1.1rem 1.5rem; border-radius: .75rem; background: var(--destructive-soft) }
+.verdict { display: flex; flex-wrap: wrap; gap: .75rem 1.25rem; align-items: center; padding: 1.1rem 1.5rem; border-radius: .75rem; background: var(--destructive-soft) }
 .verdict > div { flex: 1 1 12rem }
 .verdict > :global(svg) { width: 2.25rem; height: 2.25rem; color: var(--destructive) }
 .verdict h2 { color: var(--destructive); font-size: 1.9rem }

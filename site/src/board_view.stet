@@ -19,7 +19,7 @@ pub view Verdict(position: Position, work: Work) {
       <div>
         <h2>"Undo {rows(count)}"</h2>
         <p>
-          "Row {first} is the first that you knitted from the wrong text. Take out {span(first, work.rows_done())}."
+          "You knitted row {first} from the wrong text. Take out {span(first, work.rows_done())}."
         </p>
       </div>
       <UndoButton position={position} work={work} count={count}/>

@@ -47,11 +47,7 @@ pub view CorrectionForm(pattern: Published, place: Place, start: Variant, on.clo
         </label>
       </div>
       <Field label="Stitch count" value={edit @draft.stitches} required/>
-      <Field
-        label="Note for knitters"
-        placeholder="What went wrong, and whether it shows"
-        value={edit @draft.reason}
-      />
+      <Field label="Note for knitters" placeholder="What went wrong" value={edit @draft.reason}/>
       if @draft.value() is some(proposal) {
         <Effects sheet={@sheet} place={place} proposal={proposal}/>
       }

@@ -1,4 +1,5 @@
 // A pattern as it would be printed, with every size together and the corrections written in.
+import icons { Icon }
 import ../../share/guide { Place }
 import ../../share/variants { graded_repeats, name_sizes, Variant, variants_of }
 import ../../src/patterns { Published }
@@ -46,7 +47,7 @@ view Line(pattern: Published, place: Place) {
             aria-label="Correct {@name} for {sizes}"
             on.click={@correcting = variant}
           >
-            "Correct"
+            <Icon name={icons.pencil}/>"Correct"
           </button>
         }
       </div>
