@@ -200,6 +200,18 @@ test "each knitter sees just their size's corrections, with their own rows and c
   })
 }
 
+test "someone who casts on after a correction is given just the new text"
+    with scenarios, test_tabs {
+  play(() => {
+    scene = ann_has_knitted(0)
+    scene.correct(Place { block: 0, line: 0 }, "Cast on 88 loosely.")
+    tab = scene.ann.open_tab("/projects/{scene.ann.send(Server.projects.start(scene.hat, medium))}")
+    expect counter(tab).contains("Cast on 88 loosely.") and tab.count(css(".earlier")) == 0
+    tab.click("Row 1 done")
+    expect verdict(tab) == "" and cards(tab, "passed") == "Row 1 | Knitted as corrected"
+  })
+}
+
 test "undoing the rows and knitting them again clears a correction" with scenarios, test_tabs {
   play(() => {
     scene = ann_has_knitted(5)
@@ -227,6 +239,7 @@ test "a knitter leaves one error in, puts another right, and thinks again"
     tab.click(css(".correction button", text: "I've undone 2 rows"))
     tab.click("Move my counter back")
     expect verdict(tab) == "" and cards(tab, "passed") == "Rows 2, 4 and 6 | Left in, 6 rows back"
+    expect column(tab, 5).starts_with("Done | Left in | Done | Left in")
     tab.click("Count it again")
     expect verdict(tab) == "Undo 6 rows"
   })
