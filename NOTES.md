@@ -1,7 +1,7 @@
 # Notes
 
 ## Open questions
-- **Can a correction add or remove a row, or change how often a block repeats?** The brief only has corrections to a line, and any of those would renumber rows that people have already knitted. So a published pattern's rows are fixed. For such a change the designer retires the pattern and publishes a new one, and knitters who have begun can still finish the old one.
+- **Can a correction add or remove a row, or change how often a block repeats?** The brief only has corrections to a line, and any of those would renumber rows that people have already knitted. So a published pattern's rows are fixed. For such a change the designer copies the pattern to a new draft, publishes that and retires the first, and knitters who have begun can still finish the old one.
 - **Is there one designer, or several?** There may be several, and each pattern belongs to the one who wrote it.
 - **Are patterns sold?** The brief doesn't say so. Anyone may join, and everyone who has joined may read every published pattern.
 
@@ -28,9 +28,11 @@ The rules:
 - A row is wrong if the instruction or the stitch count that it was knitted from differs from today's. So if a designer corrects a line back to what it was, only the rows knitted in between are wrong.
 - A correction leaves out any size whose line it wouldn't change, or that skips the block, even if that size was ticked.
 - If a line is corrected twice, a project shows only the later correction. The pattern's own page lists them all, for every size.
-- If a row is corrected while it's on the counter, the knitter is asked which text they knitted. Someone who jumps forward over a corrected line is asked too.
+- If a row is corrected while it's on the counter, the old text is shown too, and the knitter can say that they knitted that. Someone who jumps forward over a corrected line has to say which text they used.
 - A knitter may leave wrong rows in. The correction stays on their board with its count, but no longer counts toward the rows to undo. If that line is corrected again, they're asked again.
-- A move from a screen that's out of date is refused, so two devices can't count one row twice.
+- Going back a row counts as undoing it, so the app forgets which text it was knitted from.
+- A move from a screen that shows an old row is refused.
 - A project's size is fixed. To change size, start another project.
 - A retired pattern isn't listed and can't be started. It can still be read, corrected and finished.
+- A copy of a pattern has its corrections written in. If they've left a line with different words for different sizes, the designer has to write one line for all sizes before she can publish it.
 - A pattern has up to 12 sizes, 5,000 rows in each size and 500 corrections. A person has up to 100 projects.
