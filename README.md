@@ -38,7 +38,7 @@ Of the functions in share/, whenever they return:
 The compiler checks that only two functions, apart from the store's rules, can look inside a draft or a project. Each is proved to succeed only for the owner of the row that's asked for.
 
 ## What's only tested
-- Reading the designer's text and numbers, and deciding whether a correction would change a size's line.
+- Reading the designer's text and numbers, picking out a project's size, and deciding whether a correction would change a size's line.
 - Recording which text a row was knitted from, and which rows are left in. For rows knitted away from the screen, the app takes the knitter's word.
 - Sorting corrections into ahead and passed, each one's own count, and all that the page shows.
 - That no reply gives away another person's project or draft. Nothing covers how long a reply takes.
