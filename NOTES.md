@@ -4,6 +4,7 @@
 - **Can a correction add or remove a row, or change how often a block repeats?** The brief only has corrections to a line, and any of those would renumber rows that people have already knitted. So a published pattern's rows are fixed. For such a change the designer copies the pattern to a new draft, publishes that and retires the first, and knitters who have begun can still finish the old one.
 - **Is there one designer, or several?** There may be several, and each pattern belongs to the one who wrote it.
 - **Are patterns sold?** The brief doesn't say so. Anyone may join, and everyone who has joined may read every published pattern.
+- **Should a row remember every text that it was left in against?** Say a knitter leaves rows in at one correction and again at the next, and the line then goes back to the first. Today they're asked a third time, which hides no error. Remembering both would change what's saved for each row.
 
 ## Rules that must always hold
 Who may see and do what:
@@ -30,6 +31,7 @@ The rules:
 - If a line is corrected twice, a project shows only the later correction. The pattern's own page lists them all, for every size.
 - If a row is corrected while it's on the counter, the old text is shown too, and the knitter can say that they knitted that. Someone who jumps forward over a corrected line has to say which text they used.
 - A knitter may leave wrong rows in. The correction stays on their board with its count, but no longer counts toward the rows to undo. If that line is corrected again, they're asked again.
+- If the line is then corrected back to the text that they had read when they left the rows in, those rows count as left in once more. A row remembers only the last such choice.
 - Going back a row counts as undoing it, so the app forgets which text it was knitted from.
 - A move from a screen that shows an old row is refused.
 - A project's size is fixed. To change size, start another project.

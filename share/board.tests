@@ -50,3 +50,41 @@ test "leaving rows in doesn't excuse a later pass from the old text" {
   work.move_to(5, 0)
   expect standings(work) == [(:to_undo, 2)]
 }
+
+// Rows 2 and 4 were knitted as "Knit", and left in when that became "Rib". It's now "Moss".
+fn asked_again() -> Work {
+  var work = knitted_to(5)
+  work.fixes.push(fix(1, 0, says("Rib")))
+  work.set_left_in(0, true)
+  work.fixes.push(fix(1, 0, says("Moss")))
+  expect standings(work) == [(:to_undo, 4)]
+  work
+}
+
+test "rows are left in once more if their line goes back to the text that was read" {
+  var work = asked_again()
+  work.fixes.push(fix(1, 0, says("Rib")))
+  expect standings(work) == [(:left_in, 4)] and work.rows_to_undo() == 0
+  work.set_left_in(2, false)
+  expect standings(work) == [(:to_undo, 4)] and work.rows_to_undo() == 4
+}
+
+test "the same words with another stitch count aren't the text that was read" {
+  var work = asked_again()
+  work.fixes.push(fix(1, 0, says("Rib", stitches: 44)))
+  expect standings(work) == [(:to_undo, 4)]
+}
+
+test "a row remembers only the last text that it was left in against" {
+  var work = asked_again()
+  work.set_left_in(1, true)
+  work.fixes.push(fix(1, 0, says("Rib")))
+  expect standings(work) == [(:to_undo, 4)]
+}
+
+test "a pass that was knitted before the line went back isn't left in with the others" {
+  var work = asked_again()
+  work.move_to(7, 2)
+  work.fixes.push(fix(1, 0, says("Rib")))
+  expect standings(work) == [(:to_undo, 2)] and work.rows_to_undo() == 2
+}

@@ -245,6 +245,22 @@ test "a knitter leaves one error in, puts another right, and thinks again"
   })
 }
 
+test "a knitter who left a line in is asked again, until it's corrected back"
+    with scenarios, test_tabs {
+  play(() => {
+    scene = ann_has_knitted(5)
+    scene.correct(rib, "K1, p1 to end.")
+    tab = scene.open()
+    tab.click("Leave it in")
+    scene.correct(rib, "K3, p1 to end.")
+    wait(2s)
+    expect verdict(tab) == "Undo 4 rows"
+    scene.correct(rib, "K1, p1 to end.")
+    wait(2s)
+    expect verdict(tab) == "" and cards(tab, "passed") == "Rows 2, 4 and 6 | Left in, 4 rows back"
+  })
+}
+
 test "leaving a correction in can't wave away a newer one that hasn't been read" with scenarios {
   play(() => {
     scene = ann_has_knitted(5)
