@@ -42,6 +42,11 @@ pub fn Work.state(self, index: Int) -> RowState {
     @knitted[index].left_in is some(seen) and @rows[index].wording(@fixes, seen) == now
   }
 
+  // And what they chose to leave isn't called wrong, whenever the row reads as it did then.
+  claim if @knitted.get(index) is some(row) and row.left_in is some(seen) {
+    if @rows[index].wording(@fixes, seen) == now { result is not :wrong }
+  }
+
   knitted = @knitted.get(index) else return :ahead
   current = @wording(index)
   if @wording_in(knitted.edition, index) == current { return :right }
@@ -102,13 +107,32 @@ pub fn Work.fixes_before(self, rows_done: Int) -> List<Size> {
 
 // Whether there's such a fix, and no later one to the same line.
 pub fn Work.is_in_force(self, fix_index: Int) -> Bool {
+  claim result
+    == (0 <= fix_index < @fixes.size and every later in fix_index + 1..@fixes.size {
+      @fixes[later].place != @fixes[fix_index].place
+    })
+
   @fixes.get(fix_index) is some(fix)
     and @fixes[fix_index + 1..].all(later => later.place != fix.place)
 }
 
 // Records whether the knitter will live with the rows that this fix has shown to be wrong.
 pub fn Work.set_left_in(edit self, fix_index: Size, is_left_in: Bool) {
-  claim @knitted.size == old @knitted.size
+  require fix_index < @fixes.size
+
+  claim @rows == old @rows and @fixes == old @fixes and @knitted.size == old @knitted.size
+  claim every i, row in old @knitted { @knitted[i].edition == row.edition }
+
+  // The choice is recorded on this line's rows that aren't right, and no other row is touched.
+  claim every i, row in old @knitted {
+    if @rows[i].place != @fixes[fix_index].place or (old self).state(i) is :right {
+      @knitted[i] == row
+    } else if is_left_in {
+      @knitted[i].left_in == fix_index + 1
+    } else {
+      @knitted[i].left_in is none
+    }
+  }
 
   place = @fixes[fix_index].place
   for index in 0..@rows_done() {
@@ -122,7 +146,7 @@ pub fn Work.set_left_in(edit self, fix_index: Size, is_left_in: Bool) {
 pub fn Work.move_to(edit self, rows_done: Size, edition: Edition) {
   require rows_done <= @rows.size
 
-  claim @knitted.size == rows_done
+  claim @rows == old @rows and @fixes == old @fixes and @knitted.size == rows_done
   claim every i, row in @knitted { row == ((old @knitted).get(i) else Knitted { edition }) }
 
   @knitted.truncate(rows_done)
@@ -139,4 +163,24 @@ pub fn undoing_puts_it_right(take work: Work, rows_done: Size) -> Bool {
   work.move_to(kept, work.latest_edition())
   work.move_to(rows_done, work.latest_edition())
   work.rows_to_undo() == 0
+}
+
+// Leaving a line in excuses each of its wrong rows, and counting it again excuses none. Neither
+// makes any difference to another line.
+pub fn leaving_in_settles_one_line(
+  take work: Work,
+  fix_index: Size,
+  is_left_in: Bool,
+  index: Size,
+) -> Bool {
+  claim result
+
+  if not work.is_in_force(fix_index) or index >= work.rows.size { return true }
+  was = work.state(index)
+  work.set_left_in(fix_index, is_left_in)
+  if work.rows[index].place != work.fixes[fix_index].place or was is :ahead | :right {
+    return work.state(index) == was
+  }
+
+  work.state(index) == if is_left_in { :left_in } else { :wrong }
 }
