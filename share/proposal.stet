@@ -9,6 +9,7 @@ pub data Proposal { sizes: List<Int>, text: Paragraph, stitches: Paragraph, reas
 // The new wording for each of a pattern's sizes, or none for one that isn't ticked. She may give
 // numbers for all the pattern's sizes, or for just those that she has ticked.
 pub fn Proposal.wordings(self, size_count: Size) -> List<Wording?> {
+  claim if succeeds { result.size == size_count }
   claim if succeeds {
     every size, wording in result { (wording is not none) == @sizes.has(size) }
   }

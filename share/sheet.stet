@@ -1,5 +1,5 @@
 // A pattern's lines in all of its sizes, and the corrections that have been posted to them.
-import ./guide { Block, Fix, Guide, Place, Wording }
+import ./guide { Block, Fix, Guide, Place, Row, Wording }
 
 pub const max_sizes = 12
 pub const max_rows = 5_000
@@ -23,11 +23,39 @@ pub fn Sheet.line_name(self, place: Place) -> Text {
 }
 
 pub fn Correction.for_size(self, size: Int) -> Fix? {
+  claim (result is not none) == @is_for(size)
+  claim if result is some(fix) { @reads_as(fix, size) }
+
   some(some(wording)) = @wordings.get(size) else return none
   Fix { place: @place, wording, reason: @reason, posted_at: @posted_at }
 }
 
+spec fn Correction.is_for(self, size: Int) -> Bool {
+  0 <= size < @wordings.size and @wordings[size] is not none
+}
+
+spec fn Correction.reads_as(self, fix: Fix, size: Int) -> Bool {
+  @is_for(size)
+    and @wordings[size] == fix.wording
+    and (fix.place, fix.reason, fix.posted_at) == (@place, @reason, @posted_at)
+}
+
+spec fn only_for(size: Int, corrections: [Correction]) -> [Correction] {
+  corrections.filter(correction => correction.is_for(size))
+}
+
+// `fixes` has every correction for this size, once and in the order of posting, and no other.
+pub spec fn are_fixes_for(size: Int, corrections: [Correction], fixes: [Fix]) -> Bool {
+  own = only_for(size, corrections)
+  fixes.size == own.size and every i, correction in own { correction.reads_as(fixes[i], size) }
+}
+
 pub fn Sheet.guide(self, size: Int) -> Guide {
+  require 0 <= size < @grades.size
+
+  claim result.blocks == @grades[size].blocks
+  claim are_fixes_for(size, @corrections, result.fixes)
+
   fixes = @corrections.filter_map(correction => correction.for_size(size))
   Guide { blocks: @grades[size].blocks, fixes }
 }
@@ -43,6 +71,21 @@ pub fn Sheet.wording(self, size: Int, place: Place) -> Wording? {
 
 // The same, when only `count` corrections had been posted.
 pub fn Sheet.wording_after(self, count: Size, size: Int, place: Place) -> Wording? {
+  claim (result is not none) == @knits(size, place)
+
+  // The last correction to this line in this size decides, if there is one.
+  claim every i in 0..min(count, @corrections.size) {
+    if @knits(size, place)
+        and @corrections[i].touches(size, place)
+        and @is_untouched(size, place, i + 1, count) {
+      result == @corrections[i].wordings[size]
+    }
+  }
+
+  claim if @knits(size, place) and @is_untouched(size, place, 0, count) {
+    result == @grades[size].blocks[place.block].lines[place.line]
+  }
+
   block = try (try @grades.get(size)).blocks.get(place.block)
   published = try block.lines.get(place.line)
   if block.repeats == 0 { return none }
@@ -54,10 +97,29 @@ pub fn Sheet.wording_after(self, count: Size, size: Int, place: Place) -> Wordin
   published
 }
 
+spec fn Sheet.knits(self, size: Int, place: Place) -> Bool {
+  0 <= size < @grades.size
+    and @grades[size].blocks.get(place.block) is some(block)
+    and block.repeats > 0
+    and 0 <= place.line < block.lines.size
+}
+
+spec fn Correction.touches(self, size: Int, place: Place) -> Bool {
+  @place == place and @is_for(size)
+}
+
+spec fn Sheet.is_untouched(self, size: Int, place: Place, from: Int, count: Int) -> Bool {
+  every i, correction in @corrections {
+    if from <= i < count { not correction.touches(size, place) }
+  }
+}
+
 // Posts a correction to just those of its sizes whose line it would change. Returns false if there
 // are none.
 pub fn Sheet.correct(edit self, proposed: Correction) -> Bool {
   claim @grades == old @grades and @corrections.starts_with(old @corrections)
+  claim result == any size in 0..@grades.size { (old self).is_changed_by(proposed, size) }
+  claim @corrections.size == old @corrections.size + (if result { 1 } else { 0 })
 
   // Nobody is bothered by a correction that has no text for their size.
   claim every size in 0..@grades.size {
@@ -85,7 +147,58 @@ pub fn Sheet.correct(edit self, proposed: Correction) -> Bool {
 }
 
 pub fn Sheet.is_changed_by(self, proposed: Correction, size: Int) -> Bool {
+  claim result
+    == (proposed.is_for(size)
+      and @knits(size, proposed.place)
+      and @wording(size, proposed.place) != proposed.wordings[size])
+
   proposed.for_size(size) is some(fix)
     and @wording(size, fix.place) is some(current)
     and fix.wording != current
+}
+
+// The line that the designer corrects is the one that a knitter reads, in every pass.
+proof fn designer_and_knitter_agree(sheet: Sheet, size: Int, fixes: [Fix], row: Row) {
+  require are_fixes_for(size, sheet.corrections, fixes) and sheet.knits(size, row.place)
+  require row.published == sheet.grades[size].blocks[row.place.block].lines[row.place.line]
+
+  claim sheet.wording(size, row.place) == row.wording(fixes, fixes.size)
+
+  posted = sheet.corrections
+  if posted.find_last_where(correction => correction.touches(size, row.place)) is some(last) {
+    earlier = only_for(size, posted[..last])
+    later = only_for(size, posted[last + 1..])
+    prove posted == posted[..last] + [posted[last]] + posted[last + 1..]
+    prove only_for(size, posted) == earlier + [posted[last]] + later
+    prove every correction in later { correction.place != row.place }
+    prove posted[last].reads_as(fixes[earlier.size], size)
+    prove every i in earlier.size + 1..fixes.size { fixes[i].place != row.place }
+    prove row.wording(fixes, fixes.size) == fixes[earlier.size].wording
+  } else {
+    prove every fix in fixes { fix.place != row.place }
+  }
+}
+
+// Whether or not a size was left out, each of its passes over the line now reads as the designer
+// proposed for that size. Every other row reads as it did.
+pub fn correcting_reaches_every_pass(
+  take sheet: Sheet,
+  proposed: Correction,
+  size: Size,
+  index: Size,
+) -> Bool {
+  claim result
+
+  if size >= sheet.grades.size { return true }
+  before = sheet.guide(size)
+  row = before.rows().get(index) else return true
+  proof designer_and_knitter_agree(sheet, size, before.fixes, row)
+  _ = sheet.correct(proposed)
+  after = sheet.guide(size)
+  now = row.wording(after.fixes, after.fixes.size)
+  if row.place == proposed.place and proposed.wordings.get(size) is some(some(wording)) {
+    return now == wording
+  }
+
+  now == row.wording(before.fixes, before.fixes.size)
 }
