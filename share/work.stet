@@ -71,6 +71,7 @@ pub fn Work.rows_to_undo(self) -> Size {
 pub fn Work.passes_over(self, place: Place) -> List<Int> {
   claim every index, row in @rows { result.has(index) == (row.place == place) }
   claim every index in result { 0 <= index < @rows.size }
+  claim every i in 1..result.size { result[i - 1] < result[i] }
 
   var passes = List<Int>()
   for index, row in @rows {
@@ -92,11 +93,23 @@ pub fn Work.first_of(self, indexes: [Int], state: RowState) -> Int? {
 }
 
 pub fn Work.next_pass(self, place: Place) -> Int? {
+  claim if result is some(next) {
+    @knitted.size <= next < @rows.size and @rows[next].place == place
+  }
+
+  claim every i in @knitted.size..(result else @rows.size) { @rows[i].place != place }
+
   @rows_done() + try @rows[@rows_done()..].find_where(row => row.place == place)
 }
 
 // The indexes of the fixes to any row that would be knitted on the way to `rows_done`.
 pub fn Work.fixes_before(self, rows_done: Int) -> List<Size> {
+  // Otherwise someone could jump over a corrected row, and not be asked which text they used.
+  claim every index, fix in @fixes {
+    result.has(index)
+      == any i in @knitted.size..min(rows_done, @rows.size) { @rows[i].place == fix.place }
+  }
+
   var found = List<Size>()
   for index, fix in @fixes {
     if @next_pass(fix.place) is some(row) and row < rows_done { found.push(index) }
