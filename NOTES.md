@@ -19,10 +19,11 @@ The rules:
 3. Nobody else sees or changes my size, my row or my notes, or learns which patterns I'm knitting. That includes designers and admins.
 4. A published pattern never disappears, and its rows are never renumbered. Its lines change only by corrections, and a correction is never edited or removed.
 5. A correction applies to every pass through a repeat.
-6. A correction for other sizes changes nothing in my project.
+6. My project is sent every correction for its size. A correction for other sizes changes nothing in it.
 7. The rows that I'm told to undo go back to the first one that I knitted from the wrong text, and no further. Once I've undone them, no wrong row is left but those that I chose to leave.
 8. A row that I knitted from the corrected text is never counted as wrong.
 9. My project is always in one of its pattern's sizes, and never past that size's last row.
+10. My project keeps its pattern and its size. A row that's still on the needles keeps the text that it was knitted from, which is one that had been posted by then.
 
 ## Other rules
 - The row that's saved is the last one finished. Rows are numbered from 1 through the whole pattern, so one line may have different row numbers in different sizes.
@@ -34,7 +35,7 @@ The rules:
 - If the line is then corrected back to the text that they had read when they left the rows in, those rows count as left in once more. A row remembers only the last such choice.
 - Going back a row counts as undoing it, so the app forgets which text it was knitted from.
 - A move from a screen that shows an old row is refused.
-- A project's size is fixed. To change size, start another project.
+- To change size, start another project.
 - A retired pattern isn't listed and can't be started. It can still be read, corrected and finished.
 - A copy of a pattern has its corrections written in. If they've left a line with different words for different sizes, the designer has to write one line for all sizes before she can publish it.
 - A pattern has up to 12 sizes, 5,000 rows in each size and 500 corrections. A person has up to 100 projects.

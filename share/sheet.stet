@@ -120,6 +120,7 @@ pub fn Sheet.correct(edit self, proposed: Correction) -> Bool {
   claim @grades == old @grades and @corrections.starts_with(old @corrections)
   claim result == any size in 0..@grades.size { (old self).is_changed_by(proposed, size) }
   claim @corrections.size == old @corrections.size + (if result { 1 } else { 0 })
+  claim if result { @changed_its_sizes(old @corrections.size) }
 
   // Nobody is bothered by a correction that has no text for their size.
   claim every size in 0..@grades.size {
@@ -143,6 +144,9 @@ pub fn Sheet.correct(edit self, proposed: Correction) -> Bool {
   if wordings.all(wording => wording is none) { return false }
 
   @corrections.push(Correction { ..proposed, wordings })
+  prove every size in 0..@grades.size {
+    @wording_after(old @corrections.size, size, proposed.place) == (old self).wording(size, proposed.place)
+  } by { history_is_kept(old self, self, size, proposed.place) }
   true
 }
 
@@ -155,6 +159,26 @@ pub fn Sheet.is_changed_by(self, proposed: Correction, size: Int) -> Bool {
   proposed.for_size(size) is some(fix)
     and @wording(size, fix.place) is some(current)
     and fix.wording != current
+}
+
+// Whether a correction that has been posted changed a line in each size that got it.
+pub fn Sheet.changed_its_sizes(self, index: Size) -> Bool {
+  posted = @corrections[index]
+  every size, wording in posted.wordings {
+    wording is none or (@wording_after(index, size, posted.place) is some(was) and wording != was)
+  }
+}
+
+// A new correction doesn't change how a line read before it.
+proof fn history_is_kept(was: Sheet, now: Sheet, size: Int, place: Place) {
+  require now.grades == was.grades and now.corrections.starts_with(was.corrections)
+
+  claim now.wording_after(was.corrections.size, size, place) == was.wording(size, place)
+
+  if was.corrections.find_last_where(correction => correction.touches(size, place)) is some(last) {
+    prove now.corrections[last] == was.corrections[last]
+    prove now.is_untouched(size, place, last + 1, was.corrections.size)
+  }
 }
 
 // The line that the designer corrects is the one that a knitter reads, in every pass.

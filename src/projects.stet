@@ -93,7 +93,8 @@ export mutation start(
 
   id = tx.new_id()
   reached_in = pattern.sheet.guide(size).fixes.size
-  put(edit db, tx, id, Project { pattern_id, size, reached_in })
+  project = Project { pattern_id, size, reached_in }
+  db.projects.insert((tx.user_id, id), Private(tx.user_id, project))
   id
 }
 

@@ -98,6 +98,17 @@ pub State is saved_state.Stored {
     kept_history = tx.keeps_rule("published lines change only by a new correction", only_corrected)
     proved require kept_history
 
+    // A board can't show a correction to a line that its size never knits.
+    only_real_changes = patterns.all_changes(before.patterns, (_, old_pattern, new_pattern) => {
+      now = new_pattern else return true
+      posted = old_pattern?.sheet.corrections.size else 0
+      every index in posted..now.sheet.corrections.size { now.sheet.changed_its_sizes(index) }
+    })
+
+    kept_real =
+      tx.keeps_rule("a correction changes a line in each size that gets it", only_real_changes)
+    proved require kept_real
+
     only_own_drafts =
       drafts.all_changes(before.drafts, (key, _, row) => is_own(tx.user_id, key, row))
     kept_drafts = tx.keeps_rule("nobody else changes a draft", only_own_drafts)
@@ -110,13 +121,59 @@ pub State is saved_state.Stored {
 
     projects_fit = projects.all_new_values(
       before.projects,
-      row => row.read(private_rows.read_as(row.owner))
-        .map(it => (it.pattern_id, it.size, it.knitted.size)),
+      row => inside(row).map(it => (it.pattern_id, it.size, it.knitted.size)),
       reached => reached is some((pattern_id, size, row)) and after.has_row(pattern_id, size, row),
     )
     kept_fit = tx.keeps_rule("a project is at a size and a row that its pattern has", projects_fit)
     proved require kept_fit
+
+    same_size = all_project_edits(before, after, (was, now) => {
+      now.pattern_id == was.pattern_id and now.size == was.size
+    })
+
+    kept_size = tx.keeps_rule("a project keeps its pattern and its size", same_size)
+    proved require kept_size
+
+    same_texts = all_project_edits(before, after, (was, now) => {
+      every i in 0..min(was.knitted.size, now.knitted.size) {
+        now.knitted[i].edition == was.knitted[i].edition
+      }
+    })
+
+    kept_texts = tx.keeps_rule("a row keeps the text that it was knitted from", same_texts)
+    proved require kept_texts
+
+    // A stale screen is known by its count of moves.
+    moves_counted = all_project_edits(before, after, (was, now) => {
+      now.moves > was.moves or (now.moves == was.moves and now.knitted.size == was.knitted.size)
+    })
+
+    kept_moves = tx.keeps_rule("each change of row counts as a new move", moves_counted)
+    proved require kept_moves
+
+    // An edition from the future would hide each correction up to it. The proof starts from any
+    // rows at all, so this lets off a project that had one already.
+    only_posted = projects.all_changes(before.projects, (_, old_row, new_row) => {
+      now = inside(new_row) else return true
+      after.has_editions(now) or (inside(old_row) is some(was) and not before.has_editions(was))
+    })
+
+    kept_posted = tx.keeps_rule("a row only names a text that has been posted", only_posted)
+    proved require kept_posted
   }
+}
+
+fn inside(row: Private<Project>?) -> Project? {
+  stored = try row
+  try stored.read(private_rows.read_as(stored.owner))
+}
+
+// Tests each project that was changed, and not those that were started or removed.
+fn all_project_edits(before: State, after: State, rule: fn(Project, Project) -> Bool) -> Bool {
+  after.projects.all_changes(before.projects, (_, old_row, new_row) => {
+    (some(was), some(now)) = (inside(old_row), inside(new_row)) else return true
+    rule(was, now)
+  })
 }
 
 // `row` is none if it's being removed.
@@ -128,4 +185,12 @@ fn State.has_row(self, pattern_id: Str, size: Size, row: Int) -> Bool {
   @patterns.get(pattern_id) is some(pattern)
     and size < pattern.sheet.grades.size
     and row <= pattern.sheet.guide(size).row_count()
+}
+
+fn State.has_editions(self, project: Project) -> Bool {
+  pattern = @patterns.get(project.pattern_id) else return false
+  if project.size >= pattern.sheet.grades.size { return false }
+
+  latest = pattern.sheet.guide(project.size).fixes.size
+  project.knitted.all(row => row.edition <= latest and (row.left_in else 0) <= latest)
 }

@@ -1,6 +1,6 @@
 // These tests break each rule in `State.rules` on purpose. The mutations never do, so nothing else
 // would notice if a rule were weakened or removed.
-import ../share/guide { Place, says }
+import ../share/guide { Place, Wording, says }
 import ../share/sheet { Correction, correction, cuffs }
 
 const designer = Role.designer.rank()
@@ -17,22 +17,35 @@ fn inas_draft(title: Str) -> Private<Draft> {
   Private("ina", Draft { manuscript: Manuscript { details: Details { title } } })
 }
 
-// Ina has published a hat, and is writing some mitts. Ann has started the hat.
+// Ina has published two hats, and is writing some mitts. Ann has knitted two rows of one hat.
 fn sample_state() -> State {
   var db = State {}
   db.patterns.insert("hat", hat_by("ina"))
+  db.patterns.insert("kep", hat_by("ina"))
   db.drafts.insert(("ina", "mitts"), inas_draft("Mitts"))
-  db.projects.insert(("ann", "1"), Private("ann", Project { pattern_id: "hat", size: 0 }))
+  knitted = [Knitted { edition: 0 }, Knitted { edition: 0 }]
+  db.projects.insert(("ann", "1"), Private("ann", Project {
+    pattern_id: "hat",
+    size: 0,
+    knitted,
+    moves: 2,
+  }))
+
   db
 }
 
 // Returns whether the rules let `user_id` make this edit to the sample.
 fn is_allowed(user_id: Str, role: Int = 0, make_edit: fn(edit State)) -> Bool {
+  broken_rule(user_id, role, make_edit) is none
+}
+
+// Where rules overlap, a test asks for the name, so that one can't cover for another.
+fn broken_rule(user_id: Str, role: Int = 0, make_edit: fn(edit State)) -> Text? {
   before = sample_state()
   var after = copy before, tx = saved_state.fake_tx(user_id, Moment.epoch(), role)
   make_edit(edit after)
   saved_state.run_rules(before, after, edit tx)
-  tx.broken_rule is none  // It's an Error, whose text() is the rule's message, or else its name.
+  tx.broken_rule.map(rule => "{rule.text()}")
 }
 
 test "only staff can set someone else's name" {
@@ -68,12 +81,26 @@ fn may_edit_sheet(change: fn(edit Sheet)) -> Bool {
 }
 
 test "published lines change only by a new correction" {
-  expect may_edit_sheet(hat => hat.corrections.push(ribbing()))
+  expect may_edit_sheet(hat => hat.corrections.push(correction(ribbing().place, [says("Moss")])))
   expect not may_edit_sheet(hat => hat.corrections.clear())
   expect not may_edit_sheet(hat => { hat.corrections[0].wordings[1] = says("Rib") })
   expect not may_edit_sheet(hat => { hat.grades[0].blocks[1].repeats = 4 })
   expect not may_edit_sheet(hat => { hat.grades[0].blocks[1].lines[0] = says("Rib") })
   expect not is_allowed("ina", designer, db => db.patterns.remove("hat"))
+}
+
+fn posting(block: Int, take wordings: List<Wording?>) -> Text? {
+  var hat = hat_by("ina")
+  hat.sheet.corrections.push(correction(Place { block, line: 0 }, wordings))
+  broken_rule("ina", designer, db => db.patterns.put("hat", hat))
+}
+
+test "a correction changes a line in each size that gets it" {
+  rule = "a correction changes a line in each size that gets it"
+  expect posting(1, [says("Knit"), says("Rib")]) is none and posting(2, [none, says("M1")]) is none
+  expect posting(1, [says("Rib"), says("Rib")]) == rule  // S already reads that way.
+  expect posting(2, [says("M1"), says("M1")]) == rule    // S has no gusset.
+  expect posting(4, [says("Rib")]) == rule and posting(1, [none, none, says("Rib")]) == rule
 }
 
 test "nobody else changes a project" {
@@ -92,5 +119,51 @@ test "a project is at a size and a row that its pattern has" {
     ("mitts", 0, 0, false),
   )
   project = Project { pattern_id, size, knitted: List.filled(rows, Knitted { edition: 0 }) }
-  expect is_allowed("ann", db => db.projects.put(("ann", "2"), Private("ann", project))) == fits
+  broken = broken_rule("ann", db => db.projects.put(("ann", "2"), Private("ann", project)))
+  expect (broken else "")
+    == if fits { "" } else { "a project is at a size and a row that its pattern has" }
+}
+
+fn editing_project(change: fn(edit Project)) -> Text? {
+  var project = inside(sample_state().projects.get(("ann", "1"))) else panic("it's in the sample")
+  change(edit project)
+  broken_rule("ann", db => db.projects.put(("ann", "1"), Private("ann", project)))
+}
+
+test "a project keeps its pattern and its size" {
+  rule = "a project keeps its pattern and its size"
+  expect editing_project(it => { it.notes.label = "For Magnie" }) is none
+  expect editing_project(it => { it.size = 1 }) == rule
+  expect editing_project(it => { it.pattern_id = "kep" }) == rule
+}
+
+fn moving_to(editions: [Edition], moves: Int = 3) -> Text? {
+  editing_project(project => {
+    project.knitted = editions.map(edition => Knitted { edition })
+    project.moves = moves
+  })
+}
+
+test "a row keeps the text that it was knitted from" {
+  rule = "a row keeps the text that it was knitted from"
+  expect moving_to([0, 0, 1]) is none and moving_to([0]) is none and moving_to([]) is none
+  expect moving_to([0, 1]) == rule and moving_to([0, 1, 1]) == rule and moving_to([1]) == rule
+}
+
+test "each change of row counts as a new move" {
+  rule = "each change of row counts as a new move"
+  expect moving_to([0, 0], moves: 2) is none
+  expect moving_to([0], moves: 2) == rule and moving_to([0, 0, 0], moves: 2) == rule
+  expect moving_to([0, 0], moves: 1) == rule
+}
+
+test "a row only names a text that has been posted" {
+  rule = "a row only names a text that has been posted"
+  expect editing_project(it => { it.knitted[1].left_in = 1 }) is none
+  expect editing_project(it => { it.knitted[1].left_in = 2 }) == rule
+  expect moving_to([0, 0, 2]) == rule
+
+  // The hat's one correction isn't for this size.
+  large = Project { pattern_id: "hat", size: 1, knitted: [Knitted { edition: 1 }] }
+  expect broken_rule("ann", db => db.projects.put(("ann", "2"), Private("ann", large))) == rule
 }
