@@ -97,7 +97,7 @@ pub fn Sheet.wording_after(self, count: Size, size: Int, place: Place) -> Wordin
   published
 }
 
-spec fn Sheet.knits(self, size: Int, place: Place) -> Bool {
+pub spec fn Sheet.knits(self, size: Int, place: Place) -> Bool {
   0 <= size < @grades.size
     and @grades[size].blocks.get(place.block) is some(block)
     and block.repeats > 0
@@ -127,6 +127,13 @@ pub fn Sheet.correct(edit self, proposed: Correction) -> Bool {
     if proposed.wordings.get(size) is not some(some(_)) { @guide(size) == (old self).guide(size) }
   }
 
+  // Every size that it's meant for ends up with its text, if that size knits the line.
+  claim every size in 0..@grades.size {
+    if proposed.is_for(size) and @knits(size, proposed.place) {
+      @wording(size, proposed.place) == proposed.wordings[size]
+    }
+  }
+
   // A size gets the correction if it's meant for that size and changes one of its lines. Any other
   // size's guide is just as it was.
   claim every size in 0..@grades.size {
@@ -146,7 +153,10 @@ pub fn Sheet.correct(edit self, proposed: Correction) -> Bool {
   @corrections.push(Correction { ..proposed, wordings })
   prove every size in 0..@grades.size {
     @wording_after(old @corrections.size, size, proposed.place) == (old self).wording(size, proposed.place)
-  } by { history_is_kept(old self, self, size, proposed.place) }
+  } by { history_is_kept(old self, self, old @corrections.size, size, proposed.place) }
+  prove every size in 0..@grades.size {
+    if not (old self).is_changed_by(proposed, size) { @wording(size, proposed.place) == (old self).wording(size, proposed.place) }
+  } by { history_is_kept(old self, self, @corrections.size, size, proposed.place) }
   true
 }
 
@@ -169,11 +179,13 @@ pub fn Sheet.changed_its_sizes(self, index: Size) -> Bool {
   }
 }
 
-// A new correction doesn't change how a line read before it.
-proof fn history_is_kept(was: Sheet, now: Sheet, size: Int, place: Place) {
+// A line reads as it did until there's a new correction to it.
+proof fn history_is_kept(was: Sheet, now: Sheet, count: Size, size: Int, place: Place) {
   require now.grades == was.grades and now.corrections.starts_with(was.corrections)
 
-  claim now.wording_after(was.corrections.size, size, place) == was.wording(size, place)
+  claim if count >= was.corrections.size and now.is_untouched(size, place, was.corrections.size, count) {
+    now.wording_after(count, size, place) == was.wording(size, place)
+  }
 
   if was.corrections.find_last_where(correction => correction.touches(size, place)) is some(last) {
     prove now.corrections[last] == was.corrections[last]

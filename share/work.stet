@@ -15,6 +15,8 @@ pub data Work { rows: List<Row>, fixes: List<Fix>, knitted: List<Knitted> }
   where knitted.size <= rows.size
 
 pub fn Work.new(guide: Guide, knitted: [Knitted]) -> Work {
+  claim result.rows == guide.rows() and result.fixes == guide.fixes and result.knitted == knitted
+
   Work { rows: guide.rows(), fixes: guide.fixes, knitted }
 }
 
@@ -133,24 +135,26 @@ pub fn Work.is_in_force(self, fix_index: Int) -> Bool {
 pub fn Work.set_left_in(edit self, fix_index: Size, is_left_in: Bool) {
   require fix_index < @fixes.size
 
-  claim @rows == old @rows and @fixes == old @fixes and @knitted.size == old @knitted.size
-  claim every i, row in old @knitted { @knitted[i].edition == row.edition }
-
-  // The choice is recorded on this line's rows that aren't right, and no other row is touched.
-  claim every i, row in old @knitted {
-    if @rows[i].place != @fixes[fix_index].place or (old self).state(i) is :right {
-      @knitted[i] == row
-    } else if is_left_in {
-      @knitted[i].left_in == fix_index + 1
-    } else {
-      @knitted[i].left_in is none
-    }
-  }
+  claim @rows == old @rows and @fixes == old @fixes
+  claim (old self).records_choice(@knitted, fix_index, is_left_in)
 
   place = @fixes[fix_index].place
   for index in 0..@rows_done() {
     if @rows[index].place == place and @state(index) is not :right {
       @knitted[index].left_in = if is_left_in { fix_index + 1 } else { none }
+    }
+  }
+}
+
+// `now` has the choice on each of this line's rows that isn't right, and differs in no other way.
+pub spec fn Work.records_choice(self, now: [Knitted], fix_index: Size, is_left_in: Bool) -> Bool {
+  fix_index < @fixes.size and now.size == @knitted.size and every i, was in @knitted {
+    if @rows[i].place != @fixes[fix_index].place or @state(i) is :right {
+      now[i] == was
+    } else if is_left_in {
+      now[i].edition == was.edition and now[i].left_in == fix_index + 1
+    } else {
+      now[i].edition == was.edition and now[i].left_in is none
     }
   }
 }

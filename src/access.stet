@@ -2,7 +2,7 @@
 // test the user themselves.
 import calls
 import server/backend { Staff, Tx, User }
-import server/private_rows
+import server/private_rows { Private }
 import ../share/details { Manuscript }
 import ./roles { Role }
 import ./state { Pattern, Project, State }
@@ -59,7 +59,10 @@ pub fn project_ids(db: State, user: User) -> List<Text> {
 
 // No role lets anyone see another's project, or tell it from one that doesn't exist.
 pub fn project(db: State, user: User, id: Str) -> Project {
-  claim if succeeds { db.projects.row((user.id, id))?.owner == user.id }
+  claim succeeds == (db.projects.row((user.id, id))?.owner == user.id)
+  claim if succeeds {
+    db.projects.row((user.id, id)) == Private(user.id, result)
+  }
 
   reader = private_rows.read_as(user.id)
   if db.projects.get((user.id, id)) is some(stored) and stored.read(reader) is some(found) {

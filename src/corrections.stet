@@ -12,6 +12,19 @@ import ./state { State }
 pub data ShownLine { pattern_id: Text, place: Place, wordings: List<Wording?> }
 
 export mutation post(edit db: State, edit tx: Tx, seen: Seen<ShownLine>, proposal: Proposal) {
+  // Each ticked size that knits the line now reads as she typed it, and no other size is told.
+  claim if succeeds {
+    was = access.pattern(old db, seen.value.pattern_id).sheet
+    now = access.pattern(db, seen.value.pattern_id).sheet
+    every size, typed in proposal.wordings(was.grades.size) {
+      if proposal.sizes.has(size) and was.knits(size, seen.value.place) {
+        now.wording(size, seen.value.place) == typed
+      } else {
+        now.guide(size) == was.guide(size)
+      }
+    }
+  }
+
   (pattern_id, place) = (seen.value.pattern_id, seen.value.place)
   var pattern = access.pattern_to_change(db, tx, pattern_id)
   seen.check_unchanged(

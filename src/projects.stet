@@ -5,6 +5,7 @@ import server/private_rows { Private }
 import ../share/board
 import ../share/details { Colourway, Details, Notes }
 import ../share/guide { Edition, Guide }
+import ../share/sheet { are_fixes_for }
 import ../share/work { Knitted, Work }
 import ./access
 import ./state { Project, State }
@@ -41,7 +42,20 @@ fn open(db: State, user: User, id: Str) -> OpenProject {
   }
 }
 
-export query one(user: User, db: State, id: Text) -> OpenProject { open(db, user, id) }
+export query one(user: User, db: State, id: Text) -> OpenProject {
+  // A project is sent its own rows, its own size's lines, and just that size's corrections.
+  claim if access.project(db, user, id) returns project {
+    if db.patterns.row(project.pattern_id) is some(pattern) {
+      succeeds
+        and result.knitted == project.knitted
+        and result.position == Position { id, moves: project.moves }
+        and result.guide.blocks == pattern.sheet.grades[project.size].blocks
+        and are_fixes_for(project.size, pattern.sheet.corrections, result.guide.fixes)
+    }
+  }
+
+  open(db, user, id)
+}
 
 pub data ListedProject {
   key id: Text,
@@ -56,6 +70,9 @@ pub data ListedProject {
 }
 
 fn listed(project: OpenProject) -> ListedProject {
+  // The list gives the count that the project's own screen works out.
+  claim result.rows_to_undo == Work(project.guide, project.knitted).rows_to_undo()
+
   work = Work(project.guide, project.knitted)
   ListedProject {
     id: project.position.id,
@@ -81,6 +98,13 @@ export mutation start(
   pattern_id: Text,
   size: Int,
 ) -> Text {
+  require user.id == tx.user_id
+
+  claim if succeeds {
+    started = access.project(db, user, result)
+    started.pattern_id == pattern_id and started.size == size and started.knitted.is_empty()
+  }
+
   pattern = access.pattern(db, pattern_id)
   if pattern.is_retired { fail calls.invalid("Its designer has retired this pattern.") }
   if not 0 <= size < pattern.sheet.grades.size {
@@ -107,6 +131,23 @@ export mutation move_to(
   rows_done: Int,
   edition: Int,
 ) {
+  require user.id == tx.user_id
+
+  // Any fair move is accepted, and each new row is saved with the text that the knitter named.
+  claim if access.project(old db, user, seen.value.id) returns was
+      and work_on(old db, was) returns begun {
+    succeeds
+      == (seen.value.moves == was.moves
+        and 0 <= rows_done <= begun.rows.size
+        and 0 <= edition <= begun.fixes.size)
+  }
+
+  claim if succeeds and access.project(old db, user, seen.value.id) returns was {
+    now = access.project(db, user, seen.value.id)
+    now.knitted.size == rows_done
+      and every i, row in now.knitted { row == (was.knitted.get(i) else Knitted { edition }) }
+  }
+
   project = at_position(db, user, seen)
   var work = work_on(db, project)
   if not 0 <= rows_done <= work.rows.size {
@@ -135,6 +176,20 @@ export mutation set_left_in(
   fix_index: Size,
   is_left_in: Bool,
 ) {
+  require user.id == tx.user_id
+
+  // The choice is saved unless the screen is out of date.
+  claim if access.project(old db, user, seen.value.id) returns was
+      and work_on(old db, was) returns begun {
+    succeeds == (seen.value.moves == was.moves and begun.is_in_force(fix_index))
+  }
+
+  claim if succeeds and access.project(old db, user, seen.value.id) returns was {
+    now = access.project(db, user, seen.value.id)
+    now == Project { ..was, knitted: now.knitted }
+      and work_on(old db, was).records_choice(now.knitted, fix_index, is_left_in)
+  }
+
   project = at_position(db, user, seen)
   var work = work_on(db, project)
   if not work.is_in_force(fix_index) {
@@ -173,6 +228,13 @@ fn at_position(db: State, user: User, seen: Seen<Position>) -> Project {
 }
 
 fn work_on(db: State, project: Project) -> Work {
+  claim if db.patterns.row(project.pattern_id) is some(pattern) {
+    succeeds
+      and result.knitted == project.knitted
+      and result.rows == pattern.sheet.guide(project.size).rows()
+      and are_fixes_for(project.size, pattern.sheet.corrections, result.fixes)
+  }
+
   Work(access.pattern(db, project.pattern_id).sheet.guide(project.size), project.knitted)
 }
 
