@@ -152,11 +152,20 @@ pub fn Sheet.correct(edit self, proposed: Correction) -> Bool {
 
   @corrections.push(Correction { ..proposed, wordings })
   prove every size in 0..@grades.size {
-    @wording_after(old @corrections.size, size, proposed.place) == (old self).wording(size, proposed.place)
-  } by { history_is_kept(old self, self, old @corrections.size, size, proposed.place) }
+    @wording_after(old @corrections.size, size, proposed.place)
+      == (old self).wording(size, proposed.place)
+  } by {
+    history_is_kept(old self, self, old @corrections.size, size, proposed.place)
+  }
+
   prove every size in 0..@grades.size {
-    if not (old self).is_changed_by(proposed, size) { @wording(size, proposed.place) == (old self).wording(size, proposed.place) }
-  } by { history_is_kept(old self, self, @corrections.size, size, proposed.place) }
+    if not (old self).is_changed_by(proposed, size) {
+      @wording(size, proposed.place) == (old self).wording(size, proposed.place)
+    }
+  } by {
+    history_is_kept(old self, self, @corrections.size, size, proposed.place)
+  }
+
   true
 }
 
@@ -183,7 +192,8 @@ pub fn Sheet.changed_its_sizes(self, index: Size) -> Bool {
 proof fn history_is_kept(was: Sheet, now: Sheet, count: Size, size: Int, place: Place) {
   require now.grades == was.grades and now.corrections.starts_with(was.corrections)
 
-  claim if count >= was.corrections.size and now.is_untouched(size, place, was.corrections.size, count) {
+  claim if count >= was.corrections.size
+      and now.is_untouched(size, place, was.corrections.size, count) {
     now.wording_after(count, size, place) == was.wording(size, place)
   }
 

@@ -10,7 +10,7 @@ import ./state { Pattern, Project, State }
 // ## Drafts
 
 pub fn draft_ids(db: State, designer: Staff) -> List<Text> {
-  db.drafts.all().under(designer.id).reversed().keys().map(key => key.1)
+  db.drafts.keys_in(:under(designer.id)).reversed().map(key => key.1)
 }
 
 pub fn draft(db: State, designer: Staff, id: Str) -> Manuscript {
@@ -54,15 +54,13 @@ fn is_its_designer(user_id: Str, rank: Int, published: Pattern) -> Bool {
 // ## Projects
 
 pub fn project_ids(db: State, user: User) -> List<Text> {
-  db.projects.all().under(user.id).reversed().keys().map(key => key.1)
+  db.projects.keys_in(:under(user.id)).reversed().map(key => key.1)
 }
 
 // No role lets anyone see another's project, or tell it from one that doesn't exist.
 pub fn project(db: State, user: User, id: Str) -> Project {
   claim succeeds == (db.projects.row((user.id, id))?.owner == user.id)
-  claim if succeeds {
-    db.projects.row((user.id, id)) == Private(user.id, result)
-  }
+  claim if succeeds { db.projects.row((user.id, id)) == Private(user.id, result) }
 
   reader = private_rows.read_as(user.id)
   if db.projects.get((user.id, id)) is some(stored) and stored.read(reader) is some(found) {

@@ -88,7 +88,10 @@ fn listed(project: OpenProject) -> ListedProject {
 }
 
 export query list(user: User, db: State) -> List<ListedProject> {
-  access.project_ids(db, user).map(id => listed(open(db, user, id)))
+  // `State.rules` sees to it that each has this owner, and a pattern.
+  access.project_ids(db, user).map(id => {
+    listed(open(db, user, id) catch _ { panic("a listed project can't be opened") })
+  })
 }
 
 export mutation start(
