@@ -1,7 +1,8 @@
-import calls { Seen }
+import calls { Edit, Seen }
 import server/access_test { Customer }
 import server/scenarios { TestClient, anonymous }
 import server/two_worlds
+import ../share/details { Notes }
 import ./account { joined, signed_in }
 import ./corrections { correct, medium, rib, small }
 import ./main { play }
@@ -39,6 +40,44 @@ test "nobody else can tell which pattern, size or row a knitter is on" with scen
     )
     correct(admin, hat, rib, [small], "K1, p1 to end.")
     for outsider in [bo, admin] { leave_in(outsider, cast_on(outsider, hat, small, 3)) }
+  })
+}
+
+test "nobody else can tell that a knitter has started a pattern" with scenarios {
+  set_time_limit(5m)
+  two_worlds.run(play, worlds => {
+    (admin, ann) = (signed_in("admin"), joined("ann"))
+    hat = publish_hat(admin)
+    _ = worlds.secretly(
+      owner: ann,
+      outsiders: [admin],
+      () => ann.post_call(Server.projects.start(hat, small)),
+    )
+    correct(admin, hat, rib, [small], "K1, p1 to end.")
+    leave_in(admin, cast_on(admin, hat, small, 3))
+  })
+}
+
+test "nobody else can tell what a knitter has noted, or left in" with scenarios {
+  set_time_limit(5m)
+  is_note = each(true, false)
+  two_worlds.run(play, worlds => {
+    (admin, ann) = (signed_in("admin"), joined("ann"))
+    hat = publish_hat(admin)
+    project = cast_on(ann, hat, small, 3)
+    correct(admin, hat, rib, [small], "K1, p1 to end.")
+    seen = Seen.of(ann.send(Server.projects.one(project)).position)
+    noting = Server.projects.save_notes(project, Edit.of(Notes {}, Notes { label: "For Magnie" }))
+    _ = worlds.secretly(owner: ann, outsiders: [admin], () => {
+      if is_note {
+        ann.post_call(noting)
+      } else {
+        ann.post_call(Server.projects.set_left_in(seen, 0, true))
+      }
+    })
+
+    leave_in(admin, cast_on(admin, hat, small, 3))
+    correct(admin, hat, rib, [small], "K3, p1 to end.")
   })
 }
 

@@ -119,6 +119,17 @@ pub State is saved_state.Stored {
     kept_projects = tx.keeps_rule("nobody else changes a project", only_own_projects)
     proved require kept_projects
 
+    // privacy.stet proves that no reply reads another's rows. This stops them being copied out.
+    is_private_work = not projects.all_changes(before.projects, (_, _, _) => false)
+      or not drafts.all_changes(before.drafts, (_, _, row) => row is none)
+    nothing_shows = names.all_changes(before.names, (_, _, _) => false)
+      and patterns.all_changes(before.patterns, (_, _, _) => false)
+    kept_private = tx.keeps_rule(
+      "private work changes nothing that others read",
+      nothing_shows or not is_private_work,
+    )
+    proved require kept_private
+
     projects_fit = projects.all_new_values(
       before.projects,
       row => inside(row).map(it => (it.pattern_id, it.size, it.knitted.size)),

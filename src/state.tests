@@ -110,6 +110,23 @@ test "nobody else changes a project" {
   expect not is_allowed("ina", admin, db => db.projects.remove(("ann", "1")))
 }
 
+test "private work changes nothing that others read" {
+  rule = "private work changes nothing that others read"
+  (work, in_name) = (each("start", "draft", "publish"), each(true, false))
+  broken = broken_rule("ina", designer, db => {
+    match work {
+      "start" =>
+        db.projects.put(("ina", "1"), Private("ina", Project { pattern_id: "hat", size: 0 }))
+      "draft" => db.drafts.put(("ina", "mitts"), inas_draft("Gloves"))
+      else => db.drafts.remove(("ina", "mitts"))
+    }
+
+    if in_name { db.names.put("ina", "Ina, size S") } else { db.patterns.put("new", hat_by("ina")) }
+  })
+
+  expect if work == "publish" { broken is none } else { broken == rule }
+}
+
 test "a project is at a size and a row that its pattern has" {
   (pattern_id, size, rows, fits) = each(
     ("hat", 0, 8, true),
