@@ -1,0 +1,233 @@
+// A plain model of a pattern and its knitters, which calls none of the code that it checks. It has
+// no list of corrections. It writes each one over a new printing of the rows, and a knitter
+// remembers the text of each row.
+import ./board { Standing }
+import ./guide { Guide, Place, Wording }
+import ./notation
+import ./proposal { Proposal }
+import ./sheet { correction }
+import ./work { Knitted, Work }
+
+// With so few texts, a line is often corrected back to one that it had before.
+pub table Stitch | text: Str | count: Int {
+  knit           | "Knit"    | 40
+  purl           | "Purl"    | 40
+  wider          | "Knit"    | 44
+}
+
+// Each number is taken modulo the number of choices.
+pub type Pick = u8
+
+pub data DrawnBlock { repeats: [Pick; 3], lines: List<Stitch> } where 1 <= lines.size <= 2
+pub data DrawnPattern { sizes: Pick, blocks: List<DrawnBlock> } where 1 <= blocks.size <= 3
+
+pub type Event =
+  | correct(line: Pick, ticked: Pick, stitch: Stitch)
+  | move(size: Pick, rows_done: Pick, printings_ago: Pick)
+  | choose(size: Pick, card: Pick, is_left_in: Bool)
+
+pub fn DrawnPattern.size_count(self) -> Int { 3 - @sizes % 3 }
+
+// Every size knits the last block, since a size with no rows can't be published.
+fn DrawnPattern.repeats(self, block: Int, size: Int) -> Int {
+  @blocks[block].repeats[size] % 3 + (if block == @blocks.size - 1 { 1 } else { 0 })
+}
+
+fn DrawnPattern.graded(self, number: fn(Int) -> Int) -> Text {
+  others = List.filled_by(@size_count() - 1, i => "{number(i + 1)}")
+  if others.is_empty() { "{number(0)}" } else { "{number(0)} ({others.join(", ")})" }
+}
+
+pub fn DrawnPattern.proposal(self, ticked: Pick, stitch: Stitch) -> Proposal {
+  ticks: List<List<Int>> = [[0, 1, 2], [0], [1], [2], [0, 1], [0, 2], [1, 2]]
+  Proposal {
+    sizes: ticks[ticked % 7].map(size => size % @size_count()),
+    text: "{stitch.text} {@graded(size => size + 1)}",
+    stitches: @graded(size => stitch.count + size),
+  }
+}
+
+pub fn DrawnPattern.typed_sizes(self) -> Text { ["S", "M", "L"][..@size_count()].join(", ") }
+
+pub fn DrawnPattern.typed_lines(self) -> Text {
+  var typed = ""
+  for index, block in @blocks {
+    typed += "# Block [{@graded(size => @repeats(index, size))} times]\n"
+    for stitch in block.lines {
+      line = @proposal(0, stitch)
+      typed += "{line.text} [{line.stitches} sts]\n"
+    }
+  }
+
+  typed
+}
+
+fn DrawnPattern.places(self) -> List<Place> {
+  var places = List<Place>()
+  for block, drawn in @blocks {
+    for line in 0..drawn.lines.size { places.push(Place { block, line }) }
+  }
+
+  places
+}
+
+pub fn DrawnPattern.place(self, line: Pick) -> Place { @places()[Int(line) % @places().size] }
+
+// ## The model
+
+fn printed(stitch: Stitch, size: Int) -> Text { "{stitch.text} {size + 1}/{stitch.count + size}" }
+
+// `accepted` is how the row's line read when the knitter chose to leave it in.
+data Done { text: Text, accepted: Text = "" }
+
+pub data Knitter {
+  size: Int,
+  places: List<Place>,
+  printings: List<List<Text>>,
+  fabric: List<Done> = [],
+}
+
+pub data Card {
+  place: Place,
+  text: Text,
+  standing: Standing,
+  rows: List<Int>,
+  to_undo: Int,
+  next_row: Int?,
+  was: Text,
+}
+
+pub data Screen { page: List<Text>, to_undo: Int, cards: List<Card> }
+
+pub fn Knitter.new(pattern: DrawnPattern, size: Int) -> Knitter {
+  var places = List<Place>(), page = List<Text>()
+  for block, drawn in pattern.blocks {
+    for _ in 0..pattern.repeats(block, size) {
+      for line, stitch in drawn.lines {
+        places.push(Place { block, line })
+        page.push(printed(stitch, size))
+      }
+    }
+  }
+
+  Knitter { size, places, printings: [page] }
+}
+
+fn Knitter.page(self) -> List<Text> { @printings[@printings.size - 1] }
+
+// Returns whether that changed anything for this size.
+pub fn Knitter.correct(edit self, place: Place, stitch: Stitch) -> Bool {
+  var page = @page()
+  for i, other in @places {
+    if other == place { page[i] = printed(stitch, @size) }
+  }
+
+  if page == @page() { return false }
+  @printings.push(page)
+  true
+}
+
+// Returns the row and the printing that were picked.
+pub fn Knitter.move(edit self, row: Pick, printings_ago: Pick) -> (Int, Int) {
+  rows_done = @places.size - Int(row) % (@places.size + 1)
+  printing = @printings.size - 1 - Int(printings_ago) % @printings.size
+  @fabric.truncate(rows_done)
+  while @fabric.size < rows_done {
+    @fabric.push(Done { text: @printings[printing][@fabric.size] })
+  }
+
+  (rows_done, printing)
+}
+
+pub fn Knitter.choose(edit self, place: Place, is_left_in: Bool) {
+  page = @page()
+  for i in 0..@fabric.size {
+    if @places[i] == place and @fabric[i].text != page[i] {
+      @fabric[i].accepted = if is_left_in { page[i] } else { "" }
+    }
+  }
+}
+
+pub fn Knitter.expected(self, pattern: DrawnPattern) -> Screen {
+  cards = pattern.places().filter_map(place => @card(place))
+  to_undo = cards.filter(card => card.standing is :to_undo).map(card => card.to_undo).max() else 0
+  Screen { page: @page(), to_undo, cards }
+}
+
+// Returns none if this line has never read differently in this size.
+fn Knitter.card(self, place: Place) -> Card? {
+  rows = List.filled_by(@places.size, i => i).filter(i => @places[i] == place)
+  row = try rows.first()
+  text = @page()[row]
+  was = (try @printings.last_where(page => page[row] != text))[row]
+  next_row = rows.first_where(i => i >= @fabric.size)
+  standing = if next_row is none { Standing.knitted_right } else { :ahead }
+  card = Card { place, text, standing, rows, to_undo: 0, next_row, was }
+
+  differing = rows.filter(i => i < @fabric.size and @fabric[i].text != text)
+  wrong = differing.filter(i => @fabric[i].accepted != text)
+  first = (wrong + differing).first() else return card
+  Card {
+    ..card,
+    standing: if wrong.is_empty() { :left_in } else { :to_undo },
+    to_undo: @fabric.size - first,
+    was: @fabric[first].text,
+  }
+}
+
+// ## The real code
+
+fn as_printed(wording: Wording) -> Text { "{wording.text}/{wording.stitches}" }
+
+pub fn screen_of(work: Work) -> Screen {
+  Screen {
+    page: List.filled_by(work.rows.size, i => as_printed(work.wording(i))),
+    to_undo: work.rows_to_undo(),
+    cards: board.notices(work).map(notice => Card {
+      place: notice.fix.place,
+      text: as_printed(notice.fix.wording),
+      standing: notice.standing,
+      rows: notice.rows,
+      to_undo: notice.rows_to_undo,
+      next_row: notice.next_row,
+      was: as_printed(notice.was),
+    }),
+  }
+}
+
+test "each size's board matches the model's" (pattern: DrawnPattern, events: List<Event>) {
+  var sheet = notation.read(pattern.typed_sizes(), pattern.typed_lines())
+  var knitters = List.filled_by(pattern.size_count(), size => Knitter(pattern, size))
+  var saved = List.filled(knitters.size, List<Knitted>())
+  for event in events {
+    match event {
+      :correct(line, ticked, stitch) => {
+        (place, proposal) = (pattern.place(line), pattern.proposal(ticked, stitch))
+        is_posted = sheet.correct(correction(place, proposal.wordings(knitters.size)))
+        told = proposal.sizes.map(size => knitters[size].correct(place, stitch))
+        expect is_posted == told.has(true)
+      }
+      :move(pick, row, printings_ago) => {
+        size = Int(pick) % knitters.size
+        (rows_done, edition) = knitters[size].move(row, printings_ago)
+        var work = Work(sheet.guide(size), saved[size])
+        work.move_to(rows_done, edition)
+        saved[size] = work.knitted
+      }
+      :choose(pick, card, is_left_in) => {
+        size = Int(pick) % knitters.size
+        var work = Work(sheet.guide(size), saved[size])
+        notices = board.notices(work)
+        if notices.is_empty() { continue }
+        notice = notices[Int(card) % notices.size]
+        knitters[size].choose(notice.fix.place, is_left_in)
+        work.set_left_in(notice.fix_index, is_left_in)
+        saved[size] = work.knitted
+      }
+    }
+
+    for size, knitter in knitters {
+      expect screen_of(Work(sheet.guide(size), saved[size])) == knitter.expected(pattern)
+    }
+  }
+}
