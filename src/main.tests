@@ -1,4 +1,5 @@
 // Scenes run the real main on a simulated network, disk and clock.
+import calls { Seen }
 import tasks
 import test_tabs { css }
 import server/scenarios
@@ -46,6 +47,25 @@ test "a row that's finished as its correction is posted is wrong, whichever arri
     }))
 
     expect scene.rows_to_undo() == 1
+  })
+}
+
+test "a line that's left in as it's corrected again is asked about, whichever arrives first"
+    with scenarios {
+  play(() => {
+    scene = ann_has_knitted(5)
+    scene.correct(rib, "K1, p1 to end.")
+    leaving = Server.projects.set_left_in(Seen.of(scene.shown().position), 0, true)
+    posting = correcting(scene.ina, scene.hat, rib, [medium], "K3, p1 to end.")
+    replies = simulate(only: [], () => tasks.map_index(2, i => {
+      if i == 0 { scene.ann.post_call(leaving) } else { scene.ina.post_call(posting) }
+    }))
+
+    expect replies[1].status() == 200 and scene.rows_to_undo() == 4
+
+    // The choice was saved just if she was told so.
+    scene.correct(rib, "K1, p1 to end.")
+    expect scene.rows_to_undo() == if replies[0].status() == 200 { 0 } else { 4 }
   })
 }
 
