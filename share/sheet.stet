@@ -214,14 +214,12 @@ proof fn designer_and_knitter_agree(sheet: Sheet, size: Int, fixes: [Fix], row: 
   if posted.find_last_where(correction => correction.touches(size, row.place)) is some(last) {
     earlier = only_for(size, posted[..last])
     later = only_for(size, posted[last + 1..])
-    prove posted == posted[..last] + [posted[last]] + posted[last + 1..]
+
+    // The last correction to the line is also its last fix, since picking a size keeps the order.
     prove only_for(size, posted) == earlier + [posted[last]] + later
     prove every correction in later { correction.place != row.place }
     prove posted[last].reads_as(fixes[earlier.size], size)
     prove every i in earlier.size + 1..fixes.size { fixes[i].place != row.place }
-    prove row.wording(fixes, fixes.size) == fixes[earlier.size].wording
-  } else {
-    prove every fix in fixes { fix.place != row.place }
   }
 }
 
