@@ -210,6 +210,13 @@ export mutation save_notes(
   id: Text,
   change: Edit<Notes>,
 ) -> Notes {
+  require user.id == tx.user_id
+
+  // Saving a note neither moves the counter nor excuses a row.
+  claim if succeeds and access.project(old db, user, id) returns was {
+    access.project(db, user, id) == Project { ..was, notes: result }
+  }
+
   project = access.project(db, user, id)
   notes = change.over(project.notes)
   put(edit db, tx, id, Project { ..project, notes })
