@@ -19,31 +19,53 @@ To check it, run `stet prove` and `stet test --scripts`. The tests need Node 22.
 
 ## Reading the code
 - share/ has the knitting, as plain functions that both sides use. Start at guide.stet, which unfolds one size, and work.stet, which counts the rows to undo.
-- src/ is the server. state.stet has the data and its rules, and access.stet says who may see what.
+- src/ is the server. state.stet has the data and its rules, access.stet says who may see what, and privacy.stet proves that replies keep to that.
 - site/ is the page.
 
 ## What's proved
-Of every change that the server can make:
-- Only its designer changes a pattern, and only their owner changes a draft or a project.
-- A published pattern is never removed. Its sizes, lines and repeats stay as they were published, and its corrections are only ever added to.
-- A project is only ever put at a size and a row that its pattern has.
+Each proof covers the calls that return or are refused, and not one that panics. They all take Stet's word for its store, and for who is signed in.
 
-Of the functions in share/, whenever they return:
+Of every change that the server can make (src/state.stet):
+- Only its designer changes a pattern, and only their owner changes a draft or a project.
+- A published pattern is never removed. Its sizes, lines and repeats stay as they were published, and its corrections are only ever added to. A size only gets one that changes a line that it knits.
+- A project keeps its pattern and its size, and is only ever put at a row that they have. Each change of row counts as a new move.
+- A row that's still on the needles keeps the text that it was knitted from. No row is saved as knitted from, or left in against, a text that hasn't been posted yet, unless its project already had such a row.
+- Changing a project or saving a draft changes no pattern and nobody's name.
+
+These are about changes, so they say nothing of rows that another release saved.
+
+Of the functions in share/:
 - Unfolding gives each pass over each line exactly once, in order.
 - A row reads as the last correction to its line says, whichever pass it's in.
-- Posting a correction leaves the lines and corrections of every other size as they were.
-- A row that was knitted from today's text is never counted as wrong. Any other knitted row is, unless the knitter chose to leave it in.
+- Once a correction is posted, every pass over its line has the new text in the sizes that it's for. Every other row reads as it did, and no other size gets the correction.
+- A knitted row is wrong just if its text differs from today's, and the knitter's last choice about it wasn't to leave it in when it read as it does today.
+- Leaving a line in excuses each of its wrong rows, and counting it again excuses none. Neither touches another line, or the text that a row was knitted from.
 - The rows to undo take out every wrong row, and stop at the first. After undoing them and knitting on from the latest text, there's nothing more to undo.
+- The board has each corrected line exactly once, with its latest correction. It's to undo just if one of its passes is wrong, or else left in just if one is left in, or else ahead just if one is still to come. Its count goes back to its first wrong pass, or else its first that's left in, and no further.
 
-The compiler checks that only two functions, apart from the store's rules, can look inside a draft or a project. Each is proved to succeed only for the owner of the row that's asked for.
+Of the server's exports:
+- A project is sent its saved rows, its own size's lines, every correction for that size in order, and no other.
+- A move is accepted just if the screen is up to date, and the row and the text exist. Its new rows are saved with the text that the page named.
+- A choice to leave a line in is saved just if the screen is up to date, and shows that line's latest correction. Saving notes changes nothing else in the project.
+- A correction that's accepted leaves its line reading that way in each ticked size that knits it, and reaches no other size.
+
+Of privacy (src/privacy.stet):
+- No reply or refusal depends on anyone else's projects or drafts, or on whether they have any. That covers every export for projects, patterns, corrections and drafts, and reading or changing one's own name. A new export needs a proof of its own there.
+- It leaves out how long a reply takes, and supposes that a new row's id, which shows when it was made, doesn't depend on other people's saves.
+- The compiler checks that only two functions, apart from the store's rules, can look inside a draft or a project. Each is proved to succeed only for the owner of the row that's asked for.
+
+## What's checked as it runs
+That only staff set someone else's name is checked at each change, and isn't proved. The store's other rules are checked then too.
 
 ## What's only tested
-- Reading the designer's text and numbers, picking out a project's size, and deciding whether a correction would change a size's line.
-- Recording which text a row was knitted from, and which rows are left in. For rows knitted away from the screen, the app takes the knitter's word.
-- Sorting corrections into ahead and passed, each one's own count, and all that the page shows.
-- That no reply gives away another person's project or draft. Nothing covers how long a reply takes.
+- Reading the designer's text and numbers, and copying a pattern to a draft.
+- That a fair correction, draft or new project is accepted, the limits, and retiring a pattern.
+- All that the page shows, and which text it says that a row was knitted from. For rows knitted away from the screen, the app takes the knitter's word.
+- That the list has all of a knitter's projects, and its figures other than the rows to undo.
+- That the exports for accounts and people give away no project or draft, and that ids and headers don't. src/access.tests compares what outsiders are sent in pairs of worlds. It can't make a call to reset/set_password.
+- That the parts work together without a panic. share/model.tests and src/model.tests compare each size's board with a plain model's, on drawn patterns, corrections, moves and choices.
 - Stale screens, races, lost replies, crashes and accounts.
-- Speed. With every limit in NOTES.md reached at once, test/largest.py lists one person's projects in about a second.
+- Speed. With every limit in NOTES.md reached at once, test/largest.py lists one person's projects in a second or two.
 
 ## Stet's parts
 The page uses the look, data_table, diff_view, code_view, dialog, menus, tabs, toasts, avatar and icons. It leaves out these:
