@@ -164,6 +164,20 @@ test "someone who jumps over corrected rows has to say which text they knitted"
   })
 }
 
+test "two corrections to a row in one minute can be told apart" with scenarios, test_tabs {
+  play(() => {
+    scene = ann_has_knitted(0)
+    for text in ["K1, p11 to end.", "K1, p1 to end."] { scene.correct(rib, text) }
+    scene.correct(crown, "*K 9, ssk* to end.")
+    tab = scene.open()
+    set_row(tab, 8)
+    expect tab.texts(css("fieldset label"))[1..3] == [
+      "As it read once row 2 was corrected to “K1, p11 to end. [88 sts]”, on Mar 1, 2027, 9:00 AM",
+      "As it read once row 2 was corrected to “K1, p1 to end. [88 sts]”, on Mar 1, 2027, 9:00 AM",
+    ]
+  })
+}
+
 // ## The board
 
 fn cards(tab: BrowserTab, group: Str) -> Text {
