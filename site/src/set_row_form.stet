@@ -4,6 +4,7 @@ import locale
 import widgets/dialog
 import ../../share/work { Work }
 import ../../src/projects { Position }
+import ./change { line_text }
 import ./layout { Field }
 
 pub view SetRowForm(position: Position, work: Work, on.close) {
@@ -54,7 +55,8 @@ view EditionChoice(work: Work, passed: [Size]) {
         if index == passed.last() {
           "As it reads now, with every correction"
         } else if work.next_pass(fix.place) is some(row) {
-          "As it read once row {row + 1} was corrected, on {locale.date_time(fix.posted_at)}"
+          "As it read once row {row + 1} was corrected to “{line_text(fix.wording)}”, "
+          "on {locale.date_time(fix.posted_at)}"
         }
       </label>
     }
