@@ -178,6 +178,25 @@ test "two corrections to a row in one minute can be told apart" with scenarios, 
   })
 }
 
+test "a knitter who answers, and then types a row past another correction, is asked again"
+    with scenarios, test_tabs {
+  play(() => {
+    scene = ann_has_knitted(0)
+    scene.correct(rib, "K1, p1 to end.")
+    scene.correct(crown, "*K 9, ssk* to end.")
+    tab = scene.open()
+    set_row(tab, 3)
+    tab.click("As it reads now, with every correction")
+    tab.type("Last row finished", "8")
+    tab.click("Save my row")
+    expect scene.rows_to_undo() == 0 and scene.shown().knitted.is_empty()
+
+    tab.click("As it reads now, with every correction")
+    tab.click("Save my row")
+    expect scene.rows_to_undo() == 0 and scene.shown().knitted.size == 8
+  })
+}
+
 // ## The board
 
 fn cards(tab: BrowserTab, group: Str) -> Text {
