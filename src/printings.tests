@@ -41,6 +41,7 @@ fn answer(tab: BrowserTab, posted: [Posted], row: Int) {
 test "rows that are jumped over are saved as they read on the knitter's paper" (
   lines: Lines,
   printed_after: u8,
+  first_typed: RowNumber,
   row: RowNumber,
 ) with scenarios, test_tabs {
   set_time_limit(2m)
@@ -55,8 +56,13 @@ test "rows that are jumped over are saved as they read on the knitter's paper" (
     for it in posted { scene.correct(it.line.place(), it.text) }
     tab = scene.open()
     tab.click("Set my row")
-    tab.type("Last row finished", "{row}")
-    answer(tab, posted, row)
+    for typed in [first_typed, row] {
+      tab.type("Last row finished", "{typed}")
+
+      // Nobody rereads a question that looks answered.
+      if tab.count(css("[type=radio]:checked")) == 0 { answer(tab, posted, typed) }
+    }
+
     tab.click("Save my row")
 
     shown = scene.shown()
