@@ -31,7 +31,8 @@ pub view SetRowForm(position: Position, work: Work, on.close) {
       if @passed.is_empty() {
         <input type="hidden" name="edition" value={work.latest_edition()}/>
       } else {
-        <EditionChoice work={work} passed={@passed}/>
+        // An answer is about one set of corrections, so another set has to be asked about afresh.
+        <EditionChoice key={@passed} work={work} passed={@passed}/>
       }
       <footer>
         <button type="button" on.click={on.close()}>"Cancel"</button>
