@@ -144,6 +144,19 @@ test "a row that's corrected while it's being knitted counts as whichever text w
   })
 }
 
+test "a knitter who saves the row that they're at can still say that they used the old text"
+    with scenarios, test_tabs {
+  play(() => {
+    scene = ann_has_knitted(1)
+    scene.correct(rib, "K1, p1 to end.")
+    tab = scene.open()
+    set_row(tab, 1)
+    tab.click("Save my row")
+    tab.click("I knitted it the old way")
+    expect scene.rows_to_undo() == 1
+  })
+}
+
 test "someone who jumps over corrected rows has to say which text they knitted"
     with scenarios, test_tabs {
   (choice, to_undo) = each(("first published", 7), ("once row 2 was", 1), ("reads now", 0))
