@@ -154,6 +154,14 @@ pub State is saved_state.Stored {
     kept_texts = tx.keeps_rule("a row keeps the text that it was knitted from", same_texts)
     proved require kept_texts
 
+    // Otherwise a knitter couldn't say that they began a row before it was corrected.
+    same_start = all_project_edits(before, after, (was, now) => {
+      now.knitted.size != was.knitted.size or now.reached_in == was.reached_in
+    })
+
+    kept_start = tx.keeps_rule("the row in hand keeps the text that it was begun from", same_start)
+    proved require kept_start
+
     // A stale screen is known by its count of moves.
     moves_counted = all_project_edits(before, after, (was, now) => {
       now.moves > was.moves or (now.moves == was.moves and now.knitted.size == was.knitted.size)

@@ -167,6 +167,17 @@ test "a row keeps the text that it was knitted from" {
   expect moving_to([0, 1]) == rule and moving_to([0, 1, 1]) == rule and moving_to([1]) == rule
 }
 
+test "the row in hand keeps the text that it was begun from" {
+  (rows_done, rule) = each((1, ""), (2, "the row in hand keeps the text that it was begun from"))
+  broken = editing_project(project => {
+    project.knitted.truncate(rows_done)
+    project.moves += 1
+    project.reached_in = 1
+  })
+
+  expect (broken else "") == rule
+}
+
 test "each change of row counts as a new move" {
   rule = "each change of row counts as a new move"
   expect moving_to([0, 0], moves: 2) is none
