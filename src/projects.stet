@@ -161,12 +161,13 @@ export mutation move_to(
     fail calls.invalid("The pattern has never had that text. Reload the page, and try again.")
   }
 
+  is_same_row = rows_done == work.rows_done()
   work.move_to(rows_done, edition)
   put(edit db, tx, seen.value.id, Project {
     ..project,
     knitted: work.knitted,
     moves: project.moves + 1,
-    reached_in: work.latest_edition(),
+    reached_in: if is_same_row { project.reached_in } else { work.latest_edition() },
   })
 }
 
