@@ -380,6 +380,18 @@ test "each project has its own figures, and one with rows to undo comes first"
   })
 }
 
+test "a line that's left in is still ahead until its last pass" with scenarios, test_tabs {
+  (rows_done, badge) = each((3, "1 correction ahead"), (6, "All clear"))
+  play(() => {
+    scene = ann_has_knitted(rows_done)
+    scene.correct(rib, "K1, p1 to end.")
+    tab = scene.open()
+    tab.click("Leave it in")
+    tab.click("Your knitting")
+    expect tab.texts(css(".tile .badge")) == [Text(badge)]
+  })
+}
+
 test "a knitter labels a project, and later removes it" with scenarios, test_tabs {
   play(() => {
     tab = ann_has_knitted(5).open()
