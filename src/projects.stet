@@ -73,6 +73,13 @@ fn listed(project: OpenProject) -> ListedProject {
   // The list gives the count that the project's own screen works out.
   claim result.rows_to_undo == Work(project.guide, project.knitted).rows_to_undo()
 
+  // A project is never all clear while it has a corrected row to come.
+  claim if result.rows_to_undo == 0 and result.corrections_ahead == 0 {
+    every fix in project.guide.fixes {
+      every i, row in project.guide.rows() { i < project.knitted.size or row.place != fix.place }
+    }
+  }
+
   work = Work(project.guide, project.knitted)
   ListedProject {
     id: project.position.id,
