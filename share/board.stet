@@ -35,6 +35,16 @@ pub fn notices(work: Work) -> List<Notice> {
     work.is_in_force(shown.fix_index) and shown == notice(work, shown.fix_index)
   }
 
+  // No notice hides a pass that's still to come, or asks for an undo with nothing wrong.
+  claim every shown in result {
+    shown.next_row is not none
+      or every i in work.knitted.size..work.rows.size { work.rows[i].place != shown.fix.place }
+  }
+
+  claim every shown in result {
+    if shown.standing is :to_undo { has_pass(work, shown.fix.place, :wrong) }
+  }
+
   var found = List<Notice>()
   for index in 0..work.fixes.size {
     invariant every shown in found {

@@ -24,7 +24,9 @@ fn Player.check(self, expected: Screen) {
   expect @client.send(Server.projects.list()) is [listed]
     and (listed.row_count, listed.rows_done) == (expected.page.size, @model.fabric.size)
     and listed.rows_to_undo == expected.to_undo
-    and listed.corrections_ahead == expected.cards.count(card => card.standing is :ahead)
+    and listed.corrections_ahead == expected.cards.count(card => {
+      card.standing is :ahead | :left_in and card.rows.any(row => row >= @model.fabric.size)
+    })
 }
 
 test "the server tells each knitter what the model does" (pattern: DrawnPattern, events: Events)

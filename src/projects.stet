@@ -81,6 +81,7 @@ fn listed(project: OpenProject) -> ListedProject {
   }
 
   work = Work(project.guide, project.knitted)
+  notices = board.notices(work)
   ListedProject {
     id: project.position.id,
     title: project.details.title,
@@ -90,7 +91,9 @@ fn listed(project: OpenProject) -> ListedProject {
     row_count: work.rows.size,
     rows_done: work.rows_done(),
     rows_to_undo: work.rows_to_undo(),
-    corrections_ahead: board.notices(work).count(notice => notice.standing is :ahead),
+
+    // A line with rows to undo has been counted above.
+    corrections_ahead: notices.count(it => it.next_row is not none and it.standing is not :to_undo),
   }
 }
 
