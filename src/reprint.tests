@@ -18,3 +18,9 @@ test "a line whose sizes have different words has to be settled before it's publ
   expect lines(hat).contains("S, L: *K 8 (10), k2tog* to end. [72 (88) sts] / M: Ssk. [80 sts]")
   expect notation.read(hat_sizes, lines(hat)) fails e and e.line == 12
 }
+
+test "a size that skips a block keeps its own numbers, for when the copy has it work that block" {
+  copied = lines(notation.read(hat_sizes, hat_lines))
+  deeper = notation.read(hat_sizes, copied.replace("[0 (0, 1) times]", "[0 (1, 2) times]"))
+  expect deeper.guide(1).rows()[7].published == says("Purl.", stitches: 88)
+}
