@@ -1,4 +1,5 @@
 import ../share/guide { says }
+import ../share/model { DrawnPattern, Pick, Stitch }
 import ../share/notation
 import ../share/notation { hat_lines, hat_sizes }
 import ../share/sheet { correction }
@@ -23,4 +24,31 @@ test "a size that skips a block keeps its own numbers, for when the copy has it 
   copied = lines(notation.read(hat_sizes, hat_lines))
   deeper = notation.read(hat_sizes, copied.replace("[0 (0, 1) times]", "[0 (1, 2) times]"))
   expect deeper.guide(1).rows()[7].published == says("Purl.", stitches: 88)
+}
+
+test "a reprint reads back as all that she typed, with each correction written over it" (
+  pattern: DrawnPattern,
+  corrections: List<(Pick, Pick, Stitch)>,
+) {
+  var sheet = notation.read(pattern.typed_sizes(), pattern.typed_lines())
+  var wanted = copy sheet.grades
+  for (line, ticked, stitch) in corrections {
+    (place, typed) = (pattern.place(line), pattern.proposal(ticked, stitch).wordings(wanted.size))
+    _ = sheet.correct(correction(place, typed))
+    for size, found in typed {
+      edit block = wanted[size].blocks[place.block]
+      if block.repeats > 0 and found is some(wording) { block.lines[place.line] = wording }
+    }
+  }
+
+  words = wanted.map(grade => {
+    grade.blocks.flat_map(block => block.lines.map(line => Text(line.text.cut(' ').0)))
+  })
+
+  if words.all(it => it == words[0]) {
+    expect notation.read(pattern.typed_sizes(), lines(sheet)).grades == wanted
+  } else {
+    expect notation.read(pattern.typed_sizes(), lines(sheet)) fails e
+      and e.message.starts_with("End the row with its stitch count")
+  }
 }
