@@ -64,6 +64,13 @@ pub fn Sheet.wordings(self, place: Place) -> List<Wording?> {
   @sizes().map(size => @wording(size, place))
 }
 
+// A line in every size. One that skips the block gets no corrections, so it's still as published.
+pub fn Sheet.as_written(self, place: Place) -> List<Wording> {
+  @sizes().map(size => {
+    @wording(size, place) else @grades[size].blocks[place.block].lines[place.line]
+  })
+}
+
 // How a line reads now, or none if this size never knits it.
 pub fn Sheet.wording(self, size: Int, place: Place) -> Wording? {
   @wording_after(@corrections.size, size, place)

@@ -16,11 +16,7 @@ pub fn lines(sheet: Sheet) -> Text {
 }
 
 fn one_line(sheet: Sheet, place: Place) -> Text {
-  // A size that skips the block still needs numbers, so it borrows another's.
-  wordings = sheet.wordings(place)
-  knitted = wordings.filter_map(wording => wording)
-  spare = knitted.first() else sheet.grades[0].blocks[place.block].lines[place.line]
-  variants = variants_of(wordings.map(wording => some(wording else spare)))
+  variants = variants_of(sheet.as_written(place).map(wording => some(wording)))
   if variants is [only] { return only.line() }
 
   // In a draft the sizes have to share their words. This line has no stitch count at its end, so it
