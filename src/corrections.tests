@@ -96,6 +96,19 @@ test "the form shows what each size will be told, and the line then reads that w
   })
 }
 
+test "she may number the instruction for the ticked sizes, and leave the stitch counts as they are"
+    with scenarios, test_tabs {
+  play(() => {
+    ina = designer("ina")
+    tab = ina.open_tab("/patterns/{publish_hat(ina)}")
+    tab.click("Correct Crown, line 1 for S, M, L")
+    tab.click("S")
+    tab.type("Instruction", "*K 7 (6), k2tog* to end.")
+    tab.click("Post correction")
+    expect tab.texts(css(".variant p"))[4] == "*K 8 (7, 6), k2tog* to end. [72 (80, 88) sts]"
+  })
+}
+
 test "the pattern's log has each correction's sizes and what it replaced"
     with scenarios, test_tabs {
   play(() => {
