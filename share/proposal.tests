@@ -1,10 +1,36 @@
 import ./guide { says }
+import ./sheet { max_sizes }
 
 test "numbers may be given for every size, or for those ticked, in the pattern's order" {
   (text, stitches) = each(("K 1 (2, 3)", "10 (20, 30)"), ("K 1 (3)", "10 (30)"))
   proposal = Proposal { sizes: [2, 0, 2, 7], text, stitches }
   expect proposal.wordings(3)
     == [some(says("K 1", stitches: 10)), none, some(says("K 3", stitches: 30))]
+}
+
+data DrawnSize { is_ticked: Bool, knit: u8, stitches: u8 }
+type DrawnSizes = List<DrawnSize> where 1 <= it.size <= max_sizes
+
+fn typed(sizes: [DrawnSize], only_ticked: Bool, number: fn(DrawnSize) -> u8) -> Text {
+  run = sizes.filter(size => size.is_ticked or not only_ticked).map(size => "{number(size)}")
+  if run.size == 1 { run[0] } else { "{run[0]} ({run[1..].join(", ")})" }
+}
+
+test "each ticked size gets its own numbers, however each field is numbered" (
+  sizes: DrawnSizes,
+  only_ticked: (Bool, Bool),
+) {
+  ticked = List.filled_by(sizes.size, size => size).filter(size => sizes[size].is_ticked)
+  if ticked.is_empty() { return }
+  proposal = Proposal {
+    sizes: ticked.reversed(),
+    text: "K {typed(sizes, only_ticked.0, size => size.knit)}",
+    stitches: typed(sizes, only_ticked.1, size => size.stitches),
+  }
+
+  expect proposal.wordings(sizes.size) == sizes.map(size => {
+    if size.is_ticked { some(says("K {size.knit}", stitches: size.stitches)) } else { none }
+  })
 }
 
 expect Proposal { sizes: [3], text: "K", stitches: "4" }.wordings(3) fails e
