@@ -29,7 +29,7 @@ pub fn read(sizes: Str, lines: Str) -> Sheet {
 }
 
 // Text that's pasted from a PDF has no-break spaces, and a change of spacing isn't a correction.
-fn tidy(text: Str) -> Text {
+pub fn tidy(text: Str) -> Text {
   unicode.trim(text).replace("\u{a0}", " ").words().list().join(" ")
 }
 
@@ -57,9 +57,10 @@ fn add_line(edit grades: List<Grade>, line: Str) {
   (text, stitches) = cut_brackets(line, ["stitches", "stitch", "sts", "st"])
     else fail Mistake { message: "End the row with its stitch count, as in [96 sts]." }
   if grades[0].blocks.is_empty() { add_block(edit grades, "Start") }
-  for size, wording in read_wordings(text, stitches, grades.size) {
+  (texts, counts) = (grading.read(text, grades.size), grading.read(stitches, grades.size))
+  for size in 0..grades.size {
     edit blocks = grades[size].blocks
-    blocks[blocks.size - 1].lines.push(wording)
+    blocks[blocks.size - 1].lines.push(read_wording(texts[size], counts[size]))
   }
 }
 
@@ -88,15 +89,14 @@ fn cut_brackets(line: Str, units: [Str]) -> (Text, Text)? {
   (text.trim(), numbers)
 }
 
-// One line's wording in each size. A correction is read by this too.
-pub fn read_wordings(text: Str, stitches: Str, size_count: Size) -> List<Wording> {
-  (texts, counts) = (grading.read(tidy(text), size_count), grading.read(tidy(stitches), size_count))
-  List.filled_by(size_count, size => Wording {
-    text: Instruction.of(texts[size])
+// One size's wording, once its numbers have been picked out. A correction is read by this too.
+pub fn read_wording(text: Str, stitches: Str) -> Wording {
+  Wording {
+    text: Instruction.of(text)
       else fail Mistake { message: "Write an instruction of up to 400 characters." },
-    stitches: Stitches.of(counts[size].parse_digits(10) else -1)
+    stitches: Stitches.of(stitches.parse_digits(10) else -1)
       else fail Mistake { message: "A stitch count is a whole number from 0 to 9999." },
-  })
+  }
 }
 
 fn check_rows(grade: Grade) {

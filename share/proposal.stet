@@ -6,8 +6,8 @@ import ./notation
 
 pub data Proposal { sizes: List<Int>, text: Paragraph, stitches: Paragraph, reason: Paragraph = "" }
 
-// The new wording for each of a pattern's sizes, or none for one that isn't ticked. She may give
-// numbers for all the pattern's sizes, or for just those that she has ticked.
+// The new wording for each of a pattern's sizes, or none for one that isn't ticked. In each
+// field, she may give numbers for all the pattern's sizes, or for just those that she has ticked.
 pub fn Proposal.wordings(self, size_count: Size) -> List<Wording?> {
   claim if succeeds { result.size == size_count }
   claim if succeeds {
@@ -18,12 +18,20 @@ pub fn Proposal.wordings(self, size_count: Size) -> List<Wording?> {
   ticked = sizes.filter(size => @sizes.has(size))
   if ticked.is_empty() { fail Mistake { message: "Tick at least one size." } }
 
-  read = notation.read_wordings(@text, @stitches, size_count) catch mistake {
-    notation.read_wordings(@text, @stitches, ticked.size) catch _ { fail mistake }
+  texts = for_ticked(@text, ticked, size_count)
+  counts = for_ticked(@stitches, ticked, size_count)
+  sizes.map(size => {
+    at = ticked.count(other => other < size)
+    if @sizes.has(size) { some(notation.read_wording(texts[at], counts[at])) } else { none }
+  })
+}
+
+// How one field reads in each ticked size.
+fn for_ticked(field: Str, ticked: [Int], size_count: Size) -> List<Text> {
+  typed = notation.tidy(field)
+  for_all = grading.read(typed, size_count) catch mistake {
+    return grading.read(typed, ticked.size) catch _ { fail mistake }
   }
 
-  numbered = if read.size == size_count { sizes } else { ticked }
-  sizes.map(size => {
-    if @sizes.has(size) { some(read[numbered.count(other => other < size)]) } else { none }
-  })
+  ticked.map(size => for_all[size])
 }
