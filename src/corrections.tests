@@ -109,6 +109,20 @@ test "she may number the instruction for the ticked sizes, and leave the stitch 
   })
 }
 
+test "sizes that are ticked later keep their own stitch counts" with scenarios, test_tabs {
+  play(() => {
+    ina = designer("ina")
+    hat = publish_hat(ina)
+    correct(ina, hat, crown, [medium], "*K 9, ssk* to end.")
+    tab = ina.open_tab("/patterns/{hat}")
+    tab.click("Correct Crown, line 1 for M")
+    for size in ["S", "L"] { tab.click(size) }
+    tab.type("Instruction", "*K 8 (9, 10), ssk* to end.")
+    tab.click("Post correction")
+    expect tab.texts(css(".variant p"))[4] == "*K 8 (9, 10), ssk* to end. [72 (80, 88) sts]"
+  })
+}
+
 test "the pattern's log has each correction's sizes and what it replaced"
     with scenarios, test_tabs {
   play(() => {
