@@ -123,6 +123,31 @@ test "sizes that are ticked later keep their own stitch counts" with scenarios, 
   })
 }
 
+test "new words change no stitch count, whichever sizes she opened and whichever she ticks"
+    with scenarios, test_tabs {
+  set_time_limit(2m)
+  names = ["S", "M", "L"]
+  choices: List<List<Int>> = [[0], [1], [2], [0, 1], [0, 2], [1, 2], [0, 1, 2]]
+  (opened, ticked) = (choices[each(0..7)], choices[each(0..7)])
+  play(() => {
+    ina = designer("ina")
+    hat = publish_hat(ina)
+    correct(ina, hat, crown, opened, "Decrease.")
+    tab = ina.open_tab("/patterns/{hat}")
+    tab.click("Correct Crown, line 1 for {opened.map(size => names[size]).join(", ")}")
+    for size, name in names {
+      if opened.has(size) != ticked.has(size) { tab.click(name) }
+    }
+
+    tab.type("Instruction", "Decrease evenly.")
+    tab.click("Post correction")
+    for size, wording in ina.send(Server.patterns.one(hat)).sheet.wordings(crown) {
+      expect wording?.stitches == [72, 80, 88][size]
+      expect (wording?.text == "Decrease evenly.") == ticked.has(size)
+    }
+  })
+}
+
 test "the pattern's log has each correction's sizes and what it replaced"
     with scenarios, test_tabs {
   play(() => {
