@@ -1,6 +1,6 @@
 // Puts a line's sizes back together, as a printed pattern would have them.
 import ./grading
-import ./guide { Wording }
+import ./guide { Place, Wording }
 import ./sheet { Sheet }
 
 // The sizes that share a line's words. There's one, until a correction gives some sizes others.
@@ -34,4 +34,8 @@ pub fn name_sizes(sheet: Sheet, sizes: [Int]) -> Text {
 // For example, "4 (5, 6)".
 pub fn graded_repeats(sheet: Sheet, block: Int) -> Text {
   grading.write(sheet.grades.map(grade => "{grade.blocks[block].repeats}"))
+}
+
+pub fn graded_stitches(sheet: Sheet, place: Place) -> Text {
+  grading.write(sheet.as_written(place).map(wording => "{wording.stitches}"))
 }

@@ -6,7 +6,7 @@ import widgets/toasts
 import ../../share/guide { Place, Wording }
 import ../../share/proposal { Proposal }
 import ../../share/sheet { Sheet }
-import ../../share/variants { Variant }
+import ../../share/variants { graded_stitches, Variant }
 import ../../src/corrections { ShownLine }
 import ../../src/patterns { Published }
 import ./change { Change, line_text }
@@ -17,7 +17,9 @@ pub view CorrectionForm(pattern: Published, place: Place, start: Variant, on.clo
   live decision =
     calls.deciding_on(ShownLine { pattern_id: pattern.id, place, wordings: @sheet.wordings(place) })
   var draft = Draft<Proposal>.blank().preset((edit new) => {
-    new.set(Proposal { sizes: start.sizes, text: start.text, stitches: start.stitches })
+    // The counts are for every size, since she may tick others than those that she opened.
+    stitches = graded_stitches(pattern.sheet, place)
+    new.set(Proposal { sizes: start.sizes, text: start.text, stitches })
   })
 
   <dialog.Dialog class="roomy" aria-label="Correct a line" on.close={on.close()}>
