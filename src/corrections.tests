@@ -1,10 +1,11 @@
 import calls { ExportCall }
 import test_tabs { css }
 import server/scenarios { TestClient }
+import ../share/details { Details, Manuscript }
 import ./account { joined, signed_in }
 import ./drafts { designer }
 import ./main { play }
-import ./patterns { publish_hat }
+import ./patterns { publish, publish_hat }
 import ./people { invited }
 
 // The hat's sizes and lines.
@@ -145,6 +146,24 @@ test "new words change no stitch count, whichever sizes she opened and whichever
       expect wording?.stitches == [72, 80, 88][size]
       expect (wording?.text == "Decrease evenly.") == ticked.has(size)
     }
+  })
+}
+
+test "a line with many numbers in many sizes can be corrected" with scenarios, test_tabs {
+  play(() => {
+    ina = designer("ina")
+    runs = "k 10 (11, 12, 13, 14, 15, 16, 17, 18, 19, 20, 21), ".repeat(20)
+    yoke = publish(ina, Manuscript {
+      details: Details { title: "Yoke" },
+      sizes: "A, B, C, D, E, F, G, H, I, J, K, L",
+      lines: "{runs}turn. [400 sts]",
+    })
+
+    tab = ina.open_tab("/patterns/{yoke}")
+    tab.click(css(".variant button"))
+    tab.type("Stitch count", "404")
+    tab.click("Post correction")
+    expect tab.texts(css(".variant p")) == ["{runs}turn. [404 sts]"]
   })
 }
 
