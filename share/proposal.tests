@@ -1,5 +1,6 @@
 import ./guide { says }
 import ./sheet { max_sizes }
+import ./variants { variants_of }
 
 test "numbers may be given for every size, or for those ticked, in the pattern's order" {
   (text, stitches) = each(("K 1 (2, 3)", "10 (20, 30)"), ("K 1 (3)", "10 (30)"))
@@ -31,6 +32,19 @@ test "each ticked size gets its own numbers, however each field is numbered" (
   expect proposal.wordings(sizes.size) == sizes.map(size => {
     if size.is_ticked { some(says("K {size.knit}", stitches: size.stitches)) } else { none }
   })
+}
+
+test "the longest lines fit in a correction, and read back as they were" {
+  (size_count, digits) = (each(1..=max_sizes), each(1, 3, 399))
+  wordings = List.filled_by(size_count, size => {
+    number = "{size % 10}".repeat(digits)
+    some(says("k{number}".repeat(400 / (digits + 1)), stitches: 9_999 - size))
+  })
+
+  expect variants_of(wordings) is [line]
+    and Proposal { sizes: line.sizes, text: line.text, stitches: line.stitches }.wordings(
+      size_count
+    ) == wordings
 }
 
 expect Proposal { sizes: [3], text: "K", stitches: "4" }.wordings(3) fails e
