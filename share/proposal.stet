@@ -1,10 +1,19 @@
 // A correction as its designer types it.
-import ./details { Paragraph }
+import ./details { max_characters, Paragraph }
 import ./grading { Mistake }
 import ./guide { Wording }
 import ./notation
 
-pub data Proposal { sizes: List<Int>, text: Paragraph, stitches: Paragraph, reason: Paragraph = "" }
+// An instruction with every size's numbers in it, which may be as long as it could be in a draft.
+pub type GradedText = Text
+  where it.char_count() <= max_characters, "Keep this to 60,000 characters."
+
+pub data Proposal {
+  sizes: List<Int>,
+  text: GradedText,
+  stitches: Paragraph,
+  reason: Paragraph = "",
+}
 
 // The new wording for each of a pattern's sizes, or none for one that isn't ticked. In each
 // field, she may give numbers for all the pattern's sizes, or for just those that she has ticked.
