@@ -34,6 +34,12 @@ test "pasted text may have odd spaces, and square brackets of its own" {
   expect scarf.guide(1).rows()[0].published == Wording { text: "[K1, p1] 5 times.", stitches: 10 }
 }
 
+test "every kind of space reads as a plain one" {
+  space = each("\u{a0}", "\u{2002}", "\u{2007}", "\u{2009}", "\u{202f}", "\u{3000}")
+  line = "K 10 (12), turn."
+  expect read("S, L", "{line.replace(" ", space)} [40 sts]") == read("S, L", "{line} [40 sts]")
+}
+
 test "a mistake is explained, with its line" {
   (lines, sentence) = each(
     ("K [4 sts]\n\nPurl.", "Line 3: End the row with its stitch count, as in [96 sts]."),
