@@ -28,10 +28,8 @@ pub fn read(sizes: Str, lines: Str) -> Sheet {
   Sheet { grades }
 }
 
-// Text that's pasted from a PDF has no-break spaces, and a change of spacing isn't a correction.
-pub fn tidy(text: Str) -> Text {
-  unicode.trim(text).replace("\u{a0}", " ").words().list().join(" ")
-}
+// Text that's pasted from a PDF has odd kinds of space, and a change of spacing isn't a correction.
+pub fn tidy(text: Str) -> Text { unicode.words(text).join(" ") }
 
 fn read_sizes(text: Str) -> List<Text> {
   names = text.split(',').list().map(name => tidy(name)).filter(name => not name.is_empty())
