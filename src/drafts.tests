@@ -1,5 +1,5 @@
 import test_tabs { BrowserTab, css }
-import server/scenarios { TestClient }
+import server/scenarios { TestClient, wait }
 import ../share/notation { hat_lines, hat_sizes }
 import ./account { joined, signed_in }
 import ./main { play }
@@ -44,6 +44,21 @@ test "a save doesn't overwrite one from another device unasked" with scenarios, 
     phone.click("Save draft")
     expect phone.has_text(css("body"), "This changed to “Half” while you were editing")
     expect ina.send(Server.drafts.one(id)).manuscript.sizes == "Half"
+  })
+}
+
+test "lines that weren't saved are back in the editor after a weekend" with scenarios, test_tabs {
+  set_time_limit(2m)  // The editor needs a real browser.
+  play(() => {
+    ina = designer("ina")
+    address = "/drafts/{ina.send(Server.drafts.add("Hat"))}"
+    tab = ina.open_tab(address)
+    tab.set_allowed(:dialogs, true)
+    tab.type("Lines", hat_lines)
+    wait(2s)
+    tab.close()
+    wait(60h)
+    expect ina.open_tab(address).value("Lines") == hat_lines
   })
 }
 
