@@ -62,6 +62,37 @@ test "lines that weren't saved are back in the editor after a weekend" with scen
   })
 }
 
+type Interruption = reload | link | closed_tab
+
+test "every field of a draft keeps its typing, however she leaves" with scenarios, test_tabs {
+  set_time_limit(2m)  // The editor needs a real browser.
+  interruption = Interruption.all[each(0..Interruption.all.size)]
+  fields = ["Title", "Description", "Yarn, needles and tension", "Sizes", "Lines"]
+  play(() => {
+    ina = designer("ina")
+    address = "/drafts/{ina.send(Server.drafts.add("Hap"))}"
+    var tab = ina.open_tab(address)
+    tab.set_allowed(:dialogs, true)
+    for field in fields { tab.type(field, "Saved") }
+    tab.click("Save draft")
+    for field in fields { tab.type(field, "New {field}") }
+    wait(2s)
+    match interruption {
+      :reload => tab.reload()
+      :link => {
+        tab.click("Studio")
+        tab.click("Saved")
+      }
+      :closed_tab => {
+        tab.close()
+        tab = ina.open_tab(address)
+      }
+    }
+
+    for field in fields { expect tab.value(field) == "New {field}" }
+  })
+}
+
 test "a knitter has no studio" with scenarios, test_tabs {
   play(() => {
     ann = joined("ann")
