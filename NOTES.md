@@ -37,5 +37,6 @@ The rules:
 - A move from a screen that shows an old row is refused.
 - To change size, start another project.
 - A retired pattern isn't listed and can't be started. It can still be read, corrected and finished.
+- What a designer types in a draft stays on her device until she saves, publishes, discards or deletes it, for up to six months. It stays through a sign-out, and is shown only to her account.
 - A copy of a pattern has its corrections written in, and a size that skips a block keeps that block's lines as they were published. If that leaves a line with different words for different sizes, the designer has to write one line for all sizes before she can publish it.
 - A pattern has up to 12 sizes, 5,000 rows in each size and 500 corrections. A person has up to 100 projects.

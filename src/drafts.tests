@@ -1,7 +1,7 @@
 import test_tabs { BrowserTab, css }
-import server/scenarios { TestClient, wait }
+import server/scenarios { TestClient, becomes_true, wait }
 import ../share/notation { hat_lines, hat_sizes }
-import ./account { joined, signed_in }
+import ./account { joined, sign_in_by_form, signed_in }
 import ./main { play }
 import ./people { invited }
 
@@ -90,6 +90,47 @@ test "every field of a draft keeps its typing, however she leaves" with scenario
     }
 
     for field in fields { expect tab.value(field) == "New {field}" }
+  })
+}
+
+test "unsaved typing isn't shown to the next person at the device, and goes with its draft"
+    with scenarios, test_tabs {
+  set_time_limit(2m)  // The editor needs a real browser.
+  play(() => {
+    ina = designer("ina")
+    address = "/drafts/{ina.send(Server.drafts.add("Hap"))}"
+    tab = ina.open_tab(address)
+    tab.set_allowed(:dialogs, true)
+    tab.type("Description", "A secret edging")
+    wait(2s)
+    for name in ["admin", "ina"] {
+      tab.visit("/")
+      tab.click("Account menu")
+      tab.click("Sign out")
+      tab.visit(address)
+      expect not tab.screen().contains("secret")
+      sign_in_by_form(tab, name, "a-password")
+      expect tab.screen().contains("secret") == (name == "ina")
+    }
+
+    tab.click("Delete")
+    tab.click("Delete it")
+    tab.visit(address)
+    expect not tab.screen().contains("secret")
+  })
+}
+
+test "typing can still be read if its draft is deleted on another device"
+    with scenarios, test_tabs {
+  set_time_limit(2m)  // The editor needs a real browser.
+  play(() => {
+    ina = designer("ina")
+    draft = ina.send(Server.drafts.one(ina.send(Server.drafts.add("Hap"))))
+    tab = ina.open_tab("/drafts/{draft.id}")
+    tab.type("Lines", "Cast on some")
+    ina.send(Server.drafts.delete(Seen.of(draft)))
+    expect becomes_true(10s, () => tab.has_text(css("h1"), "That draft isn't here."))
+    expect tab.is_visible("Cast on some")
   })
 }
 

@@ -1,6 +1,7 @@
 // The page. Each screen is a view with an address. To add one, write it in a file of its own and
 // import that file here.
 import calls { CallError }
+import drafts
 import site
 import ./layout { Layout }
 import ./account_screen
@@ -26,6 +27,7 @@ view ErrorPage(error: CallError) at else in Layout {
       <SignInForm/>
     } else {
       <h1>{error.message}</h1>
+      <drafts.UnsavedDrafts/>
       <a href="/">"Back to your knitting"</a>
     }
   </main>

@@ -1,5 +1,6 @@
 // Where a designer types a pattern.
 import calls
+import drafts as typing
 import editing { Draft }
 import router
 import extra/code_view
@@ -26,22 +27,12 @@ view DraftScreen(id: Text) at "/drafts/{id}" in Shell {
     await router.ask_before_leaving("Leave without saving your draft?")
   }
 
-  fn delete() {
-    if not await dialog.confirm("Delete this draft?", accept: "Delete it", is_destructive: true) {
-      return
-    }
-
-    await Server.drafts.delete(@decision.seen)
-    router.replace("/studio")
-  }
-
   <title>{@saved.manuscript.details.title}</title>
   <header>
     <hgroup>
       <h1>{@saved.manuscript.details.title}</h1>
       <p>"This is a draft, which only you can see."</p>
     </hgroup>
-    <button class="ghost" on.click={await delete()}>"Delete"</button>
   </header>
   <form
     edits={edit @draft}
@@ -67,7 +58,21 @@ view DraftScreen(id: Text) at "/drafts/{id}" in Shell {
       <NotationHelp/>
       <code_view.DraftCodeField id="lines" value={edit @draft.lines}/>
     </div>
+    <typing.Autosave name="pattern"/>
     <footer>
+      <button
+        type="button"
+        class="ghost"
+        on.click={
+          if await dialog.confirm("Delete this draft?", accept: "Delete it", is_destructive: true) {
+            await Server.drafts.delete(@decision.seen)
+            form.reset()  // This erases what the device has kept.
+            router.replace("/studio")
+          }
+        }
+      >
+        "Delete"
+      </button>
       <button on.click={@is_publishing = false}>"Save draft"</button>
       <button class="primary" on.click={@is_publishing = true}>"Publish"</button>
     </footer>
