@@ -6,7 +6,7 @@ import ../share/guide { Place, Wording }
 import ../share/proposal { Proposal }
 import ../share/sheet { Correction, max_corrections }
 import ./access
-import ./state { State }
+import ./state { Pattern, State }
 
 // A line as its designer saw it in each size, so that she can't undo a newer correction unawares.
 pub data ShownLine { pattern_id: Text, place: Place, wordings: List<Wording?> }
@@ -23,6 +23,12 @@ export mutation post(edit db: State, edit tx: Tx, seen: Seen<ShownLine>, proposa
         now.guide(size) == was.guide(size)
       }
     }
+  }
+
+  // It changes nothing else about the pattern, so a retired one stays retired.
+  claim if succeeds {
+    now = access.pattern(db, seen.value.pattern_id)
+    now == Pattern { ..access.pattern(old db, seen.value.pattern_id), sheet: now.sheet }
   }
 
   (pattern_id, place) = (seen.value.pattern_id, seen.value.place)

@@ -6,7 +6,7 @@ import ../share/details { Details, Manuscript, max_characters, Title }
 import ../share/notation
 import ./access
 import ./reprint
-import ./state { Draft, Pattern, State }
+import ./state { Draft, OwnedKey, Pattern, State }
 
 pub data SavedDraft { key id: Text, manuscript: Manuscript }
 pub data ListedDraft { key id: Text, details: Details }
@@ -55,6 +55,14 @@ export mutation save(
 }
 
 export mutation delete(designer: Staff, edit db: State, edit tx: Tx, seen: Seen<SavedDraft>) {
+  // Just the draft that she was looking at goes.
+  claim if succeeds {
+    every key: OwnedKey {
+      is_it = key == (tx.user_id, seen.value.id)
+      db.drafts.row(key) == if is_it { none } else { (old db).drafts.row(key) }
+    }
+  }
+
   id = seen.value.id
   seen.check_unchanged(SavedDraft { id, manuscript: access.draft(db, designer, id) })
   db.drafts.remove((tx.user_id, id))

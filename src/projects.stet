@@ -8,7 +8,7 @@ import ../share/guide { Edition, Guide }
 import ../share/sheet { are_fixes_for }
 import ../share/work { Knitted, Work }
 import ./access
-import ./state { Project, State }
+import ./state { OwnedKey, Project, State }
 
 const max_projects = 100
 
@@ -48,6 +48,7 @@ export query one(user: User, db: State, id: Text) -> OpenProject {
     if db.patterns.row(project.pattern_id) is some(pattern) {
       succeeds
         and result.knitted == project.knitted
+        and result.reached_in == project.reached_in
         and result.position == Position { id, moves: project.moves }
         and result.guide.blocks == pattern.sheet.grades[project.size].blocks
         and are_fixes_for(project.size, pattern.sheet.corrections, result.guide.fixes)
@@ -159,7 +160,12 @@ export mutation move_to(
     now = access.project(db, user, seen.value.id)
     now.knitted.size == rows_done
       and every i, row in now.knitted { row == (was.knitted.get(i) else Knitted { edition }) }
+      and (now.pattern_id, now.size, now.notes) == (was.pattern_id, was.size, was.notes)
+      and now.moves > was.moves
   }
+
+  // No other project moves.
+  claim db.projects.differs_only_at(old db.projects, (tx.user_id, seen.value.id))
 
   project = at_position(db, user, seen)
   var work = work_on(db, project)
@@ -235,6 +241,14 @@ export mutation save_notes(
 }
 
 export mutation remove(user: User, edit db: State, edit tx: Tx, seen: Seen<Position>) {
+  // Just the project that they were looking at goes.
+  claim if succeeds {
+    every key: OwnedKey {
+      is_it = key == (tx.user_id, seen.value.id)
+      db.projects.row(key) == if is_it { none } else { (old db).projects.row(key) }
+    }
+  }
+
   _ = at_position(db, user, seen)
   db.projects.remove((tx.user_id, seen.value.id))
 }
