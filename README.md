@@ -50,7 +50,7 @@ Of the server's exports:
 - A correction that's accepted leaves its line reading that way in each ticked size that knits it, and reaches no other size.
 
 Of privacy (src/privacy.stet):
-- No reply or refusal depends on anyone else's projects or drafts, or on whether they have any. That covers every export for projects, patterns, corrections and drafts, and reading or changing one's own name. A new export needs a proof of its own there.
+- No reply or refusal depends on anyone else's projects or drafts, or on whether they have any. That covers every export for projects, patterns, corrections and drafts, and reading or changing one's own name. A new export needs a proof of its own there, and test/privacy_proofs.py fails if that file doesn't call it.
 - It leaves out how long a reply takes, and supposes that a new row's id, which shows when it was made, doesn't depend on other people's saves.
 - The compiler checks that only two functions, apart from the store's rules, can look inside a draft or a project. Each is proved to succeed only for the owner of the row that's asked for.
 
@@ -62,7 +62,7 @@ That only staff set someone else's name is checked at each change, and isn't pro
 - That a fair correction, draft or new project is accepted, the limits, and retiring a pattern.
 - All that the page shows, and which text it says that a row was knitted from. For rows knitted away from the screen, the app takes the knitter's word.
 - That the list has all of a knitter's projects, and its figures other than the rows to undo.
-- That the exports for accounts and people give away no project or draft, and that ids and headers don't. src/access.tests compares what outsiders are sent in pairs of worlds. It can't make a call to reset/set_password.
+- That the exports for accounts and people give away no project or draft, and that ids and headers don't. src/access.tests compares what outsiders are sent in pairs of worlds.
 - That the parts work together without a panic. share/model.tests and src/model.tests compare each size's board with a plain model's, on drawn patterns, corrections, moves and choices.
 - Stale screens, races, lost replies, crashes and accounts.
 - Speed. With every limit in NOTES.md reached at once, test/largest.py lists one person's projects in a second or two.

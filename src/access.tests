@@ -25,11 +25,12 @@ test "each route keeps users apart" with scenarios {
 }
 
 // The test above lets a `:shared` route send anything. These play a scene twice, changing only a
-// secret, and fail if any route then sends an outsider something different.
+// secret, and fail if any route then sends an outsider something different. Each has someone accept
+// an invitation, which shows it how to call reset/set_password.
 test "nobody else can tell which pattern, size or row a knitter is on" with scenarios {
   set_time_limit(5m)
   two_worlds.run(play, worlds => {
-    (admin, ann, bo) = (signed_in("admin"), joined("ann"), joined("bo"))
+    (admin, ann, bo) = (signed_in("admin"), joined("ann"), invited("bo").0)
     (hat, other_hat) = (publish_hat(admin), publish_hat(admin))
     _ = cast_on(bo, hat, small, 2)
     _ = worlds.secretly_either(
@@ -46,7 +47,7 @@ test "nobody else can tell which pattern, size or row a knitter is on" with scen
 test "nobody else can tell that a knitter has started a pattern" with scenarios {
   set_time_limit(5m)
   two_worlds.run(play, worlds => {
-    (admin, ann) = (signed_in("admin"), joined("ann"))
+    (admin, ann) = (signed_in("admin"), invited("ann").0)
     hat = publish_hat(admin)
     _ = worlds.secretly(
       owner: ann,
@@ -62,7 +63,7 @@ test "nobody else can tell what a knitter has noted, or left in" with scenarios 
   set_time_limit(5m)
   is_note = each(true, false)
   two_worlds.run(play, worlds => {
-    (admin, ann) = (signed_in("admin"), joined("ann"))
+    (admin, ann) = (signed_in("admin"), invited("ann").0)
     hat = publish_hat(admin)
     project = cast_on(ann, hat, small, 3)
     correct(admin, hat, rib, [small], "K1, p1 to end.")
