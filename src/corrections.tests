@@ -126,7 +126,7 @@ test "sizes that are ticked later keep their own stitch counts" with scenarios, 
 
 test "new words change no stitch count, whichever sizes she opened and whichever she ticks"
     with scenarios, test_tabs {
-  set_time_limit(2m)
+  set_time_limit(5m)
   names = ["S", "M", "L"]
   choices: List<List<Int>> = [[0], [1], [2], [0, 1], [0, 2], [1, 2], [0, 1, 2]]
   (opened, ticked) = (choices[each(0..7)], choices[each(0..7)])

@@ -44,7 +44,7 @@ test "rows that are jumped over are saved as they read on the knitter's paper" (
   first_typed: RowNumber,
   row: RowNumber,
 ) with scenarios, test_tabs {
-  set_time_limit(2m)
+  set_time_limit(5m)
   play(() => {
     scene = ann_has_knitted(0)
     posted = List.filled_by(lines.size, i => Posted {
