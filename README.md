@@ -30,6 +30,7 @@ Of every change that the server can make (src/state.stet):
 - A published pattern is never removed. Its sizes, lines and repeats stay as they were published, and its corrections are only ever added to. A size only gets one that changes a line that it knits.
 - A project keeps its pattern and its size, and is only ever put at a row that they have. Each change of row counts as a new move.
 - A row that's still on the needles keeps the text that it was knitted from. No row is saved as knitted from, or left in against, a text that hasn't been posted yet, unless its project already had such a row.
+- Until a knitter changes row, the app remembers how the pattern read when they came to the one in hand.
 - Changing a project or saving a draft changes no pattern and nobody's name.
 
 These are about changes, so they say nothing of rows that another release saved.
@@ -45,25 +46,27 @@ Of the functions in share/:
 
 Of the server's exports:
 - A project is sent its saved rows, its own size's lines, every correction for that size in order, and no other.
-- A move is accepted just if the screen is up to date, and the row and the text exist. Its new rows are saved with the text that the page named.
-- A choice to leave a line in is saved just if the screen is up to date, and shows that line's latest correction. Saving notes changes nothing else in the project.
-- A correction that's accepted leaves its line reading that way in each ticked size that knits it, and reaches no other size.
+- A move is accepted just if the screen has seen the last move, and the row and the text exist. Its new rows are saved with the text that the page named. It changes no note, and no other project.
+- A choice to leave a line in is saved just if the screen has seen the last move, and shows that line's latest correction. It needn't have seen the last choice. Saving notes changes nothing else in the project.
+- A listed project that has a corrected row to come has a correction ahead, or rows to undo.
+- Removing a project removes that project and no other, and likewise for a draft.
+- A correction that's accepted leaves its line reading that way in each ticked size that knits it, and reaches no other size. It doesn't change the pattern's details, or whether it's retired.
 
 Of privacy (src/privacy.stet):
 - No reply or refusal depends on anyone else's projects or drafts, or on whether they have any. That covers every export for projects, patterns, corrections and drafts, and reading or changing one's own name. A new export needs a proof of its own there, and test/privacy_proofs.py fails if that file doesn't call it.
-- It leaves out how long a reply takes, and supposes that a new row's id, which shows when it was made, doesn't depend on other people's saves.
+- It leaves out the server's log and how long a reply takes, and supposes that a new row's id, which shows when it was made, doesn't depend on other people's saves.
 - The compiler checks that only two functions, apart from the store's rules, can look inside a draft or a project. Each is proved to succeed only for the owner of the row that's asked for.
 
 ## What's checked as it runs
 That only staff set someone else's name is checked at each change, and isn't proved. The store's other rules are checked then too.
 
 ## What's only tested
-- Reading the designer's text and numbers, and copying a pattern to a draft.
+- Reading the designer's text and giving each size its numbers, publishing what was read, and copying a pattern to a draft.
 - That a fair correction, draft or new project is accepted, the limits, and retiring a pattern.
-- All that the page shows, and which text it says that a row was knitted from. For rows knitted away from the screen, the app takes the knitter's word.
-- That the list has all of a knitter's projects, and its figures other than the rows to undo.
+- All that the page shows and keeps on the device, and which text it says that a row was knitted from. For rows knitted away from the screen, the app takes the knitter's word.
+- That the list has all of a knitter's projects, and its exact figures other than the rows to undo.
 - That the exports for accounts and people give away no project or draft, and that ids and headers don't. src/access.tests compares what outsiders are sent in pairs of worlds.
-- That the parts work together without a panic. share/model.tests and src/model.tests compare each size's board with a plain model's, on drawn patterns, corrections, moves and choices.
+- That the parts work together without a panic. share/model.tests and src/model.tests compare each size's board with a plain model's, on drawn patterns, corrections, moves and choices. src/printings.tests sets a row through the page, from drawn printed copies.
 - Stale screens, races, lost replies, crashes and accounts.
 - Speed. With every limit in NOTES.md reached at once, test/largest.py lists one person's projects in a second or two.
 
