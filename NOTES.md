@@ -5,13 +5,6 @@
 - **Should "Back a row" ask first on a wrong row?** Pressing it by mistake, and then Done, saves that row as right, and its undo disappears. Asking would slow someone who is really undoing.
 - **Should a correction be refused if it may give one size another's numbers?** Once a line's sizes have different words, its form starts from the instruction of those that she opened. If she opens "K 8 (10)" for S and L, and ticks M in place of L, then M is sent 10. The preview shows that, but nothing stops it. The alternative is to let her tick only the sizes that she opened.
 - **Should text that nearly fits the notation be refused?** `# Brim (4 times)` is worked once, two rows pasted on one line are one row, and "10 [12, 14]", "3 (-, 4)" or "10½ (11, 12)" is shown whole to every size. The preview shows each, but published rows can't be renumbered. Refusing them would also refuse some fair text.
-- **Who corrects a pattern whose designer has left?** Once she's demoted or disabled, nobody can correct or retire it, and knitters can still start it. An admin could be allowed to retire it, but the brief says that only the designer changes a pattern.
-- **Will the designer run the server?** Its log has a line for each move, with the account's id and the project's, so its reader can roughly count someone's rows. Whoever can read its data folder can see everything. Progress is only private from the app's users.
-- **Should a late "Leave it in" or "Retire" be refused?** The last to arrive wins, so one that's held up on the network can undo a newer "Count it again" or "Bring it back". The screen then shows it. Refusing it needs a count of such changes to be saved.
-- **Can a correction add or remove a row, or change how often a block repeats?** The brief only has corrections to a line, and any of those would renumber rows that people have already knitted. So a published pattern's rows are fixed. For such a change the designer copies the pattern to a new draft, publishes that and retires the first, and knitters who have begun can still finish the old one.
-- **Is there one designer, or several?** There may be several, and each pattern belongs to the one who wrote it.
-- **Are patterns sold?** The brief doesn't say so. Anyone may join, and everyone who has joined may read every published pattern.
-- **Should a row remember every text that it was left in against?** Say a knitter leaves rows in at one correction and again at the next, and the line then goes back to the first. Today they're asked a third time, which hides no error. Remembering both would change what's saved for each row.
 
 ## Rules that must always hold
 Who may see and do what:
@@ -23,7 +16,7 @@ Who may see and do what:
 The rules:
 1. Only its designer changes a pattern. Another designer can't, and nor can an admin.
 2. Nobody else sees or changes a draft.
-3. Nobody else sees or changes my size, my row or my notes, or learns which patterns I'm knitting. That includes designers and admins.
+3. Nobody else sees or changes my size, my row or my notes, or learns which patterns I'm knitting. That includes designers and admins. It's private from the app's users, and not from whoever runs the server.
 4. A published pattern never disappears, and its rows are never renumbered. Its lines change only by corrections, and a correction is never edited or removed.
 5. A correction applies to every pass through a repeat.
 6. My project is sent every correction for its size. A correction for other sizes changes nothing in it.
@@ -35,15 +28,19 @@ The rules:
 ## Other rules
 - The row that's saved is the last one finished. Rows are numbered from 1 through the whole pattern, so one line may have different row numbers in different sizes.
 - A row is wrong if the instruction or the stitch count that it was knitted from differs from today's. So if a designer corrects a line back to what it was, only the rows knitted in between are wrong.
+- A correction doesn't add or remove rows, or change a block's repeats. For that the designer copies the pattern to a new draft, publishes it and retires the first.
 - A correction leaves out any size whose line it wouldn't change, or that skips the block, even if that size was ticked.
 - A correction's instruction and its stitch count may each have numbers for all the sizes, or for just those that are ticked. The form starts with every size's own stitch count. A change of spacing isn't a correction.
 - If a line is corrected twice, a project shows only the later correction. The pattern's own page lists them all, for every size.
 - If a row is corrected while it's on the counter, the old text is shown too, and the knitter can say that they knitted that. Someone who jumps forward over a corrected line has to say which text they used, and is asked again if the corrections in question change. One answer covers the whole jump, so someone who changed texts partway sets their row in two steps.
 - A knitter may leave wrong rows in. The correction stays on their board with its count, but no longer counts toward the rows to undo. While it has a pass to come, their list counts it as a correction ahead. If that line is corrected again, they're asked again.
-- If the line is then corrected back to the text that they had read when they left the rows in, those rows count as left in once more. A row remembers only the last such choice.
+- If the line is then corrected back to the text that they had read when they left the rows in, those rows count as left in once more. A row remembers only the last choice to leave it in.
+- Of two choices about leaving a line in, or about retiring a pattern, the last to arrive wins.
 - Going back a row counts as undoing it, so the app forgets which text it was knitted from.
 - A move from a screen that shows an old row is refused.
 - To change size, start another project.
+- There may be several designers, and each pattern belongs to the one who wrote it. Patterns aren't sold, so everyone who has joined may read them all.
+- Nobody corrects or retires a pattern whose designer has left, by being demoted or disabled. Knitters can still start it.
 - A retired pattern isn't listed and can't be started. It can still be read, corrected and finished.
 - What a designer types in a draft stays on her device until she saves, publishes, discards or deletes it, for up to six months. It stays through a sign-out, and is shown only to her account.
 - A copy of a pattern has its corrections written in, and a size that skips a block keeps that block's lines as they were published. If that leaves a line with different words for different sizes, the designer has to write one line for all sizes before she can publish it.
