@@ -1,0 +1,85 @@
+// The owner's worked cases, in which one slip mustn't hide an error or publish one.
+import test_tabs { BrowserTab, css }
+import server/scenarios { wait }
+import ../share/details { Details, Manuscript }
+import ./account { joined }
+import ./corrections { medium, rib, small }
+import ./drafts { designer }
+import ./main { play }
+import ./patterns { publish }
+import ./projects { cast_on, Scene }
+
+// The Kep has ten rows. The Brim's first line, `rib`, is rows 2, 4, 6 and 8.
+const kep_lines: List<Text> = [
+  "Cast on. [80 (88, 96) sts]",
+  "# Brim [4 times]",
+  "K2, p2 to end. [80 (88, 96) sts]",
+  "Knit. [80 (88, 96) sts]",
+  "# Crown",
+  "K 8 (9, 10), k2tog. [72 (80, 88) sts]",
+]
+
+fn kep(lines: [Text]) -> Manuscript {
+  Manuscript { details: Details { title: "Kep" }, sizes: "S, M, L", lines: lines.join("\n") }
+}
+
+pub fn ann_knits_the_kep(rows_done: Int) -> Scene {
+  (ina, ann) = (designer("ina"), joined("ann"))
+  hat = publish(ina, kep(kep_lines))
+  Scene { ina, ann, hat, project: cast_on(ann, hat, medium, rows_done) }
+}
+
+// How many rows Ann has finished, and how many she has to undo.
+pub fn progress(scene: Scene) -> (Int, Int) { (scene.shown().knitted.size, scene.rows_to_undo()) }
+
+pub fn choices(tab: BrowserTab) -> List<Text> { tab.texts(css("fieldset label")) }
+
+// ## Done
+
+test "Done asks which text a corrected row was knitted from" with scenarios, test_tabs {
+  texts: List<Text> = ["K2, p2 to end. [88 sts]", "K1, p1 to end. [88 sts] Today's text"]
+  (answer, to_undo) = each((0, 1), (1, 0))
+  play(() => {
+    (scene, bo) = (ann_knits_the_kep(1), joined("bo"))
+    (tab, bo_tab) = (scene.open(), bo.open_tab("/projects/{cast_on(bo, scene.hat, small, 1)}"))
+    scene.correct(rib, "K1, p1 to end.")
+    wait(2s)
+    tab.click("Row 2 done")
+    expect progress(scene) == (1, 0) and choices(tab) == texts
+    tab.click(texts[answer])
+    tab.click("Cancel")
+    expect progress(scene) == (1, 0) and choices(tab).is_empty()
+
+    tab.click("Row 2 done")
+    expect tab.count(css(":checked")) == 0
+    tab.click("Save this row")
+    expect progress(scene) == (1, 0)
+    tab.click(texts[answer])
+    tab.click("Save this row")
+    expect progress(scene) == (2, to_undo)
+
+    for row in 3..=4 { tab.click("Row {row} done") }
+    expect progress(scene).0 == 4
+    bo_tab.click("Row 2 done")
+    expect bo_tab.is_visible("Row 3 done")
+  })
+}
+
+test "Done offers each text once, even if the line is corrected back" with scenarios, test_tabs {
+  texts: List<Text> = [
+    "K2, p2 to end. [88 sts] Today's text",
+    "K1, p1 to end. [88 sts]",
+    "K3, p1 to end. [88 sts]",
+  ]
+  (answer, to_undo) = each((0, 0), (1, 1), (2, 1))
+  play(() => {
+    scene = ann_knits_the_kep(1)
+    for text in ["K1, p1 to end.", "K3, p1 to end.", "K2, p2 to end."] { scene.correct(rib, text) }
+    tab = scene.open()
+    tab.click("Row 2 done")
+    expect choices(tab) == texts
+    tab.click(texts[answer])
+    tab.click("Save this row")
+    expect progress(scene) == (2, to_undo)
+  })
+}
