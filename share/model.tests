@@ -85,6 +85,7 @@ pub data Knitter {
   places: List<Place>,
   printings: List<List<Text>>,
   fabric: List<Done> = [],
+  reached_in: Int = 0,  // The newest printing when they came to the row in hand.
 }
 
 pub data Card {
@@ -113,7 +114,7 @@ pub fn Knitter.new(pattern: DrawnPattern, size: Int) -> Knitter {
   Knitter { size, places, printings: [page] }
 }
 
-fn Knitter.page(self) -> List<Text> { @printings[@printings.size - 1] }
+pub fn Knitter.page(self) -> List<Text> { @printings[@printings.size - 1] }
 
 // Returns whether that changed anything for this size.
 pub fn Knitter.correct(edit self, place: Place, stitch: Stitch) -> Bool {
@@ -131,12 +132,14 @@ pub fn Knitter.correct(edit self, place: Place, stitch: Stitch) -> Bool {
 pub fn Knitter.move(edit self, row: Pick, printings_ago: Pick) -> (Int, Int) {
   rows_done = @places.size - Int(row) % (@places.size + 1)
   printing = @printings.size - 1 - Int(printings_ago) % @printings.size
-  @fabric.truncate(rows_done)
-  while @fabric.size < rows_done {
-    @fabric.push(Done { text: @printings[printing][@fabric.size] })
-  }
-
+  @move_to(rows_done, @printings[printing])
   (rows_done, printing)
+}
+
+pub fn Knitter.move_to(edit self, rows_done: Int, take page: List<Text>) {
+  if rows_done != @fabric.size { @reached_in = @printings.size - 1 }
+  @fabric.truncate(rows_done)
+  while @fabric.size < rows_done { @fabric.push(Done { text: page[@fabric.size] }) }
 }
 
 pub fn Knitter.choose(edit self, place: Place, is_left_in: Bool) {

@@ -1,0 +1,92 @@
+// The knitter of share/model.tests presses the counter's buttons, while the rows around the one in
+// her hands are corrected. She only says more than that if she's asked.
+import calls { Seen }
+import test_tabs { BrowserTab, css }
+import server/scenarios { wait }
+import ../share/details { Details, Manuscript }
+import ../share/model { DrawnBlock, DrawnPattern, Knitter, Pick, screen_of, Stitch }
+import ../share/work { Work }
+import ./account { joined }
+import ./corrections { ShownLine }
+import ./drafts { designer }
+import ./kep { choices }
+import ./main { play }
+import ./patterns { publish }
+import ./projects { cast_on, Scene }
+
+table Nearby | offset: Int {
+  in_hand    | 0
+  last_row   | -1
+  next_row   | 1
+}
+
+type Event = correct(Nearby, Stitch) | done(printing: Pick)
+type Events = List<Event> where 30 <= it.size <= 40
+
+// It has 12 rows, and the first two knit the same line.
+const pattern = DrawnPattern {
+  sizes: 0,
+  blocks: [
+    DrawnBlock { repeats: [2, 2, 2], lines: [:knit] },
+    DrawnBlock { repeats: [2, 2, 2], lines: [:knit, :purl] },
+    DrawnBlock { repeats: [2, 2, 2], lines: [:wider, :purl] },
+  ],
+}
+
+fn correct(scene: Scene, edit model: Knitter, row: Nearby, stitch: Stitch) {
+  place = model.places.get(model.fabric.size + row.offset) else return
+  if not model.correct(place, stitch) { return }
+  wordings = scene.ina.send(Server.patterns.one(scene.hat)).sheet.wordings(place)
+  seen = Seen.of(ShownLine { pattern_id: scene.hat, place, wordings })
+  scene.ina.send(Server.corrections.post(seen, pattern.proposal(0, stitch)))
+  wait(2s)
+}
+
+// She may have knitted from any printing since she reached the row.
+fn press_done(tab: BrowserTab, edit model: Knitter, printing: Pick) {
+  row = model.fabric.size
+  todays = model.page().get(row) else return
+  pages: List<List<Text>> = model.printings[model.reached_in..]
+  labels = pages.map(page => {
+    "{page[row].replace("/", " [")} sts]{if page[row] == todays { " Today's text" } else { "" }}"
+  })
+
+  used = Int(printing) % pages.size
+  tab.click("Row {row + 1} done")
+  if Set.of(labels).size > 1 {
+    expect Set.of(choices(tab)) == Set.of(labels) and choices(tab).size == Set.of(labels).size
+    expect tab.count(css("[type=radio]:checked")) == 0
+    tab.click(labels[used])
+    tab.click("Save this row")
+  }
+
+  model.move_to(row + 1, pages[used])
+}
+
+test "the counter asks just when it has to, and the board then matches her knitting" (
+  events: Events,
+) with scenarios, test_tabs {
+  set_time_limit(5m)
+  play(() => {
+    (ina, ann) = (designer("ina"), joined("ann"))
+    hat = publish(ina, Manuscript {
+      details: Details { title: "Swatch" },
+      sizes: pattern.typed_sizes(),
+      lines: pattern.typed_lines(),
+    })
+
+    scene = Scene { ina, ann, hat, project: cast_on(ann, hat, 0, 0) }
+    var model = Knitter(pattern, 0)
+    tab = scene.open()
+    for event in events {
+      match event {
+        :correct(row, stitch) => correct(scene, edit model, row, stitch)
+        :done(printing) => press_done(tab, edit model, printing)
+      }
+
+      shown = scene.shown()
+      expect shown.knitted.size == model.fabric.size
+      expect screen_of(Work(shown.guide, shown.knitted)) == model.expected(pattern)
+    }
+  })
+}
