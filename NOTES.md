@@ -1,7 +1,6 @@
 # Notes
 
 ## Open questions
-- **Should the counter make a knitter say which text they used?** If a row is corrected while they knit it, the big Done button still saves it as knitted from the new text. Someone who presses it by habit, without reading the warning below, is never told to undo that row. The alternative is two equal buttons, which costs a choice for those who hadn't begun the row.
 - **Should "Back a row" ask first on a wrong row?** Pressing it by mistake, and then Done, saves that row as right, and its undo disappears. Asking would slow someone who is really undoing.
 - **Should a correction be refused if it may give one size another's numbers?** Once a line's sizes have different words, its form starts from the instruction of those that she opened. If she opens "K 8 (10)" for S and L, and ticks M in place of L, then M is sent 10. The preview shows that, but nothing stops it. The alternative is to let her tick only the sizes that she opened.
 - **Should text that nearly fits the notation be refused?** `# Brim (4 times)` is worked once, two rows pasted on one line are one row, and "10 [12, 14]", "3 (-, 4)" or "10½ (11, 12)" is shown whole to every size. The preview shows each, but published rows can't be renumbered. Refusing them would also refuse some fair text.
@@ -24,6 +23,7 @@ The rules:
 8. A row that I knitted from the corrected text is never counted as wrong.
 9. My project is always in one of its pattern's sizes, and never past that size's last row.
 10. My project keeps its pattern and its size. A row that's still on the needles keeps the text that it was knitted from, which is one that had been posted by then.
+11. No single press on the counter saves a row that was corrected in my hands as right.
 
 ## Other rules
 - The row that's saved is the last one finished. Rows are numbered from 1 through the whole pattern, so one line may have different row numbers in different sizes.
@@ -32,7 +32,9 @@ The rules:
 - A correction leaves out any size whose line it wouldn't change, or that skips the block, even if that size was ticked.
 - A correction's instruction and its stitch count may each have numbers for all the sizes, or for just those that are ticked. The form starts with every size's own stitch count. A change of spacing isn't a correction.
 - If a line is corrected twice, a project shows only the later correction. The pattern's own page lists them all, for every size.
-- If a row is corrected while it's on the counter, the old text is shown too, and the knitter can say that they knitted that. Someone who jumps forward over a corrected line has to say which text they used, and is asked again if the corrections in question change. One answer covers the whole jump, so someone who changed texts partway sets their row in two steps.
+- If the row in hand has had more than one text since the knitter reached it, the counter warns of the earlier ones, and Done asks which they knitted from. It quotes each different text once, with its stitch count, says which is today's, and has none chosen. Cancelling saves nothing. Any other row takes one press.
+- A screen that hasn't yet heard of a correction doesn't ask, and its Done saves the row with the text that it showed.
+- Someone who jumps forward over a corrected line has to say which text they used, and is asked again if the corrections in question change. One answer covers the whole jump, so someone who changed texts partway sets their row in two steps.
 - A knitter may leave wrong rows in. The correction stays on their board with its count, but no longer counts toward the rows to undo. While it has a pass to come, their list counts it as a correction ahead. If that line is corrected again, they're asked again.
 - If the line is then corrected back to the text that they had read when they left the rows in, those rows count as left in once more. A row remembers only the last choice to leave it in.
 - Of two choices about leaving a line in, or about retiring a pattern, the last to arrive wins.

@@ -30,6 +30,36 @@ pub fn Work.wording_in(self, edition: Edition, index: Int) -> Wording {
   @rows[index].wording(@fixes, edition)
 }
 
+// An edition for each different text that a row has had, from `since` until now.
+pub fn Work.texts_since(self, since: Edition, index: Int) -> List<Edition> {
+  require 0 <= index < @rows.size
+
+  // Every text that it could have been knitted from is here once, and no other is.
+  claim every edition in since..=@fixes.size {
+    any listed in result { @wording_in(listed, index) == @wording_in(edition, index) }
+  }
+
+  claim every listed in result { since <= listed <= @fixes.size }
+  claim every i, a in result {
+    every j, b in result { i == j or @wording_in(a, index) != @wording_in(b, index) }
+  }
+
+  var editions = List<Edition>(), texts = List<Wording>()
+  for edition in since..=@latest_edition() {
+    invariant texts.size == editions.size
+    invariant every i, listed in editions { texts[i] == @wording_in(listed, index) }
+    invariant every earlier in since..edition { texts.has(@wording_in(earlier, index)) }
+
+    text = @wording_in(edition, index)
+    if not texts.has(text) {
+      editions.push(edition)
+      texts.push(text)
+    }
+  }
+
+  editions
+}
+
 pub fn Work.state(self, index: Int) -> RowState {
   require 0 <= index < @rows.size
 

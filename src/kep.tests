@@ -7,7 +7,7 @@ import ./corrections { medium, rib, small }
 import ./drafts { designer }
 import ./main { play }
 import ./patterns { publish }
-import ./projects { cast_on, Scene }
+import ./projects { cast_on, moving, Scene }
 
 // The Kep has ten rows. The Brim's first line, `rib`, is rows 2, 4, 6 and 8.
 const kep_lines: List<Text> = [
@@ -51,7 +51,7 @@ test "Done asks which text a corrected row was knitted from" with scenarios, tes
     expect progress(scene) == (1, 0) and choices(tab).is_empty()
 
     tab.click("Row 2 done")
-    expect tab.count(css(":checked")) == 0
+    expect tab.count(css("[type=radio]:checked")) == 0
     tab.click("Save this row")
     expect progress(scene) == (1, 0)
     tab.click(texts[answer])
@@ -81,5 +81,38 @@ test "Done offers each text once, even if the line is corrected back" with scena
     tab.click(texts[answer])
     tab.click("Save this row")
     expect progress(scene) == (2, to_undo)
+  })
+}
+
+test "an answer stays with its text, if the row is corrected again while she's asked"
+    with scenarios, test_tabs {
+  play(() => {
+    scene = ann_knits_the_kep(1)
+    scene.correct(rib, "K1, p1 to end.")
+    tab = scene.open()
+    tab.click("Row 2 done")
+    tab.click("K1, p1 to end. [88 sts] Today's text")
+    scene.correct(rib, "K3, p1 to end.")
+    wait(2s)
+    expect choices(tab)[1..] == ["K1, p1 to end. [88 sts]", "K3, p1 to end. [88 sts] Today's text"]
+    tab.click("Save this row")
+    expect progress(scene) == (2, 1)
+  })
+}
+
+test "an answer isn't carried to another row, if a second device moves the counter"
+    with scenarios, test_tabs {
+  play(() => {
+    scene = ann_knits_the_kep(1)
+    scene.correct(rib, "K1, p1 to end.")
+    tab = scene.open()
+    tab.click("Row 2 done")
+    tab.click("K1, p1 to end. [88 sts] Today's text")
+    scene.ann.send(moving(scene.ann, scene.project, 3))
+    scene.correct(rib, "K3, p1 to end.")
+    wait(2s)
+    expect choices(tab).is_empty()
+    tab.click("Row 4 done")
+    expect choices(tab).size == 2 and tab.count(css("[type=radio]:checked")) == 0
   })
 }

@@ -128,7 +128,8 @@ test "a knitter picks a size, and counts rows to the end" with scenarios, test_t
 
 test "a row that's corrected while it's being knitted counts as whichever text was used"
     with scenarios, test_tabs {
-  (button, to_undo) = each(("Row 2 done", 0), ("I knitted it the old way", 1))
+  (text, to_undo) =
+    each(("K1, p1 to end. [88 sts] Today's text", 0), ("K2, p2 to end. [88 sts]", 1))
   play(() => {
     scene = ann_has_knitted(1)
     tab = scene.open()
@@ -137,7 +138,9 @@ test "a row that's corrected while it's being knitted counts as whichever text w
     expect counter(tab).contains("K1, p1 to end.")
     tab.reload()
     expect tab.texts(css(".earlier b")) == ["K2, p2 to end. [88 sts]"]
-    tab.click(button)
+    tab.click("Row 2 done")
+    tab.click(text)
+    tab.click("Save this row")
     expect scene.rows_to_undo() == to_undo
     tab.click("Row 3 done")
     expect tab.count(css(".earlier")) == 0
@@ -152,7 +155,9 @@ test "a knitter who saves the row that they're at can still say that they used t
     tab = scene.open()
     set_row(tab, 1)
     tab.click("Save my row")
-    tab.click("I knitted it the old way")
+    tab.click("Row 2 done")
+    tab.click("K2, p2 to end. [88 sts]")
+    tab.click("Save this row")
     expect scene.rows_to_undo() == 1
   })
 }

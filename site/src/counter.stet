@@ -1,9 +1,10 @@
 // The row counter, which shows the next row in letters large enough to read from a lap.
 import calls { Seen }
 import icons { Icon }
+import widgets/dialog
 import ../../share/guide { Edition }
 import ../../share/work { Work }
-import ../../src/projects { OpenProject }
+import ../../src/projects { OpenProject, Position }
 import ./change { line_text }
 import ./rows_table { block_and_pass }
 import ./set_row_form { SetRowForm }
@@ -11,6 +12,9 @@ import ./set_row_form { SetRowForm }
 pub view Counter(project: OpenProject, work: Work) {
   live done = work.rows_done()
   var is_setting_row = false
+
+  // The question is about one row, so it goes as soon as the counter moves, here or elsewhere.
+  var asked_at: Position? = none
 
   fn move_to(rows_done: Int, edition: Edition) {
     // allow(unchecked-edit): the counter follows another device, and its button names the row.
@@ -20,6 +24,7 @@ pub view Counter(project: OpenProject, work: Work) {
   <div class="card stack counter">
     if work.rows.get(@done) is some(row) {
       wording = work.wording(@done)
+      texts = work.texts_since(project.reached_in, @done)
       <div class="stack next-row" aria-live="polite">
         <div class="row">
           <h2>"Row {@done + 1} " <small>"of {work.rows.size}"</small></h2>
@@ -30,14 +35,27 @@ pub view Counter(project: OpenProject, work: Work) {
           "{wording.stitches.with_noun("stitch", "stitches")} at the end of this row"
         </p>
       </div>
-      <button class="primary done" on.click={await move_to(@done + 1, work.latest_edition())}>
+      <button
+        class="primary done"
+        on.click={
+          if texts.size > 1 {
+            @asked_at = project.position
+          } else {
+            await move_to(@done + 1, work.latest_edition())
+          }
+        }
+      >
         <Icon name={icons.check}/>"Row {@done + 1} done"
       </button>
-      <EarlierTexts
-        work={work}
-        since={project.reached_in}
-        on.knit={await move_to(@done + 1, value)}
-      />
+      <EarlierTexts work={work} texts={texts}/>
+      if @asked_at == project.position {
+        <WhichTextForm
+          work={work}
+          texts={texts}
+          on.knit={await move_to(@done + 1, value)}
+          on.close={@asked_at = none}
+        />
+      }
     } else {
       <div class="stack next-row" aria-live="polite">
         <h2>"Off the needles"</h2>
@@ -57,15 +75,43 @@ pub view Counter(project: OpenProject, work: Work) {
 }
 
 // A row takes a while, so a correction may have replaced the text that the knitter began it from.
-view EarlierTexts(work: Work, since: Edition, on.knit: Edition) {
+view EarlierTexts(work: Work, texts: [Edition]) {
   index = work.rows_done()
 
-  for edition in work.fixes_before(index + 1)
-      if edition >= since and work.wording_in(edition, index) != work.wording(index) {
+  for edition in texts if work.wording_in(edition, index) != work.wording(index) {
     <div class="earlier" role="status">
       <p>"This row has been corrected since you reached it. It used to say:"</p>
       <p><b>{line_text(work.wording_in(edition, index))}</b></p>
-      <button class="small" on.click={await on.knit(edition)}>"I knitted it the old way"</button>
     </div>
   }
+}
+
+// Nothing is chosen to begin with, since a wrong guess would hide an error or invent one.
+view WhichTextForm(work: Work, texts: [Edition], on.knit: Edition, on.close) {
+  live index = work.rows_done()
+
+  fn save(edition: Edition) { await on.knit(edition) }
+
+  <dialog.Dialog aria-label="Which text?" on.close={on.close()}>
+    <form on.submit={await save(form)}>
+      <h2>"Row {@index + 1} has been corrected"</h2>
+      <fieldset name="edition">
+        <legend>"Which text did you knit it from?"</legend>
+        for edition in texts {
+          wording = work.wording_in(edition, @index)
+          <label>
+            <input type="radio" name="edition" value={edition} required/>
+            <span>
+              {line_text(wording)}
+              if wording == work.wording(@index) { " " <span class="badge">"Today's text"</span> }
+            </span>
+          </label>
+        }
+      </fieldset>
+      <footer>
+        <button type="button" on.click={on.close()}>"Cancel"</button>
+        <button class="primary">"Save this row"</button>
+      </footer>
+    </form>
+  </dialog.Dialog>
 }
