@@ -116,3 +116,45 @@ test "an answer isn't carried to another row, if a second device moves the count
     expect choices(tab).size == 2 and tab.count(css("[type=radio]:checked")) == 0
   })
 }
+
+// ## Back a row
+
+test "Back a row asks before it takes out a wrong row, or one that's left in"
+    with scenarios, test_tabs {
+  is_left_in = each(false, true)
+  play(() => {
+    scene = ann_knits_the_kep(3)
+    scene.correct(rib, "K1, p1 to end.")
+    expect progress(scene) == (3, 2)
+    tab = scene.open()
+    tab.click("Back a row")
+    expect progress(scene) == (2, 1)
+
+    if is_left_in { tab.click("Leave it in") }
+    before = scene.shown()
+    tab.click("Back a row")
+    expect scene.shown().knitted.size == 2 and tab.is_visible("Have you really taken out row 2?")
+    tab.click("Cancel")
+    expect scene.shown() == before
+
+    tab.click("Back a row")
+    tab.click("I've taken it out")
+    expect progress(scene) == (1, 0)
+  })
+}
+
+test "a row that turns wrong while Back a row is on its way isn't forgotten"
+    with scenarios, test_tabs {
+  play(() => {
+    scene = ann_knits_the_kep(2)
+    tab = scene.open()
+    tab.set_network(:late_request(2s))
+    tab.click("Back a row")
+    scene.correct(rib, "K1, p1 to end.")
+    wait(6s)
+    expect progress(scene) == (2, 1)
+    expect tab.has_text(css("body"), "Row 2 has just been corrected.")
+    tab.click("Back a row")
+    expect tab.is_visible("Have you really taken out row 2?")
+  })
+}
