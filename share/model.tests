@@ -78,7 +78,7 @@ pub fn DrawnPattern.place(self, line: Pick) -> Place { @places()[Int(line) % @pl
 fn printed(stitch: Stitch, size: Int) -> Text { "{stitch.text} {size + 1}/{stitch.count + size}" }
 
 // `accepted` is how the row's line read when the knitter chose to leave it in.
-data Done { text: Text, accepted: Text = "" }
+pub data Done { text: Text, accepted: Text = "" }
 
 pub data Knitter {
   size: Int,

@@ -20,7 +20,7 @@ table Nearby | offset: Int {
   next_row   | 1
 }
 
-type Event = correct(Nearby, Stitch) | done(printing: Pick)
+type Event = correct(Nearby, Stitch) | done(printing: Pick) | back(is_meant: Bool) | leave_in
 type Events = List<Event> where 30 <= it.size <= 40
 
 // It has 12 rows, and the first two knit the same line.
@@ -63,6 +63,32 @@ fn press_done(tab: BrowserTab, edit model: Knitter, printing: Pick) {
   model.move_to(row + 1, pages[used])
 }
 
+fn has_spoilt_last_row(model: Knitter) -> Bool {
+  model.fabric.last() is some(last) and last.text != model.page()[model.fabric.size - 1]
+}
+
+// If she pressed it by mistake and is asked, she says no.
+fn press_back(tab: BrowserTab, edit model: Knitter, is_meant: Bool) {
+  if model.fabric.is_empty() { return }
+  tab.click("Back a row")
+  is_asked = tab.is_visible("Have you really taken out row {model.fabric.size}?")
+  expect is_asked == has_spoilt_last_row(model)
+  if is_asked {
+    tab.click(if is_meant { "I've taken it out" } else { "Cancel" })
+  }
+
+  if is_meant or not is_asked { model.move_to(model.fabric.size - 1, model.page()) }
+}
+
+fn leave_last_row_in(scene: Scene, edit model: Knitter) {
+  if not has_spoilt_last_row(model) { return }
+  (place, shown) = (model.places[model.fabric.size - 1], scene.shown())
+  fix_index = shown.guide.fixes.find_last_where(fix => fix.place == place) else panic("no fix")
+  scene.ann.send(Server.projects.set_left_in(Seen.of(shown.position), fix_index, true))
+  model.choose(place, true)
+  wait(2s)
+}
+
 test "the counter asks just when it has to, and the board then matches her knitting" (
   events: Events,
 ) with scenarios, test_tabs {
@@ -75,13 +101,16 @@ test "the counter asks just when it has to, and the board then matches her knitt
       lines: pattern.typed_lines(),
     })
 
-    scene = Scene { ina, ann, hat, project: cast_on(ann, hat, 0, 0) }
+    scene = Scene { ina, ann, hat, project: cast_on(ann, hat, 0, 3) }
     var model = Knitter(pattern, 0)
+    model.move_to(3, model.page())
     tab = scene.open()
     for event in events {
       match event {
         :correct(row, stitch) => correct(scene, edit model, row, stitch)
         :done(printing) => press_done(tab, edit model, printing)
+        :back(is_meant) => press_back(tab, edit model, is_meant)
+        :leave_in => leave_last_row_in(scene, edit model)
       }
 
       shown = scene.shown()
