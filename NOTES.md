@@ -1,7 +1,6 @@
 # Notes
 
 ## Open questions
-- **Should "Back a row" ask first on a wrong row?** Pressing it by mistake, and then Done, saves that row as right, and its undo disappears. Asking would slow someone who is really undoing.
 - **Should a correction be refused if it may give one size another's numbers?** Once a line's sizes have different words, its form starts from the instruction of those that she opened. If she opens "K 8 (10)" for S and L, and ticks M in place of L, then M is sent 10. The preview shows that, but nothing stops it. The alternative is to let her tick only the sizes that she opened.
 - **Should text that nearly fits the notation be refused?** `# Brim (4 times)` is worked once, two rows pasted on one line are one row, and "10 [12, 14]", "3 (-, 4)" or "10½ (11, 12)" is shown whole to every size. The preview shows each, but published rows can't be renumbered. Refusing them would also refuse some fair text.
 
@@ -23,7 +22,7 @@ The rules:
 8. A row that I knitted from the corrected text is never counted as wrong.
 9. My project is always in one of its pattern's sizes, and never past that size's last row.
 10. My project keeps its pattern and its size. A row that's still on the needles keeps the text that it was knitted from, which is one that had been posted by then.
-11. No single press on the counter saves a row that was corrected in my hands as right.
+11. No single press on the counter saves a row that was corrected in my hands as right, or forgets a wrong row.
 
 ## Other rules
 - The row that's saved is the last one finished. Rows are numbered from 1 through the whole pattern, so one line may have different row numbers in different sizes.
@@ -38,7 +37,7 @@ The rules:
 - A knitter may leave wrong rows in. The correction stays on their board with its count, but no longer counts toward the rows to undo. While it has a pass to come, their list counts it as a correction ahead. If that line is corrected again, they're asked again.
 - If the line is then corrected back to the text that they had read when they left the rows in, those rows count as left in once more. A row remembers only the last choice to leave it in.
 - Of two choices about leaving a line in, or about retiring a pattern, the last to arrive wins.
-- Going back a row counts as undoing it, so the app forgets which text it was knitted from.
+- Going back a row counts as undoing it, so the app forgets which text it was knitted from. If that row is wrong or left in, "Back a row" first asks whether it has really been taken out, and cancelling changes nothing. A right row takes one press, which is refused if a correction makes it wrong before the press arrives.
 - A move from a screen that shows an old row is refused.
 - To change size, start another project.
 - There may be several designers, and each pattern belongs to the one who wrote it. Patterns aren't sold, so everyone who has joined may read them all.

@@ -158,3 +158,18 @@ test "a row that turns wrong while Back a row is on its way isn't forgotten"
     expect tab.is_visible("Have you really taken out row 2?")
   })
 }
+
+test "agreeing about one row doesn't take out another, if a second device moves the counter"
+    with scenarios, test_tabs {
+  play(() => {
+    scene = ann_knits_the_kep(4)
+    scene.correct(rib, "K1, p1 to end.")
+    tab = scene.open()
+    tab.click("Back a row")
+    scene.ann.send(moving(scene.ann, scene.project, 2))
+    wait(2s)
+    tab.click("I've taken it out")
+    expect tab.has_text(css("body"), "Your row was changed on another screen.")
+    expect progress(scene) == (2, 1)
+  })
+}

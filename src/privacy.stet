@@ -174,6 +174,22 @@ pub fn move_to(
   )
 }
 
+pub fn back_a_row(
+  edit worlds: Worlds,
+  user: User,
+  tx: Tx,
+  seen: Seen<Position>,
+  is_confirmed: Bool,
+) -> ProofOnly<Bool> fails nothing {
+  claim result
+
+  worlds.write_alike(
+    user.id,
+    tx,
+    (db, its_tx) => projects.back_a_row(user, edit db, edit its_tx, seen, is_confirmed),
+  )
+}
+
 pub fn set_left_in(
   edit worlds: Worlds,
   user: User,

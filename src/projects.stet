@@ -187,6 +187,41 @@ export mutation move_to(
   })
 }
 
+// Going back forgets a row, so the page first asks about one that isn't right. This tests that too,
+// since the page may not have heard of the latest correction.
+export mutation back_a_row(
+  user: User,
+  edit db: State,
+  edit tx: Tx,
+  seen: Seen<Position>,
+  is_confirmed: Bool,
+) {
+  require user.id == tx.user_id
+
+  // A right row needs no confirming, and any other does.
+  claim if access.project(old db, user, seen.value.id) returns was
+      and work_on(old db, was) returns begun {
+    succeeds
+      == (seen.value.moves == was.moves
+        and was.knitted.size > 0
+        and (is_confirmed or begun.state(was.knitted.size - 1) is :right))
+  }
+
+  // Just that row goes.
+  claim if succeeds and access.project(old db, user, seen.value.id) returns was {
+    access.project(db, user, seen.value.id).knitted == was.knitted[..was.knitted.size - 1]
+  }
+
+  work = work_on(db, at_position(db, user, seen))
+  row = work.rows_done()
+  if row == 0 { fail calls.invalid("You haven't finished a row yet.") }
+  if work.state(row - 1) is not :right and not is_confirmed {
+    fail calls.invalid("Row {row} has just been corrected. Read the correction, and try again.")
+  }
+
+  move_to(user, edit db, edit tx, seen, row - 1, work.latest_edition())
+}
+
 // A knitter may prefer a small error to undoing many rows, and may change their mind.
 export mutation set_left_in(
   user: User,

@@ -81,6 +81,7 @@ test "nobody else can read or change a project, whatever their role" with scenar
       noting = Server.projects.save_notes(scene.project, Edit.of(Notes {}, Notes { label: "Mine" }))
       expect other.send(noting) fails e and e.kind is :not_found
       expect other.send(Server.projects.move_to(seen, 0, 0)) fails e and e.kind is :not_found
+      expect other.send(Server.projects.back_a_row(seen, true)) fails e and e.kind is :not_found
     }
   })
 }

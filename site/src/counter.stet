@@ -21,6 +21,22 @@ pub view Counter(project: OpenProject, work: Work) {
     await Server.projects.move_to(Seen.of(project.position), rows_done, edition)
   }
 
+  fn go_back() {
+    // allow(unchecked-edit): this is taken before asking, so the answer can't apply to another row.
+    seen = Seen.of(project.position)
+    must_ask = work.state(@done - 1) is not :right
+    if must_ask and not await dialog.confirm(
+      "Have you really taken out row {@done}?",
+      detail: "You knitted it from the wrong text. If you go back, the app will forget that.",
+      accept: "I've taken it out",
+      is_destructive: true,
+    ) {
+      return
+    }
+
+    await Server.projects.back_a_row(seen, must_ask)
+  }
+
   <div class="card stack counter">
     if work.rows.get(@done) is some(row) {
       wording = work.wording(@done)
@@ -63,7 +79,7 @@ pub view Counter(project: OpenProject, work: Work) {
       </div>
     }
     <div class="row">
-      <button disabled={@done == 0} on.click={await move_to(@done - 1, work.latest_edition())}>
+      <button disabled={@done == 0} on.click={await go_back()}>
         <Icon name={icons.undo_2}/>"Back a row"
       </button>
       <button class="end" on.click={@is_setting_row = true}>"Set my row"</button>
