@@ -173,3 +173,62 @@ test "agreeing about one row doesn't take out another, if a second device moves 
     expect progress(scene) == (2, 1)
   })
 }
+
+// ## The correction form
+
+// Ina's page, once she has given the Crown other words for S and L.
+fn with_split_crown() -> BrowserTab {
+  scene = ann_knits_the_kep(0)
+  tab = scene.ina.open_tab("/patterns/{scene.hat}")
+  tab.click("Correct Crown, line 1 for S, M, L")
+  tab.type("Instruction", "K 8 (10), ssk.")
+  tab.click("M")
+  tab.click("Post correction")
+  tab
+}
+
+fn crown_lines(tab: BrowserTab) -> List<Text> { tab.texts(css(".variant p"))[3..] }
+
+test "the form offers only the sizes whose line she opened" with scenarios, test_tabs {
+  play(() => {
+    tab = with_split_crown()
+    tab.click("Correct Crown, line 1 for S, L")
+    expect choices(tab) == ["S", "L"]
+    tab.click("Cancel")
+    tab.click("Correct Crown, line 1 for M")
+    expect choices(tab) == ["M"]
+    tab.type("Instruction", "K 9, ssk.")
+    tab.click("Post correction")
+    expect crown_lines(tab) == ["K 8 (9, 10), ssk. [72 (80, 88) sts]"]
+  })
+}
+
+test "she can untick one of them, and the other keeps its numbers" with scenarios, test_tabs {
+  play(() => {
+    tab = with_split_crown()
+    tab.click("Correct Crown, line 1 for S, L")
+    tab.click("S")
+    tab.type("Instruction", "K 8 (10), skpo.")
+    tab.click("Post correction")
+    expect crown_lines(tab)
+      == ["S: K 8, ssk. [72 sts]", "M: K 9, k2tog. [80 sts]", "L: K 10, skpo. [88 sts]"]
+  })
+}
+
+test "numbers that she typed for S and L aren't sent to M, if she then ticks that instead"
+    with scenarios, test_tabs {
+  play(() => {
+    scene = ann_knits_the_kep(0)
+    tab = scene.ina.open_tab("/patterns/{scene.hat}")
+    tab.click("Correct Crown, line 1 for S, M, L")
+    tab.click("M")
+    tab.type("Instruction", "K 8 (10), ssk.")
+    for size in ["L", "M"] { tab.click(size) }
+    tab.click("Post correction")
+    expect scene.shown().guide.fixes.is_empty()
+
+    tab.type("Instruction", "K 8 (9), ssk.")
+    tab.click("Post correction")
+    expect crown_lines(tab) == ["S, M: K 8 (9), ssk. [72 (80) sts]", "L: K 10, k2tog. [88 sts]"]
+  })
+}
