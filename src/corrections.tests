@@ -1,5 +1,5 @@
 import calls { ExportCall }
-import test_tabs { css }
+import test_tabs { BrowserTab, css }
 import server/scenarios { TestClient }
 import ../share/details { Details, Manuscript }
 import ./account { joined, signed_in }
@@ -145,6 +145,58 @@ test "new words change no stitch count, whichever sizes she opened and whichever
     for size, wording in ina.send(Server.patterns.one(hat)).sheet.wordings(crown) {
       expect wording?.stitches == [72, 80, 88][size]
       expect (wording?.text == "Decrease evenly.") == ticked.has(size)
+    }
+  })
+}
+
+const size_names = ["S", "M", "L"]
+const size_choices: List<List<Int>> = [[0], [1], [2], [0, 1], [0, 2], [1, 2], [0, 1, 2]]
+
+// Ticks just these sizes, of those that the form offers, and returns the ones that it could.
+fn tick(tab: BrowserTab, sizes: [Int]) -> List<Int> {
+  offered = tab.texts(css("fieldset label"))
+  for size, name in size_names {
+    if offered.has(name) and tab.is_checked(name) != sizes.has(size) { tab.click(name) }
+  }
+
+  sizes.filter(size => offered.has(size_names[size]))
+}
+
+fn open_crown(ina: TestClient, hat: Str, sizes: [Int]) -> BrowserTab {
+  tab = ina.open_tab("/patterns/{hat}")
+  tab.click("Correct Crown, line 1 for {sizes.map(size => size_names[size]).join(", ")}")
+  tab
+}
+
+fn graded(numbers: [Int], sizes: [Int]) -> Text {
+  run = sizes.map(size => "{numbers[size]}")
+  if run.size == 1 { run[0] } else { "{run[0]} ({run[1..].join(", ")})" }
+}
+
+// She only ever types the numbers that those sizes have, so any change is another size's number.
+test "no ticks give a size another's numbers, whichever sizes she opened or typed them for"
+    with scenarios, test_tabs {
+  set_time_limit(5m)
+  (opened, field) = (size_choices[each(0..7)], each("", "Instruction", "Stitch count"))
+  play(() => {
+    ina = designer("ina")
+    hat = publish_hat(ina)
+    correct(ina, hat, crown, opened, "K 8 (9, 10), ssk.")
+    tab = open_crown(ina, hat, opened)
+    for typed_for in size_choices.filter(sizes => sizes.all(size => opened.has(size))) {
+      _ = tick(tab, typed_for)
+      match field {
+        "Instruction" => tab.type(field, "K {graded([8, 9, 10], typed_for)}, ssk.")
+        "Stitch count" => tab.type(field, graded([72, 80, 88], typed_for))
+        else => if typed_for != opened { continue }
+      }
+
+      for wanted in size_choices {
+        ticked = tick(tab, wanted)
+        expect tab.texts(css(".effects ins")) == []
+        is_readable = not ticked.is_empty() and ticked.all(size => typed_for.has(size))
+        expect tab.is_visible(css(".effects")) == is_readable
+      }
     }
   })
 }
