@@ -1,7 +1,6 @@
 # Notes
 
 ## Open questions
-- **Should a correction be refused if it may give one size another's numbers?** Once a line's sizes have different words, its form starts from the instruction of those that she opened. If she opens "K 8 (10)" for S and L, and ticks M in place of L, then M is sent 10. The preview shows that, but nothing stops it. The alternative is to let her tick only the sizes that she opened.
 - **Should text that nearly fits the notation be refused?** `# Brim (4 times)` is worked once, two rows pasted on one line are one row, and "10 [12, 14]", "3 (-, 4)" or "10½ (11, 12)" is shown whole to every size. The preview shows each, but published rows can't be renumbered. Refusing them would also refuse some fair text.
 
 ## Rules that must always hold
@@ -23,13 +22,16 @@ The rules:
 9. My project is always in one of its pattern's sizes, and never past that size's last row.
 10. My project keeps its pattern and its size. A row that's still on the needles keeps the text that it was knitted from, which is one that had been posted by then.
 11. No single press on the counter saves a row that was corrected in my hands as right, or forgets a wrong row.
+12. Changing a correction's ticks alone never gives one size another's numbers.
 
 ## Other rules
 - The row that's saved is the last one finished. Rows are numbered from 1 through the whole pattern, so one line may have different row numbers in different sizes.
 - A row is wrong if the instruction or the stitch count that it was knitted from differs from today's. So if a designer corrects a line back to what it was, only the rows knitted in between are wrong.
 - A correction doesn't add or remove rows, or change a block's repeats. For that the designer copies the pattern to a new draft, publishes it and retires the first.
 - A correction leaves out any size whose line it wouldn't change, or that skips the block, even if that size was ticked.
-- A correction's instruction and its stitch count may each have numbers for all the sizes, or for just those that are ticked. The form starts with every size's own stitch count. A change of spacing isn't a correction.
+- The correction form offers only the sizes whose line the designer opened, and she can untick some. To correct the others, she opens their line.
+- A correction's instruction and its stitch count may each have numbers for all the sizes, for those that she opened, or for just those that are ticked. The form starts with every size's own stitch count. A change of spacing isn't a correction.
+- Numbers stay with the sizes that they were typed for, or if they fit none yet, with the first ticks that they do fit. If she then ticks another, the correction is refused until she types in that field again. Text with no list of numbers is for any size, unless it has a digit and that field differed between the sizes that she opened.
 - If a line is corrected twice, a project shows only the later correction. The pattern's own page lists them all, for every size.
 - If the row in hand has had more than one text since the knitter reached it, the counter warns of the earlier ones, and Done asks which they knitted from. It quotes each different text once, with its stitch count, says which is today's, and has none chosen. Cancelling saves nothing. Any other row takes one press.
 - A screen that hasn't yet heard of a correction doesn't ask, and its Done saves the row with the text that it showed.

@@ -73,7 +73,7 @@ That only staff set someone else's name is checked at each change, and isn't pro
 ## Stet's parts
 The page uses the look, data_table, diff_view, code_view, dialog, menus, tabs, toasts, avatar and icons. It leaves out these:
 - sortable, since a pattern's lines are typed or pasted as one text.
-- combobox's MultiSelect, since a designer should see every size, ticked or not, before she posts a correction.
+- combobox's MultiSelect, since a designer should see every size that she opened, ticked or not, before she posts a correction.
 - shortcuts and tooltips, since the counter has one main button and its controls say what they do.
 
 ## Putting it online

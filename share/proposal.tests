@@ -52,3 +52,14 @@ expect Proposal { sizes: [3], text: "K", stitches: "4" }.wordings(3) fails e
 
 expect Proposal { sizes: [0], text: "K 1 (2)", stitches: "4" }.wordings(3) fails e
   and e.message == "“1 (2)” has 2 numbers for 3 sizes."
+
+test "numbers are for the sizes that they fit, and a lone one is shared unless the sizes differ" {
+  (ticked, opened, all) = ([0, 3][..], [0, 1, 3][..], [0, 1, 2, 3][..])
+  was = each("K 8", "K 8 (9, 11)")
+  expect numbering_of("K 1 (2)", was, ticked, opened, all) == ticked
+  expect numbering_of("K 1 (2, 3)", was, ticked, opened, all) == opened
+  expect numbering_of("K 1 (2, 3, 4)", was, ticked, opened, all) == all
+  expect numbering_of("K 1 (2, 3, 4, 5)", was, ticked, opened, all).is_empty()
+  expect numbering_of("Knit", was, ticked, opened, all) == all
+  expect numbering_of("K 1", was, ticked, opened, all) == if was == "K 8" { all } else { ticked }
+}

@@ -110,45 +110,6 @@ test "she may number the instruction for the ticked sizes, and leave the stitch 
   })
 }
 
-test "sizes that are ticked later keep their own stitch counts" with scenarios, test_tabs {
-  play(() => {
-    ina = designer("ina")
-    hat = publish_hat(ina)
-    correct(ina, hat, crown, [medium], "*K 9, ssk* to end.")
-    tab = ina.open_tab("/patterns/{hat}")
-    tab.click("Correct Crown, line 1 for M")
-    for size in ["S", "L"] { tab.click(size) }
-    tab.type("Instruction", "*K 8 (9, 10), ssk* to end.")
-    tab.click("Post correction")
-    expect tab.texts(css(".variant p"))[4] == "*K 8 (9, 10), ssk* to end. [72 (80, 88) sts]"
-  })
-}
-
-test "new words change no stitch count, whichever sizes she opened and whichever she ticks"
-    with scenarios, test_tabs {
-  set_time_limit(5m)
-  names = ["S", "M", "L"]
-  choices: List<List<Int>> = [[0], [1], [2], [0, 1], [0, 2], [1, 2], [0, 1, 2]]
-  (opened, ticked) = (choices[each(0..7)], choices[each(0..7)])
-  play(() => {
-    ina = designer("ina")
-    hat = publish_hat(ina)
-    correct(ina, hat, crown, opened, "Decrease.")
-    tab = ina.open_tab("/patterns/{hat}")
-    tab.click("Correct Crown, line 1 for {opened.map(size => names[size]).join(", ")}")
-    for size, name in names {
-      if opened.has(size) != ticked.has(size) { tab.click(name) }
-    }
-
-    tab.type("Instruction", "Decrease evenly.")
-    tab.click("Post correction")
-    for size, wording in ina.send(Server.patterns.one(hat)).sheet.wordings(crown) {
-      expect wording?.stitches == [72, 80, 88][size]
-      expect (wording?.text == "Decrease evenly.") == ticked.has(size)
-    }
-  })
-}
-
 const size_names = ["S", "M", "L"]
 const size_choices: List<List<Int>> = [[0], [1], [2], [0, 1], [0, 2], [1, 2], [0, 1, 2]]
 
@@ -166,6 +127,27 @@ fn open_crown(ina: TestClient, hat: Str, sizes: [Int]) -> BrowserTab {
   tab = ina.open_tab("/patterns/{hat}")
   tab.click("Correct Crown, line 1 for {sizes.map(size => size_names[size]).join(", ")}")
   tab
+}
+
+test "new words change no stitch count, whichever sizes she opened and whichever she ticks"
+    with scenarios, test_tabs {
+  set_time_limit(5m)
+  opened = size_choices[each(0..7)]
+  choices = size_choices.filter(sizes => sizes.all(size => opened.has(size)))
+  ticked = choices[each(0..choices.size)]
+  play(() => {
+    ina = designer("ina")
+    hat = publish_hat(ina)
+    correct(ina, hat, crown, opened, "Decrease.")
+    tab = open_crown(ina, hat, opened)
+    expect tick(tab, [small, medium, large]) == opened and tick(tab, ticked) == ticked
+    tab.type("Instruction", "Decrease evenly.")
+    tab.click("Post correction")
+    for size, wording in ina.send(Server.patterns.one(hat)).sheet.wordings(crown) {
+      expect wording?.stitches == [72, 80, 88][size]
+      expect (wording?.text == "Decrease evenly.") == ticked.has(size)
+    }
+  })
 }
 
 fn graded(numbers: [Int], sizes: [Int]) -> Text {

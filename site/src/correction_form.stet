@@ -4,7 +4,7 @@ import editing { Draft }
 import widgets/dialog
 import widgets/toasts
 import ../../share/guide { Place, Wording }
-import ../../share/proposal { Proposal }
+import ../../share/proposal { numbering_of, Numbering, Proposal }
 import ../../share/sheet { Sheet }
 import ../../share/variants { graded_stitches, Variant }
 import ../../src/corrections { ShownLine }
@@ -17,10 +17,28 @@ pub view CorrectionForm(pattern: Published, place: Place, start: Variant, on.clo
   live decision =
     calls.deciding_on(ShownLine { pattern_id: pattern.id, place, wordings: @sheet.wordings(place) })
   var draft = Draft<Proposal>.blank().preset((edit new) => {
-    // The counts are for every size, since she may tick others than those that she opened.
-    stitches = graded_stitches(pattern.sheet, place)
-    new.set(Proposal { sizes: start.sizes, text: start.text, stitches })
+    new.set(Proposal {
+      sizes: start.sizes,
+      text: start.text,
+      text_for: start.sizes,
+      stitches: graded_stitches(pattern.sheet, place),
+      stitches_for: pattern.sheet.sizes(),
+    })
   })
+
+  fn numbering(typed: Str, was: Str) -> Numbering {
+    ticked = (@draft.sizes.value() else []).sorted()  // The draft has them as they were clicked.
+    numbering_of(typed, was, ticked, start.sizes, @sheet.sizes())
+  }
+
+  fn number_text() { @draft.text_for.set(numbering(@draft.text.text(), start.text)) }
+  fn number_stitches() { @draft.stitches_for.set(numbering(@draft.stitches.text(), start.stitches)) }
+
+  // She may type before she ticks. But once numbers have their sizes, no tick can give them others.
+  fn number_the_rest() {
+    if @draft.text_for.is_empty() { number_text() }
+    if @draft.stitches_for.is_empty() { number_stitches() }
+  }
 
   <dialog.Dialog class="roomy" aria-label="Correct a line" on.close={on.close()}>
     <form
@@ -36,19 +54,20 @@ pub view CorrectionForm(pattern: Published, place: Place, start: Variant, on.clo
       <fieldset>
         <legend>"Which sizes are wrong?"</legend>
         <div class="row">
-          for size, grade in @sheet.grades key size {
+          for size in start.sizes {
             <label>
-              <input type="checkbox" value={size} checked={edit @draft.sizes}/>{grade.name}
+              <input type="checkbox" value={size} checked={edit @draft.sizes} on.change={number_the_rest()}/>
+              {@sheet.grades[size].name}
             </label>
           }
         </div>
       </fieldset>
       <div>
         <label>
-          "Instruction" <textarea value={edit @draft.text} required autofocus></textarea>
+          "Instruction" <textarea value={edit @draft.text} on.input={number_text()} required autofocus></textarea>
         </label>
       </div>
-      <Field label="Stitch count" value={edit @draft.stitches} required/>
+      <Field label="Stitch count" value={edit @draft.stitches} on.input={number_stitches()} required/>
       <Field label="Note for knitters" placeholder="What went wrong" value={edit @draft.reason}/>
       if @draft.value() is some(proposal) {
         <Effects sheet={@sheet} place={place} proposal={proposal}/>
