@@ -7,8 +7,11 @@ import server/scenarios { anonymous, kill, start, wait }
 import ./corrections { correcting, knit, medium, rib }
 import ./projects { ann_has_knitted, counter, moving }
 
-// Starts the server and runs a scene. Put any settings that the server needs here, as in "LIMIT=5".
-pub fn play(scene: fn()) {
+// Starts the server and runs a scene.
+pub fn play(scene: fn()) { play_on(main, scene) }
+
+// Put any settings that the server needs here, as in "LIMIT=5".
+pub fn play_on(server: concurrent fn() -> u8, scene: fn()) {
   settings: [Str] = [
     "ADMIN_EMAIL=admin@example.com",
     "ADMIN_PASSWORD=a-password",
@@ -17,8 +20,10 @@ pub fn play(scene: fn()) {
     "SITE_URL=https://app.example",
   ]
 
-  scenarios.run(main, settings: settings, scene)
+  scenarios.run(server, settings: settings, scene)
 }
+
+pub fn serve() -> u8 { main() }
 
 test "the server starts with no settings and no data" with scenarios {
   scenarios.run(main, () => { expect anonymous().get("/healthz").status() == 200 })
