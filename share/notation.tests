@@ -1,3 +1,6 @@
+import ./guide { Place }
+import ./proposal { Proposal }
+
 pub const hat_sizes = "S, M, L"
 
 // Most of the tests knit this hat. These are its rows, worked out by hand:
@@ -70,4 +73,71 @@ expect read(" , ", "") fails e and e.message.starts_with("List from 1 to 12 size
 test "any text is read or refused" (sizes: Text, text: Text, count: Text) {
   found = read(sizes, "#{text} [2 times]\n{text} [{count} sts]") catch _ { return }
   expect found.guide(0).row_count() > 0
+}
+
+// ## Near misses
+
+// Parts of an instruction, and how each reads in the second of three sizes.
+table Phrase | typed: Str              | in_medium: Str     | is_fair: Bool {
+  words      | "k2tog"                 | "k2tog"            | true
+  graded     | "k 1 (2, 3)"            | "k 2"              | true
+  lengths    | "1.5(2.5,3) in"         | "2.5 in"           | true
+  round      | "(k1, p1) 3 times"      | "(k1, p1) 3 times" | true
+  square     | "[slip 2 sts]"          | "[slip 2 sts]"     | true
+  measure    | "10 cm (4 in)"          | "10 cm (4 in)"     | true
+  foreign    | "(4 目)"                | "(4 目)"           | true
+  aside      | "(80 sts)"              | "(80 sts)"         | true
+  ordinal    | "[1st]"                 | "[1st]"            | true
+  no_digit   | "[* sts] (*)"           | "[* sts] (*)"      | true
+  nested     | "p (2 (k) 3)"           | "p (2 (k) 3)"      | true
+  count      | "[80 sts]"              | ""                 | false
+  counts     | "[ 1 (2, 3) Stitches ]" | ""                 | false
+  one_stitch | "[1 ST]"                | ""                 | false
+  squared    | "k 1 [2, 3]"            | ""                 | false
+  dash       | "k 3 (-, 4)"            | ""                 | false
+  no_comma   | "k 1 (2 3)"             | ""                 | false
+  half       | "1½ (2, 3)"             | ""                 | false
+  lone       | "k (4)"                 | ""                 | false
+  second_run | "k 1 (2, 3) (4, 5)"     | ""                 | false
+  boxed_run  | "k [1 (2, 3)]"          | ""                 | false
+  outer      | "k (4 (-))"             | ""                 | false
+}
+
+type Phrases = List<Phrase> where 1 <= it.size <= 4
+
+test "an instruction is refused just if it has a near miss, in a draft or a correction" (
+  phrases: Phrases,
+) {
+  (before, after) = each(("", ""), ("(k ", ") twice"), ("[k ", "] twice"), ("k) ] ", " [ (1,"))
+  text = before + phrases.map(phrase => phrase.typed).join("; ") + after
+  wanted = before + phrases.map(phrase => phrase.in_medium).join("; ") + after
+  (lines, proposal) = ("# Rib\n{text} [8 sts]", Proposal { sizes: [1], text, stitches: "8" })
+  if phrases.all(phrase => phrase.is_fair) {
+    expect read(hat_sizes, lines).wording(1, Place { block: 0, line: 0 })?.text == wanted
+    expect proposal.wordings(3)[1]?.text == wanted
+  } else {
+    expect read(hat_sizes, lines) fails e and e.line == 2
+    expect proposal.wordings(3) fails _
+  }
+}
+
+test "a block's name is refused just if it has both a digit and the word time or times" {
+  (word, is_time) = each(
+    ("times", true),
+    ("Time", true),
+    ("(TIMES)", true),
+    ("times.", true),
+    ("Sometimes", false),
+    ("timer", false),
+    ("étimes", false),
+    ("x", false),
+  )
+  (number, repeats) = (each("", "4", "4 ", "4 (5, 6) ", "4-", "４ "), each("", " [2 times]"))
+  name = tidy(if each(true, false) { "Brim {number}{word}" } else { "{word} {number}" })
+  lines = "# {name}{repeats}\nKnit. [8 sts]"
+  if is_time and number != "" {
+    expect read(hat_sizes, lines) fails e and e.line == 1
+  } else {
+    expect read(hat_sizes, lines).guide(1).blocks[0].name == name
+  }
 }
