@@ -1,7 +1,8 @@
 # Notes
 
 ## Open questions
-- **Should text that nearly fits the notation be refused?** `# Brim (4 times)` is worked once, two rows pasted on one line are one row, and "10 [12, 14]", "3 (-, 4)" or "10½ (11, 12)" is shown whole to every size. The preview shows each, but published rows can't be renumbered. Refusing them would also refuse some fair text.
+- **Should "Back a row" also ask if the row in hand has been corrected?** Going back over a right row takes one press, and counts as taking out the row in hand too. So someone who presses it by mistake, and then Done twice, reaches that row afresh and isn't asked which text they began it from.
+- **Should a line that was published with a near miss be correctable without mending it?** Today it isn't, even if only its stitch count changes, since each new correction is checked whole. That includes fair text such as `10 cm (4")`, which has to become `10 cm (4 in)`.
 
 ## Rules that must always hold
 Who may see and do what:
@@ -32,6 +33,7 @@ The rules:
 - The correction form offers only the sizes whose line the designer opened, and she can untick some. To correct the others, she opens their line.
 - A correction's instruction and its stitch count may each have numbers for all the sizes, for those that she opened, or for just those that are ticked. The form starts with every size's own stitch count. A change of spacing isn't a correction.
 - Numbers stay with the sizes that they were typed for, or if they fit none yet, with the first ticks that they do fit. If she then ticks another, the correction is refused until she types in that field again. Text with no list of numbers is for any size, unless it has a digit and that field differed between the sizes that she opened.
+- For the near misses in README.md, a digit or a letter may be in any script, and ½ is neither. Brackets count only as a matched pair of one kind, and a stitch count needs a space before its unit. So `(12, 14]`, `[80sts]` and `[slip 2 sts]` are plain words.
 - If a line is corrected twice, a project shows only the later correction. The pattern's own page lists them all, for every size.
 - If the row in hand has had more than one text since the knitter reached it, the counter warns of the earlier ones, and Done asks which they knitted from. It quotes each different text once, with its stitch count, says which is today's, and has none chosen. Cancelling saves nothing. Any other row takes one press.
 - A screen that hasn't yet heard of a correction doesn't ask, and its Done saves the row with the text that it showed.

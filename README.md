@@ -9,6 +9,14 @@ A designer types a pattern much as she'd print it, and later corrects any line f
 
 A knitter saves their size and counts their rows. The app unfolds the repeats, and remembers which text each row was knitted from. So it shows them the corrections ahead, those that they've passed, and exactly how many rows to undo. NOTES.md has the rules and the open questions.
 
+## Near misses
+A published pattern's rows are fixed, so the preview and Publish refuse three kinds of line, and show how to write it:
+1. A block's name that has both a digit and the word "time" or "times", in any case, such as `# Brim (4 times)`.
+2. An instruction that still holds a stitch count in square brackets, besides the one that ends its line, such as `Knit. [80 sts] Purl. [80 sts]`.
+3. An instruction with round or square brackets that hold a digit but no letter, and aren't read as the sizes' numbers, such as `K 10 [12, 14]` or `K 3 (-, 4)`.
+
+The last two also hold for a new correction. Such a draft can still be saved, and patterns that are already published read as they did. Other near misses, such as `# Brim x4`, are taken as plain words, so read the preview.
+
 ## Starting it
 
     ADMIN_EMAIL=you@example.com ADMIN_PASSWORD=a-long-password stet run --watch

@@ -7,6 +7,7 @@
 import unicode
 import ./grading { Mistake }
 import ./guide { Block, Guide, Instruction, Repeats, Stitches, Wording }
+import ./near_miss
 import ./sheet { Grade, max_rows, max_sizes, Sheet }
 
 // `line` counts from 1, and is none if the mistake isn't in any one line.
@@ -52,7 +53,7 @@ fn add_line(edit grades: List<Grade>, line: Str) {
   if line.is_empty() { return }
   if line.strip_prefix("#") is some(heading) { return add_block(edit grades, heading) }
 
-  (text, stitches) = cut_brackets(line, ["stitches", "stitch", "sts", "st"])
+  (text, stitches) = cut_stitch_count(line)
     else fail Mistake { message: "End the row with its stitch count, as in [96 sts]." }
   if grades[0].blocks.is_empty() { add_block(edit grades, "Start") }
   (texts, counts) = (grading.read(text, grades.size), grading.read(stitches, grades.size))
@@ -72,11 +73,16 @@ fn add_block(edit grades: List<Grade>, heading: Str) {
     fail Mistake { message: "Give the block a name of up to 60 characters." }
   }
 
+  near_miss.check_block_name(name)
   for size, count in grading.read(times, grades.size) {
     repeats = Repeats.of(count.parse_digits(10) else -1)
       else fail Mistake { message: "A block is worked from 0 to 999 times, as in [4 times]." }
     grades[size].blocks.push(Block { name, repeats, lines: [] })
   }
+}
+
+pub fn cut_stitch_count(line: Str) -> (Text, Text)? {
+  cut_brackets(line, ["stitches", "stitch", "sts", "st"])
 }
 
 // Cuts "Knit. [40 sts]" into "Knit." and "40".
@@ -89,9 +95,11 @@ fn cut_brackets(line: Str, units: [Str]) -> (Text, Text)? {
 
 // One size's wording, once its numbers have been picked out. A correction is read by this too.
 pub fn read_wording(text: Str, stitches: Str) -> Wording {
+  instruction = Instruction.of(text)
+    else fail Mistake { message: "Write an instruction of up to 400 characters." }
+  near_miss.check_instruction(instruction)
   Wording {
-    text: Instruction.of(text)
-      else fail Mistake { message: "Write an instruction of up to 400 characters." },
+    text: instruction,
     stitches: Stitches.of(stitches.parse_digits(10) else -1)
       else fail Mistake { message: "A stitch count is a whole number from 0 to 9999." },
   }
