@@ -74,6 +74,15 @@ def check():
     assert [project["rows_to_undo"] for project in listed] == [4501] * PROJECTS
     assert seconds < 10
 
+    # The last row is one of the wrong ones, so going back over it has to be confirmed.
+    try:
+        call("projects/back_a_row", seen={"id": id, "moves": 1}, is_confirmed=False)
+        raise AssertionError("a wrong row was forgotten unasked")
+    except RuntimeError as refusal:
+        assert "has just been corrected" in str(refusal), refusal
+    call("projects/back_a_row", seen={"id": id, "moves": 1}, is_confirmed=True)
+    assert len(call("projects/one", id=id)["knitted"]) == ROWS - 1
+
 
 with tempfile.TemporaryDirectory() as folder:
     settings = {
