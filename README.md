@@ -46,7 +46,9 @@ These are about changes, so they say nothing of rows that another release saved.
 Of the functions in share/:
 - Unfolding gives each pass over each line exactly once, in order.
 - A row reads as the last correction to its line says, whichever pass it's in.
+- If a correction says which sizes a field's numbers are for, that field is read for each ticked size by its place among those, whatever else is ticked, or else it's refused. Working out which sizes she meant, and putting the fields together, are only tested.
 - Once a correction is posted, every pass over its line has the new text in the sizes that it's for. Every other row reads as it did, and no other size gets the correction.
+- The list of a row's texts since a given correction has each different one exactly once, and no other. That Done asks from this list is only tested.
 - A knitted row is wrong just if its text differs from today's, and the knitter's last choice about it wasn't to leave it in when it read as it does today.
 - Leaving a line in excuses each of its wrong rows, and counting it again excuses none. Neither touches another line, or the text that a row was knitted from.
 - The rows to undo take out every wrong row, and stop at the first. After undoing them and knitting on from the latest text, there's nothing more to undo.
@@ -54,7 +56,8 @@ Of the functions in share/:
 
 Of the server's exports:
 - A project is sent its saved rows, its own size's lines, every correction for that size in order, and no other.
-- A move is accepted just if the screen has seen the last move, and the row and the text exist. Its new rows are saved with the text that the page named. It changes no note, and no other project.
+- A move to a given row is accepted just if the screen has seen the last move, and the row and the text exist. Its new rows are saved with the text that the page named. It changes no note, and no other project.
+- "Back a row" is accepted just if the screen has seen the last move, and there's a finished row that's right today, or whose removal the page says was confirmed. It takes out just that row.
 - A choice to leave a line in is saved just if the screen has seen the last move, and shows that line's latest correction. It needn't have seen the last choice. Saving notes changes nothing else in the project.
 - A listed project that has a corrected row to come has a correction ahead, or rows to undo.
 - Removing a project removes that project and no other, and likewise for a draft.
@@ -69,9 +72,10 @@ Of privacy (src/privacy.stet):
 That only staff set someone else's name is checked at each change, and isn't proved. The store's other rules are checked then too.
 
 ## What's only tested
-- Reading the designer's text and giving each size its numbers, publishing what was read, and copying a pattern to a draft.
+- Reading the designer's text and giving each size its numbers, refusing near misses, publishing what was read, and copying a pattern to a draft.
 - That a fair correction, draft or new project is accepted, the limits, and retiring a pattern.
 - All that the page shows and keeps on the device, and which text it says that a row was knitted from. For rows knitted away from the screen, the app takes the knitter's word.
+- That the counter asks just when it should, which src/counting.tests tries on drawn presses and corrections. That no ticks in the form give a size another's numbers, which src/corrections.tests tries for every choice of three sizes.
 - That the list has all of a knitter's projects, and its exact figures other than the rows to undo.
 - That the exports for accounts and people give away no project or draft, and that ids and headers don't. src/access.tests compares what outsiders are sent in pairs of worlds.
 - That the parts work together without a panic. share/model.tests and src/model.tests compare each size's board with a plain model's, on drawn patterns, corrections, moves and choices. src/printings.tests sets a row through the page, from drawn printed copies.

@@ -31,7 +31,8 @@ pub fn check_instruction(text: Str) {
   }
 }
 
-// Each matched pair of these brackets, with what it holds. An inner pair comes before its outer one.
+// Each matched pair of these brackets, with what it holds. An inner pair comes before its outer
+// one.
 fn bracketed(text: Str, opening: u8, closing: u8) -> List<Str> {
   var parts = List<Str>(), starts = List<Int>()
   for at, byte in text.bytes {

@@ -29,14 +29,14 @@ fn kep(lines: [Text]) -> Manuscript {
   Manuscript { details: Details { title: "Kep" }, sizes: "S, M, L", lines: lines.join("\n") }
 }
 
-pub fn ann_knits_the_kep(rows_done: Int) -> Scene {
+fn ann_knits_the_kep(rows_done: Int) -> Scene {
   (ina, ann) = (designer("ina"), joined("ann"))
   hat = publish(ina, kep(kep_lines))
   Scene { ina, ann, hat, project: cast_on(ann, hat, medium, rows_done) }
 }
 
 // How many rows Ann has finished, and how many she has to undo.
-pub fn progress(scene: Scene) -> (Int, Int) { (scene.shown().knitted.size, scene.rows_to_undo()) }
+fn progress(scene: Scene) -> (Int, Int) { (scene.shown().knitted.size, scene.rows_to_undo()) }
 
 pub fn choices(tab: BrowserTab) -> List<Text> { tab.texts(css("fieldset label")) }
 

@@ -31,8 +31,13 @@ pub view CorrectionForm(pattern: Published, place: Place, start: Variant, on.clo
     numbering_of(typed, was, ticked, start.sizes, @sheet.sizes())
   }
 
-  fn number_text() { @draft.text_for.set(numbering(@draft.text.text(), start.text)) }
-  fn number_stitches() { @draft.stitches_for.set(numbering(@draft.stitches.text(), start.stitches)) }
+  fn number_text() {
+    @draft.text_for.set(numbering(@draft.text.text(), start.text))
+  }
+
+  fn number_stitches() {
+    @draft.stitches_for.set(numbering(@draft.stitches.text(), start.stitches))
+  }
 
   // She may type before she ticks. But once numbers have their sizes, no tick can give them others.
   fn number_the_rest() {
@@ -56,7 +61,12 @@ pub view CorrectionForm(pattern: Published, place: Place, start: Variant, on.clo
         <div class="row">
           for size in start.sizes {
             <label>
-              <input type="checkbox" value={size} checked={edit @draft.sizes} on.change={number_the_rest()}/>
+              <input
+                type="checkbox"
+                value={size}
+                checked={edit @draft.sizes}
+                on.change={number_the_rest()}
+              />
               {@sheet.grades[size].name}
             </label>
           }
@@ -64,10 +74,16 @@ pub view CorrectionForm(pattern: Published, place: Place, start: Variant, on.clo
       </fieldset>
       <div>
         <label>
-          "Instruction" <textarea value={edit @draft.text} on.input={number_text()} required autofocus></textarea>
+          "Instruction"
+          <textarea value={edit @draft.text} on.input={number_text()} required autofocus></textarea>
         </label>
       </div>
-      <Field label="Stitch count" value={edit @draft.stitches} on.input={number_stitches()} required/>
+      <Field
+        label="Stitch count"
+        value={edit @draft.stitches}
+        on.input={number_stitches()}
+        required
+      />
       <Field label="Note for knitters" placeholder="What went wrong" value={edit @draft.reason}/>
       if @draft.value() is some(proposal) {
         <Effects sheet={@sheet} place={place} proposal={proposal}/>

@@ -25,12 +25,13 @@ pub view Counter(project: OpenProject, work: Work) {
     // allow(unchecked-edit): this is taken before asking, so the answer can't apply to another row.
     seen = Seen.of(project.position)
     must_ask = work.state(@done - 1) is not :right
-    if must_ask and not await dialog.confirm(
-      "Have you really taken out row {@done}?",
-      detail: "You knitted it from the wrong text. If you go back, the app will forget that.",
-      accept: "I've taken it out",
-      is_destructive: true,
-    ) {
+    if must_ask
+        and not await dialog.confirm(
+          "Have you really taken out row {@done}?",
+          detail: "You knitted it from the wrong text. If you go back, the app will forget that.",
+          accept: "I've taken it out",
+          is_destructive: true,
+        ) {
       return
     }
 
