@@ -1,8 +1,7 @@
 # Notes
 
 ## Open questions
-- **Should "Back a row" also ask if the row in hand has been corrected?** Going back over a right row takes one press, and counts as taking out the row in hand too. So someone who presses it by mistake, and then Done twice, reaches that row afresh and isn't asked which text they began it from.
-- **Should a line that was published with a near miss be correctable without mending it?** Today it isn't, even if only its stitch count changes, since each new correction is checked whole. That includes fair text such as `10 cm (4")`, which has to become `10 cm (4 in)`.
+None.
 
 ## Rules that must always hold
 Who may see and do what:
@@ -24,16 +23,27 @@ The rules:
 10. My project keeps its pattern and its size. A row that's still on the needles keeps the text that it was knitted from, which is one that had been posted by then.
 11. No single press on the counter saves a row that was corrected in my hands as right, or forgets a wrong row.
 12. Changing a correction's ticks alone never gives one size another's numbers.
+13. A row's total is its line's written total, or the row before's plus its change. It's from 0 to 9,999, whatever is corrected.
+14. A total that moves because another line was corrected never makes its row wrong.
+15. Patterns and projects that were saved before a count could be a change read and count as they did.
 
 ## Other rules
 - The row that's saved is the last one finished. Rows are numbered from 1 through the whole pattern, so one line may have different row numbers in different sizes.
-- A row is wrong if the instruction or the stitch count that it was knitted from differs from today's. So if a designer corrects a line back to what it was, only the rows knitted in between are wrong.
+- A stitch count with no sign is a total, and one with a sign is a change. Its one sign comes first, may have a space after it, and covers every size. The minus may be -, − or –, and -0 is +0. A sign anywhere else is refused.
+- A change applies to the total of the row before in that size, on every pass and across blocks, starting from 0. A skipped block adds nothing.
+- The counter and the tables give each row's total by today's text. The counter also gives a written change that isn't zero, and none for a written total. A line is quoted with its count as written, though always with a plain - and with "sts", and a lone zero change as +0.
+- A draft in which a total would be below 0 or above 9,999 can be saved but not published. The refusal names the first size that fails, its first such row and that row's line. A correction that would do this to any row is refused for all sizes, in the same way. A written total above 9,999 can't be read at all, so its refusal names only its line.
+- A row is wrong if the instruction or the written count that it was knitted from differs from today's, even if its total is the same. So if a designer corrects a line back to what it was, only the rows knitted in between are wrong.
+- A correction may alter a change, or swap a change and a total. Later totals follow it, but their lines get no card, mark, warning or question.
+- A knitter's own count is the total of the row in hand, worked out from the count that each finished row was knitted from, left in or not, and today's for the row in hand. If it differs from the pattern's, the counter gives both, or if it's below 0, says that they haven't enough stitches. It isn't held to any limit on the way.
+- Sizes count as having different words, on the pattern's page, in the form and in a copy, if one has a total and another a change, or one a gain and another a loss. A change of zero goes with either sign, and if there are both, with the one that comes first.
 - A correction doesn't add or remove rows, or change a block's repeats. For that the designer copies the pattern to a new draft, publishes it and retires the first.
 - A correction leaves out any size whose line it wouldn't change, or that skips the block, even if that size was ticked.
 - The correction form offers only the sizes whose line the designer opened, and she can untick some. To correct the others, she opens their line.
-- A correction's instruction and its stitch count may each have numbers for all the sizes, for those that she opened, or for just those that are ticked. The form starts with every size's own stitch count. A change of spacing isn't a correction.
+- A correction's instruction and its stitch count may each have numbers for all the sizes, for those that she opened, or for just those that are ticked. The form starts with every size's own stitch count, or if those can't be written as one, with those of the sizes that she opened. A change of spacing isn't a correction.
 - Numbers stay with the sizes that they were typed for, or if they fit none yet, with the first ticks that they do fit. If she then ticks another, the correction is refused until she types in that field again. Text with no list of numbers is for any size, unless it has a digit and that field differed between the sizes that she opened.
 - For the near misses in README.md, a digit or a letter may be in any script, and ½ is neither. Brackets count only as a matched pair of one kind, and a stitch count needs a space before its unit. So `(12, 14]`, `[80sts]` and `[slip 2 sts]` are plain words.
+- A correction is checked whole, so one to an old line has to mend its near miss, even if only its stitch count changes.
 - If a line is corrected twice, a project shows only the later correction. The pattern's own page lists them all, for every size.
 - If the row in hand has had more than one text since the knitter reached it, the counter warns of the earlier ones, and Done asks which they knitted from. It quotes each different text once, with its stitch count, says which is today's, and has none chosen. Cancelling saves nothing. Any other row takes one press.
 - A screen that hasn't yet heard of a correction doesn't ask, and its Done saves the row with the text that it showed.
@@ -41,7 +51,7 @@ The rules:
 - A knitter may leave wrong rows in. The correction stays on their board with its count, but no longer counts toward the rows to undo. While it has a pass to come, their list counts it as a correction ahead. If that line is corrected again, they're asked again.
 - If the line is then corrected back to the text that they had read when they left the rows in, those rows count as left in once more. A row remembers only the last choice to leave it in.
 - Of two choices about leaving a line in, or about retiring a pattern, the last to arrive wins.
-- Going back a row counts as undoing it, so the app forgets which text it was knitted from. If that row is wrong or left in, "Back a row" first asks whether it has really been taken out, and cancelling changes nothing. A right row takes one press, which is refused if a correction makes it wrong before the press arrives.
+- Going back a row counts as undoing it, so the app forgets which text it was knitted from. If that row is wrong or left in, "Back a row" first asks whether it has really been taken out, and cancelling changes nothing. A right row takes one press, even if the row in hand was corrected. That press is refused if a correction makes the row wrong before it arrives.
 - A move from a screen that shows an old row is refused.
 - To change size, start another project.
 - There may be several designers, and each pattern belongs to the one who wrote it. Patterns aren't sold, so everyone who has joined may read them all.
