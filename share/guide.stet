@@ -1,15 +1,29 @@
 // A pattern as it reads in one size, and how its repeats unfold into rows. All that a knitter is
 // told comes from a Guide, which holds nothing about any other size.
+import server/store
+import ./count { Count, Stitches }
 
 pub type Instruction = Text
   where not it.is_blank() and it.char_count() <= 400,
     "Write an instruction of up to 400 characters."
 
-pub type Stitches = Int where 0 <= it <= 9_999
 pub type Repeats = Int where 0 <= it <= 999
 
-// What a line says to do, and how many stitches are on the needles afterwards.
-pub data Wording { text: Instruction, stitches: Stitches }
+// What a line says to do, and its stitch count as written.
+pub data Wording { text: Instruction, count: Count }
+
+pub Wording is store.Row {
+  version = 2
+
+  fn upgrade(take old: WordingV1) -> Wording {
+    Wording { text: old.text, count: :total(old.stitches) }
+  }
+}
+
+// A wording as it was saved while every count was a total.
+data WordingV1 { text: Instruction, stitches: Stitches }
+
+pub WordingV1 is store.Row
 
 // Which line of which block. Both count from 0.
 pub data Place { block: Int, line: Int }

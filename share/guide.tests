@@ -1,4 +1,6 @@
-pub fn says(text: Str, stitches: Int = 40) -> Wording { Wording { text, stitches } }
+pub fn says(text: Str, stitches: Int = 40) -> Wording { Wording { text, count: :total(stitches) } }
+
+pub fn gains(gain: i32) -> Wording { Wording { text: "Shape", count: :change(gain) } }
 
 pub fn fix(block: Int, line: Int, wording: Wording) -> Fix {
   Fix { place: Place { block, line }, wording, reason: "", posted_at: Moment.epoch() }

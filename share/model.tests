@@ -2,6 +2,7 @@
 // no list of corrections. It writes each one over a new printing of the rows, and a knitter
 // remembers the text of each row.
 import ./board { Standing }
+import ./count { write_counts }
 import ./guide { Guide, Place, Wording }
 import ./notation
 import ./proposal { Proposal }
@@ -180,7 +181,7 @@ fn Knitter.card(self, place: Place) -> Card? {
 
 // ## The real code
 
-fn as_printed(wording: Wording) -> Text { "{wording.text}/{wording.stitches}" }
+fn as_printed(wording: Wording) -> Text { "{wording.text}/{write_counts([wording.count])}" }
 
 pub fn screen_of(work: Work) -> Screen {
   Screen {

@@ -5,8 +5,9 @@
 //
 // The editor's preview and the server both use this, so what she sees is what's published.
 import unicode
+import ./count { Stitches }
 import ./grading { Mistake }
-import ./guide { Block, Guide, Instruction, Repeats, Stitches, Wording }
+import ./guide { Block, Guide, Instruction, Repeats, Wording }
 import ./near_miss
 import ./sheet { Grade, max_rows, max_sizes, Sheet }
 
@@ -100,8 +101,8 @@ pub fn read_wording(text: Str, stitches: Str) -> Wording {
   near_miss.check_instruction(instruction)
   Wording {
     text: instruction,
-    stitches: Stitches.of(stitches.parse_digits(10) else -1)
-      else fail Mistake { message: "A stitch count is a whole number from 0 to 9999." },
+    count: :total(Stitches.of(stitches.parse_digits(10) else -1)
+      else fail Mistake { message: "A stitch count is a whole number from 0 to 9999." }),
   }
 }
 

@@ -29,12 +29,14 @@ test "each size gets its own numbers and repeats" {
   expect hat.size_names() == ["S", "M", "L"]
   expect hat.sizes().map(size => hat.guide(size).row_count()) == [7, 9, 12]
   expect hat.guide(1).blocks.map(block => block.name) == ["Start", "Brim", "Extra depth", "Crown"]
-  expect hat.guide(1).rows()[7].published == Wording { text: "*K 9, k2tog* to end.", stitches: 80 }
+  expect hat.guide(1).rows()[7].published
+    == Wording { text: "*K 9, k2tog* to end.", count: :total(80) }
 }
 
 test "pasted text may have odd spaces, and square brackets of its own" {
   scarf = read(" A ,B,", "\t[K1,  p1] 4\u{a0}(5) times. [ 8 (10) Sts ] \r\n")
-  expect scarf.guide(1).rows()[0].published == Wording { text: "[K1, p1] 5 times.", stitches: 10 }
+  expect scarf.guide(1).rows()[0].published
+    == Wording { text: "[K1, p1] 5 times.", count: :total(10) }
 }
 
 test "every kind of space reads as a plain one" {

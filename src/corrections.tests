@@ -144,7 +144,7 @@ test "new words change no stitch count, whichever sizes she opened and whichever
     tab.type("Instruction", "Decrease evenly.")
     tab.click("Post correction")
     for size, wording in ina.send(Server.patterns.one(hat)).sheet.wordings(crown) {
-      expect wording?.stitches == [72, 80, 88][size]
+      expect wording?.count == some(:total([72, 80, 88][size]))
       expect (wording?.text == "Decrease evenly.") == ticked.has(size)
     }
   })

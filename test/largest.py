@@ -46,7 +46,7 @@ def publish():
 
 
 def correct(pattern, line, was, now):
-    wordings = [{"text": was, "stitches": 300}] * SIZES
+    wordings = [{"text": was, "count": {"total": 300}}] * SIZES
     seen = {"pattern_id": pattern, "place": {"block": 0, "line": line}, "wordings": wordings}
     call("corrections/post", seen=seen, proposal={"sizes": list(range(SIZES)), "text": now, "stitches": "300"})
 

@@ -1,5 +1,6 @@
 import extra/diff_view
 import extra/prose_diff
+import ../../share/count { write_counts }
 import ../../share/guide { Wording }
 
 // A line, with the words that were removed struck out and the new ones underlined.
@@ -12,4 +13,6 @@ pub view Change(was: Str, now: Str) {
   />
 }
 
-pub fn line_text(wording: Wording) -> Text { "{wording.text} [{wording.stitches} sts]" }
+pub fn line_text(wording: Wording) -> Text {
+  "{wording.text} [{write_counts([wording.count])} sts]"
+}

@@ -3,6 +3,7 @@ import calls { Seen }
 import icons { Icon }
 import widgets/dialog
 import ../../share/guide { Edition }
+import ../../share/totals
 import ../../share/work { Work }
 import ../../src/projects { OpenProject, Position }
 import ./change { line_text }
@@ -48,9 +49,7 @@ pub view Counter(project: OpenProject, work: Work) {
           <span class="badge end">{block_and_pass(project.guide, row)}</span>
         </div>
         <p class="instruction">{wording.text}</p>
-        <p class="muted">
-          "{wording.stitches.with_noun("stitch", "stitches")} at the end of this row"
-        </p>
+        <StitchCount work={work}/>
       </div>
       <button
         class="primary done"
@@ -89,6 +88,18 @@ pub view Counter(project: OpenProject, work: Work) {
   if @is_setting_row {
     <SetRowForm position={project.position} work={work} on.close={@is_setting_row = false}/>
   }
+}
+
+view StitchCount(work: Work) {
+  index = work.rows_done()
+  total = totals.of_rows(work.rows, work.fixes)[index]
+
+  <p class="muted">
+    "{total.with_noun("stitch", "stitches")} at the end of this row"
+    if work.wording(index).count is :change(gain) and gain != 0 {
+      ", which is {gain.abs()} {if gain > 0 { "more" } else { "fewer" }}"
+    }
+  </p>
 }
 
 // A row takes a while, so a correction may have replaced the text that the knitter began it from.

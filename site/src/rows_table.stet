@@ -2,6 +2,7 @@
 import fields
 import extra/data_table { Query }
 import ../../share/guide { Guide, Row }
+import ../../share/totals
 import ../../share/work { Knitted, Work }
 
 data ListedRow {
@@ -71,12 +72,13 @@ fn columns(shows_progress: Bool) -> List<data_table.Column> {
 
 fn list_rows(guide: Guide, work: Work) -> List<ListedRow> {
   kept = work.rows_done() - work.rows_to_undo()
+  stitches = totals.of_rows(work.rows, work.fixes)
   List.filled_by(work.rows.size, index => {
     (row, wording) = (work.rows[index], work.wording(index))
     ListedRow {
       number: index + 1,
       text: wording.text,
-      stitches: wording.stitches,
+      stitches: stitches[index],
       block: block_and_pass(guide, row),
       is_corrected: work.fixes.any(fix => fix.place == row.place),
       is_to_undo: kept <= index < work.rows_done(),
