@@ -1,5 +1,5 @@
 // A line's stitch count, as its designer wrote it.
-import ./grading
+import ./grading { Mistake }
 
 pub type Stitches = Int where 0 <= it <= 9_999
 
@@ -11,6 +11,27 @@ pub fn Count.total_after(self, row_before: Int) -> Int {
     :total(stitches) => stitches
     :change(gain) => row_before + gain
   }
+}
+
+const signs = ["+", "-", "−", "–"]
+
+// One size's count, once its number has been picked out. That leaves each size with the one sign.
+pub fn read_count(text: Str) -> Count {
+  sign = signs.first_where(it => text.contains(it)) else {
+    return :total(
+      Stitches.of(text.parse_digits(10) else -1)
+        else fail Mistake { message: "A stitch count is a whole number from 0 to 9999." }
+    )
+  }
+
+  read_change(text, sign) else fail Mistake {
+    message: "A change has one sign, which comes first and covers every size, and then whole numbers of stitches, as in [+2 sts] or [-8 (9, 10) sts].",
+  }
+}
+
+fn read_change(text: Str, sign: Str) -> Count? {
+  number = try (try text.strip_prefix(sign)).trim().parse_digits(10)
+  some(:change(try i32.of(if sign == "+" { number } else { -number })))
 }
 
 // A printed count has one sign for all its sizes, and a change of zero goes with either.

@@ -2,10 +2,11 @@
 //
 //     # Brim [4 (5, 6) times]
 //     *K2, p2* to end. [96 (108, 120) sts]
+//     Decrease evenly. [-8 (9, 10) sts]
 //
 // The editor's preview and the server both use this, so what she sees is what's published.
 import unicode
-import ./count { Stitches }
+import ./count { read_count }
 import ./grading { Mistake }
 import ./guide { Block, Guide, Instruction, Repeats, Wording }
 import ./near_miss
@@ -99,11 +100,7 @@ pub fn read_wording(text: Str, stitches: Str) -> Wording {
   instruction = Instruction.of(text)
     else fail Mistake { message: "Write an instruction of up to 400 characters." }
   near_miss.check_instruction(instruction)
-  Wording {
-    text: instruction,
-    count: :total(Stitches.of(stitches.parse_digits(10) else -1)
-      else fail Mistake { message: "A stitch count is a whole number from 0 to 9999." }),
-  }
+  Wording { text: instruction, count: read_count(stitches) }
 }
 
 fn check_rows(grade: Grade) {

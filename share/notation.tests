@@ -50,7 +50,7 @@ test "a mistake is explained, with its line" {
     ("K [4 sts]\n\nPurl.", "Line 3: End the row with its stitch count, as in [96 sts]."),
     ("Brim [4 times]", "Line 1: End the row with its stitch count, as in [96 sts]."),
     ("K [4 (5, 6) sts]", "Line 1: “4 (5, 6)” has 3 numbers for 2 sizes."),
-    ("K [-4 sts]", "Line 1: A stitch count is a whole number from 0 to 9999."),
+    ("K [4.5 sts]", "Line 1: A stitch count is a whole number from 0 to 9999."),
     ("K [99999999999999999999 sts]", "Line 1: A stitch count is a whole number from 0 to 9999."),
     ("[4 sts]", "Line 1: Write an instruction of up to 400 characters."),
     ("# Rib [4 times", "Line 1: End the heading with its repeats, as in [4 times]."),

@@ -42,6 +42,8 @@ pub fn graded_repeats(sheet: Sheet, block: Int) -> Text {
   grading.write(sheet.grades.map(grade => "{grade.blocks[block].repeats}"))
 }
 
-pub fn graded_stitches(sheet: Sheet, place: Place) -> Text {
-  write_counts(sheet.as_written(place).map(wording => wording.count))
+// Every size's count, or none if they can't be written as one.
+pub fn graded_stitches(sheet: Sheet, place: Place) -> Text? {
+  counts = sheet.as_written(place).map(wording => wording.count)
+  if fit_one_line(counts) { write_counts(counts) } else { none }
 }

@@ -1,4 +1,5 @@
 import ./count { Count }
+import ./proposal { Proposal }
 
 fn parted(counts: [Count]) -> Text {
   variants = variants_of(counts.map(count => some(Wording { text: "Knit.", count })))
@@ -17,4 +18,19 @@ test "a change of zero goes with either sign, but doesn't join the two" {
   expect parted([:change(-20), :change(0), :change(-24)]) == "SML: -20 (0, 24)"
   expect parted([:change(0), :change(-2), :change(2)]) == "SM: -0 (2) / L: +2"
   expect parted([:change(2), :change(-2), :change(0)]) == "SL: +2 (0) / M: -2"
+}
+
+test "each size is in one variant, which reads back with that size's own count" {
+  choices: List<Count> = [:total(0), :total(2), :change(0), :change(2), :change(-2), :change(-3)]
+  counts = [choices[each(0..6)], choices[each(0..6)], choices[each(0..6)]]
+  wordings = counts.map(count => some(Wording { text: "Knit.", count }))
+  variants = variants_of(wordings)
+  expect variants.flat_map(variant => variant.sizes).sorted() == [0, 1, 2]
+  for variant in variants {
+    Variant { sizes, text, stitches } = variant
+    for size in sizes {
+      proposal = Proposal { sizes: [size], text, stitches, stitches_for: sizes }
+      expect proposal.wordings(3)[size] == wordings[size]
+    }
+  }
 }

@@ -17,12 +17,13 @@ pub view CorrectionForm(pattern: Published, place: Place, start: Variant, on.clo
   live decision =
     calls.deciding_on(ShownLine { pattern_id: pattern.id, place, wordings: @sheet.wordings(place) })
   var draft = Draft<Proposal>.blank().preset((edit new) => {
+    for_all = graded_stitches(pattern.sheet, place)
     new.set(Proposal {
       sizes: start.sizes,
       text: start.text,
       text_for: start.sizes,
-      stitches: graded_stitches(pattern.sheet, place),
-      stitches_for: pattern.sheet.sizes(),
+      stitches: for_all else start.stitches,
+      stitches_for: if for_all is none { start.sizes } else { pattern.sheet.sizes() },
     })
   })
 

@@ -114,5 +114,13 @@ view NotationHelp() {
       <dt><code>"# Brim [4 (5, 6) times]"</code></dt>
       <dd>"A heading starts a block. A size that works it 0 times skips it."</dd>
     </div>
+    <div>
+      <dt><code>"M1, knit to end, m1. [+2 sts]"</code></dt>
+      <dd>"For shaping, give the change from the row before. A plain row in between is [+0 sts]."</dd>
+    </div>
+    <div>
+      <dt><code>"Decrease. [-8 (9, 10) sts]"</code></dt>
+      <dd>"One sign comes first, and covers every size. A count with no sign is a total."</dd>
+    </div>
   </dl>
 }

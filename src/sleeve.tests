@@ -1,0 +1,212 @@
+// The owner's worked cases, in which stitch counts run on through shaping.
+import calls { Edit, ExportCall, Seen }
+import test_tabs { BrowserTab, css }
+import server/scenarios
+import ../share/details { Details, Manuscript }
+import ../share/guide { Place }
+import ../share/proposal { Proposal }
+import ../share/sheet { Sheet }
+import ../share/totals
+import ./account { joined }
+import ./corrections { large, medium, ShownLine, small }
+import ./drafts { column, designer }
+import ./main { play }
+import ./patterns { publish }
+import ./projects { cast_on, Scene }
+
+const sleeve_lines: List<Text> = [
+  "Cast on. [40 (44, 48) sts]",
+  "# Arm [3 (4, 5) times]",
+  "M1, knit to end, m1. [+2 sts]",
+  "Knit. [+0 sts]",
+  "# Gusset [0 (0, 2) times]",
+  "M1, knit to end. [+1 st]",
+  "# Top [2 times]",
+  "Decrease evenly. [-20 (22, 24) sts]",
+  "# End",
+  "Cast off. [0 sts]",
+]
+
+const published_totals: List<List<Int>> = [
+  [40, 42, 42, 44, 44, 46, 46, 26, 6, 0],
+  [44, 46, 46, 48, 48, 50, 50, 52, 52, 30, 8, 0],
+  [48, 50, 50, 52, 52, 54, 54, 56, 56, 58, 58, 59, 60, 36, 12, 0],
+]
+
+const all_sizes = [small, medium, large]
+const plain_row = Place { block: 1, line: 1 }
+const top = Place { block: 3, line: 0 }
+
+fn sleeve(lines: [Text]) -> Manuscript {
+  Manuscript { details: Details { title: "Sleeve" }, sizes: "S, M, L", lines: lines.join("\n") }
+}
+
+fn sleeve_with(line: Int, text: Str) -> Manuscript {
+  var lines = copy sleeve_lines
+  lines[line - 1] = text
+  sleeve(lines)
+}
+
+fn ann_knits_the_sleeve(rows_done: Int) -> Scene {
+  (ina, ann) = (designer("ina"), joined("ann"))
+  id = publish(ina, sleeve(sleeve_lines))
+  Scene { ina, ann, hat: id, project: cast_on(ann, id, medium, rows_done) }
+}
+
+fn sheet_of(scene: Scene) -> Sheet { scene.ina.send(Server.patterns.one(scene.hat)).sheet }
+
+fn totals_of(scene: Scene) -> List<List<Int>> {
+  sheet = sheet_of(scene)
+  sheet.sizes().map(size => totals.of_rows(sheet.guide(size).rows(), sheet.guide(size).fixes))
+}
+
+fn totals_once_published(scene: Scene, manuscript: Manuscript) -> List<List<Int>> {
+  totals_of(Scene { ..scene, hat: publish(scene.ina, manuscript) })
+}
+
+fn correcting(
+  scene: Scene,
+  place: Place,
+  sizes: [Int],
+  text: Str,
+  stitches: Str,
+) -> ExportCall<()> {
+  shown = ShownLine { pattern_id: scene.hat, place, wordings: sheet_of(scene).wordings(place) }
+  Server.corrections.post(Seen.of(shown), Proposal { sizes, text, stitches })
+}
+
+fn correct(scene: Scene, place: Place, sizes: [Int], text: Str, stitches: Str) {
+  scene.ina.send(correcting(scene, place, sizes, text, stitches))
+}
+
+// What the counter says about stitches.
+fn counts(tab: BrowserTab) -> Text { tab.texts(css(".instruction ~ p")).join(" | ") }
+
+fn as_column(numbers: [Int]) -> Text { numbers.map(number => "{number}").join(" | ") }
+
+// ## Writing it
+
+test "each size's totals run on, in the tables and on the counter" with scenarios, test_tabs {
+  play(() => {
+    scene = ann_knits_the_sleeve(7)
+    tab = scene.open()
+    expect column(tab, 3) == as_column(published_totals[medium])
+    for (row, said) in [
+      (8, "52 stitches at the end of this row, which is 2 more"),
+      (9, "52 stitches at the end of this row"),
+      (10, "30 stitches at the end of this row, which is 22 fewer"),
+      (11, "8 stitches at the end of this row, which is 22 fewer"),
+      (12, "0 stitches at the end of this row"),
+    ] {
+      expect counts(tab) == said
+      tab.click("Row {row} done")
+    }
+
+    tab.visit("/patterns/{scene.hat}?show=rows")
+    for size, name in ["S", "M", "L"] {
+      tab.click(name)
+      expect column(tab, 3) == as_column(published_totals[size])
+    }
+  })
+}
+
+test "a copy keeps changes as changes" with scenarios {
+  play(() => {
+    scene = ann_knits_the_sleeve(0)
+    id = scene.ina.send(Server.drafts.copy_pattern(scene.hat))
+    copied = scene.ina.send(Server.drafts.one(id)).manuscript
+    expect copied.lines.contains("Decrease evenly. [-20 (22, 24) sts]")
+    _ = scene.ina.send(Server.drafts.publish(id, Edit.of(copied, copied)))
+    expect totals_of(Scene { ..scene, hat: id }) == published_totals
+  })
+}
+
+test "any minus will do, and a change of zero has no sign of its own" with scenarios, test_tabs {
+  play(() => {
+    scene = ann_knits_the_sleeve(0)
+    for minus in ["−", "–", "- "] {
+      typed = sleeve_with(8, "Decrease evenly. [{minus}20 (22, 24) sts]")
+      expect totals_once_published(scene, typed) == published_totals
+    }
+
+    line = "Decrease evenly. [-20 (0, 24) sts]"
+    id = publish(scene.ina, sleeve_with(8, line))
+    expect totals_of(Scene { ..scene, hat: id })[medium][9..11] == [52, 52]
+    expect top_lines(scene.ann.open_tab("/patterns/{id}")) == [Text(line)]
+
+    expect correct(scene, plain_row, all_sizes, "Knit.", "-0") fails e
+      and e.message.starts_with("That wouldn't change the line")
+  })
+}
+
+test "a stray sign or a change inside an instruction is refused, in a draft or a correction"
+    with scenarios {
+  play(() => {
+    scene = ann_knits_the_sleeve(0)
+    var misses: List<(Text, Text, Text)> = [("Knit. [+2 sts] Purl.", "+0", "Knit. [96 sts]")]
+    misses.push(("Knit. [−2 (3, 4) sts]", "+0", "Knit. [96 sts]"))
+    for count in ["+2 (+2, +4)", "2 (-2, 4)", "+-2", "--2", "2+", "-2 (2, –4)", "+"] {
+      misses.push(("Knit.", count, "[-8 (9, 10) sts]"))
+    }
+
+    for (text, count, right_way) in misses {
+      expect publish(scene.ina, sleeve_with(4, "{text} [{count} sts]")) fails e
+        and e.message.starts_with("Line 4: ")
+        and e.message.contains(right_way)
+      expect correct(scene, plain_row, [small], text, count) fails e
+        and e.message.contains(right_way)
+    }
+  })
+}
+
+// ## Sizes that part
+
+fn top_lines(tab: BrowserTab) -> List<Text> {
+  tab.texts(css(".variant p")).filter(line => line.contains("Decrease"))
+}
+
+test "a size with a total or a gain parts from those with a loss, and each keeps its count"
+    with scenarios, test_tabs {
+  (count, in_medium) = each(("8", [8, 8]), ("+8", [60, 68]))
+  play(() => {
+    scene = ann_knits_the_sleeve(0)
+    tab = scene.ina.open_tab("/patterns/{scene.hat}")
+    tab.click("Correct Top, line 1 for S, M, L")
+    expect tab.value("Stitch count") == "-20 (22, 24)"
+    for size in ["S", "L"] { tab.click(size) }
+    tab.type("Stitch count", count)
+    tab.click("Post correction")
+    parted = totals_of(scene)
+    expect parted[medium][9..11] == in_medium
+    expect top_lines(tab)
+      == ["S, L: Decrease evenly. [-20 (24) sts]", "M: Decrease evenly. [{count} sts]"]
+
+    id = scene.ina.send(Server.drafts.copy_pattern(scene.hat))
+    copied = scene.ina.send(Server.drafts.one(id)).manuscript
+    expect copied.lines.contains("{top_lines(tab).join(" / ")} <- WRITE ONE LINE")
+
+    for sizes in ["S, L", "M"] {
+      tab.click("Correct Top, line 1 for {sizes}")
+      tab.type("Instruction", "Decrease.")
+      tab.click("Post correction")
+    }
+
+    expect top_lines(tab) == ["S, L: Decrease. [-20 (24) sts]", "M: Decrease. [{count} sts]"]
+    expect totals_of(scene) == parted
+  })
+}
+
+test "a line can be corrected when it has parted only from sizes that skip it"
+    with scenarios, test_tabs {
+  play(() => {
+    scene = ann_knits_the_sleeve(0)
+    tab = scene.ina.open_tab("/patterns/{scene.hat}")
+    for (field, typed) in [("Stitch count", "60"), ("Instruction", "Increase.")] {
+      tab.click("Correct Gusset, line 1 for L")
+      tab.type(field, typed)
+      tab.click("Post correction")
+    }
+
+    expect tab.texts(css(".variant p"))[3] == "L: Increase. [60 sts]"
+  })
+}
