@@ -8,9 +8,10 @@
 import unicode
 import ./count { read_count }
 import ./grading { Mistake }
-import ./guide { Block, Guide, Instruction, Repeats, Wording }
+import ./guide { Block, Guide, Instruction, Place, Repeats, Wording }
 import ./near_miss
 import ./sheet { Grade, max_rows, max_sizes, Sheet }
+import ./totals
 
 // `line` counts from 1, and is none if the mistake isn't in any one line.
 pub data Unreadable { line: Size? = none, message: Text }
@@ -21,14 +22,22 @@ pub fn Unreadable.sentence(self) -> Text {
 
 pub fn read(sizes: Str, lines: Str) -> Sheet {
   var grades = read_sizes(sizes).map(name => Grade { name, blocks: [] })
+  var line_numbers = Map<Place, Size>()
   for index, line in lines.lines() {
-    add_line(edit grades, tidy(line)) catch mistake {
+    added = add_line(edit grades, tidy(line)) catch mistake {
       fail Unreadable { line: index + 1, message: mistake.message }
     }
+
+    if added is some(place) { line_numbers[place] = index + 1 }
   }
 
   for grade in grades { check_rows(grade) }
-  Sheet { grades }
+  sheet = Sheet { grades }
+  if totals.first_overrun(sheet) is some(overrun) {
+    fail Unreadable { line: line_numbers[overrun.place], message: overrun.sentence(sheet) }
+  }
+
+  sheet
 }
 
 // Text that's pasted from a PDF has odd kinds of space, and a change of spacing isn't a correction.
@@ -51,9 +60,13 @@ fn read_sizes(text: Str) -> List<Text> {
   names
 }
 
-fn add_line(edit grades: List<Grade>, line: Str) {
-  if line.is_empty() { return }
-  if line.strip_prefix("#") is some(heading) { return add_block(edit grades, heading) }
+// Returns where the line went, or none if it isn't a row.
+fn add_line(edit grades: List<Grade>, line: Str) -> Place? {
+  if line.is_empty() { return none }
+  if line.strip_prefix("#") is some(heading) {
+    add_block(edit grades, heading)
+    return none
+  }
 
   (text, stitches) = cut_stitch_count(line)
     else fail Mistake { message: "End the row with its stitch count, as in [96 sts]." }
@@ -63,6 +76,9 @@ fn add_line(edit grades: List<Grade>, line: Str) {
     edit blocks = grades[size].blocks
     blocks[blocks.size - 1].lines.push(read_wording(texts[size], counts[size]))
   }
+
+  block = grades[0].blocks.size - 1
+  Place { block, line: grades[0].blocks[block].lines.size - 1 }
 }
 
 fn add_block(edit grades: List<Grade>, heading: Str) {

@@ -69,6 +69,20 @@ test "a size has up to 5,000 rows" {
     and e.message == "Size Hap has more than 5,000 rows."
 }
 
+test "a total outside the limits is refused, for its first size and then its first row" {
+  (lines, start) = each(
+    ("K [-4 sts]", "Line 1: In size S, row 1 would end with -4 stitches."),
+    ("K [+10000 sts]", "Line 1: In size S, row 1 would end with 10,000 stitches."),
+    ("K [4 sts]\nK [-4 (5) sts]\nK [+9 sts]", "Line 2: In size L, row 2 "),
+    ("K [4 sts]\nK [-0 (5) sts]\nK [-5 sts]", "Line 3: In size S, row 3 "),
+    ("\nK [4 sts]\n\n# Toe [9 times]\nK [+0 sts]\n\nK [-2 sts]", "Line 7: In size S, row 7 "),
+    ("# Dart [0 (1) times]\nK [-4 sts]\n# Rib\nK [4 sts]", "Line 2: In size L, row 1 "),
+    ("# Hap [999 times]\nK [+2147483647 sts]", "Line 2: In size S, row 1 "),
+    ("K [-99999999999999999999 sts]", "Line 1: A change has "),
+  )
+  expect read("S, L", lines) fails e and e.sentence().starts_with(start)
+}
+
 expect read("S, s", "") fails e and e.message == "Two sizes have the same name."
 expect read(" , ", "") fails e and e.message.starts_with("List from 1 to 12 sizes")
 

@@ -5,6 +5,7 @@ import server/backend { Tx }
 import ../share/guide { Place, Wording }
 import ../share/proposal { Proposal }
 import ../share/sheet { Correction, max_corrections }
+import ../share/totals
 import ./access
 import ./state { Pattern, State }
 
@@ -49,6 +50,8 @@ export mutation post(edit db: State, edit tx: Tx, seen: Seen<ShownLine>, proposa
   if not pattern.sheet.correct(correction) {
     fail calls.invalid("That wouldn't change the line in any size that you've ticked.")
   }
+
+  if totals.refusal(pattern.sheet) is some(why) { fail calls.invalid(why) }
 
   db.patterns.put(pattern_id, pattern)
 }

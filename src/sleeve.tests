@@ -1,5 +1,6 @@
 // The owner's worked cases, in which stitch counts run on through shaping.
 import calls { Edit, ExportCall, Seen }
+import tasks
 import test_tabs { BrowserTab, css }
 import server/scenarios
 import ../share/details { Details, Manuscript }
@@ -34,6 +35,7 @@ const published_totals: List<List<Int>> = [
 ]
 
 const all_sizes = [small, medium, large]
+const first_row = Place { block: 0, line: 0 }
 const plain_row = Place { block: 1, line: 1 }
 const top = Place { block: 3, line: 0 }
 
@@ -57,7 +59,7 @@ fn sheet_of(scene: Scene) -> Sheet { scene.ina.send(Server.patterns.one(scene.ha
 
 fn totals_of(scene: Scene) -> List<List<Int>> {
   sheet = sheet_of(scene)
-  sheet.sizes().map(size => totals.of_rows(sheet.guide(size).rows(), sheet.guide(size).fixes))
+  sheet.sizes().map(size => totals.of_size(sheet, size))
 }
 
 fn totals_once_published(scene: Scene, manuscript: Manuscript) -> List<List<Int>> {
@@ -156,6 +158,76 @@ test "a stray sign or a change inside an instruction is refused, in a draft or a
       expect correct(scene, plain_row, [small], text, count) fails e
         and e.message.contains(right_way)
     }
+  })
+}
+
+// ## Limits
+
+test "a draft with a total outside the limits is saved, but the preview and Publish refuse it"
+    with scenarios, test_tabs {
+  set_time_limit(5m)  // The editor needs a real browser.
+  (line, text, over, within, refusal) = each(
+    (8, "Decrease evenly. [-N (22, 24) sts]", "24", "23", "Line 8: In size S, row 9 would"),
+    (1, "Cast on. [40 (44, N) sts]", "9988", "9987", "Line 6: In size L, row 13 would"),
+  )
+  play(() => {
+    ina = designer("ina")
+    id = ina.send(Server.drafts.add("Sleeve"))
+    tab = ina.open_tab("/drafts/{id}")
+    expect tab.has_text(css(".help"), "[+2 sts]") and tab.has_text(css(".help"), "[-8 (9, 10) sts]")
+
+    lines = sleeve_with(line, text.replace("N", over)).lines
+    tab.type("Sizes", "S, M, L")
+    tab.type("Lines", lines)
+    tab.click("Save draft")
+    expect ina.send(Server.drafts.one(id)).manuscript.lines == lines
+    expect tab.has_text(css("section .alert"), refusal)
+    tab.click("Publish")
+    tab.click("Publish it")
+    expect tab.has_text(css("main form"), refusal) and ina.send(Server.patterns.list()).is_empty()
+
+    tab.type("Lines", sleeve_with(line, text.replace("N", within)).lines)
+    tab.click("Publish")
+    tab.click("Publish it")
+    expect tab.address() == "/patterns/{id}"
+  })
+}
+
+test "a correction that takes a later row outside the limits is refused for every size"
+    with scenarios, test_tabs {
+  play(() => {
+    scene = ann_knits_the_sleeve(0)
+    tab = scene.ina.open_tab("/patterns/{scene.hat}")
+    tab.click("Correct Start, line 1 for S, M, L")
+    for (count, refusal) in [
+      ("33 (46, 50)", "Top, line 1: In size S, row 9 would end with -1 stitches."),
+      ("42 (46, 9988)", "Gusset, line 1: In size L, row 13 would end with 10,000 stitches."),
+    ] {
+      tab.type("Stitch count", count)
+      expect tab.has_text(css("form .alert.warning"), refusal)
+      tab.click("Post correction")
+      expect correct(scene, first_row, all_sizes, "Cast on.", count) fails e
+        and e.message.starts_with(refusal)
+      expect sheet_of(scene).corrections.is_empty()
+    }
+
+    tab.type("Stitch count", "34 (46, 50)")
+    tab.click("Post correction")
+    expect totals_of(scene).map(rows => rows[8]) == [0, 54, 58]
+  })
+}
+
+test "of two corrections that together leave too few stitches, one is refused" with scenarios {
+  play(() => {
+    scene = ann_knits_the_sleeve(0)
+    postings = [
+      correcting(scene, first_row, [small], "Cast on.", "34"),
+      correcting(scene, top, [small], "Decrease evenly.", "-23"),
+    ]
+    replies = simulate(only: [], () => tasks.map_index(2, i => scene.ina.post_call(postings[i])))
+    expect replies.count(reply => reply.status() == 200) == 1
+    expect replies.count(reply => reply.contains("In size S, row 9")) == 1
+    expect totals_of(scene)[small][8] == 0
   })
 }
 

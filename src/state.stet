@@ -7,6 +7,7 @@ import server/store
 import ../share/details { Details, Manuscript, Notes }
 import ../share/guide { Edition }
 import ../share/sheet { Sheet }
+import ../share/totals
 import ../share/work { Knitted }
 import ./roles { Role }
 
@@ -108,6 +109,14 @@ pub State is saved_state.Stored {
     kept_real =
       tx.keeps_rule("a correction changes a line in each size that gets it", only_real_changes)
     proved require kept_real
+
+    totals_fit = patterns.all_new_values(
+      before.patterns,
+      pattern => pattern.sheet,
+      sheet => totals.first_overrun(sheet) is none,
+    )
+    kept_totals = tx.keeps_rule("every row's total is from 0 to 9,999", totals_fit)
+    proved require kept_totals
 
     only_own_drafts =
       drafts.all_changes(before.drafts, (key, _, row) => is_own(tx.user_id, key, row))

@@ -1,6 +1,6 @@
 // These tests break each rule in `State.rules` on purpose. The mutations never do, so nothing else
 // would notice if a rule were weakened or removed.
-import ../share/guide { Place, Wording, says }
+import ../share/guide { gains, Place, Wording, says }
 import ../share/sheet { Correction, correction, cuffs }
 
 const designer = Role.designer.rank()
@@ -101,6 +101,18 @@ test "a correction changes a line in each size that gets it" {
   expect posting(1, [says("Rib"), says("Rib")]) == rule  // S already reads that way.
   expect posting(2, [says("M1"), says("M1")]) == rule    // S has no gusset.
   expect posting(4, [says("Rib")]) == rule and posting(1, [none, none, says("Rib")]) == rule
+}
+
+test "every row's total is from 0 to 9,999" {
+  rule = "every row's total is from 0 to 9,999"
+
+  // L works its gusset twice, from 40 stitches.
+  expect posting(2, [none, gains(-20)]) is none and posting(2, [none, gains(-21)]) == rule
+  expect posting(1, [gains(9_959)]) is none and posting(1, [gains(9_960)]) == rule
+
+  var hat = hat_by("ina")
+  hat.sheet.grades[1].blocks[0].lines[0] = gains(-1)
+  expect broken_rule("ina", designer, db => db.patterns.put("new", hat)) == rule
 }
 
 test "nobody else changes a project" {

@@ -5,7 +5,8 @@ import widgets/dialog
 import widgets/toasts
 import ../../share/guide { Place, Wording }
 import ../../share/proposal { numbering_of, Numbering, Proposal }
-import ../../share/sheet { Sheet }
+import ../../share/sheet { Correction, Sheet }
+import ../../share/totals
 import ../../share/variants { graded_stitches, Variant }
 import ../../src/corrections { ShownLine }
 import ../../src/patterns { Published }
@@ -97,16 +98,18 @@ pub view CorrectionForm(pattern: Published, place: Place, start: Variant, on.clo
   </dialog.Dialog>
 }
 
-type Reading = read(List<Wording?>) | unreadable(Text)
+type Reading = read(List<Wording?>) | refused(Text)
 
-fn try_reading(proposal: Proposal, size_count: Size) -> Reading {
-  :read(proposal.wordings(size_count) catch mistake { return :unreadable(mistake.message) })
+fn try_reading(take sheet: Sheet, place: Place, proposal: Proposal) -> Reading {
+  wordings = proposal.wordings(sheet.grades.size) catch mistake { return :refused(mistake.message) }
+  _ = sheet.correct(Correction { place, wordings, reason: "", posted_at: Moment.epoch() })
+  if totals.refusal(sheet) is some(why) { :refused(why) } else { :read(wordings) }
 }
 
 // What each size would be told.
 view Effects(sheet: Sheet, place: Place, proposal: Proposal) {
-  match try_reading(proposal, sheet.grades.size) {
-    :unreadable(why) => <p class="alert warning">{why}</p>
+  match try_reading(sheet, place, proposal) {
+    :refused(why) => <p class="alert warning">{why}</p>
     :read(wordings) => {
       <dl class="effects">
         for size, grade in sheet.grades key size {
