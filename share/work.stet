@@ -3,6 +3,7 @@
 // A row number alone can't say that. Two knitters at row 30 may have passed row 12 on different
 // sides of its correction, and only one of them has anything to undo.
 import ./guide { Edition, Fix, Guide, Place, Row, Wording }
+import ./totals
 
 // A finished row. If the knitter has been told that it's wrong and has chosen to leave it in,
 // `left_in` is the edition that they were looking at.
@@ -28,6 +29,39 @@ pub fn Work.wording(self, index: Int) -> Wording { @wording_in(@latest_edition()
 
 pub fn Work.wording_in(self, edition: Edition, index: Int) -> Wording {
   @rows[index].wording(@fixes, edition)
+}
+
+// The pattern's total for the row in hand.
+pub fn Work.total(self) -> Int {
+  require @knitted.size < @rows.size
+
+  totals.of_rows(@rows, @fixes)[@rows_done()]
+}
+
+// What this knitter will have after the row in hand. An error may take that outside the limits.
+pub fn Work.own_total(self) -> Int {
+  require @knitted.size < @rows.size
+
+  claim result == @on_needles(@knitted.size + 1)
+
+  var total = 0
+  for index, knitted in @knitted {
+    invariant total == @on_needles(index)
+
+    total = @wording_in(knitted.edition, index).count.total_after(total)
+  }
+
+  @wording(@rows_done()).count.total_after(total)
+}
+
+// A finished row counts as it was knitted, and any other as it reads today.
+spec fn Work.on_needles(self, row_count: Int) -> Int {
+  if not 0 < row_count <= @rows.size { return 0 }
+  edition = @knitted.get(row_count - 1)?.edition else @fixes.size
+  match @rows[row_count - 1].wording(@fixes, edition).count {
+    :total(stitches) => stitches
+    :change(gain) => @on_needles(row_count - 1) + gain
+  }
 }
 
 // An edition for each different text that a row has had, from `since` until now.

@@ -1,4 +1,4 @@
-import ./guide { cuff, fix, says }
+import ./guide { cuff, fix, gains, says }
 
 // A cuff whose first rows were knitted as it was published.
 pub fn knitted_to(rows_done: Size) -> Work {
@@ -79,4 +79,13 @@ test "the count matches a knitter who remembers every row's text" (events: List<
 
     expect work.rows_to_undo() == fabric.size - fabric.common_prefix(page).size
   }
+}
+
+test "a knitter's own total isn't held to the limits on the way" {
+  var work = Work(Guide { ..cuff(), fixes: [fix(0, 0, says("Cast on", stitches: 200))] }, [])
+  work.move_to(1, 0)
+  work.fixes += [fix(1, 0, gains(-50)), fix(1, 1, gains(30))]
+  expect (work.total(), work.own_total()) == (150, -10)
+  work.move_to(2, 3)
+  expect (work.total(), work.own_total()) == (180, 20)
 }

@@ -2,7 +2,7 @@
 import calls { Edit, ExportCall, Seen }
 import tasks
 import test_tabs { BrowserTab, css }
-import server/scenarios
+import server/scenarios { wait }
 import ../share/details { Details, Manuscript }
 import ../share/guide { Place }
 import ../share/proposal { Proposal }
@@ -11,6 +11,7 @@ import ../share/totals
 import ./account { joined }
 import ./corrections { large, medium, ShownLine, small }
 import ./drafts { column, designer }
+import ./kep { choices }
 import ./main { play }
 import ./patterns { publish }
 import ./projects { cast_on, Scene }
@@ -36,6 +37,7 @@ const published_totals: List<List<Int>> = [
 
 const all_sizes = [small, medium, large]
 const first_row = Place { block: 0, line: 0 }
+const increase_row = Place { block: 1, line: 0 }
 const plain_row = Place { block: 1, line: 1 }
 const top = Place { block: 3, line: 0 }
 
@@ -228,6 +230,100 @@ test "of two corrections that together leave too few stitches, one is refused" w
     expect replies.count(reply => reply.status() == 200) == 1
     expect replies.count(reply => reply.contains("In size S, row 9")) == 1
     expect totals_of(scene)[small][8] == 0
+  })
+}
+
+// ## Corrections, and the knitter's own count
+
+const own = "Going by the text that you knitted from, you"
+
+test "a corrected change moves later totals, and the counter also gives the knitter's own"
+    with scenarios, test_tabs {
+  is_left_in = each(false, true)
+  play(() => {
+    (scene, bo) = (ann_knits_the_sleeve(5), joined("bo"))
+    bos = Server.projects.one(cast_on(bo, scene.hat, small, 5))
+    before = bo.send(bos)
+    correct(scene, increase_row, [medium], "M2, knit to end, m2.", "+4")
+    expect bo.send(bos) == before
+
+    tab = scene.open()
+    expect column(tab, 3) == as_column([44, 48, 48, 52, 52, 56, 56, 60, 60, 38, 16, 0])
+    expect tab.texts(css(".correction .now")) == ["M2, knit to end, m2. [+4 sts]"]
+    expect tab.is_visible("Undo 4 rows")
+    expect counts(tab)
+      == "56 stitches at the end of this row, which is 4 more | {own}'ll have 52 stitches."
+
+    if is_left_in {
+      tab.click("Leave it in")
+
+      // Row 6 knits the corrected line, so Done asks about it.
+      for press in ["Row 6 done", "M2, knit to end, m2. [+4 sts] Today's text", "Save this row"] {
+        tab.click(press)
+      }
+
+      for row in 7..=9 { tab.click("Row {row} done") }
+      expect counts(tab)
+        == "38 stitches at the end of this row, which is 22 fewer | {own}'ll have 34 stitches."
+      for row in 10..=11 { tab.click("Row {row} done") }
+      expect counts(tab) == "0 stitches at the end of this row"
+    } else {
+      tab.click(css(".verdict button"))
+      tab.click("Move my counter back")
+      expect counts(tab) == "48 stitches at the end of this row, which is 4 more"
+    }
+  })
+}
+
+test "a row whose total has only moved gets no card, mark, warning or question"
+    with scenarios, test_tabs {
+  play(() => {
+    scene = ann_knits_the_sleeve(4)
+    tab = scene.open()
+    correct(scene, first_row, [medium], "Cast on.", "46")
+    wait(2s)
+    expect tab.texts(css(".correction h3")) == ["Row 1"] and tab.is_visible("Undo 4 rows")
+    expect column(tab, 2).starts_with("Cast on. Corrected") and tab.count(css("td .badge")) == 1
+
+    tab.click("Leave it in")
+    expect scene.rows_to_undo() == 0 and tab.count(css(".verdict, .earlier")) == 0
+    expect counts(tab) == "50 stitches at the end of this row | {own}'ll have 48 stitches."
+    tab.click("Row 5 done")
+    expect scene.shown().knitted.size == 5
+    tab.click("Back a row")
+    expect scene.shown().knitted.size == 4
+  })
+}
+
+test "Done quotes changes as written, and the counter says if her stitches run out"
+    with scenarios, test_tabs {
+  texts: List<Text> = ["Decrease evenly. [-22 sts]", "Decrease evenly. [-30 sts] Today's text"]
+  (answer, ending, to_undo) =
+    each((0, "'ll have 0 stitches.", 1), (1, " haven't enough stitches.", 0))
+  play(() => {
+    scene = ann_knits_the_sleeve(9)
+    correct(scene, first_row, [medium], "Cast on.", "60")
+    tab = scene.open()
+    tab.click("Leave it in")
+    correct(scene, top, [medium], "Decrease evenly.", "-30")
+    wait(2s)
+    expect counts(tab)
+      == "38 stitches at the end of this row, which is 30 fewer | {own}'ll have 22 stitches."
+
+    tab.click("Row 10 done")
+    expect choices(tab) == texts
+    tab.click(texts[answer])
+    tab.click("Save this row")
+    expect counts(tab) == "8 stitches at the end of this row, which is 30 fewer | {own}{ending}"
+    expect scene.rows_to_undo() == to_undo
+  })
+}
+
+test "swapping a change for a total is a correction, even if no total moves" with scenarios {
+  play(() => {
+    scene = ann_knits_the_sleeve(3)
+    correct(scene, first_row, [medium], "Cast on.", "+44")
+    expect totals_of(scene) == published_totals and scene.rows_to_undo() == 3
   })
 }
 

@@ -3,7 +3,6 @@ import calls { Seen }
 import icons { Icon }
 import widgets/dialog
 import ../../share/guide { Edition }
-import ../../share/totals
 import ../../share/work { Work }
 import ../../src/projects { OpenProject, Position }
 import ./change { line_text }
@@ -91,15 +90,22 @@ pub view Counter(project: OpenProject, work: Work) {
 }
 
 view StitchCount(work: Work) {
-  index = work.rows_done()
-  total = totals.of_rows(work.rows, work.fixes)[index]
+  (total, own) = (work.total(), work.own_total())
 
   <p class="muted">
     "{total.with_noun("stitch", "stitches")} at the end of this row"
-    if work.wording(index).count is :change(gain) and gain != 0 {
+    if work.wording(work.rows_done()).count is :change(gain) and gain != 0 {
       ", which is {gain.abs()} {if gain > 0 { "more" } else { "fewer" }}"
     }
   </p>
+  if own < 0 {
+    <p class="own-count">"Going by the text that you knitted from, you haven't enough stitches."</p>
+  } else if own != total {
+    <p class="own-count">
+      "Going by the text that you knitted from, you'll have "
+      <b>{own.with_noun("stitch", "stitches")}</b> "."
+    </p>
+  }
 }
 
 // A row takes a while, so a correction may have replaced the text that the knitter began it from.
