@@ -7,13 +7,19 @@ import ./guide { Guide, Place, Wording }
 import ./notation
 import ./proposal { Proposal }
 import ./sheet { correction }
+import ./totals
 import ./work { Knitted, Work }
 
 // With so few texts, a line is often corrected back to one that it had before.
-pub table Stitch | text: Str | count: Int {
-  knit           | "Knit"    | 40
-  purl           | "Purl"    | 40
-  wider          | "Knit"    | 44
+// Each size's count is one more than the last's, so two passes of `fewer` or `flared` may take
+// just some sizes outside the limits.
+pub table Stitch | text: Str | sign: Str | count: Int {
+  knit           | "Knit"    | ""        | 40
+  purl           | "Purl"    | ""        | 40
+  wider          | "Knit"    | ""        | 44
+  more           | "Knit"    | "+"       | 0
+  fewer          | "Knit"    | "-"       | 20
+  flared         | "Knit"    | "+"       | 4_979
 }
 
 // Each number is taken modulo the number of choices.
@@ -44,7 +50,7 @@ pub fn DrawnPattern.proposal(self, ticked: Pick, stitch: Stitch) -> Proposal {
   Proposal {
     sizes: ticks[ticked % 7].map(size => size % @size_count()),
     text: "{stitch.text} {@graded(size => size + 1)}",
-    stitches: @graded(size => stitch.count + size),
+    stitches: "{stitch.sign}{@graded(size => stitch.count + size)}",
   }
 }
 
@@ -63,6 +69,21 @@ pub fn DrawnPattern.typed_lines(self) -> Text {
   typed
 }
 
+// If the model would refuse the pattern, this makes its changes small, so that it can be knitted.
+pub fn DrawnPattern.within_limits(self) -> DrawnPattern {
+  if refusal(@knitters()) is none { return self }
+  blocks = @blocks.map(block => DrawnBlock {
+    ..block,
+    lines: block.lines.map(stitch => if stitch.sign == "" { stitch } else { :more }),
+  })
+
+  DrawnPattern { ..self, blocks }
+}
+
+pub fn DrawnPattern.knitters(self) -> List<Knitter> {
+  List.filled_by(@size_count(), size => Knitter(self, size))
+}
+
 fn DrawnPattern.places(self) -> List<Place> {
   var places = List<Place>()
   for block, drawn in @blocks {
@@ -76,7 +97,40 @@ pub fn DrawnPattern.place(self, line: Pick) -> Place { @places()[Int(line) % @pl
 
 // ## The model
 
-fn printed(stitch: Stitch, size: Int) -> Text { "{stitch.text} {size + 1}/{stitch.count + size}" }
+fn printed(stitch: Stitch, size: Int) -> Text {
+  "{stitch.text} {size + 1}/{stitch.sign}{stitch.count + size}"
+}
+
+// Counts back from the last of these rows, as far as a total.
+fn stitches_after(rows: [Text]) -> Int {
+  last = rows.last() else return 0
+  count = last.cut('/').1 else panic("a row has a count")
+  number = count.to_int() else panic("a count is a number")
+  if count[0].is_digit() { number } else { stitches_after(rows[..rows.size - 1]) + number }
+}
+
+// The words that name the first size and row with a total outside the limits.
+fn refusal(knitters: [Knitter]) -> Text? {
+  for knitter in knitters {
+    for i, total in knitter.totals() {
+      if total < 0 or total > 9_999 {
+        return "In size {["S", "M", "L"][knitter.size]}, row {i + 1} "
+      }
+    }
+  }
+
+  none
+}
+
+pub fn refusal_of(
+  take knitters: List<Knitter>,
+  sizes: [Int],
+  place: Place,
+  stitch: Stitch,
+) -> Text? {
+  for size in sizes { _ = knitters[size].correct(place, stitch) }
+  refusal(knitters)
+}
 
 // `accepted` is how the row's line read when the knitter chose to leave it in.
 pub data Done { text: Text, accepted: Text = "" }
@@ -99,7 +153,14 @@ pub data Card {
   was: Text,
 }
 
-pub data Screen { page: List<Text>, to_undo: Int, cards: List<Card> }
+// `in_hand` has the pattern's total for the row in hand, and then the knitter's own.
+pub data Screen {
+  page: List<Text>,
+  totals: List<Int>,
+  in_hand: (Int, Int)?,
+  to_undo: Int,
+  cards: List<Card>,
+}
 
 pub fn Knitter.new(pattern: DrawnPattern, size: Int) -> Knitter {
   var places = List<Place>(), page = List<Text>()
@@ -116,6 +177,16 @@ pub fn Knitter.new(pattern: DrawnPattern, size: Int) -> Knitter {
 }
 
 pub fn Knitter.page(self) -> List<Text> { @printings[@printings.size - 1] }
+
+fn Knitter.totals(self) -> List<Int> {
+  page = @page()
+  List.filled_by(page.size, i => stitches_after(page[..i + 1]))
+}
+
+pub fn Knitter.in_hand(self) -> (Int, Int)? {
+  todays = try @page().get(@fabric.size)
+  (@totals()[@fabric.size], stitches_after(@fabric.map(row => row.text) + [todays]))
+}
 
 // Returns whether that changed anything for this size.
 pub fn Knitter.correct(edit self, place: Place, stitch: Stitch) -> Bool {
@@ -155,7 +226,7 @@ pub fn Knitter.choose(edit self, place: Place, is_left_in: Bool) {
 pub fn Knitter.expected(self, pattern: DrawnPattern) -> Screen {
   cards = pattern.places().filter_map(place => @card(place))
   to_undo = cards.filter(card => card.standing is :to_undo).map(card => card.to_undo).max() else 0
-  Screen { page: @page(), to_undo, cards }
+  Screen { page: @page(), totals: @totals(), in_hand: @in_hand(), to_undo, cards }
 }
 
 // Returns none if this line has never read differently in this size.
@@ -186,6 +257,12 @@ fn as_printed(wording: Wording) -> Text { "{wording.text}/{write_counts([wording
 pub fn screen_of(work: Work) -> Screen {
   Screen {
     page: List.filled_by(work.rows.size, i => as_printed(work.wording(i))),
+    totals: totals.of_rows(work.rows, work.fixes),
+    in_hand: if work.rows_done() < work.rows.size {
+      (work.total(), work.own_total())
+    } else {
+      none
+    },
     to_undo: work.rows_to_undo(),
     cards: board.notices(work).map(notice => Card {
       place: notice.fix.place,
@@ -199,15 +276,33 @@ pub fn screen_of(work: Work) -> Screen {
   }
 }
 
-test "each size's board matches the model's" (pattern: DrawnPattern, events: List<Event>) {
+test "a draft is refused just if the model's totals leave the limits" (pattern: DrawnPattern) {
+  (sizes, lines) = (pattern.typed_sizes(), pattern.typed_lines())
+  if refusal(pattern.knitters()) is some(words) {
+    expect notation.read(sizes, lines) fails e and e.message.starts_with(words)
+  } else {
+    expect notation.read(sizes, lines) succeeds
+  }
+}
+
+test "each size's board matches the model's" (drawn: DrawnPattern, events: List<Event>) {
+  pattern = drawn.within_limits()
   var sheet = notation.read(pattern.typed_sizes(), pattern.typed_lines())
-  var knitters = List.filled_by(pattern.size_count(), size => Knitter(pattern, size))
+  var knitters = pattern.knitters()
   var saved = List.filled(knitters.size, List<Knitted>())
   for event in events {
     match event {
       :correct(line, ticked, stitch) => {
         (place, proposal) = (pattern.place(line), pattern.proposal(ticked, stitch))
-        is_posted = sheet.correct(correction(place, proposal.wordings(knitters.size)))
+        var corrected = sheet
+        is_posted = corrected.correct(correction(place, proposal.wordings(knitters.size)))
+        if refusal_of(knitters, proposal.sizes, place, stitch) is some(words) {
+          expect totals.refusal(corrected)?.contains(words) == true
+          continue
+        }
+
+        expect totals.refusal(corrected) is none
+        sheet = corrected
         told = proposal.sizes.map(size => knitters[size].correct(place, stitch))
         expect is_posted == told.has(true)
       }

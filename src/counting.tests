@@ -4,7 +4,7 @@ import calls { Seen }
 import test_tabs { BrowserTab, css }
 import server/scenarios { wait }
 import ../share/details { Details, Manuscript }
-import ../share/model { DrawnBlock, DrawnPattern, Knitter, Pick, screen_of, Stitch }
+import ../share/model { DrawnBlock, DrawnPattern, Knitter, Pick, refusal_of, screen_of, Stitch }
 import ../share/work { Work }
 import ./account { joined }
 import ./corrections { ShownLine }
@@ -33,9 +33,14 @@ const pattern = DrawnPattern {
   ],
 }
 
-fn correct(scene: Scene, edit model: Knitter, row: Nearby, stitch: Stitch) {
-  place = model.places.get(model.fabric.size + row.offset) else return
-  if not model.correct(place, stitch) { return }
+// Ann is the first of `models`. The others are there since any size can have a correction refused.
+fn correct(scene: Scene, edit models: List<Knitter>, row: Nearby, stitch: Stitch) {
+  place = models[0].places.get(models[0].fabric.size + row.offset) else return
+  if refusal_of(models, [0, 1, 2], place, stitch) is not none { return }
+  for edit model in models {
+    if not model.correct(place, stitch) { return }
+  }
+
   wordings = scene.ina.send(Server.patterns.one(scene.hat)).sheet.wordings(place)
   seen = Seen.of(ShownLine { pattern_id: scene.hat, place, wordings })
   scene.ina.send(Server.corrections.post(seen, pattern.proposal(0, stitch)))
@@ -89,6 +94,15 @@ fn leave_last_row_in(scene: Scene, edit model: Knitter) {
   wait(2s)
 }
 
+fn check_counts(tab: BrowserTab, model: Knitter) {
+  (total, own) = model.in_hand() else return
+  said = tab.texts(css(".instruction ~ p"))
+  expect said[0].starts_with("{total.with_commas()} stitch")
+    and said.size == if own == total { 1 } else { 2 }
+  expect own == total
+    or said[1].contains(if own < 0 { "haven't enough" } else { "have {own.with_commas()} stitch" })
+}
+
 test "the counter asks just when it has to, and the board then matches her knitting" (
   events: Events,
 ) with scenarios, test_tabs {
@@ -102,20 +116,21 @@ test "the counter asks just when it has to, and the board then matches her knitt
     })
 
     scene = Scene { ina, ann, hat, project: cast_on(ann, hat, 0, 3) }
-    var model = Knitter(pattern, 0)
-    model.move_to(3, model.page())
+    var models = pattern.knitters()
+    models[0].move_to(3, models[0].page())
     tab = scene.open()
     for event in events {
       match event {
-        :correct(row, stitch) => correct(scene, edit model, row, stitch)
-        :done(printing) => press_done(tab, edit model, printing)
-        :back(is_meant) => press_back(tab, edit model, is_meant)
-        :leave_in => leave_last_row_in(scene, edit model)
+        :correct(row, stitch) => correct(scene, edit models, row, stitch)
+        :done(printing) => press_done(tab, edit models[0], printing)
+        :back(is_meant) => press_back(tab, edit models[0], is_meant)
+        :leave_in => leave_last_row_in(scene, edit models[0])
       }
 
       shown = scene.shown()
-      expect shown.knitted.size == model.fabric.size
-      expect screen_of(Work(shown.guide, shown.knitted)) == model.expected(pattern)
+      expect shown.knitted.size == models[0].fabric.size
+      expect screen_of(Work(shown.guide, shown.knitted)) == models[0].expected(pattern)
+      check_counts(tab, models[0])
     }
   })
 }

@@ -3,7 +3,7 @@ import calls { Seen }
 import server/scenarios { kill, start, TestClient }
 import ../share/board
 import ../share/details { Details, Manuscript }
-import ../share/model { DrawnPattern, Event, Knitter, Screen, screen_of }
+import ../share/model { DrawnPattern, Event, Knitter, refusal_of, Screen, screen_of }
 import ../share/work { Work }
 import ./account { joined }
 import ./corrections { ShownLine }
@@ -29,9 +29,10 @@ fn Player.check(self, expected: Screen) {
     })
 }
 
-test "the server tells each knitter what the model does" (pattern: DrawnPattern, events: Events)
+test "the server tells each knitter what the model does" (drawn: DrawnPattern, events: Events)
     with scenarios {
   set_time_limit(2m)
+  pattern = drawn.within_limits()
   play(() => {
     ina = designer("ina")
     id = publish(ina, Manuscript {
@@ -52,6 +53,13 @@ test "the server tells each knitter what the model does" (pattern: DrawnPattern,
           (place, proposal) = (pattern.place(line), pattern.proposal(ticked, stitch))
           wordings = ina.send(Server.patterns.one(id)).sheet.wordings(place)
           seen = Seen.of(ShownLine { pattern_id: id, place, wordings })
+          models = players.map(player => player.model)
+          if refusal_of(models, proposal.sizes, place, stitch) is some(words) {
+            expect ina.send(Server.corrections.post(seen, proposal)) fails e
+              and e.message.contains(words)
+            continue
+          }
+
           told = proposal.sizes.map(size => players[size].model.correct(place, stitch))
           if told.has(true) {
             ina.send(Server.corrections.post(seen, proposal))

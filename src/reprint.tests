@@ -1,5 +1,6 @@
+import ../share/count { Count }
 import ../share/guide { says }
-import ../share/model { DrawnPattern, Pick, Stitch }
+import ../share/model { DrawnPattern, Pick, refusal_of, Stitch }
 import ../share/notation
 import ../share/notation { hat_lines, hat_sizes }
 import ../share/sheet { correction }
@@ -26,14 +27,26 @@ test "a size that skips a block keeps its own numbers, for when the copy has it 
   expect deeper.guide(1).rows()[7].published == says("Purl.", stitches: 88)
 }
 
+fn are_apart(a: Count, b: Count) -> Bool {
+  match (a, b) {
+    (:total(_), :change(_)) => true
+    (:change(gain), :change(loss)) => gain > 0 and loss < 0
+    else => false
+  }
+}
+
 test "a reprint reads back as all that she typed, with each correction written over it" (
-  pattern: DrawnPattern,
+  drawn: DrawnPattern,
   corrections: List<(Pick, Pick, Stitch)>,
 ) {
+  pattern = drawn.within_limits()
   var sheet = notation.read(pattern.typed_sizes(), pattern.typed_lines())
-  var wanted = copy sheet.grades
+  var wanted = copy sheet.grades, knitters = pattern.knitters()
   for (line, ticked, stitch) in corrections {
-    (place, typed) = (pattern.place(line), pattern.proposal(ticked, stitch).wordings(wanted.size))
+    (place, proposal) = (pattern.place(line), pattern.proposal(ticked, stitch))
+    if refusal_of(knitters, proposal.sizes, place, stitch) is not none { continue }
+    for size in proposal.sizes { _ = knitters[size].correct(place, stitch) }
+    typed = proposal.wordings(wanted.size)
     _ = sheet.correct(correction(place, typed))
     for size, found in typed {
       edit block = wanted[size].blocks[place.block]
@@ -45,7 +58,9 @@ test "a reprint reads back as all that she typed, with each correction written o
     grade.blocks.flat_map(block => block.lines.map(line => Text(line.text.cut(' ').0)))
   })
 
-  if words.all(it => it == words[0]) {
+  counts = wanted.map(grade => grade.blocks.flat_map(block => block.lines.map(line => line.count)))
+  has_parted = counts.any(a => counts.any(b => any i in 0..a.size { are_apart(a[i], b[i]) }))
+  if words.all(it => it == words[0]) and not has_parted {
     expect notation.read(pattern.typed_sizes(), lines(sheet)).grades == wanted
   } else {
     expect notation.read(pattern.typed_sizes(), lines(sheet)) fails e
