@@ -40,22 +40,30 @@ def publish():
     id = call("drafts/add", title="Hap")
     blank = call("drafts/one", id=id)["manuscript"]
     sizes = ", ".join(f"Size {size}" for size in range(SIZES))
-    lines = f"# Lace [{REPEATS} times]\n" + "Knit. [300 sts]\n" * LINES
+    lines = f"# Lace [{REPEATS} times]\n" + "Knit. [+1 st]\n" * LINES
     call("drafts/publish", id=id, change={"was": blank, "now": {**blank, "sizes": sizes, "lines": lines}})
     return id
 
 
-def correct(pattern, line, was, now):
-    wordings = [{"text": was, "count": {"total": 300}}] * SIZES
+def correct(pattern, line, was, now, stitches="+1"):
+    wordings = [{"text": was, "count": {"change": 1}}] * SIZES
     seen = {"pattern_id": pattern, "place": {"block": 0, "line": line}, "wordings": wordings}
-    call("corrections/post", seen=seen, proposal={"sizes": list(range(SIZES)), "text": now, "stitches": "300"})
+    call("corrections/post", seen=seen, proposal={"sizes": list(range(SIZES)), "text": now, "stitches": stitches})
 
 
 def check():
     call("account/sign_in", email="ina@example.com", password="a-long-password")
     pattern = publish()
-    for line in range(LINES):
+    for line in range(LINES - 1):
         correct(pattern, line, "Knit.", "Purl.")
+
+    # Each row adds a stitch, so this would take only the last row of the last size to 10,000.
+    try:
+        correct(pattern, LINES - 1, "Knit.", "Purl.", "+500 (" + "500, " * (SIZES - 2) + "501)")
+        raise AssertionError("a total over the limit was posted")
+    except RuntimeError as refusal:
+        assert "In size Size 11, row 5000 would end with 10,000" in str(refusal), refusal
+    correct(pattern, LINES - 1, "Knit.", "Purl.", "+500")
     try:
         correct(pattern, 0, "Purl.", "Slip.")
         raise AssertionError("a correction over the limit was posted")
