@@ -96,10 +96,10 @@ test "each size's totals run on, in the tables and on the counter" with scenario
     tab = scene.open()
     expect column(tab, 3) == as_column(published_totals[medium])
     for (row, said) in [
-      (8, "52 stitches at the end of this row, which is 2 more"),
+      (8, "52 stitches at the end of this row (2 more)"),
       (9, "52 stitches at the end of this row"),
-      (10, "30 stitches at the end of this row, which is 22 fewer"),
-      (11, "8 stitches at the end of this row, which is 22 fewer"),
+      (10, "30 stitches at the end of this row (22 fewer)"),
+      (11, "8 stitches at the end of this row (22 fewer)"),
       (12, "0 stitches at the end of this row"),
     ] {
       expect counts(tab) == said
@@ -251,8 +251,7 @@ test "a corrected change moves later totals, and the counter also gives the knit
     expect column(tab, 3) == as_column([44, 48, 48, 52, 52, 56, 56, 60, 60, 38, 16, 0])
     expect tab.texts(css(".correction .now")) == ["M2, knit to end, m2. [+4 sts]"]
     expect tab.is_visible("Undo 4 rows")
-    expect counts(tab)
-      == "56 stitches at the end of this row, which is 4 more | {own}'ll have 52 stitches."
+    expect counts(tab) == "56 stitches at the end of this row (4 more) | {own}'ll have 52 stitches."
 
     if is_left_in {
       tab.click("Leave it in")
@@ -264,13 +263,13 @@ test "a corrected change moves later totals, and the counter also gives the knit
 
       for row in 7..=9 { tab.click("Row {row} done") }
       expect counts(tab)
-        == "38 stitches at the end of this row, which is 22 fewer | {own}'ll have 34 stitches."
+        == "38 stitches at the end of this row (22 fewer) | {own}'ll have 34 stitches."
       for row in 10..=11 { tab.click("Row {row} done") }
       expect counts(tab) == "0 stitches at the end of this row"
     } else {
       tab.click(css(".verdict button"))
       tab.click("Move my counter back")
-      expect counts(tab) == "48 stitches at the end of this row, which is 4 more"
+      expect counts(tab) == "48 stitches at the end of this row (4 more)"
     }
   })
 }
@@ -308,13 +307,13 @@ test "Done quotes changes as written, and the counter says if her stitches run o
     correct(scene, top, [medium], "Decrease evenly.", "-30")
     wait(2s)
     expect counts(tab)
-      == "38 stitches at the end of this row, which is 30 fewer | {own}'ll have 22 stitches."
+      == "38 stitches at the end of this row (30 fewer) | {own}'ll have 22 stitches."
 
     tab.click("Row 10 done")
     expect choices(tab) == texts
     tab.click(texts[answer])
     tab.click("Save this row")
-    expect counts(tab) == "8 stitches at the end of this row, which is 30 fewer | {own}{ending}"
+    expect counts(tab) == "8 stitches at the end of this row (30 fewer) | {own}{ending}"
     expect scene.rows_to_undo() == to_undo
   })
 }

@@ -95,7 +95,7 @@ view StitchCount(work: Work) {
   <p class="muted">
     "{total.with_noun("stitch", "stitches")} at the end of this row"
     if work.wording(work.rows_done()).count is :change(gain) and gain != 0 {
-      ", which is {gain.abs()} {if gain > 0 { "more" } else { "fewer" }}"
+      " ({Int(gain).abs().with_commas()} {if gain > 0 { "more" } else { "fewer" }})"
     }
   </p>
   if own < 0 {

@@ -116,11 +116,15 @@ view NotationHelp() {
     </div>
     <div>
       <dt><code>"M1, knit to end, m1. [+2 sts]"</code></dt>
-      <dd>"For shaping, give the change from the row before. A plain row in between is [+0 sts]."</dd>
+      <dd>"For shaping, give the change from the row before. A count with no sign is a total."</dd>
     </div>
     <div>
       <dt><code>"Decrease. [-8 (9, 10) sts]"</code></dt>
-      <dd>"One sign comes first, and covers every size. A count with no sign is a total."</dd>
+      <dd>"One sign comes first, and covers every size."</dd>
+    </div>
+    <div>
+      <dt><code>"Knit. [+0 sts]"</code></dt>
+      <dd>"A plain row within the shaping keeps the count running."</dd>
     </div>
   </dl>
 }
