@@ -6,25 +6,47 @@ import ./sheet { Sheet }
 
 // Each row's total by today's text.
 pub fn of_rows(rows: [Row], fixes: [Fix]) -> List<Int> {
-  claim result.size == rows.size
-  claim every i, row in rows {
-    result[i] == match row.wording(fixes, fixes.size).count {
-      :total(stitches) => stitches
-      :change(gain) => (if i == 0 { 0 } else { result[i - 1] }) + gain
-    }
-  }
+  claim result.size == rows.size and run_on(result, rows, fixes)
 
-  // This saves searching the fixes for each row.
-  var corrected = Map<Place, Count>()
-  for fix in fixes { corrected[fix.place] = fix.wording.count }
-
+  corrected = corrected_counts(fixes)
   var totals = List<Int>()
-  for row in rows {
+  for index, row in rows {
+    invariant totals.size == index and run_on(totals, rows, fixes)
+
     count = corrected.get(row.place) else row.published.count
+    prove count == row.wording(fixes, fixes.size).count
     totals.push(count.total_after(totals.last() else 0))
   }
 
   totals
+}
+
+// Each total is its line's written total, or the row before's plus its change.
+pub spec fn run_on(totals: [Int], rows: [Row], fixes: [Fix]) -> Bool {
+  totals.size <= rows.size and every i, total in totals {
+    total == match rows[i].wording(fixes, fixes.size).count {
+      :total(stitches) => stitches
+      :change(gain) => (if i == 0 { 0 } else { totals[i - 1] }) + gain
+    }
+  }
+}
+
+// This saves searching the fixes for each row of each size.
+fn corrected_counts(fixes: [Fix]) -> Map<Place, Count> {
+  claim every place: Place {
+    result.get(place) == fixes.last_where(fix => fix.place == place)?.wording.count
+  }
+
+  var counts = Map<Place, Count>()
+  for index, fix in fixes {
+    invariant every place: Place {
+      counts.get(place) == fixes[..index].last_where(it => it.place == place)?.wording.count
+    }
+
+    counts[fix.place] = fix.wording.count
+  }
+
+  counts
 }
 
 pub fn of_size(sheet: Sheet, size: Int) -> List<Int> {

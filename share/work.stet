@@ -265,3 +265,33 @@ pub fn leaving_in_settles_one_line(
 
   work.state(index) == if is_left_in { :left_in } else { :wrong }
 }
+
+// However far a correction moves the later totals, it changes nothing about another line's rows.
+pub fn correcting_spares_other_lines(take work: Work, fix: Fix, index: Size) -> Bool {
+  claim result
+
+  if index >= work.rows.size or work.rows[index].place == fix.place { return true }
+  was = work.state(index)
+  work.fixes.push(fix)
+  work.state(index) == was
+}
+
+// Someone who knitted every row as it reads today is never given a second count.
+pub fn right_rows_count_as_the_pattern(work: Work) -> Bool {
+  claim result
+
+  if work.rows_done() == work.rows.size { return true }
+  if any i in 0..work.rows_done() { work.state(i) is not :right } { return true }
+  proof right_rows_add_up(work, totals.of_rows(work.rows, work.fixes), work.knitted.size)
+  work.own_total() == work.total()
+}
+
+proof fn right_rows_add_up(work: Work, printed: [Int], index: Int) {
+  require 0 <= index < printed.size and totals.run_on(printed, work.rows, work.fixes)
+  require every i in 0..work.knitted.size { work.state(i) is :right }
+
+  claim work.on_needles(index + 1) == printed[index]
+
+  if index > 0 { right_rows_add_up(work, printed, index - 1) }
+  if index < work.knitted.size { prove work.state(index) is :right }
+}
