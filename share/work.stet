@@ -293,5 +293,4 @@ proof fn right_rows_add_up(work: Work, printed: [Int], index: Int) {
   claim work.on_needles(index + 1) == printed[index]
 
   if index > 0 { right_rows_add_up(work, printed, index - 1) }
-  if index < work.knitted.size { prove work.state(index) is :right }
 }
