@@ -9,10 +9,24 @@ A designer types a pattern much as she'd print it, and later corrects any line f
 
 A knitter saves their size and counts their rows. The app unfolds the repeats, and remembers which text each row was knitted from. So it shows them the corrections ahead, those that they've passed, and exactly how many rows to undo. NOTES.md has the rules and the open questions.
 
+## Shaping
+A stitch count with no sign is a total. One with a sign is a change from the row before, which runs on through every pass and block:
+
+    Cast on. [40 (44, 48) sts]
+    # Arm [3 (4, 5) times]
+    M1, knit to end, m1. [+2 sts]
+    Knit. [+0 sts]
+    # Top [2 times]
+    Decrease evenly. [-20 (22, 24) sts]
+
+In the first size, those rows end with 40, 42, 42, 44, 44, 46, 46, 26 and 6 stitches. The one sign comes first, and covers every size. A draft can't be published, or a correction posted, if any row would end below 0 or above 9,999.
+
+Later totals follow a correction, but that doesn't make their rows wrong. If the text that someone knitted from leaves them with another count, the counter gives that too.
+
 ## Near misses
 A published pattern's rows are fixed, so the preview and Publish refuse three kinds of line, and show how to write it:
 1. A block's name that has both a digit and the word "time" or "times", in any case, such as `# Brim (4 times)`.
-2. An instruction that still holds a stitch count in square brackets, besides the one that ends its line, such as `Knit. [80 sts] Purl. [80 sts]`.
+2. An instruction that still holds a total or a change in square brackets, besides the one that ends its line, such as `Knit. [80 sts] Purl. [80 sts]`.
 3. An instruction with round or square brackets that hold a digit but no letter, and aren't read as the sizes' numbers, such as `K 10 [12, 14]` or `K 3 (-, 4)`.
 
 The last two also hold for a new correction. Such a draft can still be saved, and patterns that are already published read as they did. Other near misses, such as `# Brim x4`, are taken as plain words, so read the preview.
@@ -26,7 +40,7 @@ Open http://127.0.0.1:8081, sign in as that admin, and write a pattern in the St
 To check it, run `stet prove` and `stet test --scripts`. The tests need Node 22.15 or later, Chromium and Python 3. After changing a saved type, run `stet accept`.
 
 ## Reading the code
-- share/ has the knitting, as plain functions that both sides use. Start at guide.stet, which unfolds one size, and work.stet, which counts the rows to undo.
+- share/ has the knitting, as plain functions that both sides use. Start at guide.stet, which unfolds one size, totals.stet, which adds up its stitches, and work.stet, which counts the rows to undo.
 - src/ is the server. state.stet has the data and its rules, access.stet says who may see what, and privacy.stet proves that replies keep to that.
 - site/ is the page.
 
@@ -36,6 +50,7 @@ Each proof covers the calls that return or are refused, and not one that panics.
 Of every change that the server can make (src/state.stet):
 - Only its designer changes a pattern, and only their owner changes a draft or a project.
 - A published pattern is never removed. Its sizes, lines and repeats stay as they were published, and its corrections are only ever added to. A size only gets one that changes a line that it knits.
+- In a pattern that's published or corrected, every row's total in every size is from 0 to 9,999.
 - A project keeps its pattern and its size, and is only ever put at a row that they have. Each change of row counts as a new move.
 - A row that's still on the needles keeps the text that it was knitted from. No row is saved as knitted from, or left in against, a text that hasn't been posted yet, unless its project already had such a row.
 - Until a knitter changes row, the app remembers how the pattern read when they came to the one in hand.
@@ -46,6 +61,10 @@ These are about changes, so they say nothing of rows that another release saved.
 Of the functions in share/:
 - Unfolding gives each pass over each line exactly once, in order.
 - A row reads as the last correction to its line says, whichever pass it's in.
+- A row's total is its line's written total by today's text, or else the row before's plus its change, starting from 0.
+- The search for a total outside the limits finds one just if there is one, and gives the first such size and its first such row. Putting that in words, with its line's number, is only tested.
+- Correcting one line never changes whether another line's row is right, wrong or left in, however its total moves.
+- A knitter's own count follows the count that each finished row was knitted from, and today's for the row in hand. If every finished row is right, it's the pattern's total.
 - If a correction says which sizes a field's numbers are for, that field is read for each ticked size by its place among those, whatever else is ticked, or else it's refused. Working out which sizes she meant, and putting the fields together, are only tested.
 - Once a correction is posted, every pass over its line has the new text in the sizes that it's for. Every other row reads as it did, and no other size gets the correction.
 - The list of a row's texts since a given correction has each different one exactly once, and no other. That Done asks from this list is only tested.
@@ -72,13 +91,14 @@ Of privacy (src/privacy.stet):
 That only staff set someone else's name is checked at each change, and isn't proved. The store's other rules are checked then too.
 
 ## What's only tested
-- Reading the designer's text and giving each size its numbers, refusing near misses, publishing what was read, and copying a pattern to a draft.
-- That a fair correction, draft or new project is accepted, the limits, and retiring a pattern.
+- Reading the designer's text and giving each size its numbers and its sign, refusing near misses, publishing what was read, parting the sizes whose words or signs differ, and copying a pattern to a draft.
+- That a pattern which was saved before counts could be changes reads as it did. share/sheet.tests has the bytes of one.
+- That a fair correction, draft or new project is accepted, the other limits, and retiring a pattern.
 - All that the page shows and keeps on the device, and which text it says that a row was knitted from. For rows knitted away from the screen, the app takes the knitter's word.
 - That the counter asks just when it should, which src/counting.tests tries on drawn presses and corrections. That no ticks in the form give a size another's numbers, which src/corrections.tests tries for every choice of three sizes.
 - That the list has all of a knitter's projects, and its exact figures other than the rows to undo.
 - That the exports for accounts and people give away no project or draft, and that ids and headers don't. src/access.tests compares what outsiders are sent in pairs of worlds.
-- That the parts work together without a panic. share/model.tests and src/model.tests compare each size's board with a plain model's, on drawn patterns, corrections, moves and choices. src/printings.tests sets a row through the page, from drawn printed copies.
+- That the parts work together without a panic. share/model.tests and src/model.tests compare each size's board, totals and refusals with a plain model's, on drawn patterns, corrections, moves and choices. src/printings.tests sets a row through the page, from drawn printed copies.
 - Stale screens, races, lost replies, crashes and accounts.
 - Speed. With every limit in NOTES.md reached at once, test/largest.py lists one person's projects in a second or two.
 
@@ -92,6 +112,8 @@ The page uses the look, data_table, diff_view, code_view, dialog, menus, tabs, t
 Stet's pages are experimental, and `stet doc KNOWN.pages` lists their known bugs.
 
 **Knitters' progress isn't private from whoever runs the server.** Its log has a line for each move, with the account's id and the project's, and its data folder and backups hold every size, row and note. It's private only from the app's users, so if a designer runs the server, she can see it.
+
+Back up before you deploy over a release that has no shaping. Its data opens as it is, but going back to that release then needs the backup.
 
 For a hosting service, run `stet release --verify --target x86_64-linux-gnu` and then `stet deploy docker`, which adds a Dockerfile and out/backup. Ship everything in out/, and give it these settings. `stet doc DEPLOY BACKUPS` has the rest.
 - HOST=0.0.0.0 serves other machines, and PORT is 8080 by default. HOSTS lists the names that people call it by, separated by commas, such as notes.example.com or a router's nas.lan or nas.fritz.box. The server refuses any other, apart from an address or a local name such as localhost.
