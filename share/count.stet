@@ -17,10 +17,10 @@ const signs = ["+", "-", "−", "–"]
 
 // One size's count, once its number has been picked out. That leaves each size with the one sign.
 pub fn read_count(text: Str) -> Count {
-  sign = signs.first_where(it => text.contains(it))
-    else return :total(Stitches.of(text.parse_digits(10) else -1)
-      else fail Mistake { message: "A stitch count is a whole number from 0 to 9999." })
+  if Stitches.of(text.parse_digits(10) else -1) is some(stitches) { return :total(stitches) }
 
+  sign = signs.first_where(it => text.contains(it))
+    else fail Mistake { message: "A stitch count is a whole number from 0 to 9999." }
   read_change(text, sign) else fail Mistake {
     message: "A change has one sign, which comes first and covers every size, and then whole numbers of stitches, as in [+2 sts] or [-8 (9, 10) sts].",
   }
