@@ -377,3 +377,25 @@ test "a line can be corrected when it has parted only from sizes that skip it"
     expect tab.texts(css(".variant p"))[3] == "L: Increase. [60 sts]"
   })
 }
+
+test "words that she left unposted for one size don't bring its count to another's form"
+    with scenarios, test_tabs {
+  is_reloaded = each(false, true)
+  play(() => {
+    scene = ann_knits_the_sleeve(0)
+    correct(scene, top, [medium], "Decrease evenly.", "8")
+    correct(scene, top, [large], "Decrease evenly.", "+2")
+    before = totals_of(scene)
+    tab = scene.ina.open_tab("/patterns/{scene.hat}")
+    tab.set_allowed(:dialogs, true)
+    tab.click("Correct Top, line 1 for S")
+    tab.type("Instruction", "Decrease.")
+    wait(2s)
+    if is_reloaded { tab.reload() } else { tab.click("Cancel") }
+
+    tab.click("Correct Top, line 1 for M")
+    tab.type("Instruction", "Decrease to 8.")
+    tab.click("Post correction")
+    expect top_lines(tab)[1] == "M: Decrease to 8. [8 sts]" and totals_of(scene) == before
+  })
+}
