@@ -1,7 +1,7 @@
 # Notes
 
 ## Open questions
-None.
+1. How does a designer take back a tick that she shouldn't have given? The mark can't be changed, so for now an ordinary correction between two texts that she had called the same counts in full. After rewording A to B, correcting it back to A without the tick makes the rows knitted from B wrong.
 
 ## Rules that must always hold
 Who may see and do what:
@@ -14,18 +14,21 @@ The rules:
 1. Only its designer changes a pattern. Another designer can't, and nor can an admin.
 2. Nobody else sees or changes a draft.
 3. Nobody else sees or changes my size, my row or my notes, or learns which patterns I'm knitting. That includes designers and admins. It's private from the app's users, and not from whoever runs the server.
-4. A published pattern never disappears, and its rows are never renumbered. Its lines change only by corrections, and a correction is never edited or removed.
+4. A published pattern never disappears, and its rows are never renumbered. Its lines change only by corrections, and a correction is never edited or removed, nor is its mark as a rewording.
 5. A correction applies to every pass through a repeat.
 6. My project is sent every correction for its size. A correction for other sizes changes nothing in it.
 7. The rows that I'm told to undo go back to the first one that I knitted from the wrong text, and no further. Once I've undone them, no wrong row is left but those that I chose to leave.
 8. A row that I knitted from the corrected text is never counted as wrong.
 9. My project is always in one of its pattern's sizes, and never past that size's last row.
 10. My project keeps its pattern and its size. A row that's still on the needles keeps the text that it was knitted from, which is one that had been posted by then.
-11. No single press on the counter saves a row that was corrected in my hands as right, or forgets a wrong row.
+11. No single press on the counter saves a row that was corrected in my hands as right, unless it was only reworded, or forgets a wrong row.
 12. Changing a correction's ticks alone never gives one size another's numbers.
 13. A row's total is its line's written total, or the row before's plus its change. It's from 0 to 9,999, whatever is corrected.
 14. A total that moves because another line was corrected never makes its row wrong.
 15. Patterns and projects that were saved before a count could be a change read and count as they did.
+16. A rewording never adds to anyone's rows to undo.
+17. A rewording changes no row's stitch count.
+18. A correction that's posted without the tick, or was posted before there was one, is an ordinary one.
 
 ## Other rules
 - The row that's saved is the last one finished. Rows are numbered from 1 through the whole pattern, so one line may have different row numbers in different sizes.
@@ -33,7 +36,11 @@ The rules:
 - A change applies to the total of the row before in that size, on every pass and across blocks, starting from 0. A skipped block adds nothing.
 - The counter and the tables give each row's total by today's text. The counter also gives a written change that isn't zero, and none for a written total. A line is quoted with its count as written, though always with a plain - and with "sts", and a lone zero change as +0.
 - A draft in which a total would be below 0 or above 9,999 can be saved but not published. The refusal names the first size that fails, its first such row and that row's line. A correction that would do this to any row is refused for all sizes, in the same way. A written total above 9,999 can't be read at all, so its refusal names only its line.
-- A row is wrong if the instruction or the written count that it was knitted from differs from today's, even if its total is the same. So if a designer corrects a line back to what it was, only the rows knitted in between are wrong.
+- A row is wrong if the instruction or the written count that it was knitted from differs from today's, even if its total is the same, unless rewordings have made the two the same knitting. So if a designer corrects a line back to what it was, only the rows knitted in between are wrong.
+- A rewording makes a line's old and new texts the same knitting, in the sizes that it reaches, along with any that were already the same as either. That lasts through later corrections, so a line may be corrected back to any of them. Wherever a rule here compares a row's texts, those count as one. So a wrong row stays wrong, and one that's left in stays left in, unless the new words are ones that it was knitted from.
+- An ordinary correction between two texts that were the same knitting parts them again. The earlier of the two keeps the texts that the line had first had by then, and the later takes the rest.
+- The box for a rewording is unticked whenever the form opens. A rewording that would change the written count of a size that it reaches is refused for all sizes, even if no total would move, and the refusal names the first such size.
+- A rewording gets a card marked "Rewording", and the pattern's list marks it too. If its line has a row that's wrong or left in, the card is an ordinary one with today's words. Either way, the card also shows the line's last ordinary correction, if it has had one. In the table of rows, the pins and a knitter's list, a rewording counts as a correction.
 - A correction may alter a change, or swap a change and a total. Later totals follow it, but their lines get no card, mark, warning or question.
 - A knitter's own count is the total of the row in hand, worked out from the count that each finished row was knitted from, left in or not, and today's for the row in hand. If it differs from the pattern's, the counter gives both, or if it's below 0, says that they haven't enough stitches. It isn't held to any limit on the way.
 - Sizes count as having different words, on the pattern's page, in the form and in a copy, if one has a total and another a change, or one a gain and another a loss. A change of zero goes with either sign, and if there are both, with the one that comes first.
@@ -44,10 +51,10 @@ The rules:
 - Numbers stay with the sizes that they were typed for, or if they fit none yet, with the first ticks that they do fit. If she then ticks another, the correction is refused until she types in that field again. Text with no list of numbers is for any size, unless it has a digit and that field differed between the sizes that she opened.
 - For the near misses in README.md, a digit or a letter may be in any script, and ½ is neither. Brackets count only as a matched pair of one kind, and a stitch count needs a space before its unit. So `(12, 14]`, `[80sts]` and `[slip 2 sts]` are plain words.
 - A correction is checked whole, so one to an old line has to mend its near miss, even if only its stitch count changes.
-- If a line is corrected twice, a project shows only the later correction. The pattern's own page lists them all, for every size.
-- If the row in hand has had more than one text since the knitter reached it, the counter warns of the earlier ones, and Done asks which they knitted from. It quotes each different text once, with its stitch count, says which is today's, and has none chosen. Cancelling saves nothing. Any other row takes one press.
+- If a line is corrected twice, a project has one card for it, with the later correction. The pattern's own page lists them all, for every size.
+- If the row in hand has had more than one text since the knitter reached it, the counter warns of the earlier ones, and Done asks which they knitted from. It quotes each different text once, with its stitch count, says which is today's, and has none chosen. Texts that are the same knitting count as one, in their latest words. Cancelling saves nothing. Any other row takes one press.
 - A screen that hasn't yet heard of a correction doesn't ask, and its Done saves the row with the text that it showed.
-- Someone who jumps forward over a corrected line has to say which text they used, and is asked again if the corrections in question change. One answer covers the whole jump, so someone who changed texts partway sets their row in two steps.
+- Someone who jumps forward over a corrected line has to say which text they used, and is asked again if the corrections in question change. One answer covers the whole jump, so someone who changed texts partway sets their row in two steps. A rewording brings no question, and isn't among the answers unless its two texts have since been parted.
 - A knitter may leave wrong rows in. The correction stays on their board with its count, but no longer counts toward the rows to undo. While it has a pass to come, their list counts it as a correction ahead. If that line is corrected again, they're asked again.
 - If the line is then corrected back to the text that they had read when they left the rows in, those rows count as left in once more. A row remembers only the last choice to leave it in.
 - Of two choices about leaving a line in, or about retiring a pattern, the last to arrive wins.
