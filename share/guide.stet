@@ -32,7 +32,7 @@ pub data Place { block: Int, line: Int }
 pub data Block { name: Text, repeats: Repeats, lines: List<Wording> }
 
 // A correction, as it reads in this size.
-pub data Fix { place: Place, wording: Wording, reason: Text, posted_at: Moment }
+pub data Fix { place: Place, wording: Wording, reason: Text, posted_at: Moment, is_rewording: Bool }
 
 // The blocks are as they were first published, and the fixes are in the order they were posted.
 pub data Guide { blocks: List<Block>, fixes: List<Fix> = [] }

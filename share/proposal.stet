@@ -20,6 +20,7 @@ pub data Proposal {
   reason: Paragraph = "",
   text_for: Numbering = [],
   stitches_for: Numbering = [],
+  is_rewording: Bool = false,
 }
 
 // The new wording for each of a pattern's sizes, or none for one that isn't ticked.

@@ -9,7 +9,13 @@ pub const max_corrections = 500
 pub data Grade { name: Text, blocks: List<Block> }
 
 // `wordings` has the line's new text for each size, or none for a size that isn't affected.
-pub data Correction { place: Place, wordings: List<Wording?>, reason: Text, posted_at: Moment }
+pub data Correction {
+  place: Place,
+  wordings: List<Wording?>,
+  reason: Text,
+  posted_at: Moment,
+  is_rewording: Bool = false,  // Its designer says that the knitting is the same.
+}
 
 // Every grade has the same blocks and lines, and differs only in their numbers.
 pub data Sheet { grades: List<Grade>, corrections: List<Correction> = [] }
@@ -27,7 +33,13 @@ pub fn Correction.for_size(self, size: Int) -> Fix? {
   claim if result is some(fix) { @reads_as(fix, size) }
 
   some(some(wording)) = @wordings.get(size) else return none
-  Fix { place: @place, wording, reason: @reason, posted_at: @posted_at }
+  Fix {
+    place: @place,
+    wording,
+    reason: @reason,
+    posted_at: @posted_at,
+    is_rewording: @is_rewording,
+  }
 }
 
 spec fn Correction.is_for(self, size: Int) -> Bool {
@@ -38,6 +50,7 @@ spec fn Correction.reads_as(self, fix: Fix, size: Int) -> Bool {
   @is_for(size)
     and @wordings[size] == fix.wording
     and (fix.place, fix.reason, fix.posted_at) == (@place, @reason, @posted_at)
+    and fix.is_rewording == @is_rewording
 }
 
 spec fn only_for(size: Int, corrections: [Correction]) -> [Correction] {
@@ -192,6 +205,28 @@ pub fn Sheet.changed_its_sizes(self, index: Size) -> Bool {
   posted = @corrections[index]
   every size, wording in posted.wordings {
     wording is none or (@wording_after(index, size, posted.place) is some(was) and wording != was)
+  }
+}
+
+// Why this can't be posted as a rewording, if it's marked as one and changes a written count.
+pub fn Sheet.rewording_refusal(self, proposed: Correction) -> Text? {
+  if not proposed.is_rewording { return none }
+  for size, grade in @grades {
+    if proposed.for_size(size) is some(fix)
+        and @wording(size, fix.place) is some(current)
+        and fix.wording.count != current.count {
+      return "That changes the stitch count in size {grade.name}, so it isn't only a rewording. Post it as an ordinary correction."
+    }
+  }
+
+  none
+}
+
+// Whether a correction that has been posted left the written count alone in each size that got it.
+pub fn Sheet.kept_its_counts(self, index: Size) -> Bool {
+  posted = @corrections[index]
+  every size, wording in posted.wordings {
+    wording is none or wording?.count == @wording_after(index, size, posted.place)?.count
   }
 }
 

@@ -58,4 +58,5 @@ test "a sheet that was saved before there were changes has the same counts, as t
 
   purled = correction(Place { block: 0, line: 0 }, [says("Purl.", 44), none])
   expect bytes.read_row<Sheet>(saved) == Sheet { grades, corrections: [purled] }
+  expect not purled.is_rewording
 }

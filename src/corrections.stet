@@ -46,7 +46,15 @@ export mutation post(edit db: State, edit tx: Tx, seen: Seen<ShownLine>, proposa
     fail calls.invalid(mistake.message)
   }
 
-  correction = Correction { place, wordings, reason: proposal.reason.trim(), posted_at: tx.now }
+  correction = Correction {
+    place,
+    wordings,
+    reason: proposal.reason.trim(),
+    posted_at: tx.now,
+    is_rewording: proposal.is_rewording,
+  }
+
+  if pattern.sheet.rewording_refusal(correction) is some(why) { fail calls.invalid(why) }
   if not pattern.sheet.correct(correction) {
     fail calls.invalid("That wouldn't change the line in any size that you've ticked.")
   }

@@ -35,11 +35,11 @@ const published_totals: List<List<Int>> = [
   [48, 50, 50, 52, 52, 54, 54, 56, 56, 58, 58, 59, 60, 36, 12, 0],
 ]
 
-const all_sizes = [small, medium, large]
-const first_row = Place { block: 0, line: 0 }
-const increase_row = Place { block: 1, line: 0 }
-const plain_row = Place { block: 1, line: 1 }
-const top = Place { block: 3, line: 0 }
+pub const all_sizes = [small, medium, large]
+pub const first_row = Place { block: 0, line: 0 }
+pub const increase_row = Place { block: 1, line: 0 }
+pub const plain_row = Place { block: 1, line: 1 }
+pub const top = Place { block: 3, line: 0 }
 
 fn sleeve(lines: [Text]) -> Manuscript {
   Manuscript { details: Details { title: "Sleeve" }, sizes: "S, M, L", lines: lines.join("\n") }
@@ -51,15 +51,15 @@ fn sleeve_with(line: Int, text: Str) -> Manuscript {
   sleeve(lines)
 }
 
-fn ann_knits_the_sleeve(rows_done: Int) -> Scene {
+pub fn ann_knits_the_sleeve(rows_done: Int) -> Scene {
   (ina, ann) = (designer("ina"), joined("ann"))
   id = publish(ina, sleeve(sleeve_lines))
   Scene { ina, ann, hat: id, project: cast_on(ann, id, medium, rows_done) }
 }
 
-fn sheet_of(scene: Scene) -> Sheet { scene.ina.send(Server.patterns.one(scene.hat)).sheet }
+pub fn sheet_of(scene: Scene) -> Sheet { scene.ina.send(Server.patterns.one(scene.hat)).sheet }
 
-fn totals_of(scene: Scene) -> List<List<Int>> {
+pub fn totals_of(scene: Scene) -> List<List<Int>> {
   sheet = sheet_of(scene)
   sheet.sizes().map(size => totals.of_size(sheet, size))
 }
@@ -68,23 +68,24 @@ fn totals_once_published(scene: Scene, manuscript: Manuscript) -> List<List<Int>
   totals_of(Scene { ..scene, hat: publish(scene.ina, manuscript) })
 }
 
-fn correcting(
+pub fn correcting(
   scene: Scene,
   place: Place,
   sizes: [Int],
   text: Str,
   stitches: Str,
+  is_rewording: Bool = false,
 ) -> ExportCall<()> {
   shown = ShownLine { pattern_id: scene.hat, place, wordings: sheet_of(scene).wordings(place) }
-  Server.corrections.post(Seen.of(shown), Proposal { sizes, text, stitches })
+  Server.corrections.post(Seen.of(shown), Proposal { sizes, text, stitches, is_rewording })
 }
 
-fn correct(scene: Scene, place: Place, sizes: [Int], text: Str, stitches: Str) {
+pub fn correct(scene: Scene, place: Place, sizes: [Int], text: Str, stitches: Str) {
   scene.ina.send(correcting(scene, place, sizes, text, stitches))
 }
 
 // What the counter says about stitches.
-fn counts(tab: BrowserTab) -> Text { tab.texts(css(".instruction ~ p")).join(" | ") }
+pub fn counts(tab: BrowserTab) -> Text { tab.texts(css(".instruction ~ p")).join(" | ") }
 
 fn as_column(numbers: [Int]) -> Text { numbers.map(number => "{number}").join(" | ") }
 

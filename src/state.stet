@@ -110,6 +110,17 @@ pub State is saved_state.Stored {
       tx.keeps_rule("a correction changes a line in each size that gets it", only_real_changes)
     proved require kept_real
 
+    only_words = patterns.all_changes(before.patterns, (_, old_pattern, new_pattern) => {
+      now = new_pattern else return true
+      posted = old_pattern?.sheet.corrections.size else 0
+      every index in posted..now.sheet.corrections.size {
+        not now.sheet.corrections[index].is_rewording or now.sheet.kept_its_counts(index)
+      }
+    })
+
+    kept_counts = tx.keeps_rule("a rewording changes no stitch count", only_words)
+    proved require kept_counts
+
     totals_fit = patterns.all_new_values(
       before.patterns,
       pattern => pattern.sheet,

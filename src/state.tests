@@ -84,14 +84,19 @@ test "published lines change only by a new correction" {
   expect may_edit_sheet(hat => hat.corrections.push(correction(ribbing().place, [says("Moss")])))
   expect not may_edit_sheet(hat => hat.corrections.clear())
   expect not may_edit_sheet(hat => { hat.corrections[0].wordings[1] = says("Rib") })
+  expect not may_edit_sheet(hat => { hat.corrections[0].is_rewording = true })
   expect not may_edit_sheet(hat => { hat.grades[0].blocks[1].repeats = 4 })
   expect not may_edit_sheet(hat => { hat.grades[0].blocks[1].lines[0] = says("Rib") })
   expect not is_allowed("ina", designer, db => db.patterns.remove("hat"))
 }
 
-fn posting(block: Int, take wordings: List<Wording?>) -> Text? {
+fn posting(block: Int, take wordings: List<Wording?>, is_rewording: Bool = false) -> Text? {
   var hat = hat_by("ina")
-  hat.sheet.corrections.push(correction(Place { block, line: 0 }, wordings))
+  hat.sheet.corrections.push(Correction {
+    ..correction(Place { block, line: 0 }, wordings),
+    is_rewording,
+  })
+
   broken_rule("ina", designer, db => db.patterns.put("hat", hat))
 }
 
@@ -101,6 +106,13 @@ test "a correction changes a line in each size that gets it" {
   expect posting(1, [says("Rib"), says("Rib")]) == rule  // S already reads that way.
   expect posting(2, [says("M1"), says("M1")]) == rule    // S has no gusset.
   expect posting(4, [says("Rib")]) == rule and posting(1, [none, none, says("Rib")]) == rule
+}
+
+test "a rewording changes no stitch count" {
+  rule = "a rewording changes no stitch count"
+  expect posting(1, [says("Moss"), says("Moss")], is_rewording: true) is none
+  expect posting(1, [says("Moss"), says("Moss", 41)], is_rewording: true) == rule
+  expect posting(1, [gains(0)], is_rewording: true) == rule  // The total would still be 40.
 }
 
 test "every row's total is from 0 to 9,999" {
