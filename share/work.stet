@@ -3,6 +3,7 @@
 // A row number alone can't say that. Two knitters at row 30 may have passed row 12 on different
 // sides of its correction, and only one of them has anything to undo.
 import ./guide { Edition, Fix, Guide, Place, Row, Wording }
+import ./likeness { Likeness }
 import ./totals
 
 // A finished row. If the knitter has been told that it's wrong and has chosen to leave it in,
@@ -11,14 +12,18 @@ pub data Knitted { edition: Edition, left_in: Edition? = none }
 
 pub type RowState = ahead | right | wrong | left_in
 
-// `knitted` has an item for each of the first few `rows`.
-pub data Work { rows: List<Row>, fixes: List<Fix>, knitted: List<Knitted> }
-  where knitted.size <= rows.size
+// `knitted` has an item for each of the first few `rows`. `reworded` is worked out from the fixes.
+pub data Work {
+  rows: List<Row>,
+  fixes: List<Fix>,
+  reworded: Map<Place, Likeness>,
+  knitted: List<Knitted>,
+} where knitted.size <= rows.size
 
 pub fn Work.new(guide: Guide, knitted: [Knitted]) -> Work {
   claim result.rows == guide.rows() and result.fixes == guide.fixes and result.knitted == knitted
 
-  Work { rows: guide.rows(), fixes: guide.fixes, knitted }
+  Work { rows: guide.rows(), fixes: guide.fixes, reworded: likeness.of_lines(guide), knitted }
 }
 
 pub fn Work.rows_done(self) -> Size { @knitted.size }
@@ -29,6 +34,16 @@ pub fn Work.wording(self, index: Int) -> Wording { @wording_in(@latest_edition()
 
 pub fn Work.wording_in(self, edition: Edition, index: Int) -> Wording {
   @rows[index].wording(@fixes, edition)
+}
+
+// Whether two texts of this line are the same knitting.
+pub fn Work.are_alike(self, place: Place, a: Wording, b: Wording) -> Bool {
+  a == b or (@reworded.get(place) is some(line) and line.joins(a, b))
+}
+
+// Whether knitting a row from this edition comes to the same as knitting it from today's.
+pub fn Work.is_current(self, edition: Edition, index: Int) -> Bool {
+  @are_alike(@rows[index].place, @wording_in(edition, index), @wording(index))
 }
 
 // The pattern's total for the row in hand.
@@ -97,26 +112,27 @@ pub fn Work.texts_since(self, since: Edition, index: Int) -> List<Edition> {
 pub fn Work.state(self, index: Int) -> RowState {
   require 0 <= index < @rows.size
 
+  spec place = @rows[index].place
   spec now = @rows[index].wording(@fixes, @fixes.size)
   claim (result is :ahead) == (index >= @knitted.size)
   claim if @knitted.get(index) is some(row) {
-    (result is :right) == (@rows[index].wording(@fixes, row.edition) == now)
+    (result is :right) == @are_alike(place, @rows[index].wording(@fixes, row.edition), now)
   }
 
   // Nothing is passed over unless the knitter chose that, knowing how the row reads now.
   claim if result is :left_in {
-    @knitted[index].left_in is some(seen) and @rows[index].wording(@fixes, seen) == now
+    @knitted[index].left_in is some(seen)
+      and @are_alike(place, @rows[index].wording(@fixes, seen), now)
   }
 
   // And what they chose to leave isn't called wrong, whenever the row reads as it did then.
   claim if @knitted.get(index) is some(row) and row.left_in is some(seen) {
-    if @rows[index].wording(@fixes, seen) == now { result is not :wrong }
+    if @are_alike(place, @rows[index].wording(@fixes, seen), now) { result is not :wrong }
   }
 
   knitted = @knitted.get(index) else return :ahead
-  current = @wording(index)
-  if @wording_in(knitted.edition, index) == current { return :right }
-  if knitted.left_in is some(edition) and @wording_in(edition, index) == current { return :left_in }
+  if @is_current(knitted.edition, index) { return :right }
+  if knitted.left_in is some(edition) and @is_current(edition, index) { return :left_in }
   :wrong
 }
 
