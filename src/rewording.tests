@@ -1,16 +1,32 @@
 // The owner's worked cases, in which a line of the sleeve is only reworded.
-import server/scenarios
+import test_tabs { BrowserTab, css }
+import server/scenarios { kill, start, wait }
 import ../share/guide { Place }
+import ./account { joined }
 import ./corrections { large, medium, small }
 import ./main { play }
-import ./projects { Scene }
+import ./projects { cast_on, moving, Scene }
 import ./sleeve {
-  all_sizes, ann_knits_the_sleeve, correcting, first_row, plain_row, sheet_of, top, totals_of,
+  all_sizes, ann_knits_the_sleeve, correct, correcting, increase_row, first_row, plain_row,
+  sheet_of, top, totals_of,
 }
+import ./drafts
 
 fn reword(scene: Scene, place: Place, sizes: [Int], text: Str, stitches: Str) {
   scene.ina.send(correcting(scene, place, sizes, text, stitches, is_rewording: true))
 }
+
+const tick = "Only a rewording: the knitting is the same"
+const paired = "M1L, knit to end, m1R."
+
+fn reword_arm(scene: Scene) { reword(scene, increase_row, [medium], paired, "+2") }
+
+// Each card's rows and badges, for the corrections that are "passed" or "ahead".
+fn cards(tab: BrowserTab, side: Str) -> Text {
+  tab.texts(css("#{side} h3, #{side} .badge")).join(" | ")
+}
+
+fn listed_to_undo(scene: Scene) -> Int { scene.ann.send(Server.projects.list())[0].rows_to_undo }
 
 // ## Posting one
 
@@ -52,5 +68,167 @@ test "a rewording has the same checks as any correction" with scenarios {
       and e.message.contains("Knit. [96 sts]")
     expect reword(Scene { ..scene, ina: scene.ann }, plain_row, [medium], "K.", "+0") fails e
       and e.message == "Only its designer can change this pattern."
+  })
+}
+
+test "the form says to post a changed count as an ordinary correction" with scenarios, test_tabs {
+  play(() => {
+    scene = ann_knits_the_sleeve(0)
+    tab = scene.ina.open_tab("/patterns/{scene.hat}")
+    tab.click("Correct Top, line 1 for S, M, L")
+    tab.type("Instruction", "Decrease evenly across.")
+    tab.type("Stitch count", "-20 (21, 24)")
+    tab.click(tick)
+    expect tab.has_text(css("form .alert.warning"), "Post it as an ordinary correction.")
+    tab.click("Post correction")
+    expect sheet_of(scene).corrections.is_empty()
+
+    tab.click("M")
+    tab.click("Post correction")
+    expect tab.texts(css(".variant p"))[4..6]
+      == ["S, L: Decrease evenly across. [-20 (24) sts]", "M: Decrease evenly. [-22 sts]"]
+    expect sheet_of(scene).corrections[0].is_rewording
+  })
+}
+
+test "a tick that she left unposted isn't there when the form opens again"
+    with scenarios, test_tabs {
+  way_out = each("cancel", "escape", "reload", "back")
+  play(() => {
+    scene = ann_knits_the_sleeve(0)
+    tab = scene.ina.open_tab("/patterns")
+    tab.set_allowed(:dialogs, true)
+    tab.click("Sleeve")
+    tab.click("Correct Start, line 1 for S, M, L")
+    tab.type("Instruction", "Cast on loosely.")
+    tab.click(tick)
+    wait(2s)
+    match way_out {
+      "cancel" => tab.click("Cancel")
+      "escape" => tab.press("escape")
+      "reload" => tab.reload()
+      else => {
+        tab.back()
+        tab.click("Sleeve")
+      }
+    }
+
+    tab.click("Correct Start, line 1 for S, M, L")
+    wait(2s)
+    expect not tab.is_checked(tick)
+  })
+}
+
+// ## The board
+
+fn post_cast_on(tab: BrowserTab, text: Str, is_rewording: Bool) {
+  tab.click("Correct Start, line 1 for S, M, L")
+  expect not tab.is_checked(tick)
+  tab.type("Instruction", text)
+  if is_rewording { tab.click(tick) }
+  tab.click("Post correction")
+}
+
+test "the same words leave nothing to undo with the tick, and 9 rows without it"
+    with scenarios, test_tabs {
+  (is_rewording, to_undo, badge) = each((true, 0, "Rewording"), (false, 9, "9 rows to undo"))
+  play(() => {
+    scene = ann_knits_the_sleeve(9)
+    post_cast_on(scene.ina.open_tab("/patterns/{scene.hat}"), "Cast on loosely.", is_rewording)
+    for _ in 0..2 {
+      expect scene.rows_to_undo() == to_undo and listed_to_undo(scene) == to_undo
+      tab = scene.open()
+      expect cards(tab, "passed") == "Row 1 | {badge}" and cards(tab, "ahead") == ""
+      expect tab.texts(css(".now")) == ["Cast on loosely. [44 sts]"]
+      expect tab.texts(css("ins")) == ["loosely"]
+      expect (tab.count(css(".correction button, .verdict")) == 0) == is_rewording
+
+      tab.visit("/patterns/{scene.hat}?show=corrections")
+      expect tab.texts(css(".correction .badge")).has("Rewording") == is_rewording
+      kill()
+      start([])
+    }
+  })
+}
+
+test "a rewording is ahead while its line has a pass to come, in just its sizes"
+    with scenarios, test_tabs {
+  play(() => {
+    (scene, bo) = (ann_knits_the_sleeve(5), joined("bo"))
+    bos = Server.projects.one(cast_on(bo, scene.hat, small, 5))
+    before = bo.send(bos)
+    reword_arm(scene)
+    expect bo.send(bos) == before and scene.rows_to_undo() == 0
+
+    tab = scene.open()
+    expect cards(tab, "ahead") == "Rows 2, 4, 6 and 8 | Rewording | This row"
+    expect cards(tab, "passed") == "" and tab.count(css(".last-correction")) == 0
+    expect tab.texts(css("td")).count(cell => cell.starts_with(paired)) == 4
+  })
+}
+
+test "a correction to another line still counts" with scenarios, test_tabs {
+  play(() => {
+    scene = ann_knits_the_sleeve(9)
+    reword(scene, first_row, all_sizes, "Cast on loosely.", "40 (44, 48)")
+    correct(scene, plain_row, all_sizes, "Purl.", "+0")
+    tab = scene.open()
+    expect cards(tab, "passed") == "Rows 3, 5, 7 and 9 | 7 rows to undo | Row 1 | Rewording"
+    expect tab.is_visible("Undo 7 rows") and listed_to_undo(scene) == 7
+  })
+}
+
+test "a correction after a rewording makes the rows from both texts wrong"
+    with scenarios, test_tabs {
+  play(() => {
+    scene = ann_knits_the_sleeve(3)
+    reword_arm(scene)
+    scene.ann.send(moving(scene.ann, scene.project, 7))
+    correct(scene, increase_row, [medium], "M2, knit to end, m2.", "+4")
+    tab = scene.open()
+    expect cards(tab, "passed") == "Rows 2, 4, 6 and 8 | 6 rows to undo"
+    expect cards(tab, "ahead") == "" and tab.is_visible("Undo 6 rows")
+  })
+}
+
+test "a line that's reworded twice has one card, and a copy has the later words"
+    with scenarios, test_tabs {
+  play(() => {
+    scene = ann_knits_the_sleeve(9)
+    inas = scene.ina.open_tab("/patterns/{scene.hat}")
+    for text in ["Cast on loosely.", "Cast on very loosely."] { post_cast_on(inas, text, true) }
+
+    tab = scene.open()
+    expect scene.rows_to_undo() == 0 and cards(tab, "passed") == "Row 1 | Rewording"
+    expect tab.texts(css(".now")) == ["Cast on very loosely. [44 sts]"]
+    tab.visit("/patterns/{scene.hat}?show=corrections")
+    expect tab.texts(css(".correction .badge"))
+      == ["Rewording", "All sizes", "Rewording", "All sizes"]
+
+    id = scene.ina.send(Server.drafts.copy_pattern(scene.hat))
+    copied = scene.ina.send(Server.drafts.one(id)).manuscript.lines
+    expect copied.starts_with("# Start\nCast on very loosely. [40 (44, 48) sts]\n")
+  })
+}
+
+test "a rewording doesn't hide the correction before it, or bring back a row that was left in"
+    with scenarios, test_tabs {
+  play(() => {
+    scene = ann_knits_the_sleeve(5)
+    correct(scene, plain_row, [medium], "Purl.", "+0")
+    reword(scene, plain_row, [medium], "Purl across.", "+0")
+    tab = scene.open()
+    expect cards(tab, "passed") == "Rows 3, 5, 7 and 9 | 3 rows to undo"
+    expect tab.texts(css(".now")) == ["Purl across. [+0 sts]"]
+
+    tab.click("Leave it in")
+    reword(scene, plain_row, [medium], "Purl to end.", "+0")
+    wait(2s)
+    expect cards(tab, "passed") == "Rows 3, 5, 7 and 9 | Left in, 3 rows back"
+    tab.click("Count it again")
+    tab.click(css(".verdict button"))
+    tab.click("Move my counter back")
+    expect cards(tab, "ahead") == "Rows 3, 5, 7 and 9 | Rewording | This row"
+    expect tab.texts(css(".last-correction :is(del, ins)")) == ["Knit", "Purl"]
   })
 }

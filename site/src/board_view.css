@@ -9,3 +9,4 @@
 .knitted_right { --tone: var(--success-mark) }
 .now { font-size: 1.15rem }
 .difference { color: var(--muted-foreground); font-size: .9rem }
+.last-correction { display: grid; gap: .35rem; padding-top: .6rem; border-top: 1px solid var(--border) }

@@ -78,16 +78,22 @@ view NoticeCard(position: Position, work: Work, notice: Notice) {
   live decision = calls.deciding_on(position)
   live is_left_in = notice.standing is :left_in
 
-  <article class="correction {notice.standing.name}">
+  <article class="correction {if notice.is_rewording() { "" } else { notice.standing.name }}">
     <div class="row">
       <h3>{name_rows(notice.rows)}</h3>
-      <span class="badge end {tone(notice.standing)}">{status(work, notice)}</span>
+      if notice.is_rewording() {
+        <span class="badge">"Rewording"</span>
+        if notice.next_row is not none { <span class="badge end">{status(work, notice)}</span> }
+      } else {
+        <span class="badge end {tone(notice.standing)}">{status(work, notice)}</span>
+      }
     </div>
     <p class="now">{line_text(notice.fix.wording)}</p>
     <div class="difference">
       <Change was={line_text(notice.was)} now={line_text(notice.fix.wording)}/>
     </div>
     <Reason reason={notice.fix.reason} posted_at={notice.fix.posted_at}/>
+    if notice.fix.is_rewording { <LastCorrection work={work} notice={notice}/> }
     if notice.first_wrong is some(first) {
       <p class="whereabouts">
         "You knitted row {first + 1} from the earlier text."
@@ -106,6 +112,21 @@ view NoticeCard(position: Position, work: Work, notice: Notice) {
       </div>
     }
   </article>
+}
+
+// A rewording mustn't hide why a row is wrong, or that a printed copy may be.
+view LastCorrection(work: Work, notice: Notice) {
+  index = work.fixes.find_last_where(fix => fix.place == notice.fix.place and not fix.is_rewording)
+    else return
+  fix = work.fixes[index]
+
+  <div class="last-correction">
+    <p>"Before it was reworded, this line was corrected:"</p>
+    <div class="difference">
+      <Change was={line_text(work.wording_in(index, notice.rows[0]))} now={line_text(fix.wording)}/>
+    </div>
+    <Reason reason={fix.reason} posted_at={fix.posted_at}/>
+  </div>
 }
 
 fn status(work: Work, notice: Notice) -> Text {

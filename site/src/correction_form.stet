@@ -87,6 +87,10 @@ pub view CorrectionForm(pattern: Published, place: Place, start: Variant, on.clo
         required
       />
       <Field label="Note for knitters" placeholder="What went wrong" value={edit @draft.reason}/>
+      <label>
+        <input type="checkbox" checked={edit @draft.is_rewording}/>
+        "Only a rewording: the knitting is the same"
+      </label>
       if @draft.value() is some(proposal) {
         <Effects sheet={@sheet} place={place} proposal={proposal}/>
       }
@@ -102,7 +106,10 @@ type Reading = read(List<Wording?>) | refused(Text)
 
 fn try_reading(take sheet: Sheet, place: Place, proposal: Proposal) -> Reading {
   wordings = proposal.wordings(sheet.grades.size) catch mistake { return :refused(mistake.message) }
-  _ = sheet.correct(Correction { place, wordings, reason: "", posted_at: Moment.epoch() })
+  is_rewording = proposal.is_rewording
+  correction = Correction { place, wordings, reason: "", posted_at: Moment.epoch(), is_rewording }
+  if sheet.rewording_refusal(correction) is some(why) { return :refused(why) }
+  _ = sheet.correct(correction)
   if totals.refusal(sheet) is some(why) { :refused(why) } else { :read(wordings) }
 }
 

@@ -24,6 +24,7 @@ view Entry(sheet: Sheet, index: Size) {
   <article class="correction">
     <div class="row">
       <h3>{sheet.line_name(@correction.place)}</h3>
+      if @correction.is_rewording { <span class="badge">"Rewording"</span> }
       <span class="badge end">
         if @sizes.size == sheet.grades.size {
           "All sizes"
