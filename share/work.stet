@@ -79,30 +79,40 @@ spec fn Work.on_needles(self, row_count: Int) -> Int {
   }
 }
 
-// An edition for each different text that a row has had, from `since` until now.
+// An edition for each different way that a row has been knitted, from `since` until now. Each is in
+// its latest words.
 pub fn Work.texts_since(self, since: Edition, index: Int) -> List<Edition> {
   require 0 <= index < @rows.size
 
   // Every text that it could have been knitted from is here once, and no other is.
+  spec place = @rows[index].place
   claim every edition in since..=@fixes.size {
-    any listed in result { @wording_in(listed, index) == @wording_in(edition, index) }
+    any listed in result { @are_alike(place, @wording_in(listed, index), @wording_in(edition, index)) }
   }
 
   claim every listed in result { since <= listed <= @fixes.size }
   claim every i, a in result {
-    every j, b in result { i == j or @wording_in(a, index) != @wording_in(b, index) }
+    every j, b in result { i == j or not @are_alike(place, @wording_in(a, index), @wording_in(b, index)) }
   }
 
   var editions = List<Edition>(), texts = List<Wording>()
   for edition in since..=@latest_edition() {
     invariant texts.size == editions.size
     invariant every i, listed in editions { texts[i] == @wording_in(listed, index) }
-    invariant every earlier in since..edition { texts.has(@wording_in(earlier, index)) }
+    invariant every earlier in since..edition {
+      any text in texts { @are_alike(place, text, @wording_in(earlier, index)) }
+    }
 
     text = @wording_in(edition, index)
-    if not texts.has(text) {
-      editions.push(edition)
-      texts.push(text)
+    match texts.find_where(other => @are_alike(@rows[index].place, other, text)) {
+      none => {
+        editions.push(edition)
+        texts.push(text)
+      }
+      some(at) => if texts[at] != text {
+        editions[at] = edition
+        texts[at] = text
+      }
     }
   }
 
@@ -198,6 +208,14 @@ pub fn Work.fixes_before(self, rows_done: Int) -> List<Size> {
   }
 
   found
+}
+
+// Whether it makes no difference which side of this fix a row was knitted on.
+pub fn Work.is_only_words(self, fix_index: Size) -> Bool {
+  fix = @fixes[fix_index]
+  fix.is_rewording
+    and @rows.first_where(row => row.place == fix.place) is some(row)
+    and @are_alike(fix.place, row.wording(@fixes, fix_index), fix.wording)
 }
 
 // Whether there's such a fix, and no later one to the same line.

@@ -4,10 +4,11 @@ import server/scenarios { kill, start, wait }
 import ../share/guide { Place }
 import ./account { joined }
 import ./corrections { large, medium, small }
+import ./kep { choices }
 import ./main { play }
 import ./projects { cast_on, moving, Scene }
 import ./sleeve {
-  all_sizes, ann_knits_the_sleeve, correct, correcting, increase_row, first_row, plain_row,
+  all_sizes, ann_knits_the_sleeve, correct, correcting, counts, increase_row, first_row, plain_row,
   sheet_of, top, totals_of,
 }
 import ./drafts
@@ -230,5 +231,98 @@ test "a rewording doesn't hide the correction before it, or bring back a row tha
     tab.click("Move my counter back")
     expect cards(tab, "ahead") == "Rows 3, 5, 7 and 9 | Rewording | This row"
     expect tab.texts(css(".last-correction :is(del, ins)")) == ["Knit", "Purl"]
+  })
+}
+
+// ## The counter
+
+test "the counter just shows the new words, and each button takes one press"
+    with scenarios, test_tabs {
+  play(() => {
+    scene = ann_knits_the_sleeve(5)
+    tab = scene.open()
+    reword_arm(scene)
+    wait(2s)
+    expect tab.texts(css(".instruction")) == [Text(paired)] and tab.count(css(".earlier")) == 0
+    expect counts(tab) == "50 stitches at the end of this row (2 more)"
+
+    tab.click("Row 6 done")
+    for rows_done in [6, 5, 4] {
+      expect scene.shown().knitted.size == rows_done
+      tab.click("Back a row")
+    }
+
+    expect scene.shown().knitted.size == 3
+  })
+}
+
+test "Done still asks about an ordinary correction, and quotes each in its latest words"
+    with scenarios, test_tabs {
+  texts: List<Text> = ["{paired} [+2 sts]", "M2 at each end. [+4 sts] Today's text"]
+  (answer, to_undo) = each((0, 1), (1, 0))
+  play(() => {
+    scene = ann_knits_the_sleeve(1)
+    reword_arm(scene)
+    correct(scene, increase_row, [medium], "M2, knit to end, m2.", "+4")
+    reword(scene, increase_row, [medium], "M2 at each end.", "+4")
+    tab = scene.open()
+    expect tab.texts(css(".earlier b")) == texts[..1]
+    tab.click("Row 2 done")
+    expect choices(tab) == texts
+    tab.click(texts[answer])
+    tab.click("Save this row")
+    expect scene.shown().knitted.size == 2 and scene.rows_to_undo() == to_undo
+  })
+}
+
+fn setting_row(scene: Scene, row: Int) -> BrowserTab {
+  tab = scene.open()
+  tab.click("Set my row")
+  tab.type("Last row finished", "{row}")
+  tab
+}
+
+test "Set my row doesn't ask about a rewording" with scenarios, test_tabs {
+  play(() => {
+    scene = ann_knits_the_sleeve(1)
+    reword_arm(scene)
+    tab = setting_row(scene, 9)
+    expect choices(tab) == []
+    tab.click("Save my row")
+    expect scene.shown().knitted.size == 9 and scene.rows_to_undo() == 0
+    expect cards(tab, "passed") == "Rows 2, 4, 6 and 8 | Rewording" and cards(tab, "ahead") == ""
+  })
+}
+
+test "Set my row still asks about an ordinary correction, and a rewording doesn't clear the answer"
+    with scenarios, test_tabs {
+  answers: List<Text> = ["As it was first published", "As it reads now, with every correction"]
+  (answer, edition, to_undo) = each((0, 0, 7), (1, 3, 0))
+  play(() => {
+    scene = ann_knits_the_sleeve(1)
+    reword_arm(scene)
+    correct(scene, plain_row, [medium], "Purl.", "+0")
+    tab = setting_row(scene, 9)
+    tab.click(answers[answer])
+    reword(scene, plain_row, [medium], "Purl across.", "+0")
+    wait(2s)
+    expect choices(tab) == answers
+    tab.click("Save my row")
+    expect scene.shown().knitted[8].edition == edition and scene.rows_to_undo() == to_undo
+  })
+}
+
+test "Set my row offers a rewording that an ordinary correction has taken back"
+    with scenarios, test_tabs {
+  play(() => {
+    scene = ann_knits_the_sleeve(1)
+    reword_arm(scene)
+    correct(scene, increase_row, [medium], "M1, knit to end, m1.", "+2")
+    tab = setting_row(scene, 9)
+    [_, reworded, _] = choices(tab) else panic("there are three answers")
+    expect reworded.contains(paired)
+    tab.click(reworded)
+    tab.click("Save my row")
+    expect scene.rows_to_undo() == 8
   })
 }
