@@ -6,7 +6,7 @@ import ./count { write_counts }
 import ./guide { Guide, Place, Wording }
 import ./notation
 import ./proposal { Proposal }
-import ./sheet { correction }
+import ./sheet { Correction, correction }
 import ./totals
 import ./work { Knitted, Work }
 
@@ -16,6 +16,7 @@ import ./work { Knitted, Work }
 pub table Stitch | text: Str | sign: Str | count: Int {
   knit           | "Knit"    | ""        | 40
   purl           | "Purl"    | ""        | 40
+  slip           | "Slip"    | ""        | 40
   wider          | "Knit"    | ""        | 44
   more           | "Knit"    | "+"       | 0
   fewer          | "Knit"    | "-"       | 20
@@ -29,7 +30,7 @@ pub data DrawnBlock { repeats: [Pick; 3], lines: List<Stitch> } where 1 <= lines
 pub data DrawnPattern { sizes: Pick, blocks: List<DrawnBlock> } where 1 <= blocks.size <= 3
 
 pub type Event =
-  | correct(line: Pick, ticked: Pick, stitch: Stitch)
+  | correct(line: Pick, ticked: Pick, stitch: Stitch, is_rewording: Bool)
   | move(size: Pick, rows_done: Pick, printings_ago: Pick)
   | choose(size: Pick, card: Pick, is_left_in: Bool)
 
@@ -45,12 +46,18 @@ fn DrawnPattern.graded(self, number: fn(Int) -> Int) -> Text {
   if others.is_empty() { "{number(0)}" } else { "{number(0)} ({others.join(", ")})" }
 }
 
-pub fn DrawnPattern.proposal(self, ticked: Pick, stitch: Stitch) -> Proposal {
+pub fn DrawnPattern.proposal(
+  self,
+  ticked: Pick,
+  stitch: Stitch,
+  is_rewording: Bool = false,
+) -> Proposal {
   ticks: List<List<Int>> = [[0, 1, 2], [0], [1], [2], [0, 1], [0, 2], [1, 2]]
   Proposal {
     sizes: ticks[ticked % 7].map(size => size % @size_count()),
     text: "{stitch.text} {@graded(size => size + 1)}",
     stitches: "{stitch.sign}{@graded(size => stitch.count + size)}",
+    is_rewording,
   }
 }
 
@@ -127,8 +134,17 @@ pub fn refusal_of(
   sizes: [Int],
   place: Place,
   stitch: Stitch,
+  is_rewording: Bool = false,
 ) -> Text? {
-  for size in sizes { _ = knitters[size].correct(place, stitch) }
+  for size, knitter in knitters {
+    row = knitter.places.find(place) else continue
+    is_recounted = knitter.page()[row].cut('/').1 != printed(stitch, size).cut('/').1
+    if is_rewording and sizes.has(size) and is_recounted {
+      return "size {["S", "M", "L"][size]}, so it isn't only a rewording"
+    }
+  }
+
+  for size in sizes { _ = knitters[size].correct(place, stitch, is_rewording) }
   refusal(knitters)
 }
 
@@ -141,6 +157,8 @@ pub data Knitter {
   printings: List<List<Text>>,
   fabric: List<Done> = [],
   reached_in: Int = 0,  // The newest printing when they came to the row in hand.
+  alike: Set<(Place, Text, Text)> = Set(),  // Each pair of a line's texts that knit the same.
+  just_reworded: Map<Place, Bool> = Map(),
 }
 
 pub data Card {
@@ -151,6 +169,7 @@ pub data Card {
   to_undo: Int,
   next_row: Int?,
   was: Text,
+  is_rewording: Bool,
 }
 
 // `in_hand` has the pattern's total for the row in hand, and then the knitter's own.
@@ -189,15 +208,43 @@ pub fn Knitter.in_hand(self) -> (Int, Int)? {
 }
 
 // Returns whether that changed anything for this size.
-pub fn Knitter.correct(edit self, place: Place, stitch: Stitch) -> Bool {
+pub fn Knitter.correct(
+  edit self,
+  place: Place,
+  stitch: Stitch,
+  is_rewording: Bool = false,
+) -> Bool {
   var page = @page()
   for i, other in @places {
     if other == place { page[i] = printed(stitch, @size) }
   }
 
   if page == @page() { return false }
+  row = @places.find(place) else panic("a row has changed")
+  (was, now) = (@page()[row], page[row])
   @printings.push(page)
+  @just_reworded[place] = is_rewording
+
+  texts = @printings.map(printing => printing[row])
+  kin = texts.filter(text => @is_same(row, text, was) or @is_same(row, text, now))
+  is_taken_back = not is_rewording and @is_same(row, was, now)
+  older = texts[..=texts.find_where(text => text == was or text == now) else panic("it has both")]
+  for a in kin {
+    for b in kin {
+      if is_rewording { @alike.add((place, a, b)) }
+      if is_taken_back and older.has(a) != older.has(b) { @alike.swap_remove((place, a, b)) }
+    }
+  }
+
   true
+}
+
+pub fn Knitter.is_same(self, row: Int, a: Text, b: Text) -> Bool {
+  a == b or @alike.has((@places[row], a, b))
+}
+
+pub fn Knitter.is_spoilt(self, row: Int) -> Bool {
+  not @is_same(row, @fabric[row].text, @page()[row])
 }
 
 // Returns the row and the printing that were picked.
@@ -217,7 +264,7 @@ pub fn Knitter.move_to(edit self, rows_done: Int, take page: List<Text>) {
 pub fn Knitter.choose(edit self, place: Place, is_left_in: Bool) {
   page = @page()
   for i in 0..@fabric.size {
-    if @places[i] == place and @fabric[i].text != page[i] {
+    if @places[i] == place and @is_spoilt(i) {
       @fabric[i].accepted = if is_left_in { page[i] } else { "" }
     }
   }
@@ -237,16 +284,26 @@ fn Knitter.card(self, place: Place) -> Card? {
   was = (try @printings.last_where(page => page[row] != text))[row]
   next_row = rows.first_where(i => i >= @fabric.size)
   standing = if next_row is none { Standing.knitted_right } else { :ahead }
-  card = Card { place, text, standing, rows, to_undo: 0, next_row, was }
+  card = Card {
+    place,
+    text,
+    standing,
+    rows,
+    to_undo: 0,
+    next_row,
+    was,
+    is_rewording: @just_reworded[place],
+  }
 
-  differing = rows.filter(i => i < @fabric.size and @fabric[i].text != text)
-  wrong = differing.filter(i => @fabric[i].accepted != text)
+  differing = rows.filter(i => i < @fabric.size and @is_spoilt(i))
+  wrong = differing.filter(i => not @is_same(i, @fabric[i].accepted, text))
   first = (wrong + differing).first() else return card
   Card {
     ..card,
     standing: if wrong.is_empty() { :left_in } else { :to_undo },
     to_undo: @fabric.size - first,
     was: @fabric[first].text,
+    is_rewording: false,
   }
 }
 
@@ -272,6 +329,7 @@ pub fn screen_of(work: Work) -> Screen {
       to_undo: notice.rows_to_undo,
       next_row: notice.next_row,
       was: as_printed(notice.was),
+      is_rewording: notice.is_rewording(),
     }),
   }
 }
@@ -292,18 +350,25 @@ test "each size's board matches the model's" (drawn: DrawnPattern, events: List<
   var saved = List.filled(knitters.size, List<Knitted>())
   for event in events {
     match event {
-      :correct(line, ticked, stitch) => {
+      :correct(line, ticked, stitch, is_rewording) => {
         (place, proposal) = (pattern.place(line), pattern.proposal(ticked, stitch))
         var corrected = sheet
-        is_posted = corrected.correct(correction(place, proposal.wordings(knitters.size)))
-        if refusal_of(knitters, proposal.sizes, place, stitch) is some(words) {
-          expect totals.refusal(corrected)?.contains(words) == true
+        proposed = Correction {
+          ..correction(place, proposal.wordings(knitters.size)),
+          is_rewording,
+        }
+
+        is_posted = corrected.correct(proposed)
+        refusals =
+          [sheet.rewording_refusal(proposed), totals.refusal(corrected)].filter_map(it => it)
+        if refusal_of(knitters, proposal.sizes, place, stitch, is_rewording) is some(words) {
+          expect refusals.first()?.contains(words) == true
           continue
         }
 
-        expect totals.refusal(corrected) is none
+        expect refusals.is_empty()
         sheet = corrected
-        told = proposal.sizes.map(size => knitters[size].correct(place, stitch))
+        told = proposal.sizes.map(size => knitters[size].correct(place, stitch, is_rewording))
         expect is_posted == told.has(true)
       }
       :move(pick, row, printings_ago) => {
@@ -327,6 +392,25 @@ test "each size's board matches the model's" (drawn: DrawnPattern, events: List<
 
     for size, knitter in knitters {
       expect screen_of(Work(sheet.guide(size), saved[size])) == knitter.expected(pattern)
+    }
+  }
+}
+
+// Few drawn events fall on one line, so this gives one a long history, and tries every printing.
+test "the same printings are right as in the model, however a line is reworded and corrected" (
+  history: List<(Pick, Bool)>,
+) {
+  pattern = DrawnPattern { sizes: 2, blocks: [DrawnBlock { repeats: [0, 0, 0], lines: [:knit] }] }
+  var sheet = notation.read(pattern.typed_sizes(), pattern.typed_lines())
+  var knitter = Knitter(pattern, 0)
+  for (pick, is_rewording) in history.first_items(20) {
+    (place, stitch) = (pattern.place(0), [Stitch.knit, :purl, :slip][pick % 3])
+    wordings = pattern.proposal(0, stitch).wordings(1)
+    _ = sheet.correct(Correction { ..correction(place, wordings), is_rewording })
+    _ = knitter.correct(place, stitch, is_rewording)
+    for edition, page in knitter.printings {
+      knitter.fabric = [Done { text: page[0] }]
+      expect screen_of(Work(sheet.guide(0), [Knitted { edition }])) == knitter.expected(pattern)
     }
   }
 }

@@ -20,7 +20,13 @@ table Nearby | offset: Int {
   next_row   | 1
 }
 
-type Event = correct(Nearby, Stitch) | done(printing: Pick) | back(is_meant: Bool) | leave_in
+type Event =
+  | correct(Nearby, Stitch)
+  | reword(Nearby, Stitch)
+  | done(printing: Pick)
+  | back(is_meant: Bool)
+  | leave_in
+
 type Events = List<Event> where 30 <= it.size <= 40
 
 // It has 12 rows, and the first two knit the same line.
@@ -34,24 +40,35 @@ const pattern = DrawnPattern {
 }
 
 // Ann is the first of `models`. The others are there since any size can have a correction refused.
-fn correct(scene: Scene, edit models: List<Knitter>, row: Nearby, stitch: Stitch) {
+fn correct(
+  scene: Scene,
+  edit models: List<Knitter>,
+  row: Nearby,
+  stitch: Stitch,
+  is_rewording: Bool,
+) {
   place = models[0].places.get(models[0].fabric.size + row.offset) else return
-  if refusal_of(models, [0, 1, 2], place, stitch) is not none { return }
+  if refusal_of(models, [0, 1, 2], place, stitch, is_rewording) is not none { return }
   for edit model in models {
-    if not model.correct(place, stitch) { return }
+    if not model.correct(place, stitch, is_rewording) { return }
   }
 
   wordings = scene.ina.send(Server.patterns.one(scene.hat)).sheet.wordings(place)
   seen = Seen.of(ShownLine { pattern_id: scene.hat, place, wordings })
-  scene.ina.send(Server.corrections.post(seen, pattern.proposal(0, stitch)))
+  scene.ina.send(Server.corrections.post(seen, pattern.proposal(0, stitch, is_rewording)))
   wait(2s)
 }
 
-// She may have knitted from any printing since she reached the row.
+// She may have knitted from any printing since she reached the row. Of those that knit the same,
+// only the latest is offered.
 fn press_done(tab: BrowserTab, edit model: Knitter, printing: Pick) {
   row = model.fabric.size
   todays = model.page().get(row) else return
-  pages: List<List<Text>> = model.printings[model.reached_in..]
+  seen = model.printings[model.reached_in..]
+  pages = seen.map(page => {
+    seen.last_where(later => model.is_same(row, later[row], page[row])) else panic("it's there")
+  })
+
   labels = pages.map(page => {
     "{page[row].replace("/", " [")} sts]{if page[row] == todays { " Today's text" } else { "" }}"
   })
@@ -69,7 +86,7 @@ fn press_done(tab: BrowserTab, edit model: Knitter, printing: Pick) {
 }
 
 fn has_spoilt_last_row(model: Knitter) -> Bool {
-  model.fabric.last() is some(last) and last.text != model.page()[model.fabric.size - 1]
+  not model.fabric.is_empty() and model.is_spoilt(model.fabric.size - 1)
 }
 
 // If she pressed it by mistake and is asked, she says no.
@@ -121,7 +138,8 @@ test "the counter asks just when it has to, and the board then matches her knitt
     tab = scene.open()
     for event in events {
       match event {
-        :correct(row, stitch) => correct(scene, edit models, row, stitch)
+        :correct(row, stitch) => correct(scene, edit models, row, stitch, false)
+        :reword(row, stitch) => correct(scene, edit models, row, stitch, true)
         :done(printing) => press_done(tab, edit models[0], printing)
         :back(is_meant) => press_back(tab, edit models[0], is_meant)
         :leave_in => leave_last_row_in(scene, edit models[0])

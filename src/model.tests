@@ -49,18 +49,19 @@ test "the server tells each knitter what the model does" (drawn: DrawnPattern, e
 
     for event in events {
       match event {
-        :correct(line, ticked, stitch) => {
-          (place, proposal) = (pattern.place(line), pattern.proposal(ticked, stitch))
+        :correct(line, ticked, stitch, is_rewording) => {
+          (place, proposal) = (pattern.place(line), pattern.proposal(ticked, stitch, is_rewording))
           wordings = ina.send(Server.patterns.one(id)).sheet.wordings(place)
           seen = Seen.of(ShownLine { pattern_id: id, place, wordings })
           models = players.map(player => player.model)
-          if refusal_of(models, proposal.sizes, place, stitch) is some(words) {
+          if refusal_of(models, proposal.sizes, place, stitch, is_rewording) is some(words) {
             expect ina.send(Server.corrections.post(seen, proposal)) fails e
               and e.message.contains(words)
             continue
           }
 
-          told = proposal.sizes.map(size => players[size].model.correct(place, stitch))
+          told =
+            proposal.sizes.map(size => players[size].model.correct(place, stitch, is_rewording))
           if told.has(true) {
             ina.send(Server.corrections.post(seen, proposal))
           } else {
