@@ -36,19 +36,37 @@ def wait_for_server():
     raise RuntimeError("the server didn't start")
 
 
-def publish():
+def publish(line_count=LINES, repeats=REPEATS):
     id = call("drafts/add", title="Hap")
     blank = call("drafts/one", id=id)["manuscript"]
     sizes = ", ".join(f"Size {size}" for size in range(SIZES))
-    lines = f"# Lace [{REPEATS} times]\n" + "Knit. [+1 st]\n" * LINES
+    lines = f"# Lace [{repeats} times]\n" + "Knit. [+1 st]\n" * line_count
     call("drafts/publish", id=id, change={"was": blank, "now": {**blank, "sizes": sizes, "lines": lines}})
     return id
 
 
-def correct(pattern, line, was, now, stitches="+1"):
+def correct(pattern, line, was, now, stitches="+1", is_rewording=False):
     wordings = [{"text": was, "count": {"change": 1}}] * SIZES
     seen = {"pattern_id": pattern, "place": {"block": 0, "line": line}, "wordings": wordings}
-    call("corrections/post", seen=seen, proposal={"sizes": list(range(SIZES)), "text": now, "stitches": stitches})
+    proposal = {"sizes": list(range(SIZES)), "text": now, "stitches": stitches, "is_rewording": is_rewording}
+    call("corrections/post", seen=seen, proposal=proposal)
+
+
+def check_projects(pattern, rows_done, edition, rows_to_undo):
+    """Starts as many projects as one person may have, and returns the last one's id."""
+    for project in call("projects/list"):
+        call("projects/remove", seen=call("projects/one", id=project["id"])["position"])
+    for _ in range(PROJECTS):
+        id = call("projects/start", pattern_id=pattern, size=SIZES - 1)
+        call("projects/move_to", seen={"id": id, "moves": 0}, rows_done=rows_done, edition=edition)
+
+    began = time.monotonic()
+    listed = call("projects/list")
+    seconds = time.monotonic() - began
+    print(f"listed {len(listed)} projects in {seconds:.2f} s")
+    assert [project["rows_to_undo"] for project in listed] == [rows_to_undo] * PROJECTS
+    assert seconds < 10
+    return id
 
 
 def check():
@@ -71,16 +89,7 @@ def check():
         assert "no room for more corrections" in str(refusal), refusal
 
     # Each project has missed only the last correction, which is to row 500 and its repeats.
-    for _ in range(PROJECTS):
-        id = call("projects/start", pattern_id=pattern, size=SIZES - 1)
-        call("projects/move_to", seen={"id": id, "moves": 0}, rows_done=ROWS, edition=LINES - 1)
-
-    began = time.monotonic()
-    listed = call("projects/list")
-    seconds = time.monotonic() - began
-    print(f"listed {len(listed)} projects in {seconds:.2f} s")
-    assert [project["rows_to_undo"] for project in listed] == [4501] * PROJECTS
-    assert seconds < 10
+    id = check_projects(pattern, ROWS, LINES - 1, 4501)
 
     # The last row is one of the wrong ones, so going back over it has to be confirmed.
     try:
@@ -92,6 +101,22 @@ def check():
     assert len(call("projects/one", id=id)["knitted"]) == ROWS - 1
 
 
+def check_rewordings():
+    pattern = publish()
+    for line in range(LINES):
+        correct(pattern, line, "Knit.", "Knit across.", is_rewording=True)
+    id = check_projects(pattern, ROWS, 0, 0)
+    call("projects/back_a_row", seen={"id": id, "moves": 1}, is_confirmed=False)
+
+    # This time one line has them all, and is then corrected back to the first of them.
+    longest = [f"{number:x>400}" for number in range(LINES)]
+    pattern = publish(line_count=5, repeats=999)
+    for was, now in zip(["Knit."] + longest, longest[:-1]):
+        correct(pattern, 0, was, now, is_rewording=True)
+    correct(pattern, 0, longest[-2], longest[0])
+    check_projects(pattern, 4995, 2, 4995)
+
+
 with tempfile.TemporaryDirectory() as folder:
     settings = {
         "DATA": f"{folder}/data",
@@ -99,11 +124,12 @@ with tempfile.TemporaryDirectory() as folder:
         "ADMIN_PASSWORD": "a-long-password",
     }
     server = subprocess.Popen(
-        ["timeout", "120", os.environ["PROGRAM"]], env={**os.environ, **settings}, stderr=subprocess.DEVNULL
+        ["timeout", "300", os.environ["PROGRAM"]], env={**os.environ, **settings}, stderr=subprocess.DEVNULL
     )
     try:
         wait_for_server()
         check()
+        check_rewordings()
     finally:
         server.terminate()
         server.wait()
