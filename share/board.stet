@@ -21,7 +21,8 @@ pub data Notice {
   was: Wording,
 }
 
-// A rewording isn't marked as one while an earlier correction leaves its line with a row to put right.
+// A rewording isn't marked as one while an earlier correction leaves its line with a row to put
+// right.
 pub fn Notice.is_rewording(self) -> Bool { @fix.is_rewording and @first_wrong is none }
 
 // One notice for each corrected line, in the order that the lines are knitted.

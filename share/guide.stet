@@ -76,7 +76,7 @@ pub fn Guide.rows(self) -> List<Row> {
   rows
 }
 
-spec fn Guide.has_row(self, row: Row) -> Bool {
+pub spec fn Guide.has_row(self, row: Row) -> Bool {
   @blocks.get(row.place.block) is some(block)
     and 0 <= row.pass < block.repeats
     and block.lines.get(row.place.line) == row.published

@@ -3,7 +3,13 @@ pub fn says(text: Str, stitches: Int = 40) -> Wording { Wording { text, count: :
 pub fn gains(gain: i32) -> Wording { Wording { text: "Shape", count: :change(gain) } }
 
 pub fn fix(block: Int, line: Int, wording: Wording) -> Fix {
-  Fix { place: Place { block, line }, wording, reason: "", posted_at: Moment.epoch(), is_rewording: false }
+  Fix {
+    place: Place { block, line },
+    wording,
+    reason: "",
+    posted_at: Moment.epoch(),
+    is_rewording: false,
+  }
 }
 
 // Row 1 casts on, rows 2, 4 and 6 are knit, rows 3, 5 and 7 are purled, and row 8 casts off.

@@ -141,6 +141,13 @@ pub fn Sheet.correct(edit self, proposed: Correction) -> Bool {
   claim result == any size in 0..@grades.size { (old self).is_changed_by(proposed, size) }
   claim @corrections.size == old @corrections.size + (if result { 1 } else { 0 })
   claim if result { @changed_its_sizes(old @corrections.size) }
+  claim if result {
+    @corrections[old @corrections.size].is_rewording == proposed.is_rewording
+  }
+
+  claim if result and proposed.is_rewording and (old self).rewording_refusal(proposed) is none {
+    @kept_its_counts(old @corrections.size)
+  }
 
   // Nobody is bothered by a correction that has no text for their size.
   claim every size in 0..@grades.size {
@@ -210,6 +217,13 @@ pub fn Sheet.changed_its_sizes(self, index: Size) -> Bool {
 
 // Why this can't be posted as a rewording, if it's marked as one and changes a written count.
 pub fn Sheet.rewording_refusal(self, proposed: Correction) -> Text? {
+  claim (result is not none)
+    == (proposed.is_rewording and any size in 0..@grades.size {
+      proposed.is_for(size)
+        and @knits(size, proposed.place)
+        and @wording(size, proposed.place)?.count != proposed.wordings[size]?.count
+    })
+
   if not proposed.is_rewording { return none }
   for size, grade in @grades {
     if proposed.for_size(size) is some(fix)
@@ -287,4 +301,24 @@ pub fn correcting_reaches_every_pass(
   }
 
   now == row.wording(before.fixes, before.fixes.size)
+}
+
+// A rewording that isn't refused leaves every row of every size with the count that it had.
+pub fn rewording_keeps_every_count(
+  take sheet: Sheet,
+  proposed: Correction,
+  size: Size,
+  index: Size,
+) -> Bool {
+  claim result
+
+  if not proposed.is_rewording or sheet.rewording_refusal(proposed) is not none { return true }
+  if size >= sheet.grades.size { return true }
+  before = sheet.guide(size)
+  row = before.rows().get(index) else return true
+  proof designer_and_knitter_agree(sheet, size, before.fixes, row)
+  _ = sheet.correct(proposed)
+  after = sheet.guide(size)
+  row.wording(after.fixes, after.fixes.size).count
+    == row.wording(before.fixes, before.fixes.size).count
 }

@@ -22,6 +22,7 @@ pub data Work {
 
 pub fn Work.new(guide: Guide, knitted: [Knitted]) -> Work {
   claim result.rows == guide.rows() and result.fixes == guide.fixes and result.knitted == knitted
+  claim likeness.are_for(guide, result.reworded)
 
   Work { rows: guide.rows(), fixes: guide.fixes, reworded: likeness.of_lines(guide), knitted }
 }
@@ -87,12 +88,16 @@ pub fn Work.texts_since(self, since: Edition, index: Int) -> List<Edition> {
   // Every text that it could have been knitted from is here once, and no other is.
   spec place = @rows[index].place
   claim every edition in since..=@fixes.size {
-    any listed in result { @are_alike(place, @wording_in(listed, index), @wording_in(edition, index)) }
+    any listed in result {
+      @are_alike(place, @wording_in(listed, index), @wording_in(edition, index))
+    }
   }
 
   claim every listed in result { since <= listed <= @fixes.size }
   claim every i, a in result {
-    every j, b in result { i == j or not @are_alike(place, @wording_in(a, index), @wording_in(b, index)) }
+    every j, b in result {
+      i == j or not @are_alike(place, @wording_in(a, index), @wording_in(b, index))
+    }
   }
 
   var editions = List<Edition>(), texts = List<Wording>()
@@ -300,14 +305,129 @@ pub fn leaving_in_settles_one_line(
   work.state(index) == if is_left_in { :left_in } else { :wrong }
 }
 
+fn with_fix(guide: Guide, fix: Fix) -> Guide { Guide { ..guide, fixes: guide.fixes + [fix] } }
+
+// What one more fix does to a row that was knitted from `edition`.
+fn one_more_fix(
+  guide: Guide,
+  later: Guide,
+  fix: Fix,
+  before: Work,
+  after: Work,
+  edition: Edition,
+  index: Int,
+) -> Bool {
+  proved require after.rows == before.rows
+    and later.blocks == guide.blocks
+    and later.fixes == after.fixes
+  proved require before.fixes == guide.fixes and after.fixes == guide.fixes + [fix]
+  proved require likeness.are_for(guide, before.reworded)
+  proved require likeness.are_for(later, after.reworded)
+  proved require 0 <= index < before.rows.size and guide.has_row(before.rows[index])
+
+  claim if before.rows[index].place != fix.place {
+    after.is_current(edition, index) == before.is_current(edition, index)
+  }
+
+  claim if before.rows[index].place == fix.place
+      and fix.is_rewording
+      and edition <= guide.fixes.size
+      and before.wording(index).count == fix.wording.count
+      and before.is_current(edition, index) {
+    after.is_current(edition, index)
+  }
+
+  claim if before.rows[index].place == fix.place
+      and not fix.is_rewording
+      and edition == guide.fixes.size {
+    after.is_current(edition, index) == (before.wording(index) == fix.wording)
+  }
+
+  row = before.rows[index]
+  was = likeness.of_line(before.fixes, row.place, row.published)
+  now = likeness.of_line(after.fixes, row.place, row.published)
+  proof likeness.one_more_fix(before.fixes, fix, after.fixes, row.place, row.published)
+  prove was.latest == before.wording(index)
+  prove if before.reworded.get(row.place) is some(line) { identical(line, was) }
+  prove if after.reworded.get(row.place) is some(line) { identical(line, now) }
+  prove if edition <= guide.fixes.size or row.place != fix.place {
+    after.wording_in(edition, index) == before.wording_in(edition, index)
+  }
+
+  prove after.wording(index)
+    == if row.place == fix.place { fix.wording } else { before.wording(index) }
+  true
+}
+
 // However far a correction moves the later totals, it changes nothing about another line's rows.
-pub fn correcting_spares_other_lines(take work: Work, fix: Fix, index: Size) -> Bool {
+pub fn correcting_spares_other_lines(
+  guide: Guide,
+  knitted: [Knitted],
+  fix: Fix,
+  index: Size,
+) -> Bool {
   claim result
 
-  if index >= work.rows.size or work.rows[index].place == fix.place { return true }
-  was = work.state(index)
-  work.fixes.push(fix)
-  work.state(index) == was
+  later = with_fix(guide, fix)
+  (before, after) = (Work(guide, knitted), Work(later, knitted))
+  if index >= before.rows.size or before.rows[index].place == fix.place { return true }
+  if knitted.get(index) is some(row) {
+    _ = one_more_fix(guide, later, fix, before, after, row.edition, index)
+    _ = one_more_fix(guide, later, fix, before, after, row.left_in else 0, index)
+  }
+
+  after.state(index) == before.state(index)
+}
+
+// Whatever was posted and knitted before it, a rewording adds nothing to undo. `State.rules` sees
+// to it that it keeps its line's count, and that no row names an edition that's still to come.
+pub fn rewording_adds_nothing_to_undo(guide: Guide, knitted: [Knitted], fix: Fix) -> Bool {
+  claim result
+
+  later = with_fix(guide, fix)
+  (before, after) = (Work(guide, knitted), Work(later, knitted))
+  latest = before.latest_edition()
+  if not fix.is_rewording { return true }
+  for index, row in knitted {
+    invariant every i in 0..index { is_no_worse(before.state(i), after.state(i)) }
+
+    if row.edition > latest or (row.left_in else 0) > latest { return true }
+    if before.rows[index].place == fix.place and before.wording(index).count != fix.wording.count {
+      return true
+    }
+
+    _ = one_more_fix(guide, later, fix, before, after, row.edition, index)
+    _ = one_more_fix(guide, later, fix, before, after, row.left_in else 0, index)
+  }
+
+  after.rows_to_undo() <= before.rows_to_undo()
+    and every i in 0..knitted.size { is_no_worse(before.state(i), after.state(i)) }
+}
+
+fn is_no_worse(was: RowState, now: RowState) -> Bool {
+  was is :wrong or now == was or now is :right
+}
+
+// Whatever was reworded before it, an ordinary correction is never the same as what it replaced.
+pub fn ordinary_corrections_count(guide: Guide, fix: Fix, index: Size) -> Bool {
+  claim result
+
+  later = with_fix(guide, fix)
+  (before, after) = (Work(guide, []), Work(later, []))
+  if fix.is_rewording or index >= before.rows.size or before.rows[index].place != fix.place {
+    return true
+  }
+
+  _ = one_more_fix(guide, later, fix, before, after, before.latest_edition(), index)
+  after.is_current(before.latest_edition(), index) == (before.wording(index) == fix.wording)
+}
+
+// On a line that has never been reworded, only the very same text will do.
+pub fn unreworded_lines_go_by_text(guide: Guide, place: Place, a: Wording, b: Wording) -> Bool {
+  claim result
+
+  guide.fixes.any(fix => fix.place == place and fix.is_rewording)
+    or Work(guide, []).are_alike(place, a, b) == (a == b)
 }
 
 // Someone who knitted every row as it reads today is never given a second count.

@@ -26,6 +26,12 @@ export mutation post(edit db: State, edit tx: Tx, seen: Seen<ShownLine>, proposa
     }
   }
 
+  // It's saved as a rewording just if she ticked the box.
+  claim if succeeds {
+    access.pattern(db, seen.value.pattern_id).sheet.corrections.last()?.is_rewording
+      == proposal.is_rewording
+  }
+
   // It changes nothing else about the pattern, so a retired one stays retired.
   claim if succeeds {
     now = access.pattern(db, seen.value.pattern_id)

@@ -54,7 +54,12 @@ view EditionChoice(work: Work, asked: [Size], newest: Size) {
       fix = work.fixes[index]
       is_last = index == asked.last()
       <label>
-        <input type="radio" name="edition" value="{(if is_last { newest } else { index }) + 1}" required/>
+        <input
+          type="radio"
+          name="edition"
+          value="{(if is_last { newest } else { index }) + 1}"
+          required
+        />
         if is_last {
           "As it reads now, with every correction"
         } else if work.next_pass(fix.place) is some(row) {
