@@ -307,7 +307,8 @@ pub fn leaving_in_settles_one_line(
 
 fn with_fix(guide: Guide, fix: Fix) -> Guide { Guide { ..guide, fixes: guide.fixes + [fix] } }
 
-// What one more fix does to a row that was knitted from `edition`.
+// What one more fix does to a row that was knitted from `edition`. The three rules below rest on
+// this. It's code and not a `proof fn`, so that they only cover calls of `of_line` that return.
 fn one_more_fix(
   guide: Guide,
   later: Guide,
@@ -316,7 +317,7 @@ fn one_more_fix(
   after: Work,
   edition: Edition,
   index: Int,
-) -> Bool {
+) {
   proved require after.rows == before.rows
     and later.blocks == guide.blocks
     and later.fixes == after.fixes
@@ -356,7 +357,6 @@ fn one_more_fix(
 
   prove after.wording(index)
     == if row.place == fix.place { fix.wording } else { before.wording(index) }
-  true
 }
 
 // However far a correction moves the later totals, it changes nothing about another line's rows.
@@ -372,8 +372,8 @@ pub fn correcting_spares_other_lines(
   (before, after) = (Work(guide, knitted), Work(later, knitted))
   if index >= before.rows.size or before.rows[index].place == fix.place { return true }
   if knitted.get(index) is some(row) {
-    _ = one_more_fix(guide, later, fix, before, after, row.edition, index)
-    _ = one_more_fix(guide, later, fix, before, after, row.left_in else 0, index)
+    one_more_fix(guide, later, fix, before, after, row.edition, index)
+    one_more_fix(guide, later, fix, before, after, row.left_in else 0, index)
   }
 
   after.state(index) == before.state(index)
@@ -396,8 +396,8 @@ pub fn rewording_adds_nothing_to_undo(guide: Guide, knitted: [Knitted], fix: Fix
       return true
     }
 
-    _ = one_more_fix(guide, later, fix, before, after, row.edition, index)
-    _ = one_more_fix(guide, later, fix, before, after, row.left_in else 0, index)
+    one_more_fix(guide, later, fix, before, after, row.edition, index)
+    one_more_fix(guide, later, fix, before, after, row.left_in else 0, index)
   }
 
   after.rows_to_undo() <= before.rows_to_undo()
@@ -418,7 +418,7 @@ pub fn ordinary_corrections_count(guide: Guide, fix: Fix, index: Size) -> Bool {
     return true
   }
 
-  _ = one_more_fix(guide, later, fix, before, after, before.latest_edition(), index)
+  one_more_fix(guide, later, fix, before, after, before.latest_edition(), index)
   after.is_current(before.latest_edition(), index) == (before.wording(index) == fix.wording)
 }
 
