@@ -23,6 +23,11 @@ In the first size, those rows end with 40, 42, 42, 44, 44, 46, 46, 26 and 6 stit
 
 Later totals follow a correction, but that doesn't make their rows wrong. If the text that someone knitted from leaves them with another count, the counter gives that too.
 
+## Rewordings
+Tick "Only a rewording: the knitting is the same" when someone who followed the old words has knitted just what the new ones ask for, as when you add "taking care not to twist" to a cast-on, or mend a spelling. Nobody then has to undo anything, or is asked which words they used. They get a card marked "Rewording", and the counter shows the new words.
+
+Leave it unticked if anyone might have knitted something different. The app refuses a rewording that changes a stitch count, but otherwise it takes your word, and the mark can't be changed once it's posted. If you ticked it by mistake, and the new words were wrong, correct the line back without the tick. If it was the old words that were wrong, put those back with the tick, and then post the new ones without it.
+
 ## Near misses
 A published pattern's rows are fixed, so the preview and Publish refuse three kinds of line, and show how to write it:
 1. A block's name that has both a digit and the word "time" or "times", in any case, such as `# Brim (4 times)`.
@@ -40,7 +45,7 @@ Open http://127.0.0.1:8081, sign in as that admin, and write a pattern in the St
 To check it, run `stet prove` and `stet test --scripts`. The tests need Node 22.15 or later, Chromium and Python 3. After changing a saved type, run `stet accept`.
 
 ## Reading the code
-- share/ has the knitting, as plain functions that both sides use. Start at guide.stet, which unfolds one size, totals.stet, which adds up its stitches, and work.stet, which counts the rows to undo.
+- share/ has the knitting, as plain functions that both sides use. Start at guide.stet, which unfolds one size, totals.stet, which adds up its stitches, likeness.stet, which says which texts are the same knitting, and work.stet, which counts the rows to undo.
 - src/ is the server. state.stet has the data and its rules, access.stet says who may see what, and privacy.stet proves that replies keep to that.
 - site/ is the page.
 
@@ -50,6 +55,7 @@ Each proof covers the calls that return or are refused, and not one that panics.
 Of every change that the server can make (src/state.stet):
 - Only its designer changes a pattern, and only their owner changes a draft or a project.
 - A published pattern is never removed. Its sizes, lines and repeats stay as they were published, and its corrections are only ever added to. A size only gets one that changes a line that it knits.
+- A rewording keeps its line's written stitch count in each size that gets it.
 - In a pattern that's published or corrected, every row's total in every size is from 0 to 9,999.
 - A project keeps its pattern and its size, and is only ever put at a row that they have. Each change of row counts as a new move.
 - A row that's still on the needles keeps the text that it was knitted from. No row is saved as knitted from, or left in against, a text that hasn't been posted yet, unless its project already had such a row.
@@ -64,11 +70,14 @@ Of the functions in share/:
 - A row's total is its line's written total by today's text, or else the row before's plus its change, starting from 0.
 - The search for a total outside the limits finds one just if there is one, and gives the first such size and its first such row. Putting that in words, with its line's number, is only tested.
 - Correcting one line never changes whether another line's row is right, wrong or left in, however its total moves.
+- A rewording is refused for its count just if it would change the written one in a size that it reaches. Otherwise every row of every size keeps its count.
+- A rewording adds nothing to anyone's rows to undo, whatever was posted, knitted or left in before it. A right row stays right, and one that's left in doesn't become wrong.
+- An ordinary correction never counts as the same knitting as the text that it replaced, and on a line that has never been reworded, no two texts do. Which other texts count as the same is only tested, and so is that a wrong row stays wrong through a rewording.
 - A knitter's own count follows the count that each finished row was knitted from, and today's for the row in hand. If every finished row is right, it's the pattern's total.
 - If a correction says which sizes a field's numbers are for, that field is read for each ticked size by its place among those, whatever else is ticked, or else it's refused. Working out which sizes she meant, and putting the fields together, are only tested.
 - Once a correction is posted, every pass over its line has the new text in the sizes that it's for. Every other row reads as it did, and no other size gets the correction.
-- The list of a row's texts since a given correction has each different one exactly once, and no other. That Done asks from this list is only tested.
-- A knitted row is wrong just if its text differs from today's, and the knitter's last choice about it wasn't to leave it in when it read as it does today.
+- The list of a row's texts since a given correction has each different one exactly once, and no other, where those that are the same knitting count as one. That it has their latest words, and that Done asks from it, are only tested.
+- A knitted row is wrong just if its text isn't the same knitting as today's, and the knitter's last choice about it wasn't to leave it in when it read as the same knitting as today's.
 - Leaving a line in excuses each of its wrong rows, and counting it again excuses none. Neither touches another line, or the text that a row was knitted from.
 - The rows to undo take out every wrong row, and stop at the first. After undoing them and knitting on from the latest text, there's nothing more to undo.
 - The board has each corrected line exactly once, with its latest correction. It's to undo just if one of its passes is wrong, or else left in just if one is left in, or else ahead just if one is still to come. Its count goes back to its first wrong pass, or else its first that's left in, and no further.
@@ -80,7 +89,7 @@ Of the server's exports:
 - A choice to leave a line in is saved just if the screen has seen the last move, and shows that line's latest correction. It needn't have seen the last choice. Saving notes changes nothing else in the project.
 - A listed project that has a corrected row to come has a correction ahead, or rows to undo.
 - Removing a project removes that project and no other, and likewise for a draft.
-- A correction that's accepted leaves its line reading that way in each ticked size that knits it, and reaches no other size. It doesn't change the pattern's details, or whether it's retired.
+- A correction that's accepted leaves its line reading that way in each ticked size that knits it, and reaches no other size. It's marked as a rewording just if the call said so. It doesn't change the pattern's details, or whether it's retired.
 
 Of privacy (src/privacy.stet):
 - No reply or refusal depends on anyone else's projects or drafts, or on whether they have any. That covers every export for projects, patterns, corrections and drafts, and reading or changing one's own name. A new export needs a proof of its own there, and test/privacy_proofs.py fails if that file doesn't call it.
@@ -92,13 +101,13 @@ That only staff set someone else's name is checked at each change, and isn't pro
 
 ## What's only tested
 - Reading the designer's text and giving each size its numbers and its sign, refusing near misses, publishing what was read, parting the sizes whose words or signs differ, and copying a pattern to a draft.
-- That a pattern which was saved before counts could be changes reads as it did. share/sheet.tests has the bytes of one.
+- That a pattern which was saved before counts could be changes reads as it did, with only ordinary corrections. share/sheet.tests has the bytes of one.
 - That a fair correction, draft or new project is accepted, the other limits, and retiring a pattern.
 - All that the page shows and keeps on the device, and which text it says that a row was knitted from. For rows knitted away from the screen, the app takes the knitter's word.
 - That the counter asks just when it should, which src/counting.tests tries on drawn presses and corrections. That no ticks in the form give a size another's numbers, which src/corrections.tests tries for every choice of three sizes.
 - That the list has all of a knitter's projects, and its exact figures other than the rows to undo.
 - That the exports for accounts and people give away no project or draft, and that ids and headers don't. src/access.tests compares what outsiders are sent in pairs of worlds.
-- That the parts work together without a panic. share/model.tests and src/model.tests compare each size's board, totals and refusals with a plain model's, on drawn patterns, corrections, moves and choices. src/printings.tests sets a row through the page, from drawn printed copies.
+- That the parts work together without a panic. share/model.tests and src/model.tests compare each size's board, totals and refusals with a plain model's, on drawn patterns, corrections, rewordings, moves and choices. src/printings.tests sets a row through the page, from drawn printed copies.
 - Stale screens, races, lost replies, crashes and accounts.
 - Speed. With every limit in NOTES.md reached at once, test/largest.py lists one person's projects in a second or two.
 
@@ -113,7 +122,7 @@ Stet's pages are experimental, and `stet doc KNOWN.pages` lists their known bugs
 
 **Knitters' progress isn't private from whoever runs the server.** Its log has a line for each move, with the account's id and the project's, and its data folder and backups hold every size, row and note. It's private only from the app's users, so if a designer runs the server, she can see it.
 
-Back up before you deploy over a release that has no shaping. Its data opens as it is, but going back to that release then needs the backup.
+Back up before you deploy over a release that has no shaping or no rewordings. Its data opens as it is, but going back to that release then needs the backup.
 
 For a hosting service, run `stet release --verify --target x86_64-linux-gnu` and then `stet deploy docker`, which adds a Dockerfile and out/backup. Ship everything in out/, and give it these settings. `stet doc DEPLOY BACKUPS` has the rest.
 - HOST=0.0.0.0 serves other machines, and PORT is 8080 by default. HOSTS lists the names that people call it by, separated by commas, such as notes.example.com or a router's nas.lan or nas.fritz.box. The server refuses any other, apart from an address or a local name such as localhost.
