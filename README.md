@@ -50,46 +50,54 @@ To check it, run `stet prove` and `stet test --scripts`. The tests need Node 22.
 - site/ is the page.
 
 ## What's proved
-Each proof covers the calls that return or are refused, and not one that panics. They all take Stet's word for its store, and for who is signed in.
+These limits apply to all of the rules below:
+- They start from the lines as the app read them. Reading what a designer typed, and showing the answers on the page, are only tested.
+- They compare texts by whether they're "the same knitting". On a line that has never been reworded, that's proved to mean the very same text. On a reworded line, which texts count as the same is mostly only tested, so there the rows to undo are only as right as that is.
+- They don't cover a call that panics, and they take Stet's word for its store and for who is signed in.
 
 Of every change that the server can make (src/state.stet):
 - Only its designer changes a pattern, and only their owner changes a draft or a project.
-- A published pattern is never removed. Its sizes, lines and repeats stay as they were published, and its corrections are only ever added to. A size only gets one that changes a line that it knits.
+- A published pattern is never removed. Its sizes, lines and repeats stay as they were published, and its corrections are only ever added to. A size only gets a correction that changes a line that it knits.
 - A rewording keeps its line's written stitch count in each size that gets it.
 - In a pattern that's published or corrected, every row's total in every size is from 0 to 9,999.
 - A project keeps its pattern and its size, and is only ever put at a row that they have. Each change of row counts as a new move.
-- A row that's still on the needles keeps the text that it was knitted from. No row is saved as knitted from, or left in against, a text that hasn't been posted yet, unless its project already had such a row.
-- Until a knitter changes row, the app remembers how the pattern read when they came to the one in hand.
+- A row that's still on the needles keeps the text that it was knitted from. A project never comes to name a text that hasn't been posted yet.
+- The app's record of how the pattern read when a knitter came to the row in hand stays the same until they change row. That it's recorded rightly in the first place is only tested.
 - Changing a project or saving a draft changes no pattern and nobody's name.
 
-These are about changes, so they say nothing of rows that another release saved.
+These are about changes, so they say nothing of data that another release saved.
 
-Of the functions in share/:
+Of rows and stitches (share/):
 - Unfolding gives each pass over each line exactly once, in order.
 - A row reads as the last correction to its line says, whichever pass it's in.
 - A row's total is its line's written total by today's text, or else the row before's plus its change, starting from 0.
-- The search for a total outside the limits finds one just if there is one, and gives the first such size and its first such row. Putting that in words, with its line's number, is only tested.
-- Correcting one line never changes whether another line's row is right, wrong or left in, however its total moves.
-- A rewording is refused for its count just if it would change the written one in a size that it reaches. Otherwise every row of every size keeps its count.
-- A rewording adds nothing to anyone's rows to undo, whatever was posted, knitted or left in before it. A right row stays right, and one that's left in doesn't become wrong.
-- An ordinary correction never counts as the same knitting as the text that it replaced, and on a line that has never been reworded, no two texts do. Which other texts count as the same is only tested, and so is that a wrong row stays wrong through a rewording.
+- If any total is outside the limits, the app finds the first such size and its first such row. Otherwise it finds none. The message, with its line's number, is only tested.
 - A knitter's own count follows the count that each finished row was knitted from, and today's for the row in hand. If every finished row is right, it's the pattern's total.
-- If a correction says which sizes a field's numbers are for, that field is read for each ticked size by its place among those, whatever else is ticked, or else it's refused. Working out which sizes she meant, and putting the fields together, are only tested.
-- Once a correction is posted, every pass over its line has the new text in the sizes that it's for. Every other row reads as it did, and no other size gets the correction.
-- The list of a row's texts since a given correction has each different one exactly once, and no other, where those that are the same knitting count as one. That it has their latest words, and that Done asks from it, are only tested.
-- A knitted row is wrong just if its text isn't the same knitting as today's, and the knitter's last choice about it wasn't to leave it in when it read as the same knitting as today's.
-- Leaving a line in excuses each of its wrong rows, and counting it again excuses none. Neither touches another line, or the text that a row was knitted from.
-- The rows to undo take out every wrong row, and stop at the first. After undoing them and knitting on from the latest text, there's nothing more to undo.
-- The board has each corrected line exactly once, with its latest correction. It's to undo just if one of its passes is wrong, or else left in just if one is left in, or else ahead just if one is still to come. Its count goes back to its first wrong pass, or else its first that's left in, and no further.
 
-Of the server's exports:
+Of corrections and rewordings (share/):
+- Once a correction is posted, every pass over its line has the new text in the sizes that it's for. Every other row reads as it did, and no other size gets the correction.
+- Once the form has settled which sizes a field's numbers are for, changing the ticks never gives one size another's numbers. Settling that, and joining the instruction to its count, are only tested.
+- Correcting one line never changes whether another line's row is right, wrong or left in, however its total moves.
+- When an ordinary correction is posted, a row that was knitted from the text that it replaces is no longer right.
+- A rewording is refused for its count if it would change the written count in a size that it reaches, and only then. One that's accepted leaves every row of every size with the count that it had.
+- A rewording adds nothing to anyone's rows to undo, whatever was posted, knitted or left in before it. A right row stays right, and one that's left in doesn't become wrong. That a wrong row stays wrong is only tested.
+
+Of the rows to undo (share/):
+- A knitted row is right if its text is the same knitting as today's. If not, it's left in if the knitter's last choice was to leave it, and the line is still the same knitting as it was then. Otherwise it's wrong.
+- Leaving a line in excuses each of its wrong rows, and counting it again excuses none. Neither touches another line, or the text that a row was knitted from.
+- The rows to undo go back to the first wrong row, and no further. After undoing them and knitting on from the latest text, there's nothing more to undo.
+- The board has one card for each corrected line, with its latest correction. The card says to undo if any pass is wrong. Failing that, it's left in if any pass is, and failing that, it's ahead if a pass is still to come. Its count goes back to the first wrong pass, or if there's none, to the first that's left in.
+- The list of texts that a row may have been knitted from leaves none out, and has no two that are the same knitting. That it gives their latest words, and that Done asks from it, are only tested.
+
+Of what the server sends and accepts:
 - A project is sent its saved rows, its own size's lines, every correction for that size in order, and no other.
-- A move to a given row is accepted just if the screen has seen the last move, and the row and the text exist. Its new rows are saved with the text that the page named. It changes no note, and no other project.
-- "Back a row" is accepted just if the screen has seen the last move, and there's a finished row that's right today, or whose removal the page says was confirmed. It takes out just that row.
-- A choice to leave a line in is saved just if the screen has seen the last move, and shows that line's latest correction. It needn't have seen the last choice. Saving notes changes nothing else in the project.
-- A listed project that has a corrected row to come has a correction ahead, or rows to undo.
+- A move to a given row is accepted if the screen has seen the last move, and the row and the text exist, and only then. Its new rows are saved with the text that the page named. It changes no note, and no other project.
+- "Back a row" is accepted if the screen has seen the last move, and the last finished row is right or the page says that taking it out was confirmed, and only then. It takes out just that row.
+- A choice to leave a line in is saved if the screen has seen the last move and shows that line's latest correction, and only then. The screen needn't have seen the last choice.
+- Saving notes changes nothing else in the project.
+- In a knitter's list, a project with a corrected row to come always has a correction ahead, or rows to undo.
 - Removing a project removes that project and no other, and likewise for a draft.
-- A correction that's accepted leaves its line reading that way in each ticked size that knits it, and reaches no other size. It's marked as a rewording just if the call said so. It doesn't change the pattern's details, or whether it's retired.
+- An accepted correction gives its text to each ticked size that knits the line, and reaches no other size. Its mark as a rewording is saved as it was sent. It doesn't change the pattern's details, or whether it's retired.
 
 Of privacy (src/privacy.stet):
 - No reply or refusal depends on anyone else's projects or drafts, or on whether they have any. That covers every export for projects, patterns, corrections and drafts, and reading or changing one's own name. A new export needs a proof of its own there, and test/privacy_proofs.py fails if that file doesn't call it.
