@@ -39,3 +39,35 @@ Each of these was seen, and could hurt someone, though it looks deliberate.
 - Unsaved typing in two drafts, and over a newer save from another device.
 - Other people's patterns, projects and accounts, by knitters, designers and an admin. A designer's open tab is sent nothing when a knitter moves.
 - The built server and Chromium with 12 sizes, about 5,000 rows and 500 corrections of 400 characters, half of them rewordings. No screen took more than about 2 s, and the projects were the same after a kill. Posting those corrections in a burst took the data folder to about 1 GB for a while.
+
+## 2027-01-08, a second review, at 2986ba3
+The code is the same as at 98c1773, so the three bugs above are still open. This review looked elsewhere, using the built server and Chromium. The cases again use the Sleeve, and Ann knits size M.
+
+### Bug
+
+**1. A rewording gives a knitter rows to undo, if it's posted between a wrong stitch count and its repair.**
+- Input: Ann has finished row 9. In the form, the designer then changes the cast-on three times:
+  1. She corrects its count to `40 (46, 48)`, by mistake.
+  2. She rewords it to "Cast on loosely.", with the tick.
+  3. She corrects its count back to `40 (44, 48)`, and leaves the words alone.
+- Right answer: 0 rows to undo. Ann cast on 44, as today's line asks, and the words have only been reworded. The ticket and NOTES.md's rule 16 say that a rewording never adds to anyone's rows to undo. She does get 0 if step 2 is left out, or comes before step 1.
+- What it did: her project says "Undo 9 rows. You knitted row 1 from the wrong text", and her list has 9 too. The only difference on her card is the word "loosely".
+- A change goes the same way. Correct the Arm's first line for M to `+4`, reword it to "M1L, knit to end, m1R.", and correct it back to `+2`. Ann has 8 rows to undo.
+- README.md's proved rule about rewordings is only about the moment that one is posted, so it doesn't cover this.
+
+### For the owner to decide
+Each of these was seen, and could hurt someone, though it looks deliberate.
+1. **Retiring a pattern tells its knitters nothing.** NOTES.md says to mend a missing row or a wrong repeat by publishing a copy and retiring the first. Someone partway through the first still sees "All clear" and "No corrections for size M", and knits on into the error. Only the pattern's own page says that it's retired, and that says "you can finish it".
+2. **A repeat that's written another way is published as one pass, for good.** `# Brim x4`, `# Brim (twice)` and `# Brim, 4 (5, 6) repeats` are all accepted, and no correction can change a repeat. README.md says to read the preview.
+3. **Adding a space counts as a correction.** "K1,P1 to end." to "K1, P1 to end.", without the tick, tells someone at row 9 to undo 9 rows, and the card shows only "Space added". NOTES.md says "A change of spacing isn't a correction", but that's true only of the kind and number of spaces where there already was one. Either that line or the form should change.
+4. **After "Set my row", the row in hand is taken to be from today's text, even if she has just said that she's following the old one.** The cast-on and "Knit." are both corrected. Ann sets her row to 2, and answers "As it was first published". Row 3 is the corrected "Knit.", but the counter gives no warning, and one press saves it as right.
+5. **A pattern whose designer has been disabled can still be started, and not even an admin can retire it.** Its new knitters are told "If the designer posts one, it will appear here", though no correction can come.
+
+### Tried, and found nothing wrong
+- Opening data that was saved by the releases before shaping (86eefea) and before rewordings (526f0ab), with corrections, a row left in and unsaved typing. A correction from a tab of the old release is refused, and it's told to reload.
+- A data file that's cut short, and a second server on the same folder. Both refuse to start, and say why. An open project hears of a correction after the server has been down.
+- Joining with an address that's been invited, inviting a member, withdrawing an invitation, and a designer acting on an invited designer or admin. Being demoted with the form open, being disabled with a project open, and Back after signing out.
+- Cancelling Publish or having it refused, and then reloading. Notes that are changed on two devices. Going Back to another project with a dialog open. Double clicks on Cast on, Copy, Retire and "Back a row". Starting 110 projects from 8 callers at once, which left 100.
+- Huge numbers, other scripts, markup and pasted line endings in a draft. Row numbers typed in English, German and Arabic browsers.
+- A pattern of 5,000 separate lines in 12 sizes with 499 corrections, and one of 1,000 lines in Chinese with 499 long ones. No screen took more than about 3 s, and pasting 5,000 lines took under 1 s.
+- A phone 360 pixels wide. It's all usable, though a long block name, or a long run with no spaces in the counter's warning, makes the project's screen scroll sideways.
