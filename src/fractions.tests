@@ -1,0 +1,78 @@
+// The owner's worked cases, in which a list of sizes' numbers begins partway through a number.
+import test_tabs { css }
+import server/scenarios
+import ../share/details { Details, Manuscript }
+import ./corrections { medium }
+import ./drafts { designer }
+import ./main { play }
+import ./patterns { publish }
+import ./sleeve { all_sizes, ann_knits_the_sleeve, correcting, first_row, sheet_of }
+
+const split_numbers = [
+  "Rib for 2 1/2 (3, 4) in.",
+  "Rib for 10,5 (11, 12) cm.",
+  "Rib for .5 (1, 2) in.",
+  "Wind 1,000 (950, 900) m.",
+  "K2,10 (12, 14) times.",
+]
+
+fn gives_advice(refusal: Str) -> Bool {
+  refusal.contains("2.5") and refusal.contains("add a space")
+}
+
+test "a split first number is saved, but the preview and Publish refuse its line"
+    with scenarios, test_tabs {
+  set_time_limit(5m)  // The editor needs a real browser.
+  play(() => {
+    ina = designer("ina")
+    id = ina.send(Server.drafts.add("Cuff"))
+    tab = ina.open_tab("/drafts/{id}")
+    tab.type("Sizes", "S, M, L")
+    for text in split_numbers {
+      tab.type("Lines", "{text} [40 sts]")
+      tab.click("Save draft")
+      expect ina.send(Server.drafts.one(id)).manuscript.lines == "{text} [40 sts]"
+
+      refusal = tab.texts(css("section .alert")).join("")
+      expect refusal.starts_with("Line 1: ") and gives_advice(refusal)
+      tab.click("Publish")
+      tab.click("Publish it")
+      expect tab.has_text(css("main form"), refusal)
+      expect ina.send(Server.patterns.list()).is_empty()
+    }
+  })
+}
+
+test "a split first number is refused as a correction or a rewording" with scenarios {
+  is_rewording = each(false, true)
+  play(() => {
+    scene = ann_knits_the_sleeve(9)
+    for text in split_numbers {
+      posting = correcting(scene, first_row, all_sizes, text, "40 (44, 48)", is_rewording)
+      expect scene.ina.send(posting) fails e and gives_advice(e.message)
+    }
+
+    expect sheet_of(scene).corrections.is_empty()
+  })
+}
+
+test "a whole first number is still published, and so is a fraction with no list" with scenarios {
+  play(() => {
+    ina = designer("ina")
+    for (text, in_medium) in [
+      ("Rib for 2.5 (3, 4) in.", "Rib for 3 in."),
+      ("K2, 10 (12, 14) times.", "K2, 12 times."),
+      ("Work 2/2 rib over 10 (12, 14) sts.", "Work 2/2 rib over 12 sts."),
+      ("Rep rows 1-4 (6, 8).", "Rep rows 1-6."),
+      ("Rib for 2 1/2 in.", "Rib for 2 1/2 in."),
+    ] {
+      id = publish(ina, Manuscript {
+        details: Details { title: "Cuff" },
+        sizes: "S, M, L",
+        lines: "{text} [40 sts]",
+      })
+
+      expect ina.send(Server.patterns.one(id)).sheet.wording(medium, first_row)?.text == in_medium
+    }
+  })
+}
