@@ -157,3 +157,45 @@ test "a block's name is refused just if it has both a digit and the word time or
     expect read(hat_sizes, lines).guide(1).blocks[0].name == name
   }
 }
+
+// The ways that a designer may write a number, with A and B for its digits.
+const readable_numbers = ["A", "A.B"]
+
+const other_numbers = [
+  "A B/A",
+  "A/B",
+  "A B\u{2044}A",
+  "A,B",
+  "A·B",
+  ".A",
+  ",A",
+  "·A",
+  "A.B.A",
+  "A,B.A",
+]
+
+type LaterNumbers = List<u8> where 1 <= it.size <= 3
+
+test "each size reads just the number that she wrote for it, unless the line is refused" (
+  digits: (u8, u8),
+  later: LaterNumbers,
+) {
+  styles = readable_numbers[..] + other_numbers
+  style = styles[each(0..styles.size)]
+  numbers = [style.replace("A", "{digits.0}").replace("B", "{digits.1}")] + later.map(it => "{it}")
+  (before, gap) = each(("", " "), ("Rib for ", ""), ("K2, ", "\u{a0}"), ("K 1/2, p", " "))
+  text = "{before}{numbers[0]}{gap}({numbers[1..].join(", ")}) in."
+  sizes = List.filled_by(numbers.size, size => size)
+  wordings = if each(true, false) {
+    names = sizes.map(size => "Size {size}").join(", ")
+    read(names, "{text} [8 sts]").wordings(Place { block: 0, line: 0 }) catch _ { [] }
+  } else {
+    Proposal { sizes, text, stitches: "8" }.wordings(sizes.size) catch _ { [] }
+  }
+
+  if wordings.is_empty() {
+    expect not readable_numbers.has(style)
+  } else {
+    for size, wording in wordings { expect wording?.text == "{before}{numbers[size]} in." }
+  }
+}
