@@ -29,6 +29,7 @@ The rules:
 16. A rewording never adds to anyone's rows to undo.
 17. A rewording changes no row's stitch count.
 18. A correction that's posted without the tick, or was posted before there was one, is an ordinary one.
+19. A first number such as 2 1/2 or 10,5 is never split between sizes.
 
 ## Other rules
 - The row that's saved is the last one finished. Rows are numbered from 1 through the whole pattern, so one line may have different row numbers in different sizes.

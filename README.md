@@ -29,12 +29,15 @@ Tick "Only a rewording: the knitting is the same" when someone who followed the 
 Leave it unticked if anyone might have knitted something different. The app refuses a rewording that changes a stitch count, but otherwise it takes your word, and the mark can't be changed once it's posted. If you ticked it by mistake, and the new words were wrong, correct the line back without the tick. If it was the old words that were wrong, put those back with the tick, and then post the new ones without it.
 
 ## Near misses
-A published pattern's rows are fixed, so the preview and Publish refuse three kinds of line, and show how to write it:
+A published pattern's rows are fixed, so the preview and Publish refuse four kinds of line, and show how to write it:
 1. A block's name that has both a digit and the word "time" or "times", in any case, such as `# Brim (4 times)`.
 2. An instruction that still holds a total or a change in square brackets, besides the one that ends its line, such as `Knit. [80 sts] Purl. [80 sts]`.
 3. An instruction with round or square brackets that hold a digit but no letter, and aren't read as the sizes' numbers, such as `K 10 [12, 14]` or `K 3 (-, 4)`.
+4. An instruction with a list of sizes' numbers whose first number comes straight after a slash (/ or ⁄), a comma or a point (. or ·), with no space, such as `2 1/2 (3, 4)`, `10,5 (11, 12)` or `K2,10 (12, 14)`. Write `2.5 (3, 4)`, or add a space, as in `K2, 10 (12, 14)`.
 
-The last two also hold for a new correction. Such a draft can still be saved, and patterns that are already published read as they did. Other near misses, such as `# Brim x4`, are taken as plain words, so read the preview.
+The last three also hold for a new correction. Such a draft can still be saved, and patterns that are already published read as they did. Other near misses, such as `# Brim x4`, are taken as plain words, so read the preview.
+
+The fourth rule only knows those five marks, and only before a list's first number. After anything else, just the last number belongs to the list. So the second size reads `rows 1-4 (6, 8)` as "rows 1-6", but also `1 000 (950, 900)` as "1 950". A point between digits is a decimal point, so `K2.10 (12, 14)` begins with 2.10, and a comma inside the brackets always parts two sizes.
 
 ## Starting it
 

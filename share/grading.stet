@@ -40,6 +40,23 @@ fn Pieces.run_length(self, first: Int) -> Int {
   1
 }
 
+// A list can't follow one of these with no space, since it may be the middle of a number.
+const inner_marks = ["/", "\u{2044}", ",", ".", "·"]
+
+// The first list that may begin partway through a number, with the mark before it. That's
+// "/2 (3, 4)" for "Rib for 2 1/2 (3, 4) in."
+pub fn split_number(text: Str) -> Text? {
+  pieces = Pieces(text)
+  for at in 0..pieces.numbers.size {
+    run = pieces.numbers[at..at + pieces.run_length(at)]
+    if run.size > 1 and inner_marks.first_where(it => pieces.gaps[at].ends_with(it)) is some(mark) {
+      return "{mark}{run_text(run)}"
+    }
+  }
+
+  none
+}
+
 // How a text reads in each of `size_count` sizes.
 pub fn read(text: Str, size_count: Size) -> List<Text> {
   pieces = Pieces(text)

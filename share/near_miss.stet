@@ -14,6 +14,15 @@ pub fn check_block_name(name: Str) {
   }
 }
 
+// `text` is an instruction as she typed it, with every size's numbers.
+pub fn check_lists(text: Str) {
+  if grading.split_number(text) is some(part) {
+    fail Mistake {
+      message: "“{part}” may begin partway through a number. If it does, write that number as in “2.5 (3, 4)”. If not, add a space, as in “K2, 10 (12, 14)”.",
+    }
+  }
+}
+
 // `text` is for one size, so it has lost any brackets that were read as the sizes' numbers.
 pub fn check_instruction(text: Str) {
   for part in bracketed(text, '[', ']') + bracketed(text, '(', ')') {

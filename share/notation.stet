@@ -70,6 +70,7 @@ fn add_line(edit grades: List<Grade>, line: Str) -> Place? {
 
   (text, stitches) = cut_stitch_count(line)
     else fail Mistake { message: "End the row with its stitch count, as in [96 sts]." }
+  near_miss.check_lists(text)
   if grades[0].blocks.is_empty() { add_block(edit grades, "Start") }
   (texts, counts) = (grading.read(text, grades.size), grading.read(stitches, grades.size))
   for size in 0..grades.size {

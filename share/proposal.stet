@@ -2,6 +2,7 @@
 import ./details { max_characters, Paragraph }
 import ./grading { Mistake }
 import ./guide { Wording }
+import ./near_miss
 import ./notation
 import ./sheet { max_sizes }
 
@@ -34,6 +35,7 @@ pub fn Proposal.wordings(self, size_count: Size) -> List<Wording?> {
   ticked = sizes.filter(size => @sizes.has(size))
   if ticked.is_empty() { fail Mistake { message: "Tick at least one size." } }
 
+  near_miss.check_lists(notation.tidy(@text))
   texts = for_ticked(@text, @text_for, ticked, size_count)
   counts = for_ticked(@stitches, @stitches_for, ticked, size_count)
   sizes.map(size => {

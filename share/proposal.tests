@@ -63,3 +63,9 @@ test "numbers are for the sizes that they fit, and a lone one is shared unless t
   expect numbering_of("Knit", was, ticked, opened, all) == all
   expect numbering_of("K 1", was, ticked, opened, all) == if was == "K 8" { all } else { ticked }
 }
+
+test "a split first number is named, even if the lists are for just the ticked sizes" {
+  expect Proposal { sizes: [0, 1], text: "K 1 (2), rib 2 1/2 (3)", stitches: "4" }.wordings(
+    3
+  ) fails e and e.message.starts_with("“/2 (3)” may begin partway through a number.")
+}
