@@ -2,11 +2,11 @@
 import test_tabs { css }
 import server/scenarios
 import ../share/details { Details, Manuscript }
-import ./corrections { medium }
+import ./corrections { large, medium, small }
 import ./drafts { designer }
 import ./main { play }
 import ./patterns { publish }
-import ./sleeve { all_sizes, ann_knits_the_sleeve, correcting, first_row, sheet_of }
+import ./sleeve { all_sizes, ann_knits_the_sleeve, correct, correcting, first_row, sheet_of }
 
 const split_numbers = [
   "Rib for 2 1/2 (3, 4) in.",
@@ -74,5 +74,26 @@ test "a whole first number is still published, and so is a fraction with no list
 
       expect ina.send(Server.patterns.one(id)).sheet.wording(medium, first_row)?.text == in_medium
     }
+  })
+}
+
+test "fractions that she gave to one size at a time are shown whole" with scenarios, test_tabs {
+  play(() => {
+    scene = ann_knits_the_sleeve(0)
+    correct(scene, first_row, [small, large], "Rib for 2 1/2 in.", "40 (48)")
+    correct(scene, first_row, [medium], "Rib for 2 1/4 in.", "44")
+    tab = scene.ina.open_tab("/patterns/{scene.hat}")
+    expect tab.texts(css(".variant p"))[..2]
+      == ["S, L: Rib for 2 1/2 in. [40 (48) sts]", "M: Rib for 2 1/4 in. [44 sts]"]
+
+    // The form starts with a text that it accepts.
+    tab.click("Correct Start, line 1 for M")
+    tab.type("Stitch count", "46")
+    tab.click("Post correction")
+    expect tab.texts(css(".variant p"))[1] == "M: Rib for 2 1/4 in. [46 sts]"
+
+    correct(scene, first_row, all_sizes, "Rib.", "40 (46, 48)")
+    tab.visit("/patterns/{scene.hat}?show=corrections")
+    expect tab.has_text(css("main"), "Rib.") and not tab.has_text(css("main"), "1/2 (4")
   })
 }
