@@ -3,6 +3,7 @@ import ../share/guide { says }
 import ../share/model { DrawnPattern, Pick, refusal_of, Stitch }
 import ../share/notation
 import ../share/notation { hat_lines, hat_sizes }
+import ../share/proposal { Proposal }
 import ../share/sheet { correction }
 import ./corrections { crown }
 
@@ -65,5 +66,22 @@ test "a reprint reads back as all that she typed, with each correction written o
   } else {
     expect notation.read(pattern.typed_sizes(), lines(sheet)) fails e
       and e.message.starts_with("End the row with its stitch count")
+  }
+}
+
+test "a reprint reads back, or asks for one line, whatever numbers each size was given" (
+  numbers: [(Bool, u8); 3],
+) {
+  mark = each(" ", "-", ".", "/", "\u{2044}", ",", "·", " 1/", ".5.")
+  var hat = notation.read(hat_sizes, hat_lines)
+  for size, (is_longer, last) in numbers {
+    text = "Rib {if is_longer { 3 } else { 2 }}{mark}{last % 3} in."
+    _ = hat.correct(correction(crown, Proposal { sizes: [size], text, stitches: "8" }.wordings(3)))
+  }
+
+  if lines(hat).contains("WRITE ONE LINE") {
+    expect mark is not " " | "-" | "."
+  } else {
+    expect notation.read(hat_sizes, lines(hat)).wordings(crown) == hat.wordings(crown)
   }
 }
