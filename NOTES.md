@@ -45,6 +45,7 @@ The rules:
 - A correction may alter a change, or swap a change and a total. Later totals follow it, but their lines get no card, mark, warning or question.
 - A knitter's own count is the total of the row in hand, worked out from the count that each finished row was knitted from, left in or not, and today's for the row in hand. If it differs from the pattern's, the counter gives both, or if it's below 0, says that they haven't enough stitches. It isn't held to any limit on the way.
 - Sizes count as having different words, on the pattern's page, in the form and in a copy, if one has a total and another a change, or one a gain and another a loss. A change of zero goes with either sign, and if there are both, with the one that comes first.
+- So do sizes whose texts were typed apart, if one line for them would split a first number, as "2 1/2 (4)" would for 2 1/2 and 2 1/4. A list that was accepted before that became a near miss is still shown as she typed it.
 - A correction doesn't add or remove rows, or change a block's repeats. For that the designer copies the pattern to a new draft, publishes it and retires the first.
 - A correction leaves out any size whose line it wouldn't change, or that skips the block, even if that size was ticked.
 - The correction form offers only the sizes whose line the designer opened, and she can untick some. To correct the others, she opens their line.

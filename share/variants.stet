@@ -10,13 +10,19 @@ pub data Variant { sizes: List<Int>, text: Text, stitches: Text }
 
 pub fn Variant.line(self) -> Text { "{@text} [{@stitches} sts]" }
 
-pub fn variants_of(wordings: [Wording?]) -> List<Variant> {
+// Pass `sources` unless the sizes' texts were all typed together.
+pub fn variants_of(wordings: [Wording?], sources: [Int?] = []) -> List<Variant> {
   var groups = List<List<(Int, Wording)>>()
   for size, found in wordings {
     wording = found else continue
     at = groups.find_where(group => {
       grading.differ_only_in_numbers(group[0].1.text, wording.text)
         and fit_one_line(group.map(((_, other)) => other.count) + [wording.count])
+        and group.all(((other_size, other)) => {
+          // A list that an older release accepted is still shown as she typed it.
+          sources.get(other_size) == sources.get(size)
+            or grading.split_number(grading.write([other.text, wording.text])) is none
+        })
     })
 
     if at is some(index) {
@@ -31,6 +37,18 @@ pub fn variants_of(wordings: [Wording?]) -> List<Variant> {
     text: grading.write(group.map(((_, wording)) => Text(wording.text))),
     stitches: write_counts(group.map(((_, wording)) => wording.count)),
   })
+}
+
+// Which of this line's corrections each size read, when the pattern had had `count` of them. It's
+// none for a size that still read as published.
+pub fn sources_after(sheet: Sheet, count: Size, place: Place) -> List<Int?> {
+  own = sheet.corrections.first_items(count).filter(correction => correction.place == place)
+  sheet.sizes()
+    .map(size => own.find_last_where(correction => correction.for_size(size) is not none))
+}
+
+pub fn sources_of(sheet: Sheet, place: Place) -> List<Int?> {
+  sources_after(sheet, sheet.corrections.size, place)
 }
 
 pub fn name_sizes(sheet: Sheet, sizes: [Int]) -> Text {

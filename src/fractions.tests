@@ -94,6 +94,7 @@ test "fractions that she gave to one size at a time are shown whole" with scenar
 
     correct(scene, first_row, all_sizes, "Rib.", "40 (46, 48)")
     tab.visit("/patterns/{scene.hat}?show=corrections")
-    expect tab.has_text(css("main"), "Rib.") and not tab.has_text(css("main"), "1/2 (4")
+    expect tab.texts(css(".correction:first-child del"))
+      == ["for 2 1/2 in", "Rib for 2 1/4 in. [46 sts]"]
   })
 }

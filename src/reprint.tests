@@ -85,3 +85,13 @@ test "a reprint reads back, or asks for one line, whatever numbers each size was
     expect notation.read(hat_sizes, lines(hat)).wordings(crown) == hat.wordings(crown)
   }
 }
+
+test "a split number that an older release published is written as she typed it, and then refused" {
+  var hat = notation.read(hat_sizes, hat_lines)
+  for size in 0..3 {
+    hat.grades[size].blocks[3].lines[0] = says("Rib for 2 1/{size + 2} in.")
+  }
+
+  expect lines(hat).contains("\nRib for 2 1/2 (3, 4) in. [40 sts]\n")
+  expect notation.read(hat_sizes, lines(hat)) fails e and e.line == 12
+}

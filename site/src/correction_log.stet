@@ -1,8 +1,7 @@
 // Every correction to a pattern, newest first, for someone who is marking up a printed copy.
 import locale
-import ../../share/guide { Wording }
 import ../../share/sheet { Sheet }
-import ../../share/variants { name_sizes, variants_of }
+import ../../share/variants { name_sizes, sources_after, Variant, variants_of }
 import ./change { Change }
 
 pub view CorrectionLog(sheet: Sheet) {
@@ -33,14 +32,15 @@ view Entry(sheet: Sheet, index: Size) {
         }
       </span>
     </div>
-    <Change was={graded_text(@replaced)} now={graded_text(@correction.wordings)}/>
+    <Change
+      was={graded_text(variants_of(@replaced, sources_after(sheet, index, @correction.place)))}
+      now={graded_text(variants_of(@correction.wordings))}
+    />
     <Reason reason={@correction.reason} posted_at={@correction.posted_at}/>
   </article>
 }
 
-fn graded_text(wordings: [Wording?]) -> Text {
-  variants_of(wordings).map(variant => variant.line()).join("\n")
-}
+fn graded_text(variants: [Variant]) -> Text { variants.map(variant => variant.line()).join("\n") }
 
 pub view Reason(reason: Str, posted_at: Moment) {
   <p class="muted reason">

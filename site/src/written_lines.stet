@@ -1,7 +1,7 @@
 // A pattern as it would be printed, with every size together and the corrections written in.
 import icons { Icon }
 import ../../share/guide { Place }
-import ../../share/variants { graded_repeats, name_sizes, Variant, variants_of }
+import ../../share/variants { graded_repeats, name_sizes, sources_of, Variant, variants_of }
 import ../../src/patterns { Published }
 import ./correction_form { CorrectionForm }
 
@@ -27,7 +27,7 @@ pub view WrittenLines(pattern: Published) {
 
 view Line(pattern: Published, place: Place) {
   live name = pattern.sheet.line_name(place)
-  live variants = variants_of(pattern.sheet.wordings(place))
+  live variants = variants_of(pattern.sheet.wordings(place), sources_of(pattern.sheet, place))
   var correcting: Variant? = none
 
   <li>
