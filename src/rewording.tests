@@ -234,6 +234,77 @@ test "a rewording doesn't hide the correction before it, or bring back a row tha
   })
 }
 
+// ## Taking a tick back
+
+fn reword_cast_on(scene: Scene, text: Str, stitches: Str = "44") {
+  reword(scene, first_row, [medium], text, stitches)
+}
+
+fn correct_cast_on(scene: Scene, text: Str, stitches: Str = "44") {
+  correct(scene, first_row, [medium], text, stitches)
+}
+
+fn ann_casts_on_loosely() -> Scene {
+  scene = ann_knits_the_sleeve(0)
+  reword_cast_on(scene, "Cast on loosely.")
+  scene.ann.send(moving(scene.ann, scene.project, 9))
+  scene
+}
+
+// Her project's screen and her list have to agree.
+fn told_to_undo(scene: Scene) -> Int {
+  count = listed_to_undo(scene)
+  heading: List<Text> = if count == 0 { [] } else { ["Undo {count} rows"] }
+  expect scene.open().texts(css(".verdict h2")) == heading
+  count
+}
+
+test "taking back a mistaken tick doesn't clear a wrong row" with scenarios, test_tabs {
+  play(() => {
+    scene = ann_casts_on_loosely()
+    correct_cast_on(scene, "Cast on, 2 strands.")
+    expect told_to_undo(scene) == 9
+    reword_cast_on(scene, "Cast on.")
+    expect told_to_undo(scene) == 0
+    correct_cast_on(scene, "Cast on, 2 strands.")
+    expect told_to_undo(scene) == 9
+    kill()
+    start([])
+    expect told_to_undo(scene) == 9
+  })
+}
+
+test "taking back a mistaken tick doesn't condemn a right row" with scenarios, test_tabs {
+  play(() => {
+    scene = ann_casts_on_loosely()
+    reword_cast_on(scene, "Cast on.")
+    reword_cast_on(scene, "Cast on, 2 strands.")
+    correct_cast_on(scene, "Cast on.")
+    expect told_to_undo(scene) == 0
+  })
+}
+
+test "an ordinary correction removes every link in its chain" with scenarios, test_tabs {
+  play(() => {
+    scene = ann_casts_on_loosely()
+    reword_cast_on(scene, "Cast on, 2 strands.")
+    correct_cast_on(scene, "Cast on.")
+    expect told_to_undo(scene) == 9
+    correct_cast_on(scene, "Cast on, 2 strands.")
+    expect told_to_undo(scene) == 9
+  })
+}
+
+test "a correction that changes the count too removes no link" with scenarios, test_tabs {
+  play(() => {
+    scene = ann_casts_on_loosely()
+    correct_cast_on(scene, "Cast on.", stitches: "46")
+    expect told_to_undo(scene) == 9
+    correct_cast_on(scene, "Cast on.")
+    expect told_to_undo(scene) == 0
+  })
+}
+
 // ## The counter
 
 test "the counter just shows the new words, and each button takes one press"
