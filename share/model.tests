@@ -151,13 +151,27 @@ pub fn refusal_of(
 // `accepted` is how the row's line read when the knitter chose to leave it in.
 pub data Done { text: Text, accepted: Text = "" }
 
+pub data Link { place: Place, ends: List<Text> }
+
+// The links that lead from one of a line's texts to another, if any do.
+fn chain(links: [Link], place: Place, from: Str, to: Str) -> List<Link>? {
+  if from == to { return some([]) }
+  for link in links {
+    at = link.ends.find_where(end => link.place == place and end == from) else continue
+    rest = chain(links.filter(other => other != link), place, link.ends[1 - at], to) else continue
+    return rest + [link]
+  }
+
+  none
+}
+
 pub data Knitter {
   size: Int,
   places: List<Place>,
   printings: List<List<Text>>,
   fabric: List<Done> = [],
   reached_in: Int = 0,  // The newest printing when they came to the row in hand.
-  alike: Set<(Place, Text, Text)> = Set(),  // Each pair of a line's texts that knit the same.
+  links: List<Link> = [],
   just_reworded: Map<Place, Bool> = Map(),
 }
 
@@ -225,22 +239,16 @@ pub fn Knitter.correct(
   @printings.push(page)
   @just_reworded[place] = is_rewording
 
-  texts = @printings.map(printing => printing[row])
-  kin = texts.filter(text => @is_same(row, text, was) or @is_same(row, text, now))
-  is_taken_back = not is_rewording and @is_same(row, was, now)
-  older = texts[..=texts.find_where(text => text == was or text == now) else panic("it has both")]
-  for a in kin {
-    for b in kin {
-      if is_rewording { @alike.add((place, a, b)) }
-      if is_taken_back and older.has(a) != older.has(b) { @alike.swap_remove((place, a, b)) }
-    }
+  match chain(@links, place, was, now) {
+    none => if is_rewording { @links.push(Link { place, ends: [was, now] }) }
+    some(between) => if not is_rewording { @links.retain(link => not between.has(link)) }
   }
 
   true
 }
 
 pub fn Knitter.is_same(self, row: Int, a: Text, b: Text) -> Bool {
-  a == b or @alike.has((@places[row], a, b))
+  chain(@links, @places[row], a, b) is not none
 }
 
 pub fn Knitter.is_spoilt(self, row: Int) -> Bool {

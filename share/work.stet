@@ -422,6 +422,33 @@ pub fn ordinary_corrections_count(guide: Guide, fix: Fix, index: Size) -> Bool {
   after.is_current(before.latest_edition(), index) == (before.wording(index) == fix.wording)
 }
 
+// A mistaken tick that's taken straight back, in either of README.md's ways, leaves each earlier
+// row as it would be if those words had been posted without the tick.
+pub fn taking_a_tick_back_cancels_it(
+  guide: Guide,
+  knitted: [Knitted],
+  mistaken: Fix,
+  were_old_words_wrong: Bool,
+  index: Size,
+) -> Bool {
+  claim result
+
+  before = Work(guide, knitted)
+  row = knitted.get(index) else return true
+  if row.edition > guide.fixes.size or (row.left_in else 0) > guide.fixes.size { return true }
+  if before.rows[index].place != mistaken.place or not mistaken.is_rewording { return true }
+  if before.wording(index).count != mistaken.wording.count { return true }
+
+  unticked = Fix { ..mistaken, is_rewording: false }
+  back = Fix { ..mistaken, wording: before.wording(index), is_rewording: were_old_words_wrong }
+  (ticked, plain) = (with_fix(with_fix(guide, mistaken), back), with_fix(guide, unticked))
+  if were_old_words_wrong {
+    Work(with_fix(ticked, unticked), knitted).state(index) == Work(plain, knitted).state(index)
+  } else {
+    Work(ticked, knitted).state(index) == Work(with_fix(plain, back), knitted).state(index)
+  }
+}
+
 // On a line that has never been reworded, only the very same text will do.
 pub fn unreworded_lines_go_by_text(guide: Guide, place: Place, a: Wording, b: Wording) -> Bool {
   claim result
