@@ -1,7 +1,7 @@
 # Notes
 
 ## Open questions
-1. How does a designer take back a tick that she shouldn't have given? The mark can't be changed, so for now an ordinary correction between two texts that she had called the same counts in full. After rewording A to B, correcting it back to A without the tick makes the rows knitted from B wrong.
+None.
 
 ## Rules that must always hold
 Who may see and do what:
@@ -30,6 +30,7 @@ The rules:
 17. A rewording changes no row's stitch count.
 18. A correction that's posted without the tick, or was posted before there was one, is an ordinary one.
 19. A first number such as 2 1/2 or 10,5 is never split between sizes.
+20. If a designer takes a tick straight back as README.md says, rows knitted before it count as if she had posted those words without the tick.
 
 ## Other rules
 - The row that's saved is the last one finished. Rows are numbered from 1 through the whole pattern, so one line may have different row numbers in different sizes.
@@ -38,8 +39,8 @@ The rules:
 - The counter and the tables give each row's total by today's text. The counter also gives a written change that isn't zero, and none for a written total. A line is quoted with its count as written, though always with a plain - and with "sts", and a lone zero change as +0.
 - A draft in which a total would be below 0 or above 9,999 can be saved but not published. The refusal names the first size that fails, its first such row and that row's line. A correction that would do this to any row is refused for all sizes, in the same way. A written total above 9,999 can't be read at all, so its refusal names only its line.
 - A row is wrong if the instruction or the written count that it was knitted from differs from today's, even if its total is the same, unless rewordings have made the two the same knitting. So if a designer corrects a line back to what it was, only the rows knitted in between are wrong.
-- A rewording makes a line's old and new texts the same knitting, in the sizes that it reaches, along with any that were already the same as either. That lasts through later corrections, so a line may be corrected back to any of them. Wherever a rule here compares a row's texts, those count as one. So a wrong row stays wrong, and one that's left in stays left in, unless the line is reworded back to a text that the row was knitted from or left in against.
-- An ordinary correction between two texts that were the same knitting parts them again. The earlier of the two keeps the texts that the line had first had by then, and the later takes the rest.
+- A rewording links a line's old and new texts, in the sizes that it reaches, unless a chain of links joins them already. Texts that are joined are the same knitting. That lasts through later corrections, so a line may be corrected back to any of them. Wherever a rule here compares a row's texts, those count as one. So a wrong row stays wrong, and one that's left in stays left in, unless the line is reworded back to a text that the row was knitted from or left in against.
+- An ordinary correction between two texts that are joined removes every link in the chain between them, and no other.
 - The box for a rewording is unticked whenever the form opens. A rewording that would change the written count of a size that it reaches is refused for all sizes, even if no total would move, and the refusal names the first such size.
 - A rewording gets a card marked "Rewording", and the pattern's list marks it too. If its line has a row that's wrong or left in, the card is an ordinary one with today's words. Either way, the card also shows the line's last ordinary correction, if it has had one. In the table of rows, the pins and a knitter's list, a rewording counts as a correction.
 - A correction may alter a change, or swap a change and a total. Later totals follow it, but their lines get no card, mark, warning or question.

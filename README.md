@@ -26,7 +26,11 @@ Later totals follow a correction, but that doesn't make their rows wrong. If the
 ## Rewordings
 Tick "Only a rewording: the knitting is the same" when someone who followed the old words has knitted just what the new ones ask for, as when you add "taking care not to twist" to a cast-on, or mend a spelling. Nobody then has to undo anything, or is asked which words they used. They get a card marked "Rewording", and the counter shows the new words.
 
-Leave it unticked if anyone might have knitted something different. The app refuses a rewording that changes a stitch count, but otherwise it takes your word, and the mark can't be changed once it's posted. If you ticked it by mistake, and the new words were wrong, correct the line back without the tick. If it was the old words that were wrong, put those back with the tick, and then post the new ones without it.
+Leave it unticked if anyone might have knitted something different. The app refuses a rewording that changes a stitch count, but otherwise it takes your word, and the mark can't be changed once it's posted.
+
+If you ticked it by mistake, and the new words were wrong, correct the line back without the tick. If it was the old words that were wrong, put those back with the tick, and then post the new ones without it. Do that before any other correction to the line, and the rows that were knitted before the mistake count as if you had posted those words without the tick. There are two things to know:
+- **This may take back a good rewording too.** Each rewording links its old and new instructions, unless a chain of links joins them already. An ordinary correction that changes only the instruction, between two that are joined, removes every link in the chain between them. So if you reword A to B and B to C, and then correct C to A, B is no longer the same as either.
+- **Rows that are knitted under a mistaken tick are saved as its new words, unasked,** even if the knitter followed the old ones.
 
 ## Near misses
 A published pattern's rows are fixed, so the preview and Publish refuse four kinds of line, and show how to write it:

@@ -1,9 +1,17 @@
 // Which of a line's texts are the same knitting, going by its designer's rewordings.
+//
+// A rewording links its two texts, unless a chain of links joins them already. An ordinary
+// correction between two that are joined removes every link in that chain.
+//
+// To find a chain without a search, the texts are kept as a tree, with the published one at its
+// root. Each branch is known by the number of the fix that made it, and only some branches are
+// links.
+import bitset { BitSet }
 import ./guide { Fix, Guide, Place, Wording }
 
-// Each text that a line has had, oldest first, with a number that the same knitting shares.
-pub type Likeness { groups: Map<Wording, Size>, pub readonly latest: Wording }
-  claim @groups.has(@latest)
+// A text's route has the branches that lead to it from the root.
+pub type Likeness { routes: Map<Wording, BitSet>, links: BitSet, pub readonly latest: Wording }
+  claim @routes.has(@latest)
 
 // Only the lines that have been reworded are here.
 pub fn of_lines(guide: Guide) -> Map<Place, Likeness> {
@@ -44,51 +52,69 @@ pub fn of_line(fixes: [Fix], place: Place, published: Wording) -> Likeness {
 fn Likeness.new(published: Wording, fixes: [Fix]) -> Likeness {
   claim terminates
   claim result.latest == (fixes.last()?.wording else published)
-  claim every _, group in result.groups { group <= fixes.size }
+  claim result.has_branches_below(fixes.size)
 
-  last = fixes.last()
-    else return Likeness { groups: Map.of_pairs([(published, 0)]), latest: published }
+  last = fixes.last() else return Likeness {
+    routes: Map.of_pairs([(published, BitSet())]),
+    links: BitSet(),
+    latest: published,
+  }
 
   // allow(deep-input): a pattern has at most 500 corrections.
-  Likeness(published, fixes[..fixes.size - 1]).after(last, fixes.size)
+  Likeness(published, fixes[..fixes.size - 1]).after(last, fixes.size - 1)
 }
 
-// `unused` is the number for a new group, if this fix needs one.
-fn Likeness.after(take self, fix: Fix, unused: Size) -> Likeness {
-  proved require every _, group in @groups { group < unused }
+spec fn Likeness.has_branches_below(self, limit: Int) -> Bool {
+  every branch: Int {
+    branch < limit
+      or (not @links.has(branch) and every _, route in @routes { not route.has(branch) })
+  }
+}
+
+// `branch` is this fix's number.
+fn Likeness.after(take self, fix: Fix, branch: Size) -> Likeness {
+  proved require @has_branches_below(branch)
 
   claim result.latest == fix.wording
-  claim every _, group in result.groups { group <= unused }
+  claim result.has_branches_below(branch + 1)
   claim result.follows(old self, fix)
 
-  was = @groups[@latest]
-  now = @groups.get_or_insert(fix.wording, unused)
+  was = copy @routes[@latest]
+  now = copy @routes.get_or_insert(fix.wording, with_branch(was, branch))
+  path = between(was, now)
   if fix.is_rewording {
-    for _, edit group in @groups {
-      if group == now { group = was }
-    }
-  } else if now == was {
-    // She now says that these two differ, so their group parts just after the older one.
-    var is_newer = false
-    for text, edit group in @groups {
-      invariant is_newer == not (_rest.has(@latest) and _rest.has(fix.wording))
-      invariant if _rest.has(@latest) or _rest.has(fix.wording) or @latest == fix.wording {
-        @groups[@latest] == was and @groups[fix.wording] == was
-      } else {
-        @groups[@latest] != @groups[fix.wording]
+    @links.add(branch)
+    if not @links.has_all(path) {
+      // The new text moves to the end of the new link, and brings along all that are joined to it.
+      for _, edit route in @routes {
+        if @links.has_all(between(route, now)) { route = with_branch(between(route, path), branch) }
       }
-
-      if is_newer and group == was { group = unused }
-      if text == @latest or text == fix.wording { is_newer = true }
     }
+  } else if @links.has_all(path) {
+    @links.remove_all(path)
   }
 
   @latest = fix.wording
   self
 }
 
+fn with_branch(take route: BitSet, branch: Size) -> BitSet {
+  route.add(branch)
+  route
+}
+
+// The branches from the end of one route to the end of another, which are those in just one of
+// them.
+fn between(take route: BitSet, other: BitSet) -> BitSet {
+  route.toggle_all(other)
+  route
+}
+
 pub fn Likeness.joins(self, a: Wording, b: Wording) -> Bool {
-  a.count == b.count and @groups.get(a) is some(group) and @groups.get(b) == group
+  a.count == b.count
+    and @routes.get(a) is some(from)
+    and @routes.get(b) is some(to)
+    and @links.has_all(between(from, to))
 }
 
 // A rewording joins the old words to the new, and parts none. Any other correction parts them.

@@ -49,6 +49,18 @@ test "an ordinary correction counts even between texts that she had called the s
   expect right_texts("A ~ B ~ C ~ B > C") == "C"
 }
 
+test "it removes every link in the chain between them, and no other" {
+  expect right_texts("A ~ B ~ C > A > D > B") == "B"
+  expect right_texts("A ~ B ~ A ~ C > A") == "AB"
+  expect right_texts("A ~ B > C ~ A > C") == "C"
+  expect right_texts("A ~ B ~ E ~ B ~ C ~ D > A > E") == "BE"
+  expect right_texts("A ~ B > C ~ D > E > B ~ C > A > D") == "CD"
+}
+
+test "a rewording between texts that are joined already adds no link" {
+  expect right_texts("A ~ B ~ C ~ A > B") == "BC"
+}
+
 fn left_in_after(history: Str) -> RowState {
   Work(cuff_after(history), [Knitted { edition: 0, left_in: 1 }]).state(0)
 }
