@@ -305,6 +305,34 @@ test "a correction that changes the count too removes no link" with scenarios, t
   })
 }
 
+// ## Putting a count back
+
+test "a rewording holds once the count around it is put back" with scenarios, test_tabs {
+  play(() => {
+    scene = ann_knits_the_sleeve(9)
+    correct_cast_on(scene, "Cast on.", stitches: "46")
+    expect told_to_undo(scene) == 9
+    bo = joined("bo")
+    bos = Scene { ..scene, ann: bo, project: cast_on(bo, scene.hat, medium, 9) }
+    reword_cast_on(scene, "Cast on loosely.", stitches: "46")
+    expect told_to_undo(scene) == 9 and told_to_undo(bos) == 0
+    correct_cast_on(scene, "Cast on loosely.")
+    expect told_to_undo(scene) == 0 and told_to_undo(bos) == 9
+  })
+}
+
+test "so it does once a change is put back" with scenarios, test_tabs {
+  play(() => {
+    scene = ann_knits_the_sleeve(9)
+    correct(scene, increase_row, [medium], "M1, knit to end, m1.", "+4")
+    expect told_to_undo(scene) == 8
+    reword(scene, increase_row, [medium], paired, "+4")
+    expect told_to_undo(scene) == 8
+    correct(scene, increase_row, [medium], paired, "+2")
+    expect told_to_undo(scene) == 0
+  })
+}
+
 // ## The counter
 
 test "the counter just shows the new words, and each button takes one press"
