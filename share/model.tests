@@ -2,8 +2,8 @@
 // no list of corrections. It writes each one over a new printing of the rows, and a knitter
 // remembers the text of each row.
 import ./board { Standing }
-import ./count { write_counts }
-import ./guide { Guide, Place, Wording }
+import ./count { Count, write_counts }
+import ./guide { cuff, fix, Fix, Guide, Place, says, Wording }
 import ./notation
 import ./proposal { Proposal }
 import ./sheet { Correction, correction }
@@ -153,7 +153,7 @@ pub data Done { text: Text, accepted: Text = "" }
 
 pub data Link { place: Place, ends: List<Text> }
 
-// The links that lead from one of a line's texts to another, if any do.
+// The links that lead from one of a line's instructions to another, if any do.
 fn chain(links: [Link], place: Place, from: Str, to: Str) -> List<Link>? {
   if from == to { return some([]) }
   for link in links {
@@ -163,6 +163,21 @@ fn chain(links: [Link], place: Place, from: Str, to: Str) -> List<Link>? {
   }
 
   none
+}
+
+// Here and below, a text is an instruction and a count, as `printed` gives them.
+fn follow(edit links: List<Link>, place: Place, was: Str, now: Str, is_rewording: Bool) {
+  ((from, old_count), (to, new_count)) = (was.cut('/'), now.cut('/'))
+  match chain(links, place, from, to) {
+    none => if is_rewording { links.push(Link { place, ends: [from, to] }) }
+    some(between) => if not is_rewording and old_count == new_count {
+      links.retain(link => not between.has(link))
+    }
+  }
+}
+
+fn knit_the_same(links: [Link], place: Place, a: Str, b: Str) -> Bool {
+  a.cut('/').1 == b.cut('/').1 and chain(links, place, a.cut('/').0, b.cut('/').0) is not none
 }
 
 pub data Knitter {
@@ -238,17 +253,12 @@ pub fn Knitter.correct(
   (was, now) = (@page()[row], page[row])
   @printings.push(page)
   @just_reworded[place] = is_rewording
-
-  match chain(@links, place, was, now) {
-    none => if is_rewording { @links.push(Link { place, ends: [was, now] }) }
-    some(between) => if not is_rewording { @links.retain(link => not between.has(link)) }
-  }
-
+  follow(edit @links, place, was, now, is_rewording)
   true
 }
 
 pub fn Knitter.is_same(self, row: Int, a: Text, b: Text) -> Bool {
-  chain(@links, @places[row], a, b) is not none
+  knit_the_same(@links, @places[row], a, b)
 }
 
 pub fn Knitter.is_spoilt(self, row: Int) -> Bool {
@@ -419,6 +429,36 @@ test "the same printings are right as in the model, however a line is reworded a
     for edition, page in knitter.printings {
       knitter.fabric = [Done { text: page[0] }]
       expect screen_of(Work(sheet.guide(0), [Knitted { edition }])) == knitter.expected(pattern)
+    }
+  }
+}
+
+type Edit = reword(Pick) | correct(Pick) | recount | correct_both(Pick)
+type Edits = List<Edit> where 10 <= it.size <= 40
+
+// This has enough instructions for long chains with side branches, and a count that comes and goes.
+test "the same texts are alike as in the model, however the links and the count change" (
+  edits: Edits,
+) {
+  var guide = cuff(), links = List<Link>()
+  var texts: List<Wording> = [says("Cast on")]
+  place = Place { block: 0, line: 0 }
+  for change in edits {
+    was = copy texts[texts.size - 1]
+    other_count = if was.count == :total(40) { Count.total(44) } else { :total(40) }
+    now = match change {
+      :reword(pick) | :correct(pick) => Wording { ..was, text: "Chart {pick % 7}" }
+      :recount => Wording { ..was, count: other_count }
+      :correct_both(pick) => Wording { text: "Chart {pick % 7}", count: other_count }
+    }
+
+    guide.fixes.push(Fix { ..fix(0, 0, now), is_rewording: change is :reword(_) })
+    follow(edit links, place, as_printed(was), as_printed(now), change is :reword(_))
+    texts.push(now)
+    work = Work(guide, [])
+    for text in texts {
+      expect work.are_alike(place, text, now)
+        == knit_the_same(links, place, as_printed(text), as_printed(now))
     }
   }
 }

@@ -422,6 +422,32 @@ pub fn ordinary_corrections_count(guide: Guide, fix: Fix, index: Size) -> Bool {
   after.is_current(before.latest_edition(), index) == (before.wording(index) == fix.wording)
 }
 
+// However often a line is reworded and its count corrected, a row is no worse off once that count
+// is back to what it was.
+pub fn rewordings_outlast_a_wrong_count(
+  guide: Guide,
+  knitted: [Knitted],
+  fixes: [Fix],
+  index: Size,
+) -> Bool {
+  claim result
+
+  before = Work(guide, knitted)
+  row = knitted.get(index) else return true
+  if row.edition > guide.fixes.size or (row.left_in else 0) > guide.fixes.size { return true }
+
+  var later = guide, after = before
+  for fix in fixes {
+    if fix.place != before.rows[index].place { return true }
+    if not fix.is_rewording and fix.wording.text != after.wording(index).text { return true }
+    later.fixes.push(fix)
+    after = Work(later, knitted)
+  }
+
+  after.wording(index).count != before.wording(index).count
+    or is_no_worse(before.state(index), after.state(index))
+}
+
 // A mistaken tick that's taken straight back, in either of README.md's ways, leaves each earlier
 // row as it would be if those words had been posted without the tick.
 pub fn taking_a_tick_back_cancels_it(
