@@ -26,7 +26,7 @@ The rules:
 13. A row's total is its line's written total, or the row before's plus its change. It's from 0 to 9,999, whatever is corrected.
 14. A total that moves because another line was corrected never makes its row wrong.
 15. Patterns and projects that were saved before a count could be a change read and count as they did.
-16. A rewording never adds to anyone's rows to undo.
+16. A rewording never adds to anyone's rows to undo, even once a count around it is put back.
 17. A rewording changes no row's stitch count.
 18. A correction that's posted without the tick, or was posted before there was one, is an ordinary one.
 19. A first number such as 2 1/2 or 10,5 is never split between sizes.
@@ -39,8 +39,8 @@ The rules:
 - The counter and the tables give each row's total by today's text. The counter also gives a written change that isn't zero, and none for a written total. A line is quoted with its count as written, though always with a plain - and with "sts", and a lone zero change as +0.
 - A draft in which a total would be below 0 or above 9,999 can be saved but not published. The refusal names the first size that fails, its first such row and that row's line. A correction that would do this to any row is refused for all sizes, in the same way. A written total above 9,999 can't be read at all, so its refusal names only its line.
 - A row is wrong if the instruction or the written count that it was knitted from differs from today's, even if its total is the same, unless rewordings have made the two the same knitting. So if a designer corrects a line back to what it was, only the rows knitted in between are wrong.
-- A rewording links a line's old and new texts, in the sizes that it reaches, unless a chain of links joins them already. Texts that are joined are the same knitting. That lasts through later corrections, so a line may be corrected back to any of them. Wherever a rule here compares a row's texts, those count as one. So a wrong row stays wrong, and one that's left in stays left in, unless the line is reworded back to a text that the row was knitted from or left in against.
-- An ordinary correction between two texts that are joined removes every link in the chain between them, and no other.
+- A rewording links a line's old and new instructions, in the sizes that it reaches and whatever the count was then, unless a chain of links joins them already. Two texts are the same knitting if their written counts are equal, and their instructions are equal or joined. That lasts through later corrections, so a line may be corrected back to any of them. Wherever a rule here compares a row's texts, those count as one. So a wrong row stays wrong, and one that's left in stays left in, unless the line is reworded back to a text that the row was knitted from or left in against.
+- An ordinary correction that changes only the instruction, between two that are joined, removes every link in the chain between them, and no other. One that changes the count removes none. Links are worked out from all of a line's corrections, whichever release they were posted in.
 - The box for a rewording is unticked whenever the form opens. A rewording that would change the written count of a size that it reaches is refused for all sizes, even if no total would move, and the refusal names the first such size.
 - A rewording gets a card marked "Rewording", and the pattern's list marks it too. If its line has a row that's wrong or left in, the card is an ordinary one with today's words. Either way, the card also shows the line's last ordinary correction, if it has had one. In the table of rows, the pins and a knitter's list, a rewording counts as a correction.
 - A correction may alter a change, or swap a change and a total. Later totals follow it, but their lines get no card, mark, warning or question.

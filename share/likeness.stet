@@ -1,17 +1,18 @@
 // Which of a line's texts are the same knitting, going by its designer's rewordings.
 //
-// A rewording links its two texts, unless a chain of links joins them already. An ordinary
-// correction between two that are joined removes every link in that chain.
+// A rewording links its old and new instructions, unless a chain of links joins them already. An
+// ordinary correction that changes only the instruction, between two that are joined, removes every
+// link in that chain.
 //
-// To find a chain without a search, the texts are kept as a tree, with the published one at its
-// root. Each branch is known by the number of the fix that made it, and only some branches are
-// links.
+// To find a chain without a search, a line's instructions are kept as a tree, with the published
+// one at its root. Each branch is known by the number of the fix that made it, and only some
+// branches are links.
 import bitset { BitSet }
-import ./guide { Fix, Guide, Place, Wording }
+import ./guide { Fix, Guide, Instruction, Place, Wording }
 
-// A text's route has the branches that lead to it from the root.
-pub type Likeness { routes: Map<Wording, BitSet>, links: BitSet, pub readonly latest: Wording }
-  claim @routes.has(@latest)
+// An instruction's route has the branches that lead to it from the root.
+pub type Likeness { routes: Map<Instruction, BitSet>, links: BitSet, pub readonly latest: Wording }
+  claim @routes.has(@latest.text)
 
 // Only the lines that have been reworded are here.
 pub fn of_lines(guide: Guide) -> Map<Place, Likeness> {
@@ -55,7 +56,7 @@ fn Likeness.new(published: Wording, fixes: [Fix]) -> Likeness {
   claim result.has_branches_below(fixes.size)
 
   last = fixes.last() else return Likeness {
-    routes: Map.of_pairs([(published, BitSet())]),
+    routes: Map.of_pairs([(published.text, BitSet())]),
     links: BitSet(),
     latest: published,
   }
@@ -79,18 +80,18 @@ fn Likeness.after(take self, fix: Fix, branch: Size) -> Likeness {
   claim result.has_branches_below(branch + 1)
   claim result.follows(old self, fix)
 
-  was = copy @routes[@latest]
-  now = copy @routes.get_or_insert(fix.wording, with_branch(was, branch))
+  was = copy @routes[@latest.text]
+  now = copy @routes.get_or_insert(fix.wording.text, with_branch(was, branch))
   path = between(was, now)
   if fix.is_rewording {
     @links.add(branch)
     if not @links.has_all(path) {
-      // The new text moves to the end of the new link, and brings along all that are joined to it.
+      // The new instruction moves to the end of the new link, with all that are joined to it.
       for _, edit route in @routes {
         if @links.has_all(between(route, now)) { route = with_branch(between(route, path), branch) }
       }
     }
-  } else if @links.has_all(path) {
+  } else if fix.wording.count == @latest.count and @links.has_all(path) {
     @links.remove_all(path)
   }
 
@@ -112,8 +113,8 @@ fn between(take route: BitSet, other: BitSet) -> BitSet {
 
 pub fn Likeness.joins(self, a: Wording, b: Wording) -> Bool {
   a.count == b.count
-    and @routes.get(a) is some(from)
-    and @routes.get(b) is some(to)
+    and @routes.get(a.text) is some(from)
+    and @routes.get(b.text) is some(to)
     and @links.has_all(between(from, to))
 }
 
