@@ -13,6 +13,7 @@ import ./guide { Fix, Guide, Instruction, Place, Wording }
 // An instruction's route has the branches that lead to it from the root.
 pub type Likeness { routes: Map<Instruction, BitSet>, links: BitSet, pub readonly latest: Wording }
   claim @routes.has(@latest.text)
+  claim are_distinct(@routes)
 
 // Only the lines that have been reworded are here.
 pub fn of_lines(guide: Guide) -> Map<Place, Likeness> {
@@ -46,6 +47,8 @@ pub spec fn is_reworded(fixes: [Fix], place: Place) -> Bool {
 
 pub fn of_line(fixes: [Fix], place: Place, published: Wording) -> Likeness {
   claim result.latest == (fixes.last_where(fix => fix.place == place)?.wording else published)
+  claim is_reworded(fixes, place)
+    or every a: Instruction, b: Instruction { a == b or not result.has_chain(a, b) }
 
   Likeness(published, fixes.filter(fix => fix.place == place))
 }
@@ -54,6 +57,9 @@ fn Likeness.new(published: Wording, fixes: [Fix]) -> Likeness {
   claim terminates
   claim result.latest == (fixes.last()?.wording else published)
   claim result.has_branches_below(fixes.size)
+  claim every i: Int {
+    not result.links.has(i) or any fix in fixes { fix.is_rewording }
+  }
 
   last = fixes.last() else return Likeness {
     routes: Map.of_pairs([(published.text, BitSet())]),
@@ -79,24 +85,69 @@ fn Likeness.after(take self, fix: Fix, branch: Size) -> Likeness {
   claim result.latest == fix.wording
   claim result.has_branches_below(branch + 1)
   claim result.follows(old self, fix)
+  claim fix.is_rewording or every i: Int { not result.links.has(i) or (old @links).has(i) }
 
-  was = copy @routes[@latest.text]
-  now = copy @routes.get_or_insert(fix.wording.text, with_branch(was, branch))
-  path = between(was, now)
-  if fix.is_rewording {
-    @links.add(branch)
-    if not @links.has_all(path) {
-      // The new instruction moves to the end of the new link, with all that are joined to it.
-      for _, edit route in @routes {
-        if @links.has_all(between(route, now)) { route = with_branch(between(route, path), branch) }
-      }
-    }
-  } else if fix.wording.count == @latest.count and @links.has_all(path) {
-    @links.remove_all(path)
+  (was, now) = (copy @latest.text, fix.wording.text)
+  if not @routes.has(now) {
+    @routes[now] = with_branch(@routes[was], branch)
+    if fix.is_rewording { @links.add(branch) }
+  } else if not are_chained(@links, @routes[was], @routes[now]) {
+    if fix.is_rewording { @link(was, now, branch) }
+  } else if not fix.is_rewording and fix.wording.count == @latest.count {
+    @links.remove_all(between(@routes[was], @routes[now]))
   }
 
   @latest = fix.wording
   self
+}
+
+// Moves `now` to the end of a new link from `was`, along with all that are joined to it.
+fn Likeness.link(edit self, was: Instruction, now: Instruction, branch: Size) {
+  proved require @routes.has(was) and @routes.has(now) and not @has_chain(was, now)
+  proved require @has_branches_below(branch)
+
+  claim @has_branches_below(branch + 1) and @routes.has(now)
+  claim @has_chain(was, now)
+  claim every a: Instruction, b: Instruction { @has_chain(a, b) or not (old self).has_chain(a, b) }
+  claim every a: Instruction, b: Instruction {
+    @avoids(a, b, (was, now)) == (old self).has_chain(a, b)
+  }
+
+  shift = with_branch(between(@routes[was], @routes[now]), branch)
+  shift_joined(edit @routes, @links, copy @routes[now], shift)
+  @links.add(branch)
+}
+
+// Every route that's joined to `to` changes in the same way, so the chains among them are kept.
+fn shift_joined(edit routes: Map<Instruction, BitSet>, links: BitSet, to: BitSet, shift: BitSet) {
+  claim every text: Instruction { routes.has(text) == (old routes).has(text) }
+  claim every text, route in old routes {
+    if differ_only_in(links, route, to) {
+      every i: Int { routes[text].has(i) == (route.has(i) != shift.has(i)) }
+    } else {
+      identical(routes[text], route)
+    }
+  }
+
+  for _, edit route in routes {
+    invariant every text, before in old routes {
+      if not _rest.has(text) and differ_only_in(links, before, to) {
+        every i: Int { routes[text].has(i) == (before.has(i) != shift.has(i)) }
+      } else {
+        identical(routes[text], before)
+      }
+    }
+
+    if are_chained(links, route, to) { route.toggle_all(shift) }
+  }
+}
+
+spec fn are_distinct(routes: Map<Instruction, BitSet>) -> Bool {
+  every a, from in routes {
+    every b, to in routes {
+      a == b or any branch: Int { from.has(branch) != to.has(branch) }
+    }
+  }
 }
 
 fn with_branch(take route: BitSet, branch: Size) -> BitSet {
@@ -107,25 +158,91 @@ fn with_branch(take route: BitSet, branch: Size) -> BitSet {
 // The branches from the end of one route to the end of another, which are those in just one of
 // them.
 fn between(take route: BitSet, other: BitSet) -> BitSet {
+  claim every i: Int { result.has(i) == ((old route).has(i) != other.has(i)) }
+
   route.toggle_all(other)
   route
 }
 
-pub fn Likeness.joins(self, a: Wording, b: Wording) -> Bool {
-  a.count == b.count
-    and @routes.get(a.text) is some(from)
-    and @routes.get(b.text) is some(to)
-    and @links.has_all(between(from, to))
+// Whether every branch between two routes' ends is a link.
+fn are_chained(links: BitSet, from: BitSet, to: BitSet) -> Bool {
+  claim result == differ_only_in(links, from, to)
+
+  links.has_all(between(from, to))
 }
 
-// A rewording joins the old words to the new, and parts none. Any other correction parts them.
+spec fn differ_only_in(links: BitSet, from: BitSet, to: BitSet) -> Bool {
+  every i: Int { from.has(i) == to.has(i) or links.has(i) }
+}
+
+pub fn Likeness.joins(self, a: Wording, b: Wording) -> Bool {
+  claim result == (a.count == b.count and @has_chain(a.text, b.text))
+
+  if a.count != b.count { return false }
+  a.text == b.text
+    or (@routes.get(a.text) is some(from)
+      and @routes.get(b.text) is some(to)
+      and are_chained(@links, from, to))
+}
+
+// ## What each fix does to the chains
+
+pub spec fn Likeness.has_chain(self, a: Instruction, b: Instruction) -> Bool {
+  a == b
+    or (@routes.get(a) is some(from)
+      and @routes.get(b) is some(to)
+      and differ_only_in(@links, from, to))
+}
+
+// Whether a chain joins `a` to `b`, and shares no link with one between the `ends`.
+pub spec fn Likeness.avoids(
+  self,
+  a: Instruction,
+  b: Instruction,
+  ends: (Instruction, Instruction),
+) -> Bool {
+  (c, d) = ends
+  @has_chain(a, b)
+    and (a == b or c == d or not @has_chain(c, d) or every i: Int {
+      @routes[a].has(i) == @routes[b].has(i) or @routes[c].has(i) == @routes[d].has(i)
+    })
+}
+
+// A rewording joins its two instructions and breaks no chain, and any new chain goes by way of
+// those two. An ordinary correction that keeps the count parts its two, and breaks just the chains
+// that share a link with theirs. One that changes the count changes no chain.
 pub spec fn Likeness.follows(self, was: Likeness, fix: Fix) -> Bool {
-  if fix.is_rewording {
-    (was.latest.count != fix.wording.count or @joins(was.latest, fix.wording))
-      and every a: Wording, b: Wording { not was.joins(a, b) or @joins(a, b) }
-  } else {
-    fix.wording == was.latest or not @joins(was.latest, fix.wording)
+  ends = (was.latest.text, fix.wording.text)
+  is_recounted = fix.wording.count != was.latest.count
+  (fix.is_rewording or is_recounted or ends.0 == ends.1 or not @has_chain(ends.0, ends.1))
+    and (not fix.is_rewording or @has_chain(ends.0, ends.1))
+    and every a: Instruction, b: Instruction {
+      if fix.is_rewording {
+        (@has_chain(a, b) or not was.has_chain(a, b))
+          and @avoids(a, b, ends) == was.avoids(a, b, ends)
+      } else if is_recounted {
+        @has_chain(a, b) == was.has_chain(a, b)
+      } else {
+        @has_chain(a, b) == was.avoids(a, b, ends)
+      }
+    }
+}
+
+// However a line goes to and fro between two wordings, the chains that avoid those stay as they
+// were at `first`. After an ordinary correction, they're all that's left.
+pub proof fn to_and_fro(first: Likeness, other: Wording, was: Likeness, fix: Fix, now: Likeness) {
+  spec ends = (first.latest.text, other.text)
+
+  require first.latest.count == other.count and now.follows(was, fix)
+  require (was.latest == first.latest and fix.wording == other)
+    or (was.latest == other and fix.wording == first.latest)
+  require every a: Instruction, b: Instruction {
+    was.avoids(a, b, ends) == first.avoids(a, b, ends)
   }
+
+  claim every a: Instruction, b: Instruction { now.avoids(a, b, ends) == first.avoids(a, b, ends) }
+  claim fix.is_rewording
+    or every a: Instruction, b: Instruction { now.has_chain(a, b) == first.avoids(a, b, ends) }
 }
 
 // A new fix carries its own line's likeness one step on, and leaves every other line's alone.

@@ -2,7 +2,7 @@
 //
 // A row number alone can't say that. Two knitters at row 30 may have passed row 12 on different
 // sides of its correction, and only one of them has anything to undo.
-import ./guide { Edition, Fix, Guide, Place, Row, Wording }
+import ./guide { Edition, Fix, Guide, Instruction, Place, Row, Wording }
 import ./likeness { Likeness }
 import ./totals
 
@@ -305,7 +305,25 @@ pub fn leaving_in_settles_one_line(
   work.state(index) == if is_left_in { :left_in } else { :wrong }
 }
 
-fn with_fix(guide: Guide, fix: Fix) -> Guide { Guide { ..guide, fixes: guide.fixes + [fix] } }
+fn with_fix(take guide: Guide, fix: Fix) -> Guide {
+  guide.fixes.push(fix)
+  guide
+}
+
+// The likeness that decides whether this row is current, whether or not its line has been reworded.
+fn line_of(guide: Guide, work: Work, index: Int) -> Likeness {
+  proved require work.fixes == guide.fixes and likeness.are_for(guide, work.reworded)
+  proved require 0 <= index < work.rows.size and guide.has_row(work.rows[index])
+
+  spec row = work.rows[index]
+  claim identical(result, likeness.of_line(work.fixes, row.place, row.published))
+  claim result.latest == work.wording(index)
+  claim every edition: Edition {
+    work.is_current(edition, index) == result.joins(work.wording_in(edition, index), result.latest)
+  }
+
+  likeness.of_line(work.fixes, work.rows[index].place, work.rows[index].published)
+}
 
 // What one more fix does to a row that was knitted from `edition`. The three rules below rest on
 // this. It's code and not a `proof fn`, so that they only cover calls of `of_line` that return.
@@ -345,12 +363,8 @@ fn one_more_fix(
   }
 
   row = before.rows[index]
-  was = likeness.of_line(before.fixes, row.place, row.published)
-  now = likeness.of_line(after.fixes, row.place, row.published)
+  _ = (line_of(guide, before, index), line_of(later, after, index))
   proof likeness.one_more_fix(before.fixes, fix, after.fixes, row.place, row.published)
-  prove was.latest == before.wording(index)
-  prove if before.reworded.get(row.place) is some(line) { identical(line, was) }
-  prove if after.reworded.get(row.place) is some(line) { identical(line, now) }
   prove if edition <= guide.fixes.size or row.place != fix.place {
     after.wording_in(edition, index) == before.wording_in(edition, index)
   }
@@ -422,6 +436,26 @@ pub fn ordinary_corrections_count(guide: Guide, fix: Fix, index: Size) -> Bool {
   after.is_current(before.latest_edition(), index) == (before.wording(index) == fix.wording)
 }
 
+// Posts a fix to this row's line. The two rules below follow that line through several of these.
+fn correcting(row: Row, guide: Guide, fix: Fix) -> Guide {
+  proved require fix.place == row.place
+
+  claim result.blocks == guide.blocks and result.fixes == guide.fixes + [fix]
+  claim row.wording(result.fixes, result.fixes.size) == fix.wording
+  claim every edition in 0..=guide.fixes.size {
+    row.wording(result.fixes, edition) == row.wording(guide.fixes, edition)
+  }
+
+  claim likeness.of_line(result.fixes, row.place, row.published)
+    .follows(likeness.of_line(guide.fixes, row.place, row.published), fix)
+
+  later = with_fix(copy guide, fix)
+  _ = likeness.of_line(guide.fixes, row.place, row.published)
+  _ = likeness.of_line(later.fixes, row.place, row.published)
+  proof likeness.one_more_fix(guide.fixes, fix, later.fixes, row.place, row.published)
+  later
+}
+
 // However often a line is reworded and its count corrected, a row is no worse off once that count
 // is back to what it was.
 pub fn rewordings_outlast_a_wrong_count(
@@ -433,17 +467,31 @@ pub fn rewordings_outlast_a_wrong_count(
   claim result
 
   before = Work(guide, knitted)
-  row = knitted.get(index) else return true
-  if row.edition > guide.fixes.size or (row.left_in else 0) > guide.fixes.size { return true }
+  done = knitted.get(index) else return true
+  if done.edition > guide.fixes.size or (done.left_in else 0) > guide.fixes.size { return true }
 
-  var later = guide, after = before
+  row = before.rows[index]
+  first = line_of(guide, before, index)
+  var later = copy guide, line = copy first
   for fix in fixes {
-    if fix.place != before.rows[index].place { return true }
-    if not fix.is_rewording and fix.wording.text != after.wording(index).text { return true }
-    later.fixes.push(fix)
-    after = Work(later, knitted)
+    invariant later.blocks == guide.blocks and later.fixes.size >= guide.fixes.size
+    invariant identical(line, likeness.of_line(later.fixes, row.place, row.published))
+    invariant every edition in 0..=guide.fixes.size {
+      row.wording(later.fixes, edition) == row.wording(guide.fixes, edition)
+    }
+
+    invariant every text: Instruction {
+      line.has_chain(text, line.latest.text) or not first.has_chain(text, first.latest.text)
+    }
+
+    if fix.place != row.place { return true }
+    if not fix.is_rewording and fix.wording.text != line.latest.text { return true }
+    later = correcting(row, later, fix)
+    line = likeness.of_line(later.fixes, row.place, row.published)
   }
 
+  after = Work(later, knitted)
+  _ = line_of(later, after, index)
   after.wording(index).count != before.wording(index).count
     or is_no_worse(before.state(index), after.state(index))
 }
@@ -460,19 +508,51 @@ pub fn taking_a_tick_back_cancels_it(
   claim result
 
   before = Work(guide, knitted)
-  row = knitted.get(index) else return true
-  if row.edition > guide.fixes.size or (row.left_in else 0) > guide.fixes.size { return true }
-  if before.rows[index].place != mistaken.place or not mistaken.is_rewording { return true }
-  if before.wording(index).count != mistaken.wording.count { return true }
+  done = knitted.get(index) else return true
+  if done.edition > guide.fixes.size or (done.left_in else 0) > guide.fixes.size { return true }
+
+  (row, was) = (before.rows[index], before.wording(index))
+  if mistaken.place != row.place or not mistaken.is_rewording { return true }
+  if mistaken.wording.count != was.count { return true }
 
   unticked = Fix { ..mistaken, is_rewording: false }
-  back = Fix { ..mistaken, wording: before.wording(index), is_rewording: were_old_words_wrong }
-  (ticked, plain) = (with_fix(with_fix(guide, mistaken), back), with_fix(guide, unticked))
-  if were_old_words_wrong {
-    Work(with_fix(ticked, unticked), knitted).state(index) == Work(plain, knitted).state(index)
+  back = Fix { ..mistaken, wording: was, is_rewording: were_old_words_wrong }
+  (ticked, plain) = (correcting(row, guide, mistaken), correcting(row, guide, unticked))
+  put_back = correcting(row, ticked, back)
+  taken_back = if were_old_words_wrong {
+    correcting(row, put_back, unticked)
   } else {
-    Work(ticked, knitted).state(index) == Work(with_fix(plain, back), knitted).state(index)
+    copy put_back
   }
+
+  never_ticked = if were_old_words_wrong { copy plain } else { correcting(row, plain, back) }
+  (after, wanted) = (Work(taken_back, knitted), Work(never_ticked, knitted))
+
+  // With the tick or without, just the chains that avoid the two wordings' own are left.
+  first = line_of(guide, before, index)
+  (line, wanted_line) = (line_of(taken_back, after, index), line_of(never_ticked, wanted, index))
+  spec ticked_line = likeness.of_line(ticked.fixes, row.place, row.published)
+  spec plain_line = likeness.of_line(plain.fixes, row.place, row.published)
+  spec back_line = likeness.of_line(put_back.fixes, row.place, row.published)
+  proof likeness.to_and_fro(first, mistaken.wording, first, mistaken, ticked_line)
+  proof likeness.to_and_fro(first, mistaken.wording, first, unticked, plain_line)
+  proof likeness.to_and_fro(first, mistaken.wording, ticked_line, back, back_line)
+  proof if were_old_words_wrong {
+    likeness.to_and_fro(first, mistaken.wording, back_line, unticked, line)
+  } else {
+    likeness.to_and_fro(first, mistaken.wording, plain_line, back, wanted_line)
+  }
+
+  prove every edition in 0..=guide.fixes.size {
+    after.wording_in(edition, index) == before.wording_in(edition, index)
+      and wanted.wording_in(edition, index) == before.wording_in(edition, index)
+  }
+
+  prove every edition in 0..=guide.fixes.size {
+    after.is_current(edition, index) == wanted.is_current(edition, index)
+  }
+
+  after.state(index) == wanted.state(index)
 }
 
 // On a line that has never been reworded, only the very same text will do.
