@@ -56,6 +56,10 @@ test "nobody else can tell that a knitter has started a pattern" with scenarios 
     )
     correct(admin, hat, rib, [small], "K1, p1 to end.")
     leave_in(admin, cast_on(admin, hat, small, 3))
+    for is_retired in [true, false] {
+      listing = admin.send(Server.patterns.one(hat)).listing
+      admin.send(Server.patterns.set_retired(Seen.of(listing), is_retired))
+    }
   })
 }
 

@@ -4,8 +4,9 @@ import test_tabs { BrowserTab, css }
 import server/scenarios { wait }
 import ./corrections { medium }
 import ./main { play }
-import ./projects { Scene }
-import ./sleeve { ann_knits_the_sleeve, correct, first_row }
+import ./patterns { publish_hat }
+import ./projects { cast_on, Scene }
+import ./sleeve { ann_knits_the_sleeve, correct, first_row, top }
 import ./patterns
 
 fn set_retired(scene: Scene, is_retired: Bool) {
@@ -34,5 +35,41 @@ test "a knitter's open screens say that her pattern is retired, and she can knit
 
     set_retired(scene, false)
     expect badges(list) == ["2 rows to undo"] and not tab.screen().contains("retired")
+  })
+}
+
+type Trouble = no_correction | cast_on_corrected | cast_on_left_in | top_corrected
+
+test "however a project stands, retiring its pattern marks it, and changes nothing else"
+    with scenarios, test_tabs {
+  (rows_done, trouble) = (each(0, 5, 12), Trouble.all[each(0..4)])
+  play(() => {
+    scene = ann_knits_the_sleeve(rows_done)
+    match trouble {
+      :no_correction => {}
+      :top_corrected => correct(scene, top, [medium], "Decrease at each end.", "-22")
+      else => correct(scene, first_row, [medium], "Cast on, 2 strands.", "44")
+    }
+
+    if trouble is :cast_on_left_in {
+      scene.ann.send(Server.projects.set_left_in(Seen.of(scene.shown().position), 0, true))
+    }
+
+    hat = Scene { ..scene, project: cast_on(scene.ann, publish_hat(scene.ina), medium, 1) }
+    (tab, list) = (scene.open(), scene.ann.open_tab("/"))
+    (knitting, marks) = (
+      css(".verdict, .workbench, .rows-table"),
+      css(".tile:has(a[href$='{scene.project}']) .badge"),
+    )
+    (shown, listed) = (tab.texts(knitting), list.texts(marks))
+
+    set_retired(scene, true)
+    expect list.texts(marks) == ["Retired"] + listed.filter(badge => badge != "All clear")
+    expect tab.count(css(".retired")) == 1 and tab.texts(knitting) == shown
+    expect badges(list).count(badge => badge == "Retired") == 1
+    expect hat.open().count(css(".retired")) == 0
+
+    set_retired(scene, false)
+    expect list.texts(marks) == listed and tab.count(css(".retired")) == 0
   })
 }
