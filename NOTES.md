@@ -31,6 +31,7 @@ The rules:
 18. A correction that's posted without the tick, or was posted before there was one, is an ordinary one.
 19. A first number such as 2 1/2 or 10,5 is never split between sizes.
 20. If a designer takes a tick straight back as README.md says, rows knitted before it count as if she had posted those words without the tick.
+21. While a pattern is retired, each of its projects says so, and is never "All clear".
 
 ## Other rules
 - The row that's saved is the last one finished. Rows are numbered from 1 through the whole pattern, so one line may have different row numbers in different sizes.
@@ -50,7 +51,7 @@ The rules:
 - A correction doesn't add or remove rows, or change a block's repeats. For that the designer copies the pattern to a new draft, publishes it and retires the first.
 - A correction leaves out any size whose line it wouldn't change, or that skips the block, even if that size was ticked.
 - The correction form offers only the sizes whose line the designer opened, and she can untick some. To correct the others, she opens their line.
-- A correction's instruction and its stitch count may each have numbers for all the sizes, for those that she opened, or for just those that are ticked. The form starts with every size's own stitch count, or if those can't be written as one, with those of the sizes that she opened. A change of spacing isn't a correction.
+- A correction's instruction and its stitch count may each have numbers for all the sizes, for those that she opened, or for just those that are ticked. The form starts with every size's own stitch count, or if those can't be written as one, with those of the sizes that she opened. Changing the kind or number of spaces where there already was one isn't a correction. Adding a space where there was none is, and so is taking the only one away.
 - Numbers stay with the sizes that they were typed for, or if they fit none yet, with the first ticks that they do fit. If she then ticks another, the correction is refused until she types in that field again. Text with no list of numbers is for any size, unless it has a digit and that field differed between the sizes that she opened.
 - For the near misses in README.md, a digit or a letter may be in any script, and ½ is neither. Brackets count only as a matched pair of one kind, and a stitch count needs a space before its unit. So `(12, 14]`, `[80sts]` and `[slip 2 sts]` are plain words.
 - A correction is checked whole, so one to an old line has to mend its near miss, even if only its stitch count changes.
@@ -66,7 +67,7 @@ The rules:
 - To change size, start another project.
 - There may be several designers, and each pattern belongs to the one who wrote it. Patterns aren't sold, so everyone who has joined may read them all.
 - Nobody corrects or retires a pattern whose designer has left, by being demoted or disabled. Knitters can still start it.
-- A retired pattern isn't listed and can't be started. It can still be read, corrected and finished.
+- A retired pattern isn't listed and can't be started. It can still be read, corrected and finished. Each of its projects is marked "Retired" in its knitter's list, beside any rows to undo, corrections ahead or "Finished", and keeps its place there. The project's screen says so above the counter, and links to the pattern's page. Its rows, counts and cards don't change.
 - What a designer types in a draft stays on her device until she saves, publishes, discards or deletes it, for up to six months. It stays through a sign-out, and is shown only to her account.
 - A copy of a pattern has its corrections written in, and a size that skips a block keeps that block's lines as they were published. If that leaves a line with different words for different sizes, the designer has to write one line for all sizes before she can publish it.
 - A pattern has up to 12 sizes, 5,000 rows in each size and 500 corrections. A draft's lines have up to 60,000 characters, and a pattern whose copy would be longer can't be copied. A person has up to 100 projects.

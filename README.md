@@ -32,6 +32,9 @@ If you ticked it by mistake, and the new words were wrong, correct the line back
 - **This may take back a good rewording too.** Each rewording links its old and new instructions, unless a chain of links joins them already. An ordinary correction that changes only the instruction, between two that are joined, removes every link in the chain between them. So if you reword A to B and B to C, and then correct C to A, B is no longer the same as either.
 - **Rows that are knitted under a mistaken tick are saved as its new words, unasked,** even if the knitter followed the old ones.
 
+## Retiring a pattern
+A correction can't add a row or change a repeat. For that, copy the pattern to a new draft, publish it and retire the first. Its knitters see "Retired" in their lists, and a link to its page above their counters, so say why in its description. They can still finish, and you don't learn who they are.
+
 ## Near misses
 A published pattern's rows are fixed, so the preview and Publish refuse four kinds of line, and show how to write it:
 1. A block's name that has both a digit and the word "time" or "times", in any case, such as `# Brim (4 times)`.

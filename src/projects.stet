@@ -20,6 +20,7 @@ pub data OpenProject {
   position: Position,
   pattern_id: Text,
   details: Details,
+  is_retired: Bool,
   size_name: Text,
   notes: Notes,
   guide: Guide,
@@ -34,6 +35,7 @@ fn open(db: State, user: User, id: Str) -> OpenProject {
     position: Position { id, moves: project.moves },
     pattern_id: project.pattern_id,
     details: pattern.details,
+    is_retired: pattern.is_retired,
     size_name: pattern.sheet.grades[project.size].name,
     notes: project.notes,
     guide: pattern.sheet.guide(project.size),
@@ -55,6 +57,9 @@ export query one(user: User, db: State, id: Text) -> OpenProject {
     }
   }
 
+  // It's told whether its pattern is retired.
+  claim if succeeds { result.is_retired == db.patterns.row(result.pattern_id)?.is_retired }
+
   open(db, user, id)
 }
 
@@ -68,11 +73,13 @@ pub data ListedProject {
   rows_done: Int,
   rows_to_undo: Int,
   corrections_ahead: Int,
+  is_retired: Bool,
 }
 
 fn listed(project: OpenProject) -> ListedProject {
-  // The list gives the count that the project's own screen works out.
+  // The list agrees with the project's own screen.
   claim result.rows_to_undo == Work(project.guide, project.knitted).rows_to_undo()
+  claim result.is_retired == project.is_retired
 
   // A project is never all clear while it has a corrected row to come.
   claim if result.rows_to_undo == 0 and result.corrections_ahead == 0 {
@@ -92,6 +99,7 @@ fn listed(project: OpenProject) -> ListedProject {
     row_count: work.rows.size,
     rows_done: work.rows_done(),
     rows_to_undo: work.rows_to_undo(),
+    is_retired: project.is_retired,
 
     // A line with rows to undo has been counted above.
     corrections_ahead: notices.count(it => it.next_row is not none and it.standing is not :to_undo),

@@ -45,6 +45,7 @@ view ProjectTile(project: ListedProject) {
         rows_to_undo={project.rows_to_undo}
       />
       <p class="badges">
+        if project.is_retired { <span class="badge warning">"Retired"</span> }
         if project.rows_to_undo > 0 {
           <span class="badge danger">
             "{project.rows_to_undo.with_noun("row", "rows")} to undo"
@@ -55,9 +56,11 @@ view ProjectTile(project: ListedProject) {
             "{project.corrections_ahead.with_noun("correction", "corrections")} ahead"
           </span>
         } else if project.rows_to_undo == 0 {
-          <span class="badge success">
-            if project.rows_done == project.row_count { "Finished" } else { "All clear" }
-          </span>
+          if project.rows_done == project.row_count {
+            <span class="badge success">"Finished"</span>
+          } else if not project.is_retired {
+            <span class="badge success">"All clear"</span>
+          }
         }
       </p>
     </div>

@@ -22,6 +22,14 @@ view ProjectScreen(id: Text) at "/projects/{id}" in Shell {
 
   <title>{@project.details.title}</title>
   <Heading project={@project}/>
+  if @project.is_retired {
+    <div class="alert warning retired" role="status">
+      <p>
+        "This pattern has been retired. You can still finish it, but first "
+        <a href="/patterns/{@project.pattern_id}">"see whether its designer says why"</a> "."
+      </p>
+    </div>
+  }
   <Verdict position={@project.position} work={@work}/>
   <div class="workbench">
     <div class="stack">
