@@ -1,39 +1,12 @@
 #!/usr/bin/env python3
 """Runs the built server at every limit at once: 12 sizes, 5,000 rows, 500 corrections and 100
 projects. It fails if a count is wrong, or if the list of projects takes too long."""
-import json
-import os
-import subprocess
-import tempfile
 import time
-import urllib.error
-import urllib.request
+
+from built_server import call, serving
 
 SIZES, LINES, REPEATS, PROJECTS = 12, 500, 10, 100
 ROWS = LINES * REPEATS
-
-SITE = f"http://127.0.0.1:{os.environ['PORT']}"
-browser = urllib.request.build_opener(
-    urllib.request.ProxyHandler({}), urllib.request.HTTPCookieProcessor()
-)
-
-
-def call(name, **arguments):
-    headers = {"Content-Type": "application/json", "Origin": SITE}
-    request = urllib.request.Request(f"{SITE}/_calls/{name}", json.dumps(arguments).encode(), headers)
-    try:
-        return json.load(browser.open(request, timeout=30))
-    except urllib.error.HTTPError as refusal:
-        raise RuntimeError(f"{name}: {refusal.read().decode()}") from None
-
-
-def wait_for_server():
-    for _ in range(300):
-        try:
-            return browser.open(f"{SITE}/healthz", timeout=1)
-        except OSError:
-            time.sleep(0.1)
-    raise RuntimeError("the server didn't start")
 
 
 def publish(line_count=LINES, repeats=REPEATS):
@@ -70,7 +43,6 @@ def check_projects(pattern, rows_done, edition, rows_to_undo):
 
 
 def check():
-    call("account/sign_in", email="ina@example.com", password="a-long-password")
     pattern = publish()
     for line in range(LINES - 1):
         correct(pattern, line, "Knit.", "Purl.")
@@ -117,19 +89,6 @@ def check_rewordings():
     check_projects(pattern, 4995, 2, 4995)
 
 
-with tempfile.TemporaryDirectory() as folder:
-    settings = {
-        "DATA": f"{folder}/data",
-        "ADMIN_EMAIL": "ina@example.com",
-        "ADMIN_PASSWORD": "a-long-password",
-    }
-    server = subprocess.Popen(
-        ["timeout", "300", os.environ["PROGRAM"]], env={**os.environ, **settings}, stderr=subprocess.DEVNULL
-    )
-    try:
-        wait_for_server()
-        check()
-        check_rewordings()
-    finally:
-        server.terminate()
-        server.wait()
+with serving():
+    check()
+    check_rewordings()
