@@ -1,6 +1,7 @@
 #!/usr/bin/env python3
 """Loads screens from the built server, since a plain test doesn't draw them there. It fails if one
 arrives undrawn, or if the server logs a panic."""
+import pathlib
 import re
 import urllib.request
 
@@ -16,6 +17,9 @@ M1, knit to end. [+1 st]
 Decrease evenly. [-20 (22, 24) sts]
 # End
 Cast off. [0 sts]"""
+
+# Stet leaves a screen to the browser if one of its queries takes Staff.
+STAFF_SCREENS = {"/studio", "/drafts/{id}", "/people"}
 
 
 def publish():
@@ -37,11 +41,80 @@ def expect(path, words):
     assert words in drawn(path), f"{path} arrived without {words!r}"
 
 
+def expect_every_screen(pattern, project):
+    """Loads each address that the page has, so a new screen is tried too."""
+    screens = {
+        "/": ("/", "Sleeve"),
+        "/account": ("/account", "Your name"),
+        "/forgot-password": ("/forgot-password", "password"),
+        "/patterns": ("/patterns", "Patterns"),
+        "/patterns/{id}": (f"/patterns/{pattern}", "Sleeve"),
+        "/projects/{id}": (f"/projects/{project}", "Sleeve"),
+        "/reset": ("/reset", "password"),
+    }
+    source = pathlib.Path(__file__).resolve().parent.parent / "site" / "src"
+    addresses = {
+        address
+        for file in source.rglob("*.stet")
+        for address in re.findall(r'\sat "(/[^"]*)"', file.read_text("utf-8"))
+    }
+    assert addresses == screens.keys() | STAFF_SCREENS, "list each screen here"
+
+    for path, words in screens.values():
+        expect(path, words)
+    expect(f"/patterns/{pattern}?show=rows", "Decrease evenly.")
+    expect(f"/patterns/{pattern}?show=corrections", "Sleeve")
+
+
+def correct(pattern, block, line, text, stitches, is_rewording=False):
+    sheet = call("patterns/one", id=pattern)["sheet"]
+    place = {"block": block, "line": line}
+    posted = [it["wordings"] for it in sheet["corrections"] if it["place"] == place]
+    published = [grade["blocks"][block]["lines"][line] for grade in sheet["grades"]]
+    seen = {"pattern_id": pattern, "place": place, "wordings": posted[-1] if posted else published}
+    proposal = {"sizes": [0, 1, 2], "text": text, "stitches": stitches, "is_rewording": is_rewording}
+    call("corrections/post", seen=seen, proposal={**proposal, "reason": "My slip."})
+
+
+def check_every_state(pattern, project):
+    """Brings out each part that the screens can show."""
+
+    def change(name, **arguments):
+        call(f"projects/{name}", seen=call("projects/one", id=project)["position"], **arguments)
+
+    def check(words):
+        expect(f"/projects/{project}", words)
+        expect_every_screen(pattern, project)
+
+    check("No corrections for size M")
+    change("move_to", rows_done=3, edition=0)
+    correct(pattern, 0, 0, "Cast on.", "40 (46, 48)")
+    correct(pattern, 1, 0, "M2, knit to end, m2.", "+4")
+    correct(pattern, 3, 0, "Decrease evenly.", "-20 (21, 24)")
+    check("Undo 3 rows")
+    expect(f"/patterns/{pattern}?show=corrections", "My slip.")
+
+    change("set_left_in", fix_index=0, is_left_in=True)
+    correct(pattern, 1, 0, "M2 at each end.", "+4", is_rewording=True)
+    correct(pattern, 1, 1, "Knit across.", "+0", is_rewording=True)
+    check("Before it was reworded")
+
+    notes = call("projects/one", id=project)["notes"]
+    call("projects/save_notes", id=project, change={"was": notes, "now": {"label": "Left", "text": "Tight."}})
+    call("patterns/set_retired", seen={"id": pattern, "is_retired": False}, is_retired=True)
+    check("This pattern has been retired.")
+    expect("/", "Retired")
+
+    change("move_to", rows_done=12, edition=5)
+    check("Off the needles")
+
+
 with serving() as stop:
     pattern = publish()
     project = call("projects/start", pattern_id=pattern, size=1)
     for path in ["/", "/patterns", f"/patterns/{pattern}", f"/projects/{project}"]:
         expect(path, "Sleeve")
+    check_every_state(pattern, project)
 
     log = stop()
     assert "panic" not in log.lower() and "without server-side rendering" not in log, log
