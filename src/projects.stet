@@ -58,7 +58,9 @@ export query one(user: User, db: State, id: Text) -> OpenProject {
   }
 
   // It's told whether its pattern is retired.
-  claim if succeeds { result.is_retired == db.patterns.row(result.pattern_id)?.is_retired }
+  claim if succeeds {
+    result.is_retired == db.patterns.row(result.pattern_id)?.is_retired
+  }
 
   open(db, user, id)
 }

@@ -31,7 +31,8 @@ const oxo = """
 
 // `width` is in stitches. Whatever doesn't fit is cut off at both sides.
 pub view Swatch(colourway: Colourway, width: Int = 65) {
-  live quarter = (if colourway is :voe | :shaela | :madder { star } else { oxo }).lines()
+  // This isn't `live`, since the server can't draw a live value that borrows.
+  quarter = (if colourway is :voe | :shaela | :madder { star } else { oxo }).lines()
 
   <svg
     class="swatch {colourway.name}"
@@ -39,8 +40,8 @@ pub view Swatch(colourway: Colourway, width: Int = 65) {
     preserveAspectRatio="xMidYMid slice"
     aria-hidden="true"
   >
-    for row in 0..2 * @quarter.size - 1 {
-      depth = mirrored(row, @quarter.size)
+    for row in 0..2 * quarter.size - 1 {
+      depth = mirrored(row, quarter.size)
 
       // As in real Fair Isle, a row has two yarns, and they shade toward the middle of the band.
       <g
@@ -56,8 +57,8 @@ pub view Swatch(colourway: Colourway, width: Int = 65) {
           }
         }
       >
-        <path class="ground" d={stitches(row, width, @quarter[depth], '.')}/>
-        <path class="motif" d={stitches(row, width, @quarter[depth], '#')}/>
+        <path class="ground" d={stitches(row, width, quarter[depth], '.')}/>
+        <path class="motif" d={stitches(row, width, quarter[depth], '#')}/>
       </g>
     }
   </svg>
