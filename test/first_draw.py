@@ -116,5 +116,10 @@ with serving() as stop:
         expect(path, "Sleeve")
     check_every_state(pattern, project)
 
+    # Stet doesn't draw a screen of over 512 KB, so a tile has to be small.
+    for _ in range(99):
+        call("projects/start", pattern_id=publish(), size=1)
+    assert (drawn("/").count("Sleeve"), drawn("/patterns").count("Sleeve")) == (100, 99)
+
     log = stop()
     assert "panic" not in log.lower() and "without server-side rendering" not in log, log
