@@ -6,6 +6,7 @@
 .moss { --deep: #23382a; --mid: #4f6f42; --pale: #c3cf9c; --accent: #eda145 }
 
 .swatch { display: block; width: 100%; height: var(--swatch-height, 7.5rem); background: color-mix(in srgb, var(--deep) 75%, black) }
+.motifs { position: absolute; width: 0; height: 0 }
 .ground { fill: var(--deep) }
 .motif { fill: var(--pale) }
 :is(.edge, .inner, .middle) .ground { fill: var(--mid) }
