@@ -88,6 +88,16 @@ def check_rewordings():
     correct(pattern, 0, longest[-2], longest[0])
     check_projects(pattern, 4995, 2, 4995)
 
+    # The most work for the links: half make one chain, and the rest keep joining a new text to it.
+    pattern, was = publish(line_count=5, repeats=999), "Knit."
+    posts = [(f"Chart {number}.", True) for number in range(LINES // 2)]
+    for number in range(LINES // 4):
+        posts += [(f"Lace {number}.", False), (f"Chart {number}.", True)]
+    for now, is_rewording in posts:
+        correct(pattern, 0, was, now, is_rewording=is_rewording)
+        was = now
+    check_projects(pattern, 4995, 0, 0)
+
 
 with serving():
     check()
