@@ -62,7 +62,7 @@ To check it, run `stet prove` and `stet test --scripts`. The tests need Node 22.
 ## What's proved
 These limits apply to all of the rules below:
 - They start from the lines as the app read them. Reading what a designer typed, and showing the answers on the page, are only tested.
-- They compare texts by whether they're "the same knitting". On a line that has never been reworded, that's proved to mean the very same text. On a reworded line, which texts count as the same is mostly only tested, so there the rows to undo are only as right as that is.
+- They compare texts by whether they're "the same knitting". On a line that has never been reworded, that's proved to mean the very same text. On a reworded line, the rules below about rewordings are proved, but that the app finds exactly the chains of links that "Rewordings" describes is only tested, so there the rows to undo are only as right as that is.
 - They don't cover a call that panics, and they take Stet's word for its store and for who is signed in.
 
 Of every change that the server can make (src/state.stet):
@@ -91,6 +91,8 @@ Of corrections and rewordings (share/):
 - When an ordinary correction is posted, a row that was knitted from the text that it replaces is no longer right.
 - A rewording is refused for its count if it would change the written count in a size that it reaches, and only then. One that's accepted leaves every row of every size with the count that it had.
 - A rewording adds nothing to anyone's rows to undo, whatever was posted, knitted or left in before it. A right row stays right, and one that's left in doesn't become wrong. That a wrong row stays wrong is only tested.
+- However often a line is reworded, and its count alone corrected, a row that was knitted before all that is no worse off once the count is back to what it was.
+- If a tick is taken straight back, in either of the ways above, each row that was knitted before it is right, wrong or left in just as if those words had been posted without the tick.
 
 Of the rows to undo (share/):
 - A knitted row is right if its text is the same knitting as today's. If not, it's left in if the knitter's last choice was to leave it, and the line is still the same knitting as it was then. Otherwise it's wrong.
@@ -100,7 +102,7 @@ Of the rows to undo (share/):
 - The list of texts that a row may have been knitted from leaves none out, and has no two that are the same knitting. That it gives their latest words, and that Done asks from it, are only tested.
 
 Of what the server sends and accepts:
-- A project is sent its saved rows, its own size's lines, every correction for that size in order, and no other.
+- A project is sent its saved rows, its own size's lines, every correction for that size in order, and no other. It's told whether its pattern is retired, and its entry in the list says the same. Showing that in place of "All clear" is only tested.
 - A move to a given row is accepted if the screen has seen the last move, and the row and the text exist, and only then. Its new rows are saved with the text that the page named. It changes no note, and no other project.
 - "Back a row" is accepted if the screen has seen the last move, and the last finished row is right or the page says that taking it out was confirmed, and only then. It takes out just that row.
 - A choice to leave a line in is saved if the screen has seen the last move and shows that line's latest correction, and only then. The screen needn't have seen the last choice.
@@ -118,7 +120,7 @@ Of privacy (src/privacy.stet):
 That only staff set someone else's name is checked at each change, and isn't proved. The store's other rules are checked then too.
 
 ## What's only tested
-- Reading the designer's text and giving each size its numbers and its sign, refusing near misses, publishing what was read, parting the sizes whose words or signs differ, and copying a pattern to a draft.
+- Reading the designer's text and giving each size its numbers and its sign, refusing near misses and split first numbers, publishing what was read, parting the sizes whose words or signs differ, and copying a pattern to a draft.
 - That a pattern which was saved before counts could be changes reads as it did, with only ordinary corrections. share/sheet.tests has the bytes of one.
 - That a fair correction, draft or new project is accepted, the other limits, and retiring a pattern.
 - All that the page shows and keeps on the device, and which text it says that a row was knitted from. For rows knitted away from the screen, the app takes the knitter's word.
@@ -127,6 +129,7 @@ That only staff set someone else's name is checked at each change, and isn't pro
 - That the exports for accounts and people give away no project or draft, and that ids and headers don't. src/access.tests compares what outsiders are sent in pairs of worlds.
 - That the parts work together without a panic. share/model.tests and src/model.tests compare each size's board, totals and refusals with a plain model's, on drawn patterns, corrections, rewordings, moves and choices. src/printings.tests sets a row through the page, from drawn printed copies.
 - Stale screens, races, lost replies, crashes and accounts.
+- That the built server sends each screen already drawn, with no panic, which test/first_draw.py tries in each state.
 - Speed. With every limit in NOTES.md reached at once, test/largest.py lists one person's projects in a second or two.
 
 ## Stet's parts
@@ -140,7 +143,9 @@ Stet's pages are experimental, and `stet doc KNOWN.pages` lists their known bugs
 
 **Knitters' progress isn't private from whoever runs the server.** Its log has a line for each move, with the account's id and the project's, and its data folder and backups hold every size, row and note. It's private only from the app's users, so if a designer runs the server, she can see it.
 
-Back up before you deploy over a release that has no shaping or no rewordings. Its data opens as it is, but going back to that release then needs the backup.
+A screen arrives already drawn, except in these cases, which Stet leaves to the browser and logs as "sent without server-side rendering": the Studio, a draft and the People screen, and any screen that's over 512 KB or takes over 250 ms, as the largest patterns do. A browser that isn't set to American English holds back a screen with a date on it until its scripts have come (`stet doc WEB.rendering`).
+
+Back up before you deploy over a release that has no shaping or no rewordings. Its data opens as it is, but going back to that release then needs the backup. Rows to undo are worked out afresh from a line's corrections, so on a reworded line they may differ from what a release without links said.
 
 For a hosting service, run `stet release --verify --target x86_64-linux-gnu` and then `stet deploy docker`, which adds a Dockerfile and out/backup. Ship everything in out/, and give it these settings. `stet doc DEPLOY BACKUPS` has the rest.
 - HOST=0.0.0.0 serves other machines, and PORT is 8080 by default. HOSTS lists the names that people call it by, separated by commas, such as notes.example.com or a router's nas.lan or nas.fritz.box. The server refuses any other, apart from an address or a local name such as localhost.
