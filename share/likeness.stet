@@ -115,6 +115,14 @@ fn Likeness.link(edit self, was: Instruction, now: Instruction, branch: Size) {
 
   shift = with_branch(between(@routes[was], @routes[now]), branch)
   shift_joined(edit @routes, @links, copy @routes[now], shift)
+  prove every a, from in old @routes {
+    every b, to in old @routes {
+      @routes[a].has(branch) != @routes[b].has(branch) or every i: Int {
+        (@routes[a].has(i) == @routes[b].has(i)) == (from.has(i) == to.has(i))
+      }
+    }
+  }
+
   @links.add(branch)
 }
 

@@ -108,6 +108,10 @@ pub fn Work.texts_since(self, since: Edition, index: Int) -> List<Edition> {
       any text in texts { @are_alike(place, text, @wording_in(earlier, index)) }
     }
 
+    invariant every i, a in texts {
+      every j, b in texts { i == j or not @are_alike(place, a, b) }
+    }
+
     text = @wording_in(edition, index)
     match texts.find_where(other => @are_alike(@rows[index].place, other, text)) {
       none => {
@@ -115,6 +119,12 @@ pub fn Work.texts_since(self, since: Edition, index: Int) -> List<Edition> {
         texts.push(text)
       }
       some(at) => if texts[at] != text {
+        prove every other in texts {
+          if @are_alike(place, other, text) or @are_alike(place, text, other) {
+            @are_alike(place, other, texts[at])
+          }
+        }
+
         editions[at] = edition
         texts[at] = text
       }

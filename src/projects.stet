@@ -189,6 +189,7 @@ export mutation move_to(
 
   is_same_row = rows_done == work.rows_done()
   work.move_to(rows_done, edition)
+  prove is_same_row == (work.knitted.size == project.knitted.size)
   put(edit db, tx, seen.value.id, Project {
     ..project,
     knitted: work.knitted,
