@@ -1,5 +1,4 @@
-import ./guide { fix, says }
-import ./work { knitted_to }
+import ./samples { fix, knitted_to, says }
 
 fn standings(work: Work) -> List<(Standing, Int)> {
   notices(work).map(it => (it.standing, it.rows_to_undo))

@@ -1,28 +1,4 @@
-pub fn says(text: Str, stitches: Int = 40) -> Wording { Wording { text, count: :total(stitches) } }
-
-pub fn gains(gain: i32) -> Wording { Wording { text: "Shape", count: :change(gain) } }
-
-pub fn fix(block: Int, line: Int, wording: Wording) -> Fix {
-  Fix {
-    place: Place { block, line },
-    wording,
-    reason: "",
-    posted_at: Moment.epoch(),
-    is_rewording: false,
-  }
-}
-
-// Row 1 casts on, rows 2, 4 and 6 are knit, rows 3, 5 and 7 are purled, and row 8 casts off.
-pub fn cuff() -> Guide {
-  Guide {
-    blocks: [
-      Block { name: "Start", repeats: 1, lines: [says("Cast on")] },
-      Block { name: "Body", repeats: 3, lines: [says("Knit"), says("Purl")] },
-      Block { name: "Gusset", repeats: 0, lines: [says("Increase")] },
-      Block { name: "End", repeats: 1, lines: [says("Cast off", stitches: 0)] },
-    ],
-  }
-}
+import ./samples { cuff, fix, says }
 
 fn texts(fixes: [Fix], edition: Edition) -> Text {
   cuff().rows().map(row => Text(row.wording(fixes, edition).text)).join(", ")

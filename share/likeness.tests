@@ -1,4 +1,4 @@
-import ./guide { cuff, fix, says }
+import ./samples { cuff, fix, says }
 import ./work { Knitted, RowState, Work }
 
 // In a history such as "A ~ B > C", the cast-on is published as A, reworded to B and corrected to

@@ -3,10 +3,11 @@
 // remembers the text of each row.
 import ./board { Standing }
 import ./count { Count, write_counts }
-import ./guide { cuff, fix, Fix, Guide, Place, says, Wording }
+import ./guide { Fix, Guide, Place, Wording }
 import ./notation
 import ./proposal { Proposal }
-import ./sheet { Correction, correction }
+import ./samples { correction, cuff, fix, says }
+import ./sheet { Correction }
 import ./totals
 import ./work { Knitted, Work }
 

@@ -1,31 +1,9 @@
 import ./guide { Place }
 import ./proposal { Proposal }
-
-pub const hat_sizes = "S, M, L"
-
-// Most of the tests knit this hat. These are its rows, worked out by hand:
-//
-//        Cast on  Rib       Knit      Extra  Crown  Finish
-//     S  1        2 4       3 5              6      7
-//     M  1        2 4 6     3 5 7            8      9
-//     L  1        2 4 6 8   3 5 7 9   10     11     12
-pub const hat_lines = """
-  Cast on 80 (88, 96). [80 (88, 96) sts]
-
-  # Brim [2 (3, 4) times]
-  K2, p2 to end. [80 (88, 96) sts]
-  Knit. [80 (88, 96) sts]
-
-  # Extra depth [0 (0, 1) times]
-  Purl. [80 (88, 96) sts]
-
-  # Crown
-  *K 8 (9, 10), k2tog* to end. [72 (80, 88) sts]
-  Draw up. [0 sts]
-  """
+import ./samples { hat_lines, three_sizes }
 
 test "each size gets its own numbers and repeats" {
-  hat = read(hat_sizes, hat_lines)
+  hat = read(three_sizes, hat_lines)
   expect hat.size_names() == ["S", "M", "L"]
   expect hat.sizes().map(size => hat.guide(size).row_count()) == [7, 9, 12]
   expect hat.guide(1).blocks.map(block => block.name) == ["Start", "Brim", "Extra depth", "Crown"]
@@ -129,10 +107,10 @@ test "an instruction is refused just if it has a near miss, in a draft or a corr
   wanted = before + phrases.map(phrase => phrase.in_medium).join("; ") + after
   (lines, proposal) = ("# Rib\n{text} [8 sts]", Proposal { sizes: [1], text, stitches: "8" })
   if phrases.all(phrase => phrase.is_fair) {
-    expect read(hat_sizes, lines).wording(1, Place { block: 0, line: 0 })?.text == wanted
+    expect read(three_sizes, lines).wording(1, Place { block: 0, line: 0 })?.text == wanted
     expect proposal.wordings(3)[1]?.text == wanted
   } else {
-    expect read(hat_sizes, lines) fails e and e.line == 2
+    expect read(three_sizes, lines) fails e and e.line == 2
     expect proposal.wordings(3) fails _
   }
 }
@@ -152,9 +130,9 @@ test "a block's name is refused just if it has both a digit and the word time or
   name = tidy(if each(true, false) { "Brim {number}{word}" } else { "{word} {number}" })
   lines = "# {name}{repeats}\nKnit. [8 sts]"
   if is_time and number != "" {
-    expect read(hat_sizes, lines) fails e and e.line == 1
+    expect read(three_sizes, lines) fails e and e.line == 1
   } else {
-    expect read(hat_sizes, lines).guide(1).blocks[0].name == name
+    expect read(three_sizes, lines).guide(1).blocks[0].name == name
   }
 }
 

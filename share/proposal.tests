@@ -1,4 +1,4 @@
-import ./guide { says }
+import ./samples { says }
 import ./sheet { max_sizes }
 import ./variants { variants_of }
 

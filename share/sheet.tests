@@ -1,17 +1,6 @@
 import bytes
 import codec
-import ./guide { cuff, says }
-
-// Only the large cuff has a gusset.
-pub fn cuffs() -> Sheet {
-  var large = Grade { name: "L", blocks: cuff().blocks }
-  large.blocks[2].repeats = 2
-  Sheet { grades: [Grade { name: "S", blocks: cuff().blocks }, large] }
-}
-
-pub fn correction(place: Place, take wordings: List<Wording?>) -> Correction {
-  Correction { place, wordings, reason: "", posted_at: Moment.epoch() }
-}
+import ./samples { correction, cuffs, says }
 
 const knit = Place { block: 1, line: 0 }
 const gusset = Place { block: 2, line: 0 }

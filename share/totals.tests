@@ -1,4 +1,4 @@
-import ./guide { cuff, fix, gains, says }
+import ./samples { cuff, fix, gains, says }
 
 test "a change runs on through every pass and block, until a total sets the count afresh" {
   shaping = [fix(1, 0, gains(2)), fix(1, 1, gains(-5)), fix(2, 0, gains(100))]

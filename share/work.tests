@@ -1,11 +1,4 @@
-import ./guide { cuff, fix, gains, says }
-
-// A cuff whose first rows were knitted as it was published.
-pub fn knitted_to(rows_done: Size) -> Work {
-  var work = Work(cuff(), [])
-  work.move_to(rows_done, 0)
-  work
-}
+import ./samples { cuff, fix, gains, knitted_to, says }
 
 test "the count goes back to the first pass, and includes that row" {
   (rows_done, to_undo) = each((0, 0), (2, 0), (3, 1), (4, 2), (7, 5), (8, 6))

@@ -3,13 +3,14 @@ import server/access_test { Customer }
 import server/scenarios { TestClient, anonymous }
 import server/two_worlds
 import ../share/details { Notes }
+import ../share/samples { medium, rib, small, the_hat }
 import ./account { joined, signed_in }
-import ./corrections { correct, medium, rib, small }
+import ./corrections { correct }
+import ./drafts
 import ./main { play }
-import ./patterns { publish_hat }
+import ./patterns { publish }
 import ./people { invited }
 import ./projects { cast_on, moving }
-import ./drafts
 
 // This fails if a user can see or change what's another's, or use what's only for designers. It
 // finds each export by itself, so only what's meant to be shared is listed.
@@ -31,7 +32,7 @@ test "nobody else can tell which pattern, size or row a knitter is on" with scen
   set_time_limit(5m)
   two_worlds.run(play, worlds => {
     (admin, ann, bo) = (signed_in("admin"), joined("ann"), invited("bo").0)
-    (hat, other_hat) = (publish_hat(admin), publish_hat(admin))
+    (hat, other_hat) = (publish(admin, the_hat), publish(admin, the_hat))
     _ = cast_on(bo, hat, small, 2)
     _ = worlds.secretly_either(
       owner: ann,
@@ -48,7 +49,7 @@ test "nobody else can tell that a knitter has started a pattern" with scenarios 
   set_time_limit(5m)
   two_worlds.run(play, worlds => {
     (admin, ann) = (signed_in("admin"), invited("ann").0)
-    hat = publish_hat(admin)
+    hat = publish(admin, the_hat)
     _ = worlds.secretly(
       owner: ann,
       outsiders: [admin],
@@ -68,7 +69,7 @@ test "nobody else can tell what a knitter has noted, or left in" with scenarios 
   is_note = each(true, false)
   two_worlds.run(play, worlds => {
     (admin, ann) = (signed_in("admin"), invited("ann").0)
-    hat = publish_hat(admin)
+    hat = publish(admin, the_hat)
     project = cast_on(ann, hat, small, 3)
     correct(admin, hat, rib, [small], "K1, p1 to end.")
     seen = Seen.of(ann.send(Server.projects.one(project)).position)
@@ -96,7 +97,7 @@ test "nobody else can tell what a designer is drafting" with scenarios {
       () => ina.post_call(Server.drafts.add("Hap")),
       () => ina.post_call(Server.drafts.add("Kep")),
     )
-    _ = publish_hat(admin)
+    _ = publish(admin, the_hat)
   })
 }
 
@@ -126,7 +127,7 @@ fn set_up_users(name: Str) -> Customer {
   expect signed_out.post("/_calls/sign_out", "").status() == 204
   ((clerk, _), (leaver, leaver_id)) =
     (invited("clerk-{name}", :designer), invited("left-{name}", :designer))
-  hat = publish_hat(admin)
+  hat = publish(admin, the_hat)
   correct(admin, hat, rib, [small, medium], "K1, p1 to end.")
   leave_in(user, cast_on(user, hat, small, 3))
   Customer {

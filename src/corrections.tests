@@ -1,20 +1,12 @@
 import calls { ExportCall }
 import test_tabs { BrowserTab, css }
 import server/scenarios { TestClient }
-import ../share/details { Details, Manuscript }
+import ../share/samples { crown, knit, large, manuscript_of, medium, rib, small, the_hat }
 import ./account { joined, signed_in }
 import ./drafts { designer }
 import ./main { play }
-import ./patterns { publish, publish_hat }
+import ./patterns { publish }
 import ./people { invited }
-
-// The hat's sizes and lines.
-pub const small = 0
-pub const medium = 1
-pub const large = 2
-pub const rib = Place { block: 1, line: 0 }
-pub const knit = Place { block: 1, line: 1 }
-pub const crown = Place { block: 3, line: 0 }
 
 // The call that corrects one of the hat's lines as it reads now, and keeps its stitch counts.
 pub fn correcting(
@@ -37,7 +29,7 @@ pub fn correct(author: TestClient, hat: Str, place: Place, sizes: [Int], text: S
 test "only its designer corrects a pattern, and only while she is one" with scenarios {
   play(() => {
     ((ina, ina_id), admin) = (invited("ina", :designer), signed_in("admin"))
-    hat = publish_hat(ina)
+    hat = publish(ina, the_hat)
     correct(ina, hat, rib, [small], "K1, p1 to end.")
     admin.send(Server.people.set_role(ina_id, :knitter))
     for other in [joined("ann"), designer("bo"), admin, copy ina] {
@@ -53,7 +45,7 @@ test "only its designer corrects a pattern, and only while she is one" with scen
 test "a correction that changes nothing, or can't be read, is refused" with scenarios {
   play(() => {
     ina = designer("ina")
-    hat = publish_hat(ina)
+    hat = publish(ina, the_hat)
     for place in [knit, Place { block: 9, line: -1 }] {
       expect correct(ina, hat, place, [small, large], " Knit. ") fails e
         and e.message == "That wouldn't change the line in any size that you've ticked."
@@ -68,7 +60,7 @@ test "a correction that changes nothing, or can't be read, is refused" with scen
 test "a screen that's out of date can't correct over a newer correction" with scenarios {
   play(() => {
     ina = designer("ina")
-    hat = publish_hat(ina)
+    hat = publish(ina, the_hat)
     same_line = correcting(ina, hat, rib, [small, medium], "K3, p1 to end.")
     other_line = correcting(ina, hat, knit, [medium], "Purl.")
     correct(ina, hat, rib, [medium], "K1, p1 to end.")
@@ -81,7 +73,7 @@ test "the form shows what each size will be told, and the line then reads that w
     with scenarios, test_tabs {
   play(() => {
     ina = designer("ina")
-    tab = ina.open_tab("/patterns/{publish_hat(ina)}")
+    tab = ina.open_tab("/patterns/{publish(ina, the_hat)}")
     tab.click("Correct Crown, line 1 for S, M, L")
     expect tab.value("Instruction") == "*K 8 (9, 10), k2tog* to end."
     tab.click("Post correction")
@@ -101,7 +93,7 @@ test "she may number the instruction for the ticked sizes, and leave the stitch 
     with scenarios, test_tabs {
   play(() => {
     ina = designer("ina")
-    tab = ina.open_tab("/patterns/{publish_hat(ina)}")
+    tab = ina.open_tab("/patterns/{publish(ina, the_hat)}")
     tab.click("Correct Crown, line 1 for S, M, L")
     tab.click("S")
     tab.type("Instruction", "*K 7 (6), k2tog* to end.")
@@ -137,7 +129,7 @@ test "new words change no stitch count, whichever sizes she opened and whichever
   ticked = choices[each(0..choices.size)]
   play(() => {
     ina = designer("ina")
-    hat = publish_hat(ina)
+    hat = publish(ina, the_hat)
     correct(ina, hat, crown, opened, "Decrease.")
     tab = open_crown(ina, hat, opened)
     expect tick(tab, [small, medium, large]) == opened and tick(tab, ticked) == ticked
@@ -162,7 +154,7 @@ test "no ticks give a size another's numbers, whichever sizes she opened or type
   (opened, field) = (size_choices[each(0..7)], each("", "Instruction", "Stitch count"))
   play(() => {
     ina = designer("ina")
-    hat = publish_hat(ina)
+    hat = publish(ina, the_hat)
     correct(ina, hat, crown, opened, "K 8 (9, 10), ssk.")
     tab = open_crown(ina, hat, opened)
     for typed_for in size_choices.filter(sizes => sizes.all(size => opened.has(size))) {
@@ -187,11 +179,10 @@ test "a line with many numbers in many sizes can be corrected" with scenarios, t
   play(() => {
     ina = designer("ina")
     runs = "k 10 (11, 12, 13, 14, 15, 16, 17, 18, 19, 20, 21), ".repeat(20)
-    yoke = publish(ina, Manuscript {
-      details: Details { title: "Yoke" },
-      sizes: "A, B, C, D, E, F, G, H, I, J, K, L",
-      lines: "{runs}turn. [400 sts]",
-    })
+    yoke = publish(
+      ina,
+      manuscript_of("Yoke", "{runs}turn. [400 sts]", sizes: "A, B, C, D, E, F, G, H, I, J, K, L"),
+    )
 
     tab = ina.open_tab("/patterns/{yoke}")
     tab.click(css(".variant button"))
@@ -205,7 +196,7 @@ test "the pattern's log has each correction's sizes and what it replaced"
     with scenarios, test_tabs {
   play(() => {
     ina = designer("ina")
-    hat = publish_hat(ina)
+    hat = publish(ina, the_hat)
     correct(ina, hat, knit, [small, medium, large], "Purl.")
     correct(ina, hat, knit, [large], "Slip.")
     tab = joined("ann").open_tab("/patterns/{hat}?show=corrections")

@@ -3,8 +3,8 @@
 import calls { Seen }
 import test_tabs { BrowserTab, css }
 import server/scenarios { wait }
-import ../share/details { Details, Manuscript }
 import ../share/model { DrawnBlock, DrawnPattern, Knitter, Pick, refusal_of, screen_of, Stitch }
+import ../share/samples { manuscript_of }
 import ../share/work { Work }
 import ./account { joined }
 import ./corrections { ShownLine }
@@ -126,11 +126,7 @@ test "the counter asks just when it has to, and the board then matches her knitt
   set_time_limit(5m)
   play(() => {
     (ina, ann) = (designer("ina"), joined("ann"))
-    hat = publish(ina, Manuscript {
-      details: Details { title: "Swatch" },
-      sizes: pattern.typed_sizes(),
-      lines: pattern.typed_lines(),
-    })
+    hat = publish(ina, manuscript_of("Swatch", pattern.typed_lines(), sizes: pattern.typed_sizes()))
 
     scene = Scene { ina, ann, hat, project: cast_on(ann, hat, 0, 3) }
     var models = pattern.knitters()

@@ -1,6 +1,6 @@
 import test_tabs { BrowserTab, css }
 import server/scenarios { TestClient, becomes_true, wait }
-import ../share/notation { hat_lines, hat_sizes }
+import ../share/samples { hat_lines, three_sizes }
 import ./account { joined, sign_in_by_form, signed_in }
 import ./main { play }
 import ./people { invited }
@@ -160,7 +160,7 @@ test "the preview unfolds each size as she types, or points to a mistake"
   play(() => {
     ina = designer("ina")
     tab = ina.open_tab("/drafts/{ina.send(Server.drafts.add("Hat"))}")
-    tab.type("Sizes", hat_sizes)
+    tab.type("Sizes", three_sizes)
     tab.type("Lines", hat_lines)
     expect column(tab, 1) == "1 | 2 | 3 | 4 | 5 | 6 | 7"
     expect column(tab, 2)

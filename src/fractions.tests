@@ -1,12 +1,11 @@
 // The owner's worked cases, in which a list of sizes' numbers begins partway through a number.
 import test_tabs { css }
 import server/scenarios
-import ../share/details { Details, Manuscript }
-import ./corrections { large, medium, small }
+import ../share/samples { all_sizes, first_row, large, manuscript_of, medium, small }
 import ./drafts { designer }
 import ./main { play }
 import ./patterns { publish }
-import ./sleeve { all_sizes, ann_knits_the_sleeve, correct, correcting, first_row, sheet_of }
+import ./sleeve { ann_knits_the_sleeve, correct, correcting, sheet_of }
 
 const split_numbers = [
   "Rib for 2 1/2 (3, 4) in.",
@@ -66,11 +65,7 @@ test "a whole first number is still published, and so is a fraction with no list
       ("Rep rows 1-4 (6, 8).", "Rep rows 1-6."),
       ("Rib for 2 1/2 in.", "Rib for 2 1/2 in."),
     ] {
-      id = publish(ina, Manuscript {
-        details: Details { title: "Cuff" },
-        sizes: "S, M, L",
-        lines: "{text} [40 sts]",
-      })
+      id = publish(ina, manuscript_of("Cuff", "{text} [40 sts]"))
 
       expect ina.send(Server.patterns.one(id)).sheet.wording(medium, first_row)?.text == in_medium
     }

@@ -4,10 +4,10 @@ import server/members
 import server/saved_state
 import server/scenarios { wait }
 import ../share/details { Details, Manuscript }
-import ../share/guide { Block, says }
+import ../share/guide { Block }
+import ../share/samples { medium, rib, says, small, the_kep, with_line }
 import ../share/sheet { Grade, Sheet }
 import ./account { joined, signed_in }
-import ./corrections { medium, rib, small }
 import ./drafts { designer }
 import ./main { play, play_on, serve }
 import ./patterns { publish }
@@ -15,23 +15,9 @@ import ./projects { cast_on, counter, moving, Scene }
 import ./roles { Role }
 import ./state { database, Pattern }
 
-// The Kep has ten rows. The Brim's first line, `rib`, is rows 2, 4, 6 and 8.
-const kep_lines: List<Text> = [
-  "Cast on. [80 (88, 96) sts]",
-  "# Brim [4 times]",
-  "K2, p2 to end. [80 (88, 96) sts]",
-  "Knit. [80 (88, 96) sts]",
-  "# Crown",
-  "K 8 (9, 10), k2tog. [72 (80, 88) sts]",
-]
-
-fn kep(lines: [Text]) -> Manuscript {
-  Manuscript { details: Details { title: "Kep" }, sizes: "S, M, L", lines: lines.join("\n") }
-}
-
 fn ann_knits_the_kep(rows_done: Int) -> Scene {
   (ina, ann) = (designer("ina"), joined("ann"))
-  hat = publish(ina, kep(kep_lines))
+  hat = publish(ina, the_kep)
   Scene { ina, ann, hat, project: cast_on(ann, hat, medium, rows_done) }
 }
 
@@ -249,12 +235,6 @@ const stray_numbers = [
   "Work 10½ (11, 12) in.",
 ]
 
-fn kep_with(line: Int, text: Str) -> Manuscript {
-  var lines = copy kep_lines
-  lines[line - 1] = text
-  kep(lines)
-}
-
 test "a near miss is saved, but the preview and Publish refuse its line and show the right way"
     with scenarios, test_tabs {
   set_time_limit(5m)  // The editor needs a real browser.
@@ -270,7 +250,7 @@ test "a near miss is saved, but the preview and Publish refuse its line and show
     tab = ina.open_tab("/drafts/{id}")
     tab.type("Sizes", "S, M, L")
     for (line, text, right_way) in misses {
-      lines = kep_with(line, text).lines
+      lines = with_line(the_kep, line, text).lines
       tab.type("Lines", lines)
       tab.click("Save draft")
       expect ina.send(Server.drafts.one(id)).manuscript.lines == lines
@@ -308,18 +288,19 @@ test "fair names and instructions are still published" with scenarios {
       ("# Old Times", "Old Times", 1),
       ("# Chart 2 [4 times]", "Chart 2", 4),
     ] {
-      sheet = ina.send(Server.patterns.one(publish(ina, kep_with(2, heading)))).sheet
+      sheet = ina.send(Server.patterns.one(publish(ina, with_line(the_kep, 2, heading)))).sheet
       expect sheet.grades.all(
         grade => grade.blocks[1].name == name and grade.blocks[1].repeats == repeats
       )
     }
 
     for text in ["K2 (k1, p1) 3 times.", "K2 [k1, p1] 3 times.", "Work 10 cm (4 in)."] {
-      sheet = ina.send(Server.patterns.one(publish(ina, kep_with(3, "{text} [80 sts]")))).sheet
+      sheet =
+        ina.send(Server.patterns.one(publish(ina, with_line(the_kep, 3, "{text} [80 sts]")))).sheet
       expect sheet.wordings(rib).all(wording => wording?.text == text)
     }
 
-    id = publish(ina, kep_with(3, "Work 10.5 (11, 12) in. [80 sts]"))
+    id = publish(ina, with_line(the_kep, 3, "Work 10.5 (11, 12) in. [80 sts]"))
     expect ina.send(Server.patterns.one(id)).sheet.wording(medium, rib)?.text == "Work 11 in."
   })
 }

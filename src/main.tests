@@ -4,7 +4,8 @@ import tasks
 import test_tabs { css }
 import server/scenarios
 import server/scenarios { anonymous, kill, start, wait }
-import ./corrections { correcting, knit, medium, rib }
+import ../share/samples { knit, medium, rib }
+import ./corrections { correcting }
 import ./projects { ann_has_knitted, counter, moving }
 
 // Starts the server and runs a scene.

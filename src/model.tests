@@ -2,8 +2,8 @@
 import calls { Seen }
 import server/scenarios { kill, start, TestClient }
 import ../share/board
-import ../share/details { Details, Manuscript }
 import ../share/model { DrawnPattern, Event, Knitter, refusal_of, Screen, screen_of }
+import ../share/samples { manuscript_of }
 import ../share/work { Work }
 import ./account { joined }
 import ./corrections { ShownLine }
@@ -35,11 +35,7 @@ test "the server tells each knitter what the model does" (drawn: DrawnPattern, e
   pattern = drawn.within_limits()
   play(() => {
     ina = designer("ina")
-    id = publish(ina, Manuscript {
-      details: Details { title: "Swatch" },
-      sizes: pattern.typed_sizes(),
-      lines: pattern.typed_lines(),
-    })
+    id = publish(ina, manuscript_of("Swatch", pattern.typed_lines(), sizes: pattern.typed_sizes()))
 
     var players = List.filled_by(pattern.size_count(), size => {
       client = joined("knitter{size}")

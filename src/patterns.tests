@@ -1,7 +1,7 @@
 import test_tabs { css, open_tab }
 import server/scenarios { TestClient, anonymous }
 import ../share/details { Manuscript }
-import ../share/notation { hat_lines, hat_sizes }
+import ../share/samples { hat_lines, the_hat, three_sizes }
 import ./account { join_by_form, joined, signed_in }
 import ./drafts { column, designer }
 import ./main { play }
@@ -12,15 +12,6 @@ pub fn publish(author: TestClient, manuscript: Manuscript) -> Text {
   blank = author.send(Server.drafts.one(id)).manuscript
   _ = author.send(Server.drafts.publish(id, Edit.of(blank, manuscript)))
   id
-}
-
-// share/notation.tests lists this hat's rows.
-pub fn publish_hat(author: TestClient) -> Text {
-  publish(author, Manuscript {
-    details: Details { title: "Hat" },
-    sizes: hat_sizes,
-    lines: hat_lines,
-  })
 }
 
 test "a newcomer finds no patterns, and a sign-out clears every tab" with scenarios, test_tabs {
@@ -44,7 +35,7 @@ test "a draft is published once it can be read, and knitters then find it"
     (ina, ann) = (designer("ina"), joined("ann"))
     id = ina.send(Server.drafts.add("Hat"))
     editor = ina.open_tab("/drafts/{id}")
-    editor.type("Sizes", hat_sizes)
+    editor.type("Sizes", three_sizes)
     editor.click("Publish")
     editor.click("Publish it")
     expect editor.is_visible("Size S has no rows yet.")
@@ -97,7 +88,7 @@ test "only its designer renames, copies or retires a pattern" with scenarios, te
   set_time_limit(2m)  // The editor needs a real browser.
   play(() => {
     ina = designer("ina")
-    hat = publish_hat(ina)
+    hat = publish(ina, the_hat)
     tab = ina.open_tab("/patterns/{hat}")
     tab.click("Edit details")
     tab.type("Title", "Kep")
@@ -122,7 +113,7 @@ test "only its designer renames, copies or retires a pattern" with scenarios, te
 test "the first admin puts her own name on her patterns" with scenarios, test_tabs {
   play(() => {
     admin = signed_in("admin")
-    _ = publish_hat(admin)
+    _ = publish(admin, the_hat)
     tab = admin.open_tab("/account")
     tab.type("Your name", "Ina Isbister")
     tab.click("Save name")

@@ -3,8 +3,8 @@
 import test_tabs { BrowserTab, css }
 import server/scenarios
 import ../share/guide { Place }
+import ../share/samples
 import ../share/work { Work }
-import ./corrections
 import ./main { play }
 import ./projects { ann_has_knitted }
 
@@ -15,9 +15,7 @@ table Line | first_row: Int | published: Str {
   crown    | 8              | "*K 9, k2tog* to end."
 }
 
-fn Line.place(self) -> Place {
-  [corrections.rib, corrections.knit, corrections.crown][Int(self)]
-}
+fn Line.place(self) -> Place { [samples.rib, samples.knit, samples.crown][Int(self)] }
 
 type Lines = List<Line> where 2 <= it.size <= 5
 type RowNumber = Int where 1 <= it <= 9

@@ -3,18 +3,19 @@ import test_tabs { BrowserTab, css }
 import server/scenarios { TestClient, anonymous, wait }
 import ../share/details { Manuscript }
 import ../share/guide { Place }
+import ../share/samples { crown, knit, large, manuscript_of, medium, rib, small, the_hat }
 import ./account { joined, signed_in }
-import ./corrections { correct, crown, knit, large, medium, rib, small }
+import ./corrections { correct }
 import ./drafts { column, designer }
 import ./main { play }
-import ./patterns { publish, publish_hat }
+import ./patterns { publish }
 
 // Ina has published the hat, and Ann is knitting it in size M.
 pub data Scene { ina: TestClient, ann: TestClient, hat: Text, project: Text }
 
 pub fn ann_has_knitted(rows_done: Int) -> Scene {
   (ina, ann) = (designer("ina"), joined("ann"))
-  hat = publish_hat(ina)
+  hat = publish(ina, the_hat)
   Scene { ina, ann, hat, project: cast_on(ann, hat, medium, rows_done) }
 }
 
@@ -109,7 +110,7 @@ fn set_row(tab: BrowserTab, row: Int) {
 
 test "a knitter picks a size, and counts rows to the end" with scenarios, test_tabs {
   play(() => {
-    tab = joined("ann").open_tab("/patterns/{publish_hat(designer("ina"))}")
+    tab = joined("ann").open_tab("/patterns/{publish(designer("ina"), the_hat)}")
     tab.type("Your size", "L (12 rows)")
     tab.click("Cast on")
     expect counter(tab) == "Row 1 of 12 | Start | Cast on 96. | 96 stitches at the end of this row"
@@ -348,11 +349,7 @@ test "the strip and the table mark every corrected pass, and the rows to undo"
 test "the table turns its page as the knitter does" with scenarios, test_tabs {
   play(() => {
     lines = "# Body [60 times]\nKnit. [40 sts]"
-    scarf = publish(designer("ina"), Manuscript {
-      details: Details { title: "Scarf" },
-      sizes: "Long",
-      lines,
-    })
+    scarf = publish(designer("ina"), manuscript_of("Scarf", lines, sizes: "Long"))
 
     ann = joined("ann")
     tab = ann.open_tab("/projects/{cast_on(ann, scarf, 0, 49)}")

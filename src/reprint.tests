@@ -1,30 +1,27 @@
 import ../share/count { Count }
-import ../share/guide { says }
 import ../share/model { DrawnPattern, Pick, refusal_of, Stitch }
 import ../share/notation
-import ../share/notation { hat_lines, hat_sizes }
 import ../share/proposal { Proposal }
-import ../share/sheet { correction }
-import ./corrections { crown }
+import ../share/samples { correction, crown, hat_lines, says, three_sizes }
 
 test "a reprint has the same rows in each size, with corrected numbers" {
-  var hat = notation.read(hat_sizes, hat_lines)
+  var hat = notation.read(three_sizes, hat_lines)
   expect hat.correct(correction(crown, [none, says("*K 7, k2tog* to end.", stitches: 80), none]))
-  wanted = notation.read(hat_sizes, hat_lines.replace("(9, 10)", "(7, 10)"))
+  wanted = notation.read(three_sizes, hat_lines.replace("(9, 10)", "(7, 10)"))
   size = each(0..3)
-  expect notation.read(hat_sizes, lines(hat)).guide(size).rows() == wanted.guide(size).rows()
+  expect notation.read(three_sizes, lines(hat)).guide(size).rows() == wanted.guide(size).rows()
 }
 
 test "a line whose sizes have different words has to be settled before it's published" {
-  var hat = notation.read(hat_sizes, hat_lines)
+  var hat = notation.read(three_sizes, hat_lines)
   expect hat.correct(correction(crown, [none, says("Ssk.", stitches: 80), none]))
   expect lines(hat).contains("S, L: *K 8 (10), k2tog* to end. [72 (88) sts] / M: Ssk. [80 sts]")
-  expect notation.read(hat_sizes, lines(hat)) fails e and e.line == 12
+  expect notation.read(three_sizes, lines(hat)) fails e and e.line == 12
 }
 
 test "a size that skips a block keeps its own numbers, for when the copy has it work that block" {
-  copied = lines(notation.read(hat_sizes, hat_lines))
-  deeper = notation.read(hat_sizes, copied.replace("[0 (0, 1) times]", "[0 (1, 2) times]"))
+  copied = lines(notation.read(three_sizes, hat_lines))
+  deeper = notation.read(three_sizes, copied.replace("[0 (0, 1) times]", "[0 (1, 2) times]"))
   expect deeper.guide(1).rows()[7].published == says("Purl.", stitches: 88)
 }
 
@@ -73,7 +70,7 @@ test "a reprint reads back, or asks for one line, whatever numbers each size was
   numbers: [(Bool, u8); 3],
 ) {
   mark = each(" ", "-", ".", "/", "\u{2044}", ",", "·", " 1/", ".5.")
-  var hat = notation.read(hat_sizes, hat_lines)
+  var hat = notation.read(three_sizes, hat_lines)
   for size, (is_longer, last) in numbers {
     text = "Rib {if is_longer { 3 } else { 2 }}{mark}{last % 3} in."
     _ = hat.correct(correction(crown, Proposal { sizes: [size], text, stitches: "8" }.wordings(3)))
@@ -82,16 +79,16 @@ test "a reprint reads back, or asks for one line, whatever numbers each size was
   if lines(hat).contains("WRITE ONE LINE") {
     expect mark is not " " | "-" | "."
   } else {
-    expect notation.read(hat_sizes, lines(hat)).wordings(crown) == hat.wordings(crown)
+    expect notation.read(three_sizes, lines(hat)).wordings(crown) == hat.wordings(crown)
   }
 }
 
 test "a split number that an older release published is written as she typed it, and then refused" {
-  var hat = notation.read(hat_sizes, hat_lines)
+  var hat = notation.read(three_sizes, hat_lines)
   for size in 0..3 {
     hat.grades[size].blocks[3].lines[0] = says("Rib for 2 1/{size + 2} in.")
   }
 
   expect lines(hat).contains("\nRib for 2 1/2 (3, 4) in. [40 sts]\n")
-  expect notation.read(hat_sizes, lines(hat)) fails e and e.line == 12
+  expect notation.read(three_sizes, lines(hat)) fails e and e.line == 12
 }

@@ -2,12 +2,12 @@
 import calls { Seen }
 import test_tabs { BrowserTab, css }
 import server/scenarios { wait }
-import ./corrections { medium }
+import ../share/samples { first_row, medium, the_hat, top }
 import ./main { play }
-import ./patterns { publish_hat }
-import ./projects { cast_on, Scene }
-import ./sleeve { ann_knits_the_sleeve, correct, first_row, top }
+import ./patterns { publish }
 import ./patterns
+import ./projects { cast_on, Scene }
+import ./sleeve { ann_knits_the_sleeve, correct }
 
 fn set_retired(scene: Scene, is_retired: Bool) {
   listing = scene.ina.send(Server.patterns.one(scene.hat)).listing
@@ -55,7 +55,7 @@ test "however a project stands, retiring its pattern marks it, and changes nothi
       scene.ann.send(Server.projects.set_left_in(Seen.of(scene.shown().position), 0, true))
     }
 
-    hat = Scene { ..scene, project: cast_on(scene.ann, publish_hat(scene.ina), medium, 1) }
+    hat = Scene { ..scene, project: cast_on(scene.ann, publish(scene.ina, the_hat), medium, 1) }
     (tab, list) = (scene.open(), scene.ann.open_tab("/"))
     (knitting, marks) = (
       css(".verdict, .workbench, .rows-table"),

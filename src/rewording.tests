@@ -2,16 +2,13 @@
 import test_tabs { BrowserTab, css }
 import server/scenarios { kill, start, wait }
 import ../share/guide { Place }
+import ../share/samples { all_sizes, first_row, increase_row, large, medium, plain_row, small, top }
 import ./account { joined }
-import ./corrections { large, medium, small }
+import ./drafts
 import ./kep { choices }
 import ./main { play }
 import ./projects { cast_on, moving, Scene }
-import ./sleeve {
-  all_sizes, ann_knits_the_sleeve, correct, correcting, counts, increase_row, first_row, plain_row,
-  sheet_of, top, totals_of,
-}
-import ./drafts
+import ./sleeve { ann_knits_the_sleeve, correct, correcting, counts, sheet_of, totals_of }
 
 fn reword(scene: Scene, place: Place, sizes: [Int], text: Str, stitches: Str) {
   scene.ina.send(correcting(scene, place, sizes, text, stitches, is_rewording: true))

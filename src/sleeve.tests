@@ -6,28 +6,18 @@ import server/scenarios { wait }
 import ../share/details { Details, Manuscript }
 import ../share/guide { Place }
 import ../share/proposal { Proposal }
+import ../share/samples {
+  all_sizes, first_row, increase_row, large, medium, plain_row, small, the_sleeve, top, with_line,
+}
 import ../share/sheet { Sheet }
 import ../share/totals
 import ./account { joined }
-import ./corrections { large, medium, ShownLine, small }
+import ./corrections { ShownLine }
 import ./drafts { column, designer }
 import ./kep { choices }
 import ./main { play }
 import ./patterns { publish }
 import ./projects { cast_on, Scene }
-
-const sleeve_lines: List<Text> = [
-  "Cast on. [40 (44, 48) sts]",
-  "# Arm [3 (4, 5) times]",
-  "M1, knit to end, m1. [+2 sts]",
-  "Knit. [+0 sts]",
-  "# Gusset [0 (0, 2) times]",
-  "M1, knit to end. [+1 st]",
-  "# Top [2 times]",
-  "Decrease evenly. [-20 (22, 24) sts]",
-  "# End",
-  "Cast off. [0 sts]",
-]
 
 const published_totals: List<List<Int>> = [
   [40, 42, 42, 44, 44, 46, 46, 26, 6, 0],
@@ -35,25 +25,9 @@ const published_totals: List<List<Int>> = [
   [48, 50, 50, 52, 52, 54, 54, 56, 56, 58, 58, 59, 60, 36, 12, 0],
 ]
 
-pub const all_sizes = [small, medium, large]
-pub const first_row = Place { block: 0, line: 0 }
-pub const increase_row = Place { block: 1, line: 0 }
-pub const plain_row = Place { block: 1, line: 1 }
-pub const top = Place { block: 3, line: 0 }
-
-fn sleeve(lines: [Text]) -> Manuscript {
-  Manuscript { details: Details { title: "Sleeve" }, sizes: "S, M, L", lines: lines.join("\n") }
-}
-
-fn sleeve_with(line: Int, text: Str) -> Manuscript {
-  var lines = copy sleeve_lines
-  lines[line - 1] = text
-  sleeve(lines)
-}
-
 pub fn ann_knits_the_sleeve(rows_done: Int) -> Scene {
   (ina, ann) = (designer("ina"), joined("ann"))
-  id = publish(ina, sleeve(sleeve_lines))
+  id = publish(ina, the_sleeve)
   Scene { ina, ann, hat: id, project: cast_on(ann, id, medium, rows_done) }
 }
 
@@ -130,12 +104,12 @@ test "any minus will do, and a change of zero has no sign of its own" with scena
   play(() => {
     scene = ann_knits_the_sleeve(0)
     for minus in ["−", "–", "- "] {
-      typed = sleeve_with(8, "Decrease evenly. [{minus}20 (22, 24) sts]")
+      typed = with_line(the_sleeve, 8, "Decrease evenly. [{minus}20 (22, 24) sts]")
       expect totals_once_published(scene, typed) == published_totals
     }
 
     line = "Decrease evenly. [-20 (0, 24) sts]"
-    id = publish(scene.ina, sleeve_with(8, line))
+    id = publish(scene.ina, with_line(the_sleeve, 8, line))
     expect totals_of(Scene { ..scene, hat: id })[medium][9..11] == [52, 52]
     expect top_lines(scene.ann.open_tab("/patterns/{id}")) == [Text(line)]
 
@@ -155,7 +129,7 @@ test "a stray sign or a change inside an instruction is refused, in a draft or a
     }
 
     for (text, count, right_way) in misses {
-      expect publish(scene.ina, sleeve_with(4, "{text} [{count} sts]")) fails e
+      expect publish(scene.ina, with_line(the_sleeve, 4, "{text} [{count} sts]")) fails e
         and e.message.starts_with("Line 4: ")
         and e.message.contains(right_way)
       expect correct(scene, plain_row, [small], text, count) fails e
@@ -179,7 +153,7 @@ test "a draft with a total outside the limits is saved, but the preview and Publ
     tab = ina.open_tab("/drafts/{id}")
     expect tab.has_text(css(".help"), "[+2 sts]") and tab.has_text(css(".help"), "[-8 (9, 10) sts]")
 
-    lines = sleeve_with(line, text.replace("N", over)).lines
+    lines = with_line(the_sleeve, line, text.replace("N", over)).lines
     tab.type("Sizes", "S, M, L")
     tab.type("Lines", lines)
     tab.click("Save draft")
@@ -189,7 +163,7 @@ test "a draft with a total outside the limits is saved, but the preview and Publ
     tab.click("Publish it")
     expect tab.has_text(css("main form"), refusal) and ina.send(Server.patterns.list()).is_empty()
 
-    tab.type("Lines", sleeve_with(line, text.replace("N", within)).lines)
+    tab.type("Lines", with_line(the_sleeve, line, text.replace("N", within)).lines)
     tab.click("Publish")
     tab.click("Publish it")
     expect tab.address() == "/patterns/{id}"

@@ -1,7 +1,8 @@
 // These tests break each rule in `State.rules` on purpose. The mutations never do, so nothing else
 // would notice if a rule were weakened or removed.
-import ../share/guide { gains, Place, Wording, says }
-import ../share/sheet { Correction, correction, cuffs }
+import ../share/guide { Place, Wording }
+import ../share/samples { correction, cuffs, gains, says }
+import ../share/sheet { Correction }
 
 const designer = Role.designer.rank()
 const admin = Role.admin.rank()
