@@ -7,6 +7,7 @@ import ./drafts { designer }
 import ./main { play }
 import ./patterns { publish }
 import ./people { invited }
+import ./screen { choices, written_lines }
 
 // The call that corrects one of the hat's lines as it reads now, and keeps its stitch counts.
 pub fn correcting(
@@ -84,7 +85,7 @@ test "the form shows what each size will be told, and the line then reads that w
     expect tab.texts(css(".effects dd"))[1] == "No change, so won't be told"
     expect tab.texts(css(".effects ins")) == ["ssk", "ssk"]
     tab.click("Post correction")
-    expect tab.texts(css(".variant p"))[4..6]
+    expect written_lines(tab)[4..6]
       == ["S, L: *K 8 (10), ssk* to end. [72 (88) sts]", "M: *K 9, k2tog* to end. [80 sts]"]
   })
 }
@@ -98,7 +99,7 @@ test "she may number the instruction for the ticked sizes, and leave the stitch 
     tab.click("S")
     tab.type("Instruction", "*K 7 (6), k2tog* to end.")
     tab.click("Post correction")
-    expect tab.texts(css(".variant p"))[4] == "*K 8 (7, 6), k2tog* to end. [72 (80, 88) sts]"
+    expect written_lines(tab)[4] == "*K 8 (7, 6), k2tog* to end. [72 (80, 88) sts]"
   })
 }
 
@@ -107,7 +108,7 @@ const size_choices: List<List<Int>> = [[0], [1], [2], [0, 1], [0, 2], [1, 2], [0
 
 // Ticks just these sizes, of those that the form offers, and returns the ones that it could.
 fn tick(tab: BrowserTab, sizes: [Int]) -> List<Int> {
-  offered = tab.texts(css("fieldset label"))
+  offered = choices(tab)
   for size, name in size_names {
     if offered.has(name) and tab.is_checked(name) != sizes.has(size) { tab.click(name) }
   }
@@ -188,7 +189,7 @@ test "a line with many numbers in many sizes can be corrected" with scenarios, t
     tab.click(css(".variant button"))
     tab.type("Stitch count", "404")
     tab.click("Post correction")
-    expect tab.texts(css(".variant p")) == ["{runs}turn. [404 sts]"]
+    expect written_lines(tab) == ["{runs}turn. [404 sts]"]
   })
 }
 

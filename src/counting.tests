@@ -9,10 +9,10 @@ import ../share/work { Work }
 import ./account { joined }
 import ./corrections { ShownLine }
 import ./drafts { designer }
-import ./kep { choices }
 import ./main { play }
 import ./patterns { publish }
 import ./projects { cast_on, Scene }
+import ./screen { choices }
 
 table Nearby | offset: Int {
   in_hand    | 0

@@ -4,6 +4,7 @@ import ../share/samples { hat_lines, three_sizes }
 import ./account { joined, sign_in_by_form, signed_in }
 import ./main { play }
 import ./people { invited }
+import ./screen { column }
 
 pub fn designer(name: Str) -> TestClient { invited(name, :designer).0 }
 
@@ -173,9 +174,4 @@ test "the preview unfolds each size as she types, or points to a mistake"
     tab.type("Sizes", "S, M")
     expect tab.is_visible("Line 1: “80 (88, 96)” has 3 numbers for 2 sizes.")
   })
-}
-
-// The cells of one column of the screen's table.
-pub fn column(tab: BrowserTab, position: Int) -> Text {
-  tab.texts(css("tbody tr > :nth-child({position})")).join(" | ")
 }

@@ -5,6 +5,7 @@ import ../share/samples { all_sizes, first_row, large, manuscript_of, medium, sm
 import ./drafts { designer }
 import ./main { play }
 import ./patterns { publish }
+import ./screen { written_lines }
 import ./sleeve { ann_knits_the_sleeve, correct, correcting, sheet_of }
 
 const split_numbers = [
@@ -78,14 +79,14 @@ test "fractions that she gave to one size at a time are shown whole" with scenar
     correct(scene, first_row, [small, large], "Rib for 2 1/2 in.", "40 (48)")
     correct(scene, first_row, [medium], "Rib for 2 1/4 in.", "44")
     tab = scene.ina.open_tab("/patterns/{scene.hat}")
-    expect tab.texts(css(".variant p"))[..2]
+    expect written_lines(tab)[..2]
       == ["S, L: Rib for 2 1/2 in. [40 (48) sts]", "M: Rib for 2 1/4 in. [44 sts]"]
 
     // The form starts with a text that it accepts.
     tab.click("Correct Start, line 1 for M")
     tab.type("Stitch count", "46")
     tab.click("Post correction")
-    expect tab.texts(css(".variant p"))[1] == "M: Rib for 2 1/4 in. [46 sts]"
+    expect written_lines(tab)[1] == "M: Rib for 2 1/4 in. [46 sts]"
 
     correct(scene, first_row, all_sizes, "Rib.", "40 (46, 48)")
     tab.visit("/patterns/{scene.hat}?show=corrections")

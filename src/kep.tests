@@ -11,8 +11,9 @@ import ./account { joined, signed_in }
 import ./drafts { designer }
 import ./main { play, play_on, serve }
 import ./patterns { publish }
-import ./projects { cast_on, counter, moving, Scene }
+import ./projects { cast_on, moving, Scene }
 import ./roles { Role }
+import ./screen { choices, counter, written_lines }
 import ./state { database, Pattern }
 
 fn ann_knits_the_kep(rows_done: Int) -> Scene {
@@ -23,8 +24,6 @@ fn ann_knits_the_kep(rows_done: Int) -> Scene {
 
 // How many rows Ann has finished, and how many she has to undo.
 fn progress(scene: Scene) -> (Int, Int) { (scene.shown().knitted.size, scene.rows_to_undo()) }
-
-pub fn choices(tab: BrowserTab) -> List<Text> { tab.texts(css("fieldset label")) }
 
 // ## Done
 
@@ -179,7 +178,7 @@ fn with_split_crown() -> BrowserTab {
   tab
 }
 
-fn crown_lines(tab: BrowserTab) -> List<Text> { tab.texts(css(".variant p"))[3..] }
+fn crown_lines(tab: BrowserTab) -> List<Text> { written_lines(tab)[3..] }
 
 test "the form offers only the sizes whose line she opened" with scenarios, test_tabs {
   play(() => {

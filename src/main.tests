@@ -6,7 +6,8 @@ import server/scenarios
 import server/scenarios { anonymous, kill, start, wait }
 import ../share/samples { knit, medium, rib }
 import ./corrections { correcting }
-import ./projects { ann_has_knitted, counter, moving }
+import ./projects { ann_has_knitted, moving }
+import ./screen { counter }
 
 // Starts the server and runs a scene.
 pub fn play(scene: fn()) { play_on(main, scene) }

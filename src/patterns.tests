@@ -3,9 +3,10 @@ import server/scenarios { TestClient, anonymous }
 import ../share/details { Manuscript }
 import ../share/samples { hat_lines, the_hat, three_sizes }
 import ./account { join_by_form, joined, signed_in }
-import ./drafts { column, designer }
+import ./drafts { designer }
 import ./main { play }
 import ./projects { ann_has_knitted, moving }
+import ./screen { badges, column, written_lines }
 
 pub fn publish(author: TestClient, manuscript: Manuscript) -> Text {
   id = author.send(Server.drafts.add(manuscript.details.title))
@@ -49,10 +50,10 @@ test "a draft is published once it can be read, and knitters then find it"
 
     tab = ann.open_tab("/")
     tab.click("Patterns")
-    expect tab.texts(css(".tile .badge")) == ["S", "M", "L"]
+    expect badges(tab) == ["S", "M", "L"]
     tab.click("Hat")
     expect tab.texts(css(".block .badge")) == ["Work 2 (3, 4) times", "Work 0 (0, 1) times"]
-    expect tab.texts(css(".variant p")) == [
+    expect written_lines(tab) == [
       "Cast on 80 (88, 96). [80 (88, 96) sts]",
       "K2, p2 to end. [80 (88, 96) sts]",
       "Knit. [80 (88, 96) sts]",

@@ -7,6 +7,7 @@ import ../share/samples
 import ../share/work { Work }
 import ./main { play }
 import ./projects { ann_has_knitted }
+import ./screen { choices }
 
 // Some of the hat's lines, each with its first row in size M.
 table Line | first_row: Int | published: Str {
@@ -31,7 +32,7 @@ fn answer(tab: BrowserTab, posted: [Posted], row: Int) {
     some(printed) => if printed == newest { "reads now" } else { printed.text }
   }
 
-  fitting = tab.texts(css("fieldset label")).filter(label => label.contains(words))
+  fitting = choices(tab).filter(label => label.contains(words))
   expect fitting.size == 1
   tab.click(fitting[0])
 }

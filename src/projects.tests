@@ -6,9 +6,10 @@ import ../share/guide { Place }
 import ../share/samples { crown, knit, large, manuscript_of, medium, rib, small, the_hat }
 import ./account { joined, signed_in }
 import ./corrections { correct }
-import ./drafts { column, designer }
+import ./drafts { designer }
 import ./main { play }
 import ./patterns { publish }
+import ./screen { badges, cards, choices, column, counter, type_row, verdict }
 
 // Ina has published the hat, and Ann is knitting it in size M.
 pub data Scene { ina: TestClient, ann: TestClient, hat: Text, project: Text }
@@ -99,15 +100,6 @@ test "a knitter has up to 100 projects" with scenarios {
 
 // ## Through the page
 
-pub fn counter(tab: BrowserTab) -> Text {
-  tab.texts(css(".next-row h2, .next-row .badge, .next-row p")).join(" | ")
-}
-
-fn set_row(tab: BrowserTab, row: Int) {
-  tab.click("Set my row")
-  tab.type("Last row finished", "{row}")
-}
-
 test "a knitter picks a size, and counts rows to the end" with scenarios, test_tabs {
   play(() => {
     tab = joined("ann").open_tab("/patterns/{publish(designer("ina"), the_hat)}")
@@ -119,7 +111,7 @@ test "a knitter picks a size, and counts rows to the end" with scenarios, test_t
     tab.click("Back a row")
     expect counter(tab).starts_with("Row 4 of 12 | Brim, 2 of 4 | K2, p2 to end.")
 
-    set_row(tab, 13)
+    type_row(tab, 13)
     tab.click("Save my row")
     expect tab.is_visible("Enter a row from 0 to 12.")
     tab.type("Last row finished", "12")
@@ -155,7 +147,7 @@ test "a knitter who saves the row that they're at can still say that they used t
     scene = ann_has_knitted(1)
     scene.correct(rib, "K1, p1 to end.")
     tab = scene.open()
-    set_row(tab, 1)
+    type_row(tab, 1)
     tab.click("Save my row")
     tab.click("Row 2 done")
     tab.click("K2, p2 to end. [88 sts]")
@@ -172,13 +164,13 @@ test "someone who jumps over corrected rows has to say which text they knitted"
     scene.correct(rib, "K1, p1 to end.")
     scene.correct(crown, "*K 9, ssk* to end.")
     tab = scene.open()
-    set_row(tab, 1)
+    type_row(tab, 1)
     expect tab.count(css("[type=radio]")) == 0
     tab.type("Last row finished", "8")
     tab.click("Save my row")
     expect scene.shown().knitted.is_empty()
 
-    tab.click(tab.texts(css("fieldset label")).filter(label => label.contains(choice))[0])
+    tab.click(choices(tab).filter(label => label.contains(choice))[0])
     tab.click("Save my row")
     expect scene.shown().knitted.size == 8 and scene.rows_to_undo() == to_undo
   })
@@ -190,8 +182,8 @@ test "two corrections to a row in one minute can be told apart" with scenarios, 
     for text in ["K1, p11 to end.", "K1, p1 to end."] { scene.correct(rib, text) }
     scene.correct(crown, "*K 9, ssk* to end.")
     tab = scene.open()
-    set_row(tab, 8)
-    expect tab.texts(css("fieldset label"))[1..3] == [
+    type_row(tab, 8)
+    expect choices(tab)[1..3] == [
       "As it read once row 2 was corrected to “K1, p11 to end. [88 sts]”, on Mar 1, 2027, 9:00 AM",
       "As it read once row 2 was corrected to “K1, p1 to end. [88 sts]”, on Mar 1, 2027, 9:00 AM",
     ]
@@ -205,7 +197,7 @@ test "a knitter who answers, and then types a row past another correction, is as
     scene.correct(rib, "K1, p1 to end.")
     scene.correct(crown, "*K 9, ssk* to end.")
     tab = scene.open()
-    set_row(tab, 3)
+    type_row(tab, 3)
     tab.click("As it reads now, with every correction")
     tab.type("Last row finished", "8")
     tab.click("Save my row")
@@ -218,12 +210,6 @@ test "a knitter who answers, and then types a row past another correction, is as
 }
 
 // ## The board
-
-fn cards(tab: BrowserTab, group: Str) -> Text {
-  tab.texts(css("#{group} h3, #{group} .badge")).join(" | ")
-}
-
-fn verdict(tab: BrowserTab) -> Text { tab.texts(css(".verdict h2")).join("") }
 
 test "each knitter sees just their size's corrections, with their own rows and counts"
     with scenarios, test_tabs {
@@ -391,7 +377,7 @@ test "a line that's left in is still ahead until its last pass" with scenarios, 
     tab = scene.open()
     tab.click("Leave it in")
     tab.click("Your knitting")
-    expect tab.texts(css(".tile .badge")) == [Text(badge)]
+    expect badges(tab) == [Text(badge)]
   })
 }
 

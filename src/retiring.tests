@@ -7,6 +7,7 @@ import ./main { play }
 import ./patterns { publish }
 import ./patterns
 import ./projects { cast_on, Scene }
+import ./screen { badges }
 import ./sleeve { ann_knits_the_sleeve, correct }
 
 fn set_retired(scene: Scene, is_retired: Bool) {
@@ -14,8 +15,6 @@ fn set_retired(scene: Scene, is_retired: Bool) {
   scene.ina.send(Server.patterns.set_retired(Seen.of(listing), is_retired))
   wait(2s)
 }
-
-fn badges(list: BrowserTab) -> List<Text> { list.texts(css(".tile .badge")) }
 
 test "a knitter's open screens say that her pattern is retired, and she can knit on"
     with scenarios, test_tabs {

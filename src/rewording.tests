@@ -5,24 +5,18 @@ import ../share/guide { Place }
 import ../share/samples { all_sizes, first_row, increase_row, large, medium, plain_row, small, top }
 import ./account { joined }
 import ./drafts
-import ./kep { choices }
 import ./main { play }
 import ./projects { cast_on, moving, Scene }
-import ./sleeve { ann_knits_the_sleeve, correct, correcting, counts, sheet_of, totals_of }
+import ./screen { cards, choices, counts, rewording_tick, type_row, written_lines }
+import ./sleeve { ann_knits_the_sleeve, correct, correcting, sheet_of, totals_of }
 
 fn reword(scene: Scene, place: Place, sizes: [Int], text: Str, stitches: Str) {
   scene.ina.send(correcting(scene, place, sizes, text, stitches, is_rewording: true))
 }
 
-const tick = "Only a rewording: the knitting is the same"
 const paired = "M1L, knit to end, m1R."
 
 fn reword_arm(scene: Scene) { reword(scene, increase_row, [medium], paired, "+2") }
-
-// Each card's rows and badges, for the corrections that are "passed" or "ahead".
-fn cards(tab: BrowserTab, side: Str) -> Text {
-  tab.texts(css("#{side} h3, #{side} .badge")).join(" | ")
-}
 
 fn listed_to_undo(scene: Scene) -> Int { scene.ann.send(Server.projects.list())[0].rows_to_undo }
 
@@ -76,14 +70,14 @@ test "the form says to post a changed count as an ordinary correction" with scen
     tab.click("Correct Top, line 1 for S, M, L")
     tab.type("Instruction", "Decrease evenly across.")
     tab.type("Stitch count", "-20 (21, 24)")
-    tab.click(tick)
+    tab.click(rewording_tick)
     expect tab.has_text(css("form .alert.warning"), "Post it as an ordinary correction.")
     tab.click("Post correction")
     expect sheet_of(scene).corrections.is_empty()
 
     tab.click("M")
     tab.click("Post correction")
-    expect tab.texts(css(".variant p"))[4..6]
+    expect written_lines(tab)[4..6]
       == ["S, L: Decrease evenly across. [-20 (24) sts]", "M: Decrease evenly. [-22 sts]"]
     expect sheet_of(scene).corrections[0].is_rewording
   })
@@ -99,7 +93,7 @@ test "a tick that she left unposted isn't there when the form opens again"
     tab.click("Sleeve")
     tab.click("Correct Start, line 1 for S, M, L")
     tab.type("Instruction", "Cast on loosely.")
-    tab.click(tick)
+    tab.click(rewording_tick)
     wait(2s)
     match way_out {
       "cancel" => tab.click("Cancel")
@@ -113,7 +107,7 @@ test "a tick that she left unposted isn't there when the form opens again"
 
     tab.click("Correct Start, line 1 for S, M, L")
     wait(2s)
-    expect not tab.is_checked(tick)
+    expect not tab.is_checked(rewording_tick)
   })
 }
 
@@ -121,9 +115,9 @@ test "a tick that she left unposted isn't there when the form opens again"
 
 fn post_cast_on(tab: BrowserTab, text: Str, is_rewording: Bool) {
   tab.click("Correct Start, line 1 for S, M, L")
-  expect not tab.is_checked(tick)
+  expect not tab.is_checked(rewording_tick)
   tab.type("Instruction", text)
-  if is_rewording { tab.click(tick) }
+  if is_rewording { tab.click(rewording_tick) }
   tab.click("Post correction")
 }
 
@@ -371,18 +365,12 @@ test "Done still asks about an ordinary correction, and quotes each in its lates
   })
 }
 
-fn setting_row(scene: Scene, row: Int) -> BrowserTab {
-  tab = scene.open()
-  tab.click("Set my row")
-  tab.type("Last row finished", "{row}")
-  tab
-}
-
 test "Set my row doesn't ask about a rewording" with scenarios, test_tabs {
   play(() => {
     scene = ann_knits_the_sleeve(1)
     reword_arm(scene)
-    tab = setting_row(scene, 9)
+    tab = scene.open()
+    type_row(tab, 9)
     expect choices(tab) == []
     tab.click("Save my row")
     expect scene.shown().knitted.size == 9 and scene.rows_to_undo() == 0
@@ -398,7 +386,8 @@ test "Set my row still asks about an ordinary correction, and a rewording doesn'
     scene = ann_knits_the_sleeve(1)
     reword_arm(scene)
     correct(scene, plain_row, [medium], "Purl.", "+0")
-    tab = setting_row(scene, 9)
+    tab = scene.open()
+    type_row(tab, 9)
     tab.click(answers[answer])
     reword(scene, plain_row, [medium], "Purl across.", "+0")
     wait(2s)
@@ -414,7 +403,8 @@ test "Set my row offers a rewording that an ordinary correction has taken back"
     scene = ann_knits_the_sleeve(1)
     reword_arm(scene)
     correct(scene, increase_row, [medium], "M1, knit to end, m1.", "+2")
-    tab = setting_row(scene, 9)
+    tab = scene.open()
+    type_row(tab, 9)
     [_, reworded, _] = choices(tab) else panic("there are three answers")
     expect reworded.contains(paired)
     tab.click(reworded)

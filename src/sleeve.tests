@@ -13,11 +13,11 @@ import ../share/sheet { Sheet }
 import ../share/totals
 import ./account { joined }
 import ./corrections { ShownLine }
-import ./drafts { column, designer }
-import ./kep { choices }
+import ./drafts { designer }
 import ./main { play }
 import ./patterns { publish }
 import ./projects { cast_on, Scene }
+import ./screen { choices, column, counts, written_lines }
 
 const published_totals: List<List<Int>> = [
   [40, 42, 42, 44, 44, 46, 46, 26, 6, 0],
@@ -57,9 +57,6 @@ pub fn correcting(
 pub fn correct(scene: Scene, place: Place, sizes: [Int], text: Str, stitches: Str) {
   scene.ina.send(correcting(scene, place, sizes, text, stitches))
 }
-
-// What the counter says about stitches.
-pub fn counts(tab: BrowserTab) -> Text { tab.texts(css(".instruction ~ p")).join(" | ") }
 
 fn as_column(numbers: [Int]) -> Text { numbers.map(number => "{number}").join(" | ") }
 
@@ -304,7 +301,7 @@ test "swapping a change for a total is a correction, even if no total moves" wit
 // ## Sizes that part
 
 fn top_lines(tab: BrowserTab) -> List<Text> {
-  tab.texts(css(".variant p")).filter(line => line.contains("Decrease"))
+  written_lines(tab).filter(line => line.contains("Decrease"))
 }
 
 test "a size with a total or a gain parts from those with a loss, and each keeps its count"
@@ -349,7 +346,7 @@ test "a line can be corrected when it has parted only from sizes that skip it"
       tab.click("Post correction")
     }
 
-    expect tab.texts(css(".variant p"))[3] == "L: Increase. [60 sts]"
+    expect written_lines(tab)[3] == "L: Increase. [60 sts]"
   })
 }
 
