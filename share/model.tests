@@ -3,10 +3,11 @@
 // remembers the text of each row.
 import ./board { Standing }
 import ./count { Count, write_counts }
+import ./details { Manuscript }
 import ./guide { Fix, Guide, Place, Wording }
 import ./notation
 import ./proposal { Proposal }
-import ./samples { correction, cuff, fix, says }
+import ./samples { correction, cuff, fix, manuscript_of, says }
 import ./sheet { Correction }
 import ./totals
 import ./work { Knitted, Work }
@@ -75,6 +76,10 @@ pub fn DrawnPattern.typed_lines(self) -> Text {
   }
 
   typed
+}
+
+pub fn DrawnPattern.manuscript(self) -> Manuscript {
+  manuscript_of("Swatch", @typed_lines(), sizes: @typed_sizes())
 }
 
 // If the model would refuse the pattern, this makes its changes small, so that it can be knitted.

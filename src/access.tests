@@ -5,12 +5,11 @@ import server/two_worlds
 import ../share/details { Notes }
 import ../share/samples { medium, rib, small, the_hat }
 import ./account { joined, signed_in }
-import ./corrections { correct }
 import ./drafts
 import ./main { play }
-import ./patterns { publish }
 import ./people { invited }
-import ./projects { cast_on, moving }
+import ./projects
+import ./scene { cast_on, moving, publish }
 
 // This fails if a user can see or change what's another's, or use what's only for designers. It
 // finds each export by itself, so only what's meant to be shared is listed.
@@ -40,7 +39,7 @@ test "nobody else can tell which pattern, size or row a knitter is on" with scen
       () => ann.post_call(moving(ann, cast_on(ann, hat, small, 1), 6)),
       () => ann.post_call(moving(ann, cast_on(ann, other_hat, medium, 0), 1)),
     )
-    correct(admin, hat, rib, [small], "K1, p1 to end.")
+    hat.correct(rib, [small], "K1, p1 to end.")
     for outsider in [bo, admin] { leave_in(outsider, cast_on(outsider, hat, small, 3)) }
   })
 }
@@ -53,14 +52,11 @@ test "nobody else can tell that a knitter has started a pattern" with scenarios 
     _ = worlds.secretly(
       owner: ann,
       outsiders: [admin],
-      () => ann.post_call(Server.projects.start(hat, small)),
+      () => ann.post_call(Server.projects.start(hat.id, small)),
     )
-    correct(admin, hat, rib, [small], "K1, p1 to end.")
+    hat.correct(rib, [small], "K1, p1 to end.")
     leave_in(admin, cast_on(admin, hat, small, 3))
-    for is_retired in [true, false] {
-      listing = admin.send(Server.patterns.one(hat)).listing
-      admin.send(Server.patterns.set_retired(Seen.of(listing), is_retired))
-    }
+    for is_retired in [true, false] { hat.set_retired(is_retired) }
   })
 }
 
@@ -71,7 +67,7 @@ test "nobody else can tell what a knitter has noted, or left in" with scenarios 
     (admin, ann) = (signed_in("admin"), invited("ann").0)
     hat = publish(admin, the_hat)
     project = cast_on(ann, hat, small, 3)
-    correct(admin, hat, rib, [small], "K1, p1 to end.")
+    hat.correct(rib, [small], "K1, p1 to end.")
     seen = Seen.of(ann.send(Server.projects.one(project)).position)
     noting = Server.projects.save_notes(project, Edit.of(Notes {}, Notes { label: "For Magnie" }))
     _ = worlds.secretly(owner: ann, outsiders: [admin], () => {
@@ -83,7 +79,7 @@ test "nobody else can tell what a knitter has noted, or left in" with scenarios 
     })
 
     leave_in(admin, cast_on(admin, hat, small, 3))
-    correct(admin, hat, rib, [small], "K3, p1 to end.")
+    hat.correct(rib, [small], "K3, p1 to end.")
   })
 }
 
@@ -128,7 +124,7 @@ fn set_up_users(name: Str) -> Customer {
   ((clerk, _), (leaver, leaver_id)) =
     (invited("clerk-{name}", :designer), invited("left-{name}", :designer))
   hat = publish(admin, the_hat)
-  correct(admin, hat, rib, [small, medium], "K1, p1 to end.")
+  hat.correct(rib, [small, medium], "K1, p1 to end.")
   leave_in(user, cast_on(user, hat, small, 3))
   Customer {
     people: [user],

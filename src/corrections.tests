@@ -3,43 +3,25 @@ import test_tabs { BrowserTab, css }
 import server/scenarios { TestClient }
 import ../share/samples { crown, knit, large, manuscript_of, medium, rib, small, the_hat }
 import ./account { joined, signed_in }
-import ./drafts { designer }
 import ./main { play }
-import ./patterns { publish }
+import ./patterns
 import ./people { invited }
+import ./scene { designer, publish, TestPattern }
 import ./screen { choices, written_lines }
-
-// The call that corrects one of the hat's lines as it reads now, and keeps its stitch counts.
-pub fn correcting(
-  reader: TestClient,
-  hat: Str,
-  place: Place,
-  sizes: [Int],
-  text: Str,
-) -> ExportCall<()> {
-  wordings = reader.send(Server.patterns.one(hat)).sheet.wordings(place)
-  stitches = if place == crown { "72 (80, 88)" } else { "80 (88, 96)" }
-  seen = Seen.of(ShownLine { pattern_id: hat, place, wordings })
-  Server.corrections.post(seen, Proposal { sizes, text, stitches, reason: "My slip." })
-}
-
-pub fn correct(author: TestClient, hat: Str, place: Place, sizes: [Int], text: Str) {
-  author.send(correcting(author, hat, place, sizes, text))
-}
 
 test "only its designer corrects a pattern, and only while she is one" with scenarios {
   play(() => {
     ((ina, ina_id), admin) = (invited("ina", :designer), signed_in("admin"))
     hat = publish(ina, the_hat)
-    correct(ina, hat, rib, [small], "K1, p1 to end.")
+    hat.correct(rib, [small], "K1, p1 to end.")
     admin.send(Server.people.set_role(ina_id, :knitter))
     for other in [joined("ann"), designer("bo"), admin, copy ina] {
-      expect not other.send(Server.patterns.one(hat)).may_change
-      expect correct(other, hat, rib, [small], "Purl.") fails e
+      expect not other.send(Server.patterns.one(hat.id)).may_change
+      expect hat.as_user(other).correct(rib, [small], "Purl.") fails e
         and e.message == "Only its designer can change this pattern."
     }
 
-    expect ina.send(Server.patterns.one(hat)).sheet.corrections.size == 1
+    expect hat.sheet().corrections.size == 1
   })
 }
 
@@ -48,13 +30,12 @@ test "a correction that changes nothing, or can't be read, is refused" with scen
     ina = designer("ina")
     hat = publish(ina, the_hat)
     for place in [knit, Place { block: 9, line: -1 }] {
-      expect correct(ina, hat, place, [small, large], " Knit. ") fails e
+      expect hat.correct(place, [small, large], " Knit. ", "80 (88, 96)") fails e
         and e.message == "That wouldn't change the line in any size that you've ticked."
     }
 
-    expect correct(ina, hat, knit, [], "Purl.") fails e and e.message == "Tick at least one size."
-    expect correct(ina, hat, knit, [small], " ") fails e
-      and e.message.starts_with("Write an instruction")
+    expect hat.correct(knit, [], "Purl.") fails e and e.message == "Tick at least one size."
+    expect hat.correct(knit, [small], " ") fails e and e.message.starts_with("Write an instruction")
   })
 }
 
@@ -62,9 +43,9 @@ test "a screen that's out of date can't correct over a newer correction" with sc
   play(() => {
     ina = designer("ina")
     hat = publish(ina, the_hat)
-    same_line = correcting(ina, hat, rib, [small, medium], "K3, p1 to end.")
-    other_line = correcting(ina, hat, knit, [medium], "Purl.")
-    correct(ina, hat, rib, [medium], "K1, p1 to end.")
+    same_line = hat.correcting(rib, [small, medium], "K3, p1 to end.")
+    other_line = hat.correcting(knit, [medium], "Purl.")
+    hat.correct(rib, [medium], "K1, p1 to end.")
     expect ina.send(same_line) fails e and e.message.contains("corrected since you opened it")
     ina.send(other_line)
   })
@@ -74,7 +55,7 @@ test "the form shows what each size will be told, and the line then reads that w
     with scenarios, test_tabs {
   play(() => {
     ina = designer("ina")
-    tab = ina.open_tab("/patterns/{publish(ina, the_hat)}")
+    tab = publish(ina, the_hat).open()
     tab.click("Correct Crown, line 1 for S, M, L")
     expect tab.value("Instruction") == "*K 8 (9, 10), k2tog* to end."
     tab.click("Post correction")
@@ -94,7 +75,7 @@ test "she may number the instruction for the ticked sizes, and leave the stitch 
     with scenarios, test_tabs {
   play(() => {
     ina = designer("ina")
-    tab = ina.open_tab("/patterns/{publish(ina, the_hat)}")
+    tab = publish(ina, the_hat).open()
     tab.click("Correct Crown, line 1 for S, M, L")
     tab.click("S")
     tab.type("Instruction", "*K 7 (6), k2tog* to end.")
@@ -116,8 +97,8 @@ fn tick(tab: BrowserTab, sizes: [Int]) -> List<Int> {
   sizes.filter(size => offered.has(size_names[size]))
 }
 
-fn open_crown(ina: TestClient, hat: Str, sizes: [Int]) -> BrowserTab {
-  tab = ina.open_tab("/patterns/{hat}")
+fn open_crown(hat: TestPattern, sizes: [Int]) -> BrowserTab {
+  tab = hat.open()
   tab.click("Correct Crown, line 1 for {sizes.map(size => size_names[size]).join(", ")}")
   tab
 }
@@ -131,12 +112,12 @@ test "new words change no stitch count, whichever sizes she opened and whichever
   play(() => {
     ina = designer("ina")
     hat = publish(ina, the_hat)
-    correct(ina, hat, crown, opened, "Decrease.")
-    tab = open_crown(ina, hat, opened)
+    hat.correct(crown, opened, "Decrease.")
+    tab = open_crown(hat, opened)
     expect tick(tab, [small, medium, large]) == opened and tick(tab, ticked) == ticked
     tab.type("Instruction", "Decrease evenly.")
     tab.click("Post correction")
-    for size, wording in ina.send(Server.patterns.one(hat)).sheet.wordings(crown) {
+    for size, wording in hat.sheet().wordings(crown) {
       expect wording?.count == some(:total([72, 80, 88][size]))
       expect (wording?.text == "Decrease evenly.") == ticked.has(size)
     }
@@ -156,8 +137,8 @@ test "no ticks give a size another's numbers, whichever sizes she opened or type
   play(() => {
     ina = designer("ina")
     hat = publish(ina, the_hat)
-    correct(ina, hat, crown, opened, "K 8 (9, 10), ssk.")
-    tab = open_crown(ina, hat, opened)
+    hat.correct(crown, opened, "K 8 (9, 10), ssk.")
+    tab = open_crown(hat, opened)
     for typed_for in size_choices.filter(sizes => sizes.all(size => opened.has(size))) {
       _ = tick(tab, typed_for)
       match field {
@@ -185,7 +166,7 @@ test "a line with many numbers in many sizes can be corrected" with scenarios, t
       manuscript_of("Yoke", "{runs}turn. [400 sts]", sizes: "A, B, C, D, E, F, G, H, I, J, K, L"),
     )
 
-    tab = ina.open_tab("/patterns/{yoke}")
+    tab = yoke.open()
     tab.click(css(".variant button"))
     tab.type("Stitch count", "404")
     tab.click("Post correction")
@@ -198,9 +179,9 @@ test "the pattern's log has each correction's sizes and what it replaced"
   play(() => {
     ina = designer("ina")
     hat = publish(ina, the_hat)
-    correct(ina, hat, knit, [small, medium, large], "Purl.")
-    correct(ina, hat, knit, [large], "Slip.")
-    tab = joined("ann").open_tab("/patterns/{hat}?show=corrections")
+    hat.correct(knit, [small, medium, large], "Purl.")
+    hat.correct(knit, [large], "Slip.")
+    tab = joined("ann").open_tab("/patterns/{hat.id}?show=corrections")
     expect tab.texts(css(".correction h3")) == ["Brim, line 2", "Brim, line 2"]
     expect tab.texts(css(".correction .badge")) == ["Only L", "All sizes"]
     expect tab.texts(css("del")) == ["Purl", "Knit"] and tab.texts(css("ins")) == ["Slip", "Purl"]

@@ -4,14 +4,11 @@ import calls { Seen }
 import test_tabs { BrowserTab, css }
 import server/scenarios { wait }
 import ../share/model { DrawnBlock, DrawnPattern, Knitter, Pick, refusal_of, screen_of, Stitch }
-import ../share/samples { manuscript_of }
+import ../share/samples { small }
 import ../share/work { Work }
-import ./account { joined }
-import ./corrections { ShownLine }
-import ./drafts { designer }
 import ./main { play }
-import ./patterns { publish }
-import ./projects { cast_on, Scene }
+import ./projects
+import ./scene { ann_knits, Scene }
 import ./screen { choices }
 
 table Nearby | offset: Int {
@@ -40,7 +37,7 @@ const pattern = DrawnPattern {
 }
 
 // Ann is the first of `models`. The others are there since any size can have a correction refused.
-fn correct(
+fn correct_nearby(
   scene: Scene,
   edit models: List<Knitter>,
   row: Nearby,
@@ -53,9 +50,8 @@ fn correct(
     if not model.correct(place, stitch, is_rewording) { return }
   }
 
-  wordings = scene.ina.send(Server.patterns.one(scene.hat)).sheet.wordings(place)
-  seen = Seen.of(ShownLine { pattern_id: scene.hat, place, wordings })
-  scene.ina.send(Server.corrections.post(seen, pattern.proposal(0, stitch, is_rewording)))
+  proposal = pattern.proposal(0, stitch)
+  scene.pattern.correct(place, proposal.sizes, proposal.text, proposal.stitches, is_rewording)
   wait(2s)
 }
 
@@ -125,17 +121,14 @@ test "the counter asks just when it has to, and the board then matches her knitt
 ) with scenarios, test_tabs {
   set_time_limit(5m)
   play(() => {
-    (ina, ann) = (designer("ina"), joined("ann"))
-    hat = publish(ina, manuscript_of("Swatch", pattern.typed_lines(), sizes: pattern.typed_sizes()))
-
-    scene = Scene { ina, ann, hat, project: cast_on(ann, hat, 0, 3) }
+    scene = ann_knits(pattern.manuscript(), 3, size: small)
     var models = pattern.knitters()
     models[0].move_to(3, models[0].page())
     tab = scene.open()
     for event in events {
       match event {
-        :correct(row, stitch) => correct(scene, edit models, row, stitch, false)
-        :reword(row, stitch) => correct(scene, edit models, row, stitch, true)
+        :correct(row, stitch) => correct_nearby(scene, edit models, row, stitch, false)
+        :reword(row, stitch) => correct_nearby(scene, edit models, row, stitch, true)
         :done(printing) => press_done(tab, edit models[0], printing)
         :back(is_meant) => press_back(tab, edit models[0], is_meant)
         :leave_in => leave_last_row_in(scene, edit models[0])

@@ -3,10 +3,8 @@ import server/scenarios { TestClient, becomes_true, wait }
 import ../share/samples { hat_lines, three_sizes }
 import ./account { joined, sign_in_by_form, signed_in }
 import ./main { play }
-import ./people { invited }
+import ./scene { designer }
 import ./screen { column }
-
-pub fn designer(name: Str) -> TestClient { invited(name, :designer).0 }
 
 test "a designer saves an unfinished draft, comes back to it and deletes it"
     with scenarios, test_tabs {

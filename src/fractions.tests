@@ -1,12 +1,12 @@
 // The owner's worked cases, in which a list of sizes' numbers begins partway through a number.
 import test_tabs { css }
 import server/scenarios
-import ../share/samples { all_sizes, first_row, large, manuscript_of, medium, small }
-import ./drafts { designer }
+import ../share/samples { all_sizes, first_row, large, manuscript_of, medium, small, the_sleeve }
+import ./drafts
 import ./main { play }
-import ./patterns { publish }
+import ./patterns
+import ./scene { ann_knits, designer, publish }
 import ./screen { written_lines }
-import ./sleeve { ann_knits_the_sleeve, correct, correcting, sheet_of }
 
 const split_numbers = [
   "Rib for 2 1/2 (3, 4) in.",
@@ -46,13 +46,13 @@ test "a split first number is saved, but the preview and Publish refuse its line
 test "a split first number is refused as a correction or a rewording" with scenarios {
   is_rewording = each(false, true)
   play(() => {
-    scene = ann_knits_the_sleeve(9)
+    scene = ann_knits(the_sleeve, 9)
     for text in split_numbers {
-      posting = correcting(scene, first_row, all_sizes, text, "40 (44, 48)", is_rewording)
+      posting = scene.pattern.correcting(first_row, all_sizes, text, "40 (44, 48)", is_rewording)
       expect scene.ina.send(posting) fails e and gives_advice(e.message)
     }
 
-    expect sheet_of(scene).corrections.is_empty()
+    expect scene.pattern.sheet().corrections.is_empty()
   })
 }
 
@@ -66,19 +66,18 @@ test "a whole first number is still published, and so is a fraction with no list
       ("Rep rows 1-4 (6, 8).", "Rep rows 1-6."),
       ("Rib for 2 1/2 in.", "Rib for 2 1/2 in."),
     ] {
-      id = publish(ina, manuscript_of("Cuff", "{text} [40 sts]"))
-
-      expect ina.send(Server.patterns.one(id)).sheet.wording(medium, first_row)?.text == in_medium
+      sheet = publish(ina, manuscript_of("Cuff", "{text} [40 sts]")).sheet()
+      expect sheet.wording(medium, first_row)?.text == in_medium
     }
   })
 }
 
 test "fractions that she gave to one size at a time are shown whole" with scenarios, test_tabs {
   play(() => {
-    scene = ann_knits_the_sleeve(0)
-    correct(scene, first_row, [small, large], "Rib for 2 1/2 in.", "40 (48)")
-    correct(scene, first_row, [medium], "Rib for 2 1/4 in.", "44")
-    tab = scene.ina.open_tab("/patterns/{scene.hat}")
+    scene = ann_knits(the_sleeve, 0)
+    scene.pattern.correct(first_row, [small, large], "Rib for 2 1/2 in.", "40 (48)")
+    scene.pattern.correct(first_row, [medium], "Rib for 2 1/4 in.", "44")
+    tab = scene.pattern.open()
     expect written_lines(tab)[..2]
       == ["S, L: Rib for 2 1/2 in. [40 (48) sts]", "M: Rib for 2 1/4 in. [44 sts]"]
 
@@ -88,8 +87,8 @@ test "fractions that she gave to one size at a time are shown whole" with scenar
     tab.click("Post correction")
     expect written_lines(tab)[1] == "M: Rib for 2 1/4 in. [46 sts]"
 
-    correct(scene, first_row, all_sizes, "Rib.", "40 (46, 48)")
-    tab.visit("/patterns/{scene.hat}?show=corrections")
+    scene.pattern.correct(first_row, all_sizes, "Rib.", "40 (46, 48)")
+    tab.visit("/patterns/{scene.pattern.id}?show=corrections")
     expect tab.texts(css(".correction:first-child del"))
       == ["for 2 1/2 in", "Rib for 2 1/4 in. [46 sts]"]
   })

@@ -8,22 +8,13 @@ import ../share/guide { Block }
 import ../share/samples { medium, rib, says, small, the_kep, with_line }
 import ../share/sheet { Grade, Sheet }
 import ./account { joined, signed_in }
-import ./drafts { designer }
+import ./drafts
 import ./main { play, play_on, serve }
-import ./patterns { publish }
-import ./projects { cast_on, moving, Scene }
+import ./patterns
 import ./roles { Role }
+import ./scene { ann_knits, cast_on, designer, moving, publish }
 import ./screen { choices, counter, written_lines }
 import ./state { database, Pattern }
-
-fn ann_knits_the_kep(rows_done: Int) -> Scene {
-  (ina, ann) = (designer("ina"), joined("ann"))
-  hat = publish(ina, the_kep)
-  Scene { ina, ann, hat, project: cast_on(ann, hat, medium, rows_done) }
-}
-
-// How many rows Ann has finished, and how many she has to undo.
-fn progress(scene: Scene) -> (Int, Int) { (scene.shown().knitted.size, scene.rows_to_undo()) }
 
 // ## Done
 
@@ -31,26 +22,26 @@ test "Done asks which text a corrected row was knitted from" with scenarios, tes
   texts: List<Text> = ["K2, p2 to end. [88 sts]", "K1, p1 to end. [88 sts] Today's text"]
   (answer, to_undo) = each((0, 1), (1, 0))
   play(() => {
-    (scene, bo) = (ann_knits_the_kep(1), joined("bo"))
-    (tab, bo_tab) = (scene.open(), bo.open_tab("/projects/{cast_on(bo, scene.hat, small, 1)}"))
-    scene.correct(rib, "K1, p1 to end.")
+    (scene, bo) = (ann_knits(the_kep, 1), joined("bo"))
+    (tab, bo_tab) = (scene.open(), bo.open_tab("/projects/{cast_on(bo, scene.pattern, small, 1)}"))
+    scene.pattern.correct(rib, [medium], "K1, p1 to end.")
     wait(2s)
     tab.click("Row 2 done")
-    expect progress(scene) == (1, 0) and choices(tab) == texts
+    expect scene.progress() == (1, 0) and choices(tab) == texts
     tab.click(texts[answer])
     tab.click("Cancel")
-    expect progress(scene) == (1, 0) and choices(tab).is_empty()
+    expect scene.progress() == (1, 0) and choices(tab).is_empty()
 
     tab.click("Row 2 done")
     expect tab.count(css("[type=radio]:checked")) == 0
     tab.click("Save this row")
-    expect progress(scene) == (1, 0)
+    expect scene.progress() == (1, 0)
     tab.click(texts[answer])
     tab.click("Save this row")
-    expect progress(scene) == (2, to_undo)
+    expect scene.progress() == (2, to_undo)
 
     for row in 3..=4 { tab.click("Row {row} done") }
-    expect progress(scene).0 == 4
+    expect scene.progress().0 == 4
     bo_tab.click("Row 2 done")
     expect bo_tab.is_visible("Row 3 done")
   })
@@ -64,43 +55,46 @@ test "Done offers each text once, even if the line is corrected back" with scena
   ]
   (answer, to_undo) = each((0, 0), (1, 1), (2, 1))
   play(() => {
-    scene = ann_knits_the_kep(1)
-    for text in ["K1, p1 to end.", "K3, p1 to end.", "K2, p2 to end."] { scene.correct(rib, text) }
+    scene = ann_knits(the_kep, 1)
+    for text in ["K1, p1 to end.", "K3, p1 to end.", "K2, p2 to end."] {
+      scene.pattern.correct(rib, [medium], text)
+    }
+
     tab = scene.open()
     tab.click("Row 2 done")
     expect choices(tab) == texts
     tab.click(texts[answer])
     tab.click("Save this row")
-    expect progress(scene) == (2, to_undo)
+    expect scene.progress() == (2, to_undo)
   })
 }
 
 test "an answer stays with its text, if the row is corrected again while she's asked"
     with scenarios, test_tabs {
   play(() => {
-    scene = ann_knits_the_kep(1)
-    scene.correct(rib, "K1, p1 to end.")
+    scene = ann_knits(the_kep, 1)
+    scene.pattern.correct(rib, [medium], "K1, p1 to end.")
     tab = scene.open()
     tab.click("Row 2 done")
     tab.click("K1, p1 to end. [88 sts] Today's text")
-    scene.correct(rib, "K3, p1 to end.")
+    scene.pattern.correct(rib, [medium], "K3, p1 to end.")
     wait(2s)
     expect choices(tab)[1..] == ["K1, p1 to end. [88 sts]", "K3, p1 to end. [88 sts] Today's text"]
     tab.click("Save this row")
-    expect progress(scene) == (2, 1)
+    expect scene.progress() == (2, 1)
   })
 }
 
 test "an answer isn't carried to another row, if a second device moves the counter"
     with scenarios, test_tabs {
   play(() => {
-    scene = ann_knits_the_kep(1)
-    scene.correct(rib, "K1, p1 to end.")
+    scene = ann_knits(the_kep, 1)
+    scene.pattern.correct(rib, [medium], "K1, p1 to end.")
     tab = scene.open()
     tab.click("Row 2 done")
     tab.click("K1, p1 to end. [88 sts] Today's text")
     scene.ann.send(moving(scene.ann, scene.project, 3))
-    scene.correct(rib, "K3, p1 to end.")
+    scene.pattern.correct(rib, [medium], "K3, p1 to end.")
     wait(2s)
     expect choices(tab).is_empty()
     tab.click("Row 4 done")
@@ -114,12 +108,12 @@ test "Back a row asks before it takes out a wrong row, or one that's left in"
     with scenarios, test_tabs {
   is_left_in = each(false, true)
   play(() => {
-    scene = ann_knits_the_kep(3)
-    scene.correct(rib, "K1, p1 to end.")
-    expect progress(scene) == (3, 2)
+    scene = ann_knits(the_kep, 3)
+    scene.pattern.correct(rib, [medium], "K1, p1 to end.")
+    expect scene.progress() == (3, 2)
     tab = scene.open()
     tab.click("Back a row")
-    expect progress(scene) == (2, 1)
+    expect scene.progress() == (2, 1)
 
     if is_left_in { tab.click("Leave it in") }
     before = scene.shown()
@@ -130,20 +124,20 @@ test "Back a row asks before it takes out a wrong row, or one that's left in"
 
     tab.click("Back a row")
     tab.click("I've taken it out")
-    expect progress(scene) == (1, 0)
+    expect scene.progress() == (1, 0)
   })
 }
 
 test "a row that turns wrong while Back a row is on its way isn't forgotten"
     with scenarios, test_tabs {
   play(() => {
-    scene = ann_knits_the_kep(2)
+    scene = ann_knits(the_kep, 2)
     tab = scene.open()
     tab.set_network(:late_request(2s))
     tab.click("Back a row")
-    scene.correct(rib, "K1, p1 to end.")
+    scene.pattern.correct(rib, [medium], "K1, p1 to end.")
     wait(6s)
-    expect progress(scene) == (2, 1)
+    expect scene.progress() == (2, 1)
     expect tab.has_text(css("body"), "Row 2 has just been corrected.")
     tab.click("Back a row")
     expect tab.is_visible("Have you really taken out row 2?")
@@ -153,15 +147,15 @@ test "a row that turns wrong while Back a row is on its way isn't forgotten"
 test "agreeing about one row doesn't take out another, if a second device moves the counter"
     with scenarios, test_tabs {
   play(() => {
-    scene = ann_knits_the_kep(4)
-    scene.correct(rib, "K1, p1 to end.")
+    scene = ann_knits(the_kep, 4)
+    scene.pattern.correct(rib, [medium], "K1, p1 to end.")
     tab = scene.open()
     tab.click("Back a row")
     scene.ann.send(moving(scene.ann, scene.project, 2))
     wait(2s)
     tab.click("I've taken it out")
     expect tab.has_text(css("body"), "Your row was changed on another screen.")
-    expect progress(scene) == (2, 1)
+    expect scene.progress() == (2, 1)
   })
 }
 
@@ -169,8 +163,8 @@ test "agreeing about one row doesn't take out another, if a second device moves 
 
 // Ina's page, once she has given the Crown other words for S and L.
 fn with_split_crown() -> BrowserTab {
-  scene = ann_knits_the_kep(0)
-  tab = scene.ina.open_tab("/patterns/{scene.hat}")
+  scene = ann_knits(the_kep, 0)
+  tab = scene.pattern.open()
   tab.click("Correct Crown, line 1 for S, M, L")
   tab.type("Instruction", "K 8 (10), ssk.")
   tab.click("M")
@@ -209,8 +203,8 @@ test "she can untick one of them, and the other keeps its numbers" with scenario
 test "numbers that she typed for S and L aren't sent to M, if she then ticks that instead"
     with scenarios, test_tabs {
   play(() => {
-    scene = ann_knits_the_kep(0)
-    tab = scene.ina.open_tab("/patterns/{scene.hat}")
+    scene = ann_knits(the_kep, 0)
+    tab = scene.pattern.open()
     tab.click("Correct Crown, line 1 for S, M, L")
     tab.click("M")
     tab.type("Instruction", "K 8 (10), ssk.")
@@ -266,14 +260,16 @@ test "a near miss is saved, but the preview and Publish refuse its line and show
 
 test "a near miss is refused as a correction, and no knitter is told" with scenarios {
   play(() => {
-    scene = ann_knits_the_kep(3)
+    scene = ann_knits(the_kep, 3)
     before = scene.shown()
     for text in stray_numbers {
-      expect scene.correct(rib, text) fails e and e.message.contains("K 10 (12, 14)")
+      expect scene.pattern.correct(rib, [medium], text) fails e
+        and e.message.contains("K 10 (12, 14)")
     }
 
     for text in ["Knit. [80 sts] Purl.", "Purl. [88 sts]"] {
-      expect scene.correct(rib, text) fails e and e.message.contains("one stitch count")
+      expect scene.pattern.correct(rib, [medium], text) fails e
+        and e.message.contains("one stitch count")
     }
 
     expect scene.shown() == before
@@ -287,20 +283,19 @@ test "fair names and instructions are still published" with scenarios {
       ("# Old Times", "Old Times", 1),
       ("# Chart 2 [4 times]", "Chart 2", 4),
     ] {
-      sheet = ina.send(Server.patterns.one(publish(ina, with_line(the_kep, 2, heading)))).sheet
+      sheet = publish(ina, with_line(the_kep, 2, heading)).sheet()
       expect sheet.grades.all(
         grade => grade.blocks[1].name == name and grade.blocks[1].repeats == repeats
       )
     }
 
     for text in ["K2 (k1, p1) 3 times.", "K2 [k1, p1] 3 times.", "Work 10 cm (4 in)."] {
-      sheet =
-        ina.send(Server.patterns.one(publish(ina, with_line(the_kep, 3, "{text} [80 sts]")))).sheet
+      sheet = publish(ina, with_line(the_kep, 3, "{text} [80 sts]")).sheet()
       expect sheet.wordings(rib).all(wording => wording?.text == text)
     }
 
-    id = publish(ina, with_line(the_kep, 3, "Work 10.5 (11, 12) in. [80 sts]"))
-    expect ina.send(Server.patterns.one(id)).sheet.wording(medium, rib)?.text == "Work 11 in."
+    sheet = publish(ina, with_line(the_kep, 3, "Work 10.5 (11, 12) in. [80 sts]")).sheet()
+    expect sheet.wording(medium, rib)?.text == "Work 11 in."
   })
 }
 

@@ -4,9 +4,9 @@ import tasks
 import test_tabs { css }
 import server/scenarios
 import server/scenarios { anonymous, kill, start, wait }
-import ../share/samples { knit, medium, rib }
-import ./corrections { correcting }
-import ./projects { ann_has_knitted, moving }
+import ../share/samples { knit, medium, rib, the_hat }
+import ./projects
+import ./scene { ann_knits, moving }
 import ./screen { counter }
 
 // Starts the server and runs a scene.
@@ -35,7 +35,7 @@ test "the server starts with no settings and no data" with scenarios {
 
 test "of three devices that finish the same row at once, one is counted" with scenarios {
   play(() => {
-    scene = ann_has_knitted(3)
+    scene = ann_knits(the_hat, 3)
     finishing = moving(scene.ann, scene.project, 4)
     replies = simulate(only: [], () => tasks.map_index(3, _ => scene.ann.post_call(finishing)))
     expect replies.count(reply => reply.status() == 200) == 1
@@ -46,9 +46,9 @@ test "of three devices that finish the same row at once, one is counted" with sc
 test "a row that's finished as its correction is posted is wrong, whichever arrives first"
     with scenarios {
   play(() => {
-    scene = ann_has_knitted(1)
+    scene = ann_knits(the_hat, 1)
     finishing = moving(scene.ann, scene.project, 2)
-    posting = correcting(scene.ina, scene.hat, rib, [medium], "K1, p1 to end.")
+    posting = scene.pattern.correcting(rib, [medium], "K1, p1 to end.")
     _ = simulate(only: [], () => tasks.map_index(2, i => {
       if i == 0 { scene.ann.post_call(finishing) } else { scene.ina.post_call(posting) }
     }))
@@ -60,10 +60,10 @@ test "a row that's finished as its correction is posted is wrong, whichever arri
 test "a line that's left in as it's corrected again is asked about, whichever arrives first"
     with scenarios {
   play(() => {
-    scene = ann_has_knitted(5)
-    scene.correct(rib, "K1, p1 to end.")
+    scene = ann_knits(the_hat, 5)
+    scene.pattern.correct(rib, [medium], "K1, p1 to end.")
     leaving = Server.projects.set_left_in(Seen.of(scene.shown().position), 0, true)
-    posting = correcting(scene.ina, scene.hat, rib, [medium], "K3, p1 to end.")
+    posting = scene.pattern.correcting(rib, [medium], "K3, p1 to end.")
     replies = simulate(only: [], () => tasks.map_index(2, i => {
       if i == 0 { scene.ann.post_call(leaving) } else { scene.ina.post_call(posting) }
     }))
@@ -71,14 +71,14 @@ test "a line that's left in as it's corrected again is asked about, whichever ar
     expect replies[1].status() == 200 and scene.rows_to_undo() == 4
 
     // The choice was saved just if she was told so.
-    scene.correct(rib, "K1, p1 to end.")
+    scene.pattern.correct(rib, [medium], "K1, p1 to end.")
     expect scene.rows_to_undo() == if replies[0].status() == 200 { 0 } else { 4 }
   })
 }
 
 test "a late request is refused, even if the knitter is back at the same row" with scenarios {
   play(() => {
-    scene = ann_has_knitted(5)
+    scene = ann_knits(the_hat, 5)
     late = moving(scene.ann, scene.project, 1)
     for row in [1, 5] { scene.ann.send(moving(scene.ann, scene.project, row)) }
     expect scene.ann.send(late) fails e and e.code == "changed_elsewhere"
@@ -87,7 +87,7 @@ test "a late request is refused, even if the knitter is back at the same row" wi
 
 test "a screen that has been overtaken says so, and shows the saved row" with scenarios, test_tabs {
   play(() => {
-    scene = ann_has_knitted(1)
+    scene = ann_knits(the_hat, 1)
     tab = scene.open()
     tab.set_network(:late_request(2s))
     tab.click("Row 2 done")
@@ -100,7 +100,7 @@ test "a screen that has been overtaken says so, and shows the saved row" with sc
 
 test "a row is counted once, whatever the network does" with scenarios, test_tabs {
   play(() => {
-    tab = ann_has_knitted(1).open()
+    tab = ann_knits(the_hat, 1).open()
     tab.set_network(each(:lost_request(1), :lost_reply(1), :repeat(5s)))
     tab.click("Row 2 done")
     wait(45s)
@@ -110,8 +110,8 @@ test "a row is counted once, whatever the network does" with scenarios, test_tab
 
 test "a correction is posted once, even if the server crashes or its disk fails" with scenarios {
   play(() => {
-    scene = ann_has_knitted(5)
-    posting = correcting(scene.ina, scene.hat, rib, [medium], "K1, p1 to end.")
+    scene = ann_knits(the_hat, 5)
+    posting = scene.pattern.correcting(rib, [medium], "K1, p1 to end.")
     same_call = scene.ina.with_header("idempotency-key", "rib")
     _ = simulate(() => same_call.post_call(posting))
     same_call.send(posting)
@@ -121,10 +121,10 @@ test "a correction is posted once, even if the server crashes or its disk fails"
 
 test "a restart keeps which text each row was knitted from" with scenarios {
   play(() => {
-    scene = ann_has_knitted(1)
-    scene.correct(rib, "K1, p1 to end.")
+    scene = ann_knits(the_hat, 1)
+    scene.pattern.correct(rib, [medium], "K1, p1 to end.")
     scene.ann.send(moving(scene.ann, scene.project, 6))
-    scene.correct(knit, "Purl.")
+    scene.pattern.correct(knit, [medium], "Purl.")
     before = scene.shown()
     kill()
     wait(72h)

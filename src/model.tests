@@ -3,14 +3,11 @@ import calls { Seen }
 import server/scenarios { kill, start, TestClient }
 import ../share/board
 import ../share/model { DrawnPattern, Event, Knitter, refusal_of, Screen, screen_of }
-import ../share/samples { manuscript_of }
 import ../share/work { Work }
 import ./account { joined }
-import ./corrections { ShownLine }
-import ./drafts { designer }
 import ./main { play }
-import ./patterns { publish }
 import ./projects { OpenProject }
+import ./scene { designer, publish }
 
 type Events = List<Event> where 8 <= it.size <= 24
 
@@ -35,33 +32,31 @@ test "the server tells each knitter what the model does" (drawn: DrawnPattern, e
   pattern = drawn.within_limits()
   play(() => {
     ina = designer("ina")
-    id = publish(ina, manuscript_of("Swatch", pattern.typed_lines(), sizes: pattern.typed_sizes()))
-
+    swatch = publish(ina, pattern.manuscript())
     var players = List.filled_by(pattern.size_count(), size => {
       client = joined("knitter{size}")
-      project = client.send(Server.projects.start(id, size))
+      project = client.send(Server.projects.start(swatch.id, size))
       Player { client, project, model: Knitter(pattern, size) }
     })
 
     for event in events {
       match event {
         :correct(line, ticked, stitch, is_rewording) => {
-          (place, proposal) = (pattern.place(line), pattern.proposal(ticked, stitch, is_rewording))
-          wordings = ina.send(Server.patterns.one(id)).sheet.wordings(place)
-          seen = Seen.of(ShownLine { pattern_id: id, place, wordings })
+          (place, proposal) = (pattern.place(line), pattern.proposal(ticked, stitch))
+          posting =
+            swatch.correcting(place, proposal.sizes, proposal.text, proposal.stitches, is_rewording)
           models = players.map(player => player.model)
           if refusal_of(models, proposal.sizes, place, stitch, is_rewording) is some(words) {
-            expect ina.send(Server.corrections.post(seen, proposal)) fails e
-              and e.message.contains(words)
+            expect ina.send(posting) fails e and e.message.contains(words)
             continue
           }
 
           told =
             proposal.sizes.map(size => players[size].model.correct(place, stitch, is_rewording))
           if told.has(true) {
-            ina.send(Server.corrections.post(seen, proposal))
+            ina.send(posting)
           } else {
-            expect ina.send(Server.corrections.post(seen, proposal)) fails e
+            expect ina.send(posting) fails e
               and e.message.starts_with("That wouldn't change the line")
           }
         }

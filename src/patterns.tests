@@ -3,17 +3,11 @@ import server/scenarios { TestClient, anonymous }
 import ../share/details { Manuscript }
 import ../share/samples { hat_lines, the_hat, three_sizes }
 import ./account { join_by_form, joined, signed_in }
-import ./drafts { designer }
+import ./drafts
 import ./main { play }
-import ./projects { ann_has_knitted, moving }
+import ./projects
+import ./scene { ann_knits, designer, moving, publish }
 import ./screen { badges, column, written_lines }
-
-pub fn publish(author: TestClient, manuscript: Manuscript) -> Text {
-  id = author.send(Server.drafts.add(manuscript.details.title))
-  blank = author.send(Server.drafts.one(id)).manuscript
-  _ = author.send(Server.drafts.publish(id, Edit.of(blank, manuscript)))
-  id
-}
 
 test "a newcomer finds no patterns, and a sign-out clears every tab" with scenarios, test_tabs {
   play(() => {
@@ -70,9 +64,9 @@ test "a draft is published once it can be read, and knitters then find it"
 
 test "a retired pattern can be finished but not started" with scenarios, test_tabs {
   play(() => {
-    scene = ann_has_knitted(3)
-    (ann, starting) = (scene.ann, Server.projects.start(scene.hat, 0))
-    tab = scene.ina.open_tab("/patterns/{scene.hat}")
+    scene = ann_knits(the_hat, 3)
+    (ann, starting) = (scene.ann, Server.projects.start(scene.pattern.id, 0))
+    tab = scene.pattern.open()
     tab.click("Retire")
     expect ann.open_tab("/patterns").count(css(".tile")) == 0
     expect ann.send(starting) fails e and e.message == "Its designer has retired this pattern."
@@ -90,7 +84,7 @@ test "only its designer renames, copies or retires a pattern" with scenarios, te
   play(() => {
     ina = designer("ina")
     hat = publish(ina, the_hat)
-    tab = ina.open_tab("/patterns/{hat}")
+    tab = hat.open()
     tab.click("Edit details")
     tab.type("Title", "Kep")
     tab.click("Save details")
@@ -99,13 +93,14 @@ test "only its designer renames, copies or retires a pattern" with scenarios, te
     expect tab.value("Sizes") == "S, M, L"
       and tab.value("Lines").contains("# Brim [2 (3, 4) times]")
 
-    shown = ina.send(Server.patterns.one(hat))
-    renaming = Server.patterns.save_details(hat, Edit.of(shown.details, Details { title: "Mine" }))
+    shown = ina.send(Server.patterns.one(hat.id))
+    renaming =
+      Server.patterns.save_details(hat.id, Edit.of(shown.details, Details { title: "Mine" }))
     retiring = Server.patterns.set_retired(Seen.of(shown.listing), true)
     for other in [joined("ann"), designer("bo"), signed_in("admin")] {
-      expect not other.open_tab("/patterns/{hat}").is_visible("Edit details")
+      expect not hat.as_user(other).open().is_visible("Edit details")
       expect other.send(renaming) fails e and e.kind is :forbidden
-      expect other.send(Server.drafts.copy_pattern(hat)) fails e and e.kind is :forbidden
+      expect other.send(Server.drafts.copy_pattern(hat.id)) fails e and e.kind is :forbidden
       expect other.send(retiring) fails e and e.kind is :forbidden
     }
   })

@@ -3,10 +3,10 @@
 import test_tabs { BrowserTab, css }
 import server/scenarios
 import ../share/guide { Place }
-import ../share/samples
+import ../share/samples { medium, the_hat }
 import ../share/work { Work }
 import ./main { play }
-import ./projects { ann_has_knitted }
+import ./scene { ann_knits }
 import ./screen { choices }
 
 // Some of the hat's lines, each with its first row in size M.
@@ -45,14 +45,14 @@ test "rows that are jumped over are saved as they read on the knitter's paper" (
 ) with scenarios, test_tabs {
   set_time_limit(5m)
   play(() => {
-    scene = ann_has_knitted(0)
+    scene = ann_knits(the_hat, 0)
     posted = List.filled_by(lines.size, i => Posted {
       line: lines[i],
       text: "Work chart {i}.",
       is_on_paper: i < Int(printed_after) % (lines.size + 1),
     })
 
-    for it in posted { scene.correct(it.line.place(), it.text) }
+    for it in posted { scene.pattern.correct(it.line.place(), [medium], it.text) }
     tab = scene.open()
     tab.click("Set my row")
     for typed in [first_typed, row] {

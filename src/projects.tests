@@ -2,64 +2,31 @@ import calls { ExportCall }
 import test_tabs { BrowserTab, css }
 import server/scenarios { TestClient, anonymous, wait }
 import ../share/details { Manuscript }
-import ../share/guide { Place }
-import ../share/samples { crown, knit, large, manuscript_of, medium, rib, small, the_hat }
+import ../share/samples {
+  crown, first_row, knit, large, manuscript_of, medium, rib, small, the_hat,
+}
 import ./account { joined, signed_in }
-import ./corrections { correct }
-import ./drafts { designer }
 import ./main { play }
-import ./patterns { publish }
+import ./scene { ann_knits, cast_on, designer, publish }
 import ./screen { badges, cards, choices, column, counter, type_row, verdict }
-
-// Ina has published the hat, and Ann is knitting it in size M.
-pub data Scene { ina: TestClient, ann: TestClient, hat: Text, project: Text }
-
-pub fn ann_has_knitted(rows_done: Int) -> Scene {
-  (ina, ann) = (designer("ina"), joined("ann"))
-  hat = publish(ina, the_hat)
-  Scene { ina, ann, hat, project: cast_on(ann, hat, medium, rows_done) }
-}
-
-pub fn cast_on(knitter: TestClient, pattern: Str, size: Int, rows_done: Int) -> Text {
-  id = knitter.send(Server.projects.start(pattern, size))
-  knitter.send(moving(knitter, id, rows_done))
-  id
-}
-
-// The call that moves a project from where it is now, knitting from the latest text.
-pub fn moving(knitter: TestClient, id: Str, rows_done: Int) -> ExportCall<()> {
-  shown = knitter.send(Server.projects.one(id))
-  Server.projects.move_to(Seen.of(shown.position), rows_done, shown.guide.fixes.size)
-}
-
-pub fn Scene.shown(self) -> OpenProject { @ann.send(Server.projects.one(@project)) }
-
-pub fn Scene.open(self) -> BrowserTab { @ann.open_tab("/projects/{@project}") }
-
-pub fn Scene.correct(self, place: Place, text: Str) { correct(@ina, @hat, place, [medium], text) }
-
-pub fn Scene.rows_to_undo(self) -> Int {
-  shown = @shown()
-  Work(shown.guide, shown.knitted).rows_to_undo()
-}
 
 test "a correction for other sizes changes nothing that a project is sent" with scenarios {
   play(() => {
-    scene = ann_has_knitted(5)
+    scene = ann_knits(the_hat, 5)
     before = scene.shown()
-    correct(scene.ina, scene.hat, rib, [small, large], "K1, p1 to end.")
+    scene.pattern.correct(rib, [small, large], "K1, p1 to end.")
     expect scene.shown() == before
-    correct(scene.ina, scene.hat, rib, [small, medium, large], "K3 (2, 3), p2 to end.")
+    scene.pattern.correct(rib, [small, medium, large], "K3 (2, 3), p2 to end.")
     expect scene.shown() == before
   })
 }
 
 test "a size, a row or an edition that doesn't exist is refused" with scenarios {
   play(() => {
-    scene = ann_has_knitted(9)
+    scene = ann_knits(the_hat, 9)
     (ann, seen) = (scene.ann, Seen.of(scene.shown().position))
     for (size, row, edition) in [(-1, -1, -1), (3, 10, 1)] {
-      expect ann.send(Server.projects.start(scene.hat, size)) fails e
+      expect ann.send(Server.projects.start(scene.pattern.id, size)) fails e
         and e.message == "Choose one of this pattern's sizes."
       expect ann.send(Server.projects.move_to(seen, row, 0)) fails e
         and e.message == "Enter a row from 0 to 9."
@@ -72,7 +39,7 @@ test "a size, a row or an edition that doesn't exist is refused" with scenarios 
 
 test "nobody else can read or change a project, whatever their role" with scenarios {
   play(() => {
-    scene = ann_has_knitted(5)
+    scene = ann_knits(the_hat, 5)
     seen = Seen.of(scene.shown().position)
     expect anonymous().send(Server.projects.one(scene.project)) fails e and e.kind is :signed_out
     for other in [joined("bo"), scene.ina, signed_in("admin")] {
@@ -90,8 +57,8 @@ test "nobody else can read or change a project, whatever their role" with scenar
 
 test "a knitter has up to 100 projects" with scenarios {
   play(() => {
-    scene = ann_has_knitted(0)
-    starting = Server.projects.start(scene.hat, small)
+    scene = ann_knits(the_hat, 0)
+    starting = Server.projects.start(scene.pattern.id, small)
     for _ in 0..99 { _ = scene.ann.send(starting) }
     expect scene.ann.send(starting) fails e and e.message.starts_with("You have 100 projects.")
     _ = scene.ina.send(starting)
@@ -102,7 +69,7 @@ test "a knitter has up to 100 projects" with scenarios {
 
 test "a knitter picks a size, and counts rows to the end" with scenarios, test_tabs {
   play(() => {
-    tab = joined("ann").open_tab("/patterns/{publish(designer("ina"), the_hat)}")
+    tab = joined("ann").open_tab("/patterns/{publish(designer("ina"), the_hat).id}")
     tab.type("Your size", "L (12 rows)")
     tab.click("Cast on")
     expect counter(tab) == "Row 1 of 12 | Start | Cast on 96. | 96 stitches at the end of this row"
@@ -125,9 +92,9 @@ test "a row that's corrected while it's being knitted counts as whichever text w
   (text, to_undo) =
     each(("K1, p1 to end. [88 sts] Today's text", 0), ("K2, p2 to end. [88 sts]", 1))
   play(() => {
-    scene = ann_has_knitted(1)
+    scene = ann_knits(the_hat, 1)
     tab = scene.open()
-    scene.correct(rib, "K1, p1 to end.")
+    scene.pattern.correct(rib, [medium], "K1, p1 to end.")
     wait(2s)
     expect counter(tab).contains("K1, p1 to end.")
     tab.reload()
@@ -144,8 +111,8 @@ test "a row that's corrected while it's being knitted counts as whichever text w
 test "a knitter who saves the row that they're at can still say that they used the old text"
     with scenarios, test_tabs {
   play(() => {
-    scene = ann_has_knitted(1)
-    scene.correct(rib, "K1, p1 to end.")
+    scene = ann_knits(the_hat, 1)
+    scene.pattern.correct(rib, [medium], "K1, p1 to end.")
     tab = scene.open()
     type_row(tab, 1)
     tab.click("Save my row")
@@ -160,9 +127,9 @@ test "someone who jumps over corrected rows has to say which text they knitted"
     with scenarios, test_tabs {
   (choice, to_undo) = each(("first published", 7), ("once row 2 was", 1), ("reads now", 0))
   play(() => {
-    scene = ann_has_knitted(0)
-    scene.correct(rib, "K1, p1 to end.")
-    scene.correct(crown, "*K 9, ssk* to end.")
+    scene = ann_knits(the_hat, 0)
+    scene.pattern.correct(rib, [medium], "K1, p1 to end.")
+    scene.pattern.correct(crown, [medium], "*K 9, ssk* to end.")
     tab = scene.open()
     type_row(tab, 1)
     expect tab.count(css("[type=radio]")) == 0
@@ -178,9 +145,9 @@ test "someone who jumps over corrected rows has to say which text they knitted"
 
 test "two corrections to a row in one minute can be told apart" with scenarios, test_tabs {
   play(() => {
-    scene = ann_has_knitted(0)
-    for text in ["K1, p11 to end.", "K1, p1 to end."] { scene.correct(rib, text) }
-    scene.correct(crown, "*K 9, ssk* to end.")
+    scene = ann_knits(the_hat, 0)
+    for text in ["K1, p11 to end.", "K1, p1 to end."] { scene.pattern.correct(rib, [medium], text) }
+    scene.pattern.correct(crown, [medium], "*K 9, ssk* to end.")
     tab = scene.open()
     type_row(tab, 8)
     expect choices(tab)[1..3] == [
@@ -193,9 +160,9 @@ test "two corrections to a row in one minute can be told apart" with scenarios, 
 test "a knitter who answers, and then types a row past another correction, is asked again"
     with scenarios, test_tabs {
   play(() => {
-    scene = ann_has_knitted(0)
-    scene.correct(rib, "K1, p1 to end.")
-    scene.correct(crown, "*K 9, ssk* to end.")
+    scene = ann_knits(the_hat, 0)
+    scene.pattern.correct(rib, [medium], "K1, p1 to end.")
+    scene.pattern.correct(crown, [medium], "*K 9, ssk* to end.")
     tab = scene.open()
     type_row(tab, 3)
     tab.click("As it reads now, with every correction")
@@ -214,13 +181,13 @@ test "a knitter who answers, and then types a row past another correction, is as
 test "each knitter sees just their size's corrections, with their own rows and counts"
     with scenarios, test_tabs {
   play(() => {
-    scene = ann_has_knitted(5)
+    scene = ann_knits(the_hat, 5)
     (bo, cy) = (joined("bo"), joined("cy"))
-    bo_tab = bo.open_tab("/projects/{cast_on(bo, scene.hat, large, 11)}")
-    cy_tab = cy.open_tab("/projects/{cast_on(cy, scene.hat, small, 7)}")
+    bo_tab = bo.open_tab("/projects/{cast_on(bo, scene.pattern, large, 11)}")
+    cy_tab = cy.open_tab("/projects/{cast_on(cy, scene.pattern, small, 7)}")
     tab = scene.open()
-    correct(scene.ina, scene.hat, crown, [medium, large], "*K 8 (9, 10), ssk* to end.")
-    correct(scene.ina, scene.hat, knit, [medium, large], "Purl.")
+    scene.pattern.correct(crown, [medium, large], "*K 8 (9, 10), ssk* to end.")
+    scene.pattern.correct(knit, [medium, large], "Purl.")
     wait(2s)
 
     expect verdict(tab) == "Undo 3 rows"
@@ -242,9 +209,11 @@ test "each knitter sees just their size's corrections, with their own rows and c
 test "someone who casts on after a correction is given just the new text"
     with scenarios, test_tabs {
   play(() => {
-    scene = ann_has_knitted(0)
-    scene.correct(Place { block: 0, line: 0 }, "Cast on 88 loosely.")
-    tab = scene.ann.open_tab("/projects/{scene.ann.send(Server.projects.start(scene.hat, medium))}")
+    scene = ann_knits(the_hat, 0)
+    scene.pattern.correct(first_row, [medium], "Cast on 88 loosely.")
+    tab = scene.ann.open_tab(
+      "/projects/{scene.ann.send(Server.projects.start(scene.pattern.id, medium))}"
+    )
     expect counter(tab).contains("Cast on 88 loosely.") and tab.count(css(".earlier")) == 0
     tab.click("Row 1 done")
     expect verdict(tab) == "" and cards(tab, "passed") == "Row 1 | Knitted as corrected"
@@ -253,8 +222,8 @@ test "someone who casts on after a correction is given just the new text"
 
 test "undoing the rows and knitting them again clears a correction" with scenarios, test_tabs {
   play(() => {
-    scene = ann_has_knitted(5)
-    scene.correct(rib, "K1, p1 to end.")
+    scene = ann_knits(the_hat, 5)
+    scene.pattern.correct(rib, [medium], "K1, p1 to end.")
     tab = scene.open()
     tab.click(css(".verdict button", text: "I've undone 4 rows"))
     tab.click("Move my counter back")
@@ -268,9 +237,9 @@ test "undoing the rows and knitting them again clears a correction" with scenari
 test "a knitter leaves one error in, puts another right, and thinks again"
     with scenarios, test_tabs {
   play(() => {
-    scene = ann_has_knitted(9)
-    scene.correct(rib, "K1, p1 to end.")
-    scene.correct(crown, "*K 9, ssk* to end.")
+    scene = ann_knits(the_hat, 9)
+    scene.pattern.correct(rib, [medium], "K1, p1 to end.")
+    scene.pattern.correct(crown, [medium], "*K 9, ssk* to end.")
     tab = scene.open()
     expect verdict(tab) == "Undo 8 rows"
     tab.click(css("h2 + .correction button", text: "Leave it in"))
@@ -287,14 +256,14 @@ test "a knitter leaves one error in, puts another right, and thinks again"
 test "a knitter who left a line in is asked again, until it's corrected back"
     with scenarios, test_tabs {
   play(() => {
-    scene = ann_has_knitted(5)
-    scene.correct(rib, "K1, p1 to end.")
+    scene = ann_knits(the_hat, 5)
+    scene.pattern.correct(rib, [medium], "K1, p1 to end.")
     tab = scene.open()
     tab.click("Leave it in")
-    scene.correct(rib, "K3, p1 to end.")
+    scene.pattern.correct(rib, [medium], "K3, p1 to end.")
     wait(2s)
     expect verdict(tab) == "Undo 4 rows"
-    scene.correct(rib, "K1, p1 to end.")
+    scene.pattern.correct(rib, [medium], "K1, p1 to end.")
     wait(2s)
     expect verdict(tab) == "" and cards(tab, "passed") == "Rows 2, 4 and 6 | Left in, 4 rows back"
   })
@@ -302,9 +271,9 @@ test "a knitter who left a line in is asked again, until it's corrected back"
 
 test "leaving a correction in can't wave away a newer one that hasn't been read" with scenarios {
   play(() => {
-    scene = ann_has_knitted(5)
-    scene.correct(rib, "K1, p1 to end.")
-    scene.correct(rib, "K3, p1 to end.")
+    scene = ann_knits(the_hat, 5)
+    scene.pattern.correct(rib, [medium], "K1, p1 to end.")
+    scene.pattern.correct(rib, [medium], "K3, p1 to end.")
     leaving = Server.projects.set_left_in(Seen.of(scene.shown().position), 0, true)
     expect scene.ann.send(leaving) fails e and e.message.contains("corrected again")
     expect scene.rows_to_undo() == 4
@@ -314,8 +283,8 @@ test "leaving a correction in can't wave away a newer one that hasn't been read"
 test "the strip and the table mark every corrected pass, and the rows to undo"
     with scenarios, test_tabs {
   play(() => {
-    scene = ann_has_knitted(6)
-    scene.correct(knit, "Purl.")
+    scene = ann_knits(the_hat, 6)
+    scene.pattern.correct(knit, [medium], "Purl.")
     tab = scene.open()
     expect tab.texts(css("figcaption span"))
       == ["2 to keep", "4 to undo", "3 to go", "Corrected row"]
@@ -350,13 +319,13 @@ test "the table turns its page as the knitter does" with scenarios, test_tabs {
 test "each project has its own figures, and one with rows to undo comes first"
     with scenarios, test_tabs {
   play(() => {
-    scene = ann_has_knitted(5)
+    scene = ann_knits(the_hat, 5)
     for (size, rows_done) in [(large, 1), (small, 2), (small, 7)] {
-      _ = cast_on(scene.ann, scene.hat, size, rows_done)
+      _ = cast_on(scene.ann, scene.pattern, size, rows_done)
     }
 
-    correct(scene.ina, scene.hat, rib, [medium, large], "K1, p1 to end.")
-    correct(scene.ina, scene.hat, crown, [medium, large], "Decrease.")
+    scene.pattern.correct(rib, [medium, large], "K1, p1 to end.")
+    scene.pattern.correct(crown, [medium, large], "Decrease.")
     tab = scene.ann.open_tab("/")
     expect tab.texts(css(".tile .muted, .tile .badge")) == [
       "Size M · 5 of 9 rows", "4 rows to undo", "1 correction ahead",
@@ -372,8 +341,8 @@ test "each project has its own figures, and one with rows to undo comes first"
 test "a line that's left in is still ahead until its last pass" with scenarios, test_tabs {
   (rows_done, badge) = each((3, "1 correction ahead"), (6, "All clear"))
   play(() => {
-    scene = ann_has_knitted(rows_done)
-    scene.correct(rib, "K1, p1 to end.")
+    scene = ann_knits(the_hat, rows_done)
+    scene.pattern.correct(rib, [medium], "K1, p1 to end.")
     tab = scene.open()
     tab.click("Leave it in")
     tab.click("Your knitting")
@@ -383,7 +352,7 @@ test "a line that's left in is still ahead until its last pass" with scenarios, 
 
 test "a knitter labels a project, and later removes it" with scenarios, test_tabs {
   play(() => {
-    tab = ann_has_knitted(5).open()
+    tab = ann_knits(the_hat, 5).open()
     tab.click("Project menu")
     tab.click("Label and notes")
     tab.type("Label", "For Magnie")

@@ -2,33 +2,31 @@
 import calls { Seen }
 import test_tabs { BrowserTab, css }
 import server/scenarios { wait }
-import ../share/samples { first_row, medium, the_hat, top }
+import ../share/samples { first_row, medium, the_hat, the_sleeve, top }
 import ./main { play }
-import ./patterns { publish }
-import ./patterns
-import ./projects { cast_on, Scene }
+import ./projects
+import ./scene { ann_knits, cast_on, publish, Scene }
 import ./screen { badges }
-import ./sleeve { ann_knits_the_sleeve, correct }
 
+// Waits for the open screens to hear of it.
 fn set_retired(scene: Scene, is_retired: Bool) {
-  listing = scene.ina.send(Server.patterns.one(scene.hat)).listing
-  scene.ina.send(Server.patterns.set_retired(Seen.of(listing), is_retired))
+  scene.pattern.set_retired(is_retired)
   wait(2s)
 }
 
 test "a knitter's open screens say that her pattern is retired, and she can knit on"
     with scenarios, test_tabs {
   play(() => {
-    scene = ann_knits_the_sleeve(1)
+    scene = ann_knits(the_sleeve, 1)
     (tab, list) = (scene.open(), scene.ann.open_tab("/"))
     set_retired(scene, true)
     expect badges(list) == ["Retired"]
     expect tab.has_text(css(".retired:has(~ .workbench)"), "This pattern has been retired.")
-    expect tab.attribute(css(".retired a"), "href") == "/patterns/{scene.hat}"
+    expect tab.attribute(css(".retired a"), "href") == "/patterns/{scene.pattern.id}"
 
     tab.click("Row 2 done")
     expect scene.shown().knitted.size == 2
-    correct(scene, first_row, [medium], "Cast on, 2 strands.", "44")
+    scene.pattern.correct(first_row, [medium], "Cast on, 2 strands.", "44")
     wait(2s)
     expect tab.is_visible("Undo 2 rows") and badges(list) == ["Retired", "2 rows to undo"]
 
@@ -43,18 +41,19 @@ test "however a project stands, retiring its pattern marks it, and changes nothi
     with scenarios, test_tabs {
   (rows_done, trouble) = (each(0, 5, 12), Trouble.all[each(0..4)])
   play(() => {
-    scene = ann_knits_the_sleeve(rows_done)
+    scene = ann_knits(the_sleeve, rows_done)
     match trouble {
       :no_correction => {}
-      :top_corrected => correct(scene, top, [medium], "Decrease at each end.", "-22")
-      else => correct(scene, first_row, [medium], "Cast on, 2 strands.", "44")
+      :top_corrected => scene.pattern.correct(top, [medium], "Decrease at each end.", "-22")
+      else => scene.pattern.correct(first_row, [medium], "Cast on, 2 strands.", "44")
     }
 
     if trouble is :cast_on_left_in {
       scene.ann.send(Server.projects.set_left_in(Seen.of(scene.shown().position), 0, true))
     }
 
-    hat = Scene { ..scene, project: cast_on(scene.ann, publish(scene.ina, the_hat), medium, 1) }
+    hat = publish(scene.ina, the_hat)
+    other = Scene { ..scene, pattern: hat, project: cast_on(scene.ann, hat, medium, 1) }
     (tab, list) = (scene.open(), scene.ann.open_tab("/"))
     (knitting, marks) = (
       css(".verdict, .workbench, .rows-table"),
@@ -66,7 +65,7 @@ test "however a project stands, retiring its pattern marks it, and changes nothi
     expect list.texts(marks) == ["Retired"] + listed.filter(badge => badge != "All clear")
     expect tab.count(css(".retired")) == 1 and tab.texts(knitting) == shown
     expect badges(list).count(badge => badge == "Retired") == 1
-    expect hat.open().count(css(".retired")) == 0
+    expect other.open().count(css(".retired")) == 0
 
     set_retired(scene, false)
     expect list.texts(marks) == listed and tab.count(css(".retired")) == 0

@@ -3,20 +3,15 @@ import calls { Edit, ExportCall, Seen }
 import tasks
 import test_tabs { BrowserTab, css }
 import server/scenarios { wait }
-import ../share/details { Details, Manuscript }
-import ../share/guide { Place }
-import ../share/proposal { Proposal }
 import ../share/samples {
   all_sizes, first_row, increase_row, large, medium, plain_row, small, the_sleeve, top, with_line,
 }
-import ../share/sheet { Sheet }
-import ../share/totals
 import ./account { joined }
-import ./corrections { ShownLine }
-import ./drafts { designer }
+import ./drafts
 import ./main { play }
-import ./patterns { publish }
-import ./projects { cast_on, Scene }
+import ./patterns
+import ./projects
+import ./scene { ann_knits, cast_on, designer, publish, TestPattern }
 import ./screen { choices, column, counts, written_lines }
 
 const published_totals: List<List<Int>> = [
@@ -25,46 +20,13 @@ const published_totals: List<List<Int>> = [
   [48, 50, 50, 52, 52, 54, 54, 56, 56, 58, 58, 59, 60, 36, 12, 0],
 ]
 
-pub fn ann_knits_the_sleeve(rows_done: Int) -> Scene {
-  (ina, ann) = (designer("ina"), joined("ann"))
-  id = publish(ina, the_sleeve)
-  Scene { ina, ann, hat: id, project: cast_on(ann, id, medium, rows_done) }
-}
-
-pub fn sheet_of(scene: Scene) -> Sheet { scene.ina.send(Server.patterns.one(scene.hat)).sheet }
-
-pub fn totals_of(scene: Scene) -> List<List<Int>> {
-  sheet = sheet_of(scene)
-  sheet.sizes().map(size => totals.of_size(sheet, size))
-}
-
-fn totals_once_published(scene: Scene, manuscript: Manuscript) -> List<List<Int>> {
-  totals_of(Scene { ..scene, hat: publish(scene.ina, manuscript) })
-}
-
-pub fn correcting(
-  scene: Scene,
-  place: Place,
-  sizes: [Int],
-  text: Str,
-  stitches: Str,
-  is_rewording: Bool = false,
-) -> ExportCall<()> {
-  shown = ShownLine { pattern_id: scene.hat, place, wordings: sheet_of(scene).wordings(place) }
-  Server.corrections.post(Seen.of(shown), Proposal { sizes, text, stitches, is_rewording })
-}
-
-pub fn correct(scene: Scene, place: Place, sizes: [Int], text: Str, stitches: Str) {
-  scene.ina.send(correcting(scene, place, sizes, text, stitches))
-}
-
 fn as_column(numbers: [Int]) -> Text { numbers.map(number => "{number}").join(" | ") }
 
 // ## Writing it
 
 test "each size's totals run on, in the tables and on the counter" with scenarios, test_tabs {
   play(() => {
-    scene = ann_knits_the_sleeve(7)
+    scene = ann_knits(the_sleeve, 7)
     tab = scene.open()
     expect column(tab, 3) == as_column(published_totals[medium])
     for (row, said) in [
@@ -78,7 +40,7 @@ test "each size's totals run on, in the tables and on the counter" with scenario
       tab.click("Row {row} done")
     }
 
-    tab.visit("/patterns/{scene.hat}?show=rows")
+    tab.visit("/patterns/{scene.pattern.id}?show=rows")
     for size, name in ["S", "M", "L"] {
       tab.click(name)
       expect column(tab, 3) == as_column(published_totals[size])
@@ -88,29 +50,29 @@ test "each size's totals run on, in the tables and on the counter" with scenario
 
 test "a copy keeps changes as changes" with scenarios {
   play(() => {
-    scene = ann_knits_the_sleeve(0)
-    id = scene.ina.send(Server.drafts.copy_pattern(scene.hat))
-    copied = scene.ina.send(Server.drafts.one(id)).manuscript
+    scene = ann_knits(the_sleeve, 0)
+    draft = scene.pattern.copy_to_draft()
+    (id, copied) = (draft.id, draft.manuscript)
     expect copied.lines.contains("Decrease evenly. [-20 (22, 24) sts]")
     _ = scene.ina.send(Server.drafts.publish(id, Edit.of(copied, copied)))
-    expect totals_of(Scene { ..scene, hat: id }) == published_totals
+    expect TestPattern { user: scene.ina, id }.totals() == published_totals
   })
 }
 
 test "any minus will do, and a change of zero has no sign of its own" with scenarios, test_tabs {
   play(() => {
-    scene = ann_knits_the_sleeve(0)
+    scene = ann_knits(the_sleeve, 0)
     for minus in ["−", "–", "- "] {
       typed = with_line(the_sleeve, 8, "Decrease evenly. [{minus}20 (22, 24) sts]")
-      expect totals_once_published(scene, typed) == published_totals
+      expect publish(scene.ina, typed).totals() == published_totals
     }
 
     line = "Decrease evenly. [-20 (0, 24) sts]"
-    id = publish(scene.ina, with_line(the_sleeve, 8, line))
-    expect totals_of(Scene { ..scene, hat: id })[medium][9..11] == [52, 52]
-    expect top_lines(scene.ann.open_tab("/patterns/{id}")) == [Text(line)]
+    uneven = publish(scene.ina, with_line(the_sleeve, 8, line))
+    expect uneven.totals()[medium][9..11] == [52, 52]
+    expect top_lines(uneven.as_user(scene.ann).open()) == [Text(line)]
 
-    expect correct(scene, plain_row, all_sizes, "Knit.", "-0") fails e
+    expect scene.pattern.correct(plain_row, all_sizes, "Knit.", "-0") fails e
       and e.message.starts_with("That wouldn't change the line")
   })
 }
@@ -118,7 +80,7 @@ test "any minus will do, and a change of zero has no sign of its own" with scena
 test "a stray sign or a change inside an instruction is refused, in a draft or a correction"
     with scenarios {
   play(() => {
-    scene = ann_knits_the_sleeve(0)
+    scene = ann_knits(the_sleeve, 0)
     var misses: List<(Text, Text, Text)> = [("Knit. [+2 sts] Purl.", "+0", "Knit. [96 sts]")]
     misses.push(("Knit. [−2 (3, 4) sts]", "+0", "Knit. [96 sts]"))
     for count in ["+2 (+2, +4)", "2 (-2, 4)", "+-2", "--2", "2+", "-2 (2, –4)", "+"] {
@@ -129,7 +91,7 @@ test "a stray sign or a change inside an instruction is refused, in a draft or a
       expect publish(scene.ina, with_line(the_sleeve, 4, "{text} [{count} sts]")) fails e
         and e.message.starts_with("Line 4: ")
         and e.message.contains(right_way)
-      expect correct(scene, plain_row, [small], text, count) fails e
+      expect scene.pattern.correct(plain_row, [small], text, count) fails e
         and e.message.contains(right_way)
     }
   })
@@ -170,8 +132,8 @@ test "a draft with a total outside the limits is saved, but the preview and Publ
 test "a correction that takes a later row outside the limits is refused for every size"
     with scenarios, test_tabs {
   play(() => {
-    scene = ann_knits_the_sleeve(0)
-    tab = scene.ina.open_tab("/patterns/{scene.hat}")
+    scene = ann_knits(the_sleeve, 0)
+    tab = scene.pattern.open()
     tab.click("Correct Start, line 1 for S, M, L")
     for (count, refusal) in [
       ("33 (46, 50)", "Top, line 1: In size S, row 9 would end with -1 stitches."),
@@ -180,28 +142,28 @@ test "a correction that takes a later row outside the limits is refused for ever
       tab.type("Stitch count", count)
       expect tab.has_text(css("form .alert.warning"), refusal)
       tab.click("Post correction")
-      expect correct(scene, first_row, all_sizes, "Cast on.", count) fails e
+      expect scene.pattern.correct(first_row, all_sizes, "Cast on.", count) fails e
         and e.message.starts_with(refusal)
-      expect sheet_of(scene).corrections.is_empty()
+      expect scene.pattern.sheet().corrections.is_empty()
     }
 
     tab.type("Stitch count", "34 (46, 50)")
     tab.click("Post correction")
-    expect totals_of(scene).map(rows => rows[8]) == [0, 54, 58]
+    expect scene.pattern.totals().map(rows => rows[8]) == [0, 54, 58]
   })
 }
 
 test "of two corrections that together leave too few stitches, one is refused" with scenarios {
   play(() => {
-    scene = ann_knits_the_sleeve(0)
+    scene = ann_knits(the_sleeve, 0)
     postings = [
-      correcting(scene, first_row, [small], "Cast on.", "34"),
-      correcting(scene, top, [small], "Decrease evenly.", "-23"),
+      scene.pattern.correcting(first_row, [small], "Cast on.", "34"),
+      scene.pattern.correcting(top, [small], "Decrease evenly.", "-23"),
     ]
     replies = simulate(only: [], () => tasks.map_index(2, i => scene.ina.post_call(postings[i])))
     expect replies.count(reply => reply.status() == 200) == 1
     expect replies.count(reply => reply.contains("In size S, row 9")) == 1
-    expect totals_of(scene)[small][8] == 0
+    expect scene.pattern.totals()[small][8] == 0
   })
 }
 
@@ -213,10 +175,10 @@ test "a corrected change moves later totals, and the counter also gives the knit
     with scenarios, test_tabs {
   is_left_in = each(false, true)
   play(() => {
-    (scene, bo) = (ann_knits_the_sleeve(5), joined("bo"))
-    bos = Server.projects.one(cast_on(bo, scene.hat, small, 5))
+    (scene, bo) = (ann_knits(the_sleeve, 5), joined("bo"))
+    bos = Server.projects.one(cast_on(bo, scene.pattern, small, 5))
     before = bo.send(bos)
-    correct(scene, increase_row, [medium], "M2, knit to end, m2.", "+4")
+    scene.pattern.correct(increase_row, [medium], "M2, knit to end, m2.", "+4")
     expect bo.send(bos) == before
 
     tab = scene.open()
@@ -249,9 +211,9 @@ test "a corrected change moves later totals, and the counter also gives the knit
 test "a row whose total has only moved gets no card, mark, warning or question"
     with scenarios, test_tabs {
   play(() => {
-    scene = ann_knits_the_sleeve(4)
+    scene = ann_knits(the_sleeve, 4)
     tab = scene.open()
-    correct(scene, first_row, [medium], "Cast on.", "46")
+    scene.pattern.correct(first_row, [medium], "Cast on.", "46")
     wait(2s)
     expect tab.texts(css(".correction h3")) == ["Row 1"] and tab.is_visible("Undo 4 rows")
     expect column(tab, 2).starts_with("Cast on. Corrected") and tab.count(css("td .badge")) == 1
@@ -272,11 +234,11 @@ test "Done quotes changes as written, and the counter says if her stitches run o
   (answer, ending, to_undo) =
     each((0, "'ll have 0 stitches.", 1), (1, " haven't enough stitches.", 0))
   play(() => {
-    scene = ann_knits_the_sleeve(9)
-    correct(scene, first_row, [medium], "Cast on.", "60")
+    scene = ann_knits(the_sleeve, 9)
+    scene.pattern.correct(first_row, [medium], "Cast on.", "60")
     tab = scene.open()
     tab.click("Leave it in")
-    correct(scene, top, [medium], "Decrease evenly.", "-30")
+    scene.pattern.correct(top, [medium], "Decrease evenly.", "-30")
     wait(2s)
     expect counts(tab)
       == "38 stitches at the end of this row (30 fewer) | {own}'ll have 22 stitches."
@@ -292,9 +254,9 @@ test "Done quotes changes as written, and the counter says if her stitches run o
 
 test "swapping a change for a total is a correction, even if no total moves" with scenarios {
   play(() => {
-    scene = ann_knits_the_sleeve(3)
-    correct(scene, first_row, [medium], "Cast on.", "+44")
-    expect totals_of(scene) == published_totals and scene.rows_to_undo() == 3
+    scene = ann_knits(the_sleeve, 3)
+    scene.pattern.correct(first_row, [medium], "Cast on.", "+44")
+    expect scene.pattern.totals() == published_totals and scene.rows_to_undo() == 3
   })
 }
 
@@ -308,20 +270,19 @@ test "a size with a total or a gain parts from those with a loss, and each keeps
     with scenarios, test_tabs {
   (count, in_medium) = each(("8", [8, 8]), ("+8", [60, 68]))
   play(() => {
-    scene = ann_knits_the_sleeve(0)
-    tab = scene.ina.open_tab("/patterns/{scene.hat}")
+    scene = ann_knits(the_sleeve, 0)
+    tab = scene.pattern.open()
     tab.click("Correct Top, line 1 for S, M, L")
     expect tab.value("Stitch count") == "-20 (22, 24)"
     for size in ["S", "L"] { tab.click(size) }
     tab.type("Stitch count", count)
     tab.click("Post correction")
-    parted = totals_of(scene)
+    parted = scene.pattern.totals()
     expect parted[medium][9..11] == in_medium
     expect top_lines(tab)
       == ["S, L: Decrease evenly. [-20 (24) sts]", "M: Decrease evenly. [{count} sts]"]
 
-    id = scene.ina.send(Server.drafts.copy_pattern(scene.hat))
-    copied = scene.ina.send(Server.drafts.one(id)).manuscript
+    copied = scene.pattern.copy_to_draft().manuscript
     expect copied.lines.contains("{top_lines(tab).join(" / ")} <- WRITE ONE LINE")
 
     for sizes in ["S, L", "M"] {
@@ -331,15 +292,15 @@ test "a size with a total or a gain parts from those with a loss, and each keeps
     }
 
     expect top_lines(tab) == ["S, L: Decrease. [-20 (24) sts]", "M: Decrease. [{count} sts]"]
-    expect totals_of(scene) == parted
+    expect scene.pattern.totals() == parted
   })
 }
 
 test "a line can be corrected when it has parted only from sizes that skip it"
     with scenarios, test_tabs {
   play(() => {
-    scene = ann_knits_the_sleeve(0)
-    tab = scene.ina.open_tab("/patterns/{scene.hat}")
+    scene = ann_knits(the_sleeve, 0)
+    tab = scene.pattern.open()
     for (field, typed) in [("Stitch count", "60"), ("Instruction", "Increase.")] {
       tab.click("Correct Gusset, line 1 for L")
       tab.type(field, typed)
@@ -354,11 +315,11 @@ test "words that she left unposted for one size don't bring its count to another
     with scenarios, test_tabs {
   is_reloaded = each(false, true)
   play(() => {
-    scene = ann_knits_the_sleeve(0)
-    correct(scene, top, [medium], "Decrease evenly.", "8")
-    correct(scene, top, [large], "Decrease evenly.", "+2")
-    before = totals_of(scene)
-    tab = scene.ina.open_tab("/patterns/{scene.hat}")
+    scene = ann_knits(the_sleeve, 0)
+    scene.pattern.correct(top, [medium], "Decrease evenly.", "8")
+    scene.pattern.correct(top, [large], "Decrease evenly.", "+2")
+    before = scene.pattern.totals()
+    tab = scene.pattern.open()
     tab.set_allowed(:dialogs, true)
     tab.click("Correct Top, line 1 for S")
     tab.type("Instruction", "Decrease.")
@@ -368,6 +329,6 @@ test "words that she left unposted for one size don't bring its count to another
     tab.click("Correct Top, line 1 for M")
     tab.type("Instruction", "Decrease to 8.")
     tab.click("Post correction")
-    expect top_lines(tab)[1] == "M: Decrease to 8. [8 sts]" and totals_of(scene) == before
+    expect top_lines(tab)[1] == "M: Decrease to 8. [8 sts]" and scene.pattern.totals() == before
   })
 }
