@@ -124,7 +124,7 @@ That only staff set someone else's name is checked at each change, and isn't pro
 - That a pattern which was saved before counts could be changes reads as it did, with only ordinary corrections. share/sheet.tests has the bytes of one.
 - That a fair correction, draft or new project is accepted, the other limits, and retiring a pattern.
 - All that the page shows and keeps on the device, and which text it says that a row was knitted from. For rows knitted away from the screen, the app takes the knitter's word.
-- That the counter asks just when it should, which src/counting.tests tries on drawn presses and corrections. That no ticks in the form give a size another's numbers, which src/corrections.tests tries for every choice of three sizes.
+- That the counter asks just when it should, which src/counter_model.tests tries on drawn presses and corrections. That no ticks in the form give a size another's numbers, which src/correction_form.tests tries for every choice of three sizes.
 - That the list has all of a knitter's projects, and its exact figures other than the rows to undo.
 - That the exports for accounts and people give away no project or draft, and that ids and headers don't. src/access.tests compares what outsiders are sent in pairs of worlds.
 - That the parts work together without a panic. share/model.tests and src/model.tests compare each size's board, totals and refusals with a plain model's, on drawn patterns, corrections, rewordings, moves and choices. src/printings.tests sets a row through the page, from drawn printed copies.

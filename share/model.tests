@@ -4,7 +4,7 @@
 import ./board { Standing }
 import ./count { Count, write_counts }
 import ./details { Manuscript }
-import ./guide { Fix, Guide, Place, Wording }
+import ./guide { Fix, Place, Wording }
 import ./notation
 import ./proposal { Proposal }
 import ./samples { correction, cuff, fix, manuscript_of, says }

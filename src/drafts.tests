@@ -1,5 +1,5 @@
-import test_tabs { BrowserTab, css }
-import server/scenarios { TestClient, becomes_true, wait }
+import test_tabs { css }
+import server/scenarios { becomes_true, wait }
 import ../share/samples { hat_lines, three_sizes }
 import ./account { joined, sign_in_by_form, signed_in }
 import ./main { play }

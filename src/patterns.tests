@@ -1,6 +1,6 @@
 import test_tabs { css, open_tab }
-import server/scenarios { TestClient, anonymous }
-import ../share/details { Manuscript }
+import server/scenarios { anonymous }
+import ../share/details
 import ../share/samples { hat_lines, the_hat, three_sizes }
 import ./account { join_by_form, joined, signed_in }
 import ./drafts

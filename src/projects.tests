@@ -1,7 +1,7 @@
-import calls { ExportCall }
-import test_tabs { BrowserTab, css }
-import server/scenarios { TestClient, anonymous, wait }
-import ../share/details { Manuscript }
+import calls
+import test_tabs { css }
+import server/scenarios { anonymous, wait }
+import ../share/details
 import ../share/samples {
   crown, first_row, knit, large, manuscript_of, medium, rib, small, the_hat,
 }

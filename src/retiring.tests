@@ -1,6 +1,6 @@
 // The owner's worked case, in which the sleeve is retired while Ann is knitting it.
 import calls { Seen }
-import test_tabs { BrowserTab, css }
+import test_tabs { css }
 import server/scenarios { wait }
 import ../share/samples { first_row, medium, the_hat, the_sleeve, top }
 import ./main { play }

@@ -1,5 +1,5 @@
-// The owner's worked cases, in which stitch counts run on through shaping.
-import calls { Edit, ExportCall, Seen }
+// Stitch counts that are written as changes, and run on through the Sleeve's shaping.
+import calls { Edit }
 import tasks
 import test_tabs { BrowserTab, css }
 import server/scenarios { wait }
