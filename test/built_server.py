@@ -24,6 +24,30 @@ def call(name, **arguments):
         raise RuntimeError(f"{name}: {refusal.read().decode()}") from None
 
 
+def publish(title, sizes, lines):
+    id = call("drafts/add", title=title)
+    blank = call("drafts/one", id=id)["manuscript"]
+    call("drafts/publish", id=id, change={"was": blank, "now": {**blank, "sizes": sizes, "lines": lines}})
+    return id
+
+
+def correct(pattern, block, line, text, stitches, is_rewording=False, shown=None):
+    """Corrects a line that every size knits, for them all. `shown` is how it reads now in each size,
+    which saves fetching a large pattern."""
+    place = {"block": block, "line": line}
+    wordings = shown or line_now(pattern, place)
+    seen = {"pattern_id": pattern, "place": place, "wordings": wordings}
+    proposal = {"sizes": list(range(len(wordings))), "text": text, "stitches": stitches}
+    call("corrections/post", seen=seen, proposal={**proposal, "reason": "My slip.", "is_rewording": is_rewording})
+
+
+def line_now(pattern, place):
+    sheet = call("patterns/one", id=pattern)["sheet"]
+    posted = [it["wordings"] for it in sheet["corrections"] if it["place"] == place]
+    published = [grade["blocks"][place["block"]]["lines"][place["line"]] for grade in sheet["grades"]]
+    return posted[-1] if posted else published
+
+
 def wait_for_server():
     for _ in range(300):
         try:

@@ -5,7 +5,7 @@ import pathlib
 import re
 import urllib.request
 
-from built_server import SITE, browser, call, serving
+from built_server import SITE, browser, call, correct, publish, serving
 
 SLEEVE = """Cast on. [40 (44, 48) sts]
 # Arm [3 (4, 5) times]
@@ -20,13 +20,6 @@ Cast off. [0 sts]"""
 
 # Stet leaves a screen to the browser if one of its queries takes Staff.
 STAFF_SCREENS = {"/studio", "/drafts/{id}", "/people"}
-
-
-def publish():
-    id = call("drafts/add", title="Sleeve")
-    blank = call("drafts/one", id=id)["manuscript"]
-    call("drafts/publish", id=id, change={"was": blank, "now": {**blank, "sizes": "S, M, L", "lines": SLEEVE}})
-    return id
 
 
 def drawn(path):
@@ -66,16 +59,6 @@ def expect_every_screen(pattern, project):
     expect(f"/patterns/{pattern}?show=corrections", "Sleeve")
 
 
-def correct(pattern, block, line, text, stitches, is_rewording=False):
-    sheet = call("patterns/one", id=pattern)["sheet"]
-    place = {"block": block, "line": line}
-    posted = [it["wordings"] for it in sheet["corrections"] if it["place"] == place]
-    published = [grade["blocks"][block]["lines"][line] for grade in sheet["grades"]]
-    seen = {"pattern_id": pattern, "place": place, "wordings": posted[-1] if posted else published}
-    proposal = {"sizes": [0, 1, 2], "text": text, "stitches": stitches, "is_rewording": is_rewording}
-    call("corrections/post", seen=seen, proposal={**proposal, "reason": "My slip."})
-
-
 def check_every_state(pattern, project):
     """Brings out each part that the screens can show."""
 
@@ -110,7 +93,7 @@ def check_every_state(pattern, project):
 
 
 with serving() as stop:
-    pattern = publish()
+    pattern = publish("Sleeve", "S, M, L", SLEEVE)
     project = call("projects/start", pattern_id=pattern, size=1)
     for path in ["/", "/patterns", f"/patterns/{pattern}", f"/projects/{project}"]:
         expect(path, "Sleeve")
@@ -118,7 +101,7 @@ with serving() as stop:
 
     # Stet doesn't draw a screen of over 512 KB, so a tile has to be small.
     for _ in range(99):
-        call("projects/start", pattern_id=publish(), size=1)
+        call("projects/start", pattern_id=publish("Sleeve", "S, M, L", SLEEVE), size=1)
     assert (drawn("/").count("Sleeve"), drawn("/patterns").count("Sleeve")) == (100, 99)
 
     log = stop()

@@ -3,26 +3,21 @@
 projects. It fails if a count is wrong, or if the list of projects takes too long."""
 import time
 
-from built_server import call, serving
+from built_server import call, correct, publish, serving
 
 SIZES, LINES, REPEATS, PROJECTS = 12, 500, 10, 100
 ROWS = LINES * REPEATS
 
 
-def publish(line_count=LINES, repeats=REPEATS):
-    id = call("drafts/add", title="Hap")
-    blank = call("drafts/one", id=id)["manuscript"]
+def hap(line_count=LINES, repeats=REPEATS):
+    """The title, sizes and lines of a pattern in which each row adds a stitch."""
     sizes = ", ".join(f"Size {size}" for size in range(SIZES))
-    lines = f"# Lace [{repeats} times]\n" + "Knit. [+1 st]\n" * line_count
-    call("drafts/publish", id=id, change={"was": blank, "now": {**blank, "sizes": sizes, "lines": lines}})
-    return id
+    return "Hap", sizes, f"# Lace [{repeats} times]\n" + "Knit. [+1 st]\n" * line_count
 
 
-def correct(pattern, line, was, now, stitches="+1", is_rewording=False):
-    wordings = [{"text": was, "count": {"change": 1}}] * SIZES
-    seen = {"pattern_id": pattern, "place": {"block": 0, "line": line}, "wordings": wordings}
-    proposal = {"sizes": list(range(SIZES)), "text": now, "stitches": stitches, "is_rewording": is_rewording}
-    call("corrections/post", seen=seen, proposal=proposal)
+def reading(text):
+    """One of its lines, in every size."""
+    return [{"text": text, "count": {"change": 1}}] * SIZES
 
 
 def check_projects(pattern, rows_done, edition, rows_to_undo):
@@ -43,19 +38,20 @@ def check_projects(pattern, rows_done, edition, rows_to_undo):
 
 
 def check():
-    pattern = publish()
+    pattern = publish(*hap())
     for line in range(LINES - 1):
-        correct(pattern, line, "Knit.", "Purl.")
+        correct(pattern, 0, line, "Purl.", "+1", shown=reading("Knit."))
 
     # Each row adds a stitch, so this would take only the last row of the last size to 10,000.
     try:
-        correct(pattern, LINES - 1, "Knit.", "Purl.", "+500 (" + "500, " * (SIZES - 2) + "501)")
+        too_many = "+500 (" + "500, " * (SIZES - 2) + "501)"
+        correct(pattern, 0, LINES - 1, "Purl.", too_many)
         raise AssertionError("a total over the limit was posted")
     except RuntimeError as refusal:
         assert "In size Size 11, row 5000 would end with 10,000" in str(refusal), refusal
-    correct(pattern, LINES - 1, "Knit.", "Purl.", "+500")
+    correct(pattern, 0, LINES - 1, "Purl.", "+500")
     try:
-        correct(pattern, 0, "Purl.", "Slip.")
+        correct(pattern, 0, 0, "Slip.", "+1")
         raise AssertionError("a correction over the limit was posted")
     except RuntimeError as refusal:
         assert "no room for more corrections" in str(refusal), refusal
@@ -74,27 +70,27 @@ def check():
 
 
 def check_rewordings():
-    pattern = publish()
+    pattern = publish(*hap())
     for line in range(LINES):
-        correct(pattern, line, "Knit.", "Knit across.", is_rewording=True)
+        correct(pattern, 0, line, "Knit across.", "+1", is_rewording=True, shown=reading("Knit."))
     id = check_projects(pattern, ROWS, 0, 0)
     call("projects/back_a_row", seen={"id": id, "moves": 1}, is_confirmed=False)
 
     # This time one line has them all, and is then corrected back to the first of them.
     longest = [f"{number:x>400}" for number in range(LINES)]
-    pattern = publish(line_count=5, repeats=999)
+    pattern = publish(*hap(line_count=5, repeats=999))
     for was, now in zip(["Knit."] + longest, longest[:-1]):
-        correct(pattern, 0, was, now, is_rewording=True)
-    correct(pattern, 0, longest[-2], longest[0])
+        correct(pattern, 0, 0, now, "+1", is_rewording=True, shown=reading(was))
+    correct(pattern, 0, 0, longest[0], "+1")
     check_projects(pattern, 4995, 2, 4995)
 
     # The most work for the links: half make one chain, and the rest keep joining a new text to it.
-    pattern, was = publish(line_count=5, repeats=999), "Knit."
+    pattern, was = publish(*hap(line_count=5, repeats=999)), "Knit."
     posts = [(f"Chart {number}.", True) for number in range(LINES // 2)]
     for number in range(LINES // 4):
         posts += [(f"Lace {number}.", False), (f"Chart {number}.", True)]
     for now, is_rewording in posts:
-        correct(pattern, 0, was, now, is_rewording=is_rewording)
+        correct(pattern, 0, 0, now, "+1", is_rewording=is_rewording, shown=reading(was))
         was = now
     check_projects(pattern, 4995, 0, 0)
 
