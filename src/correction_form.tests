@@ -1,10 +1,10 @@
 // The form in which a designer corrects a line.
 import test_tabs { BrowserTab, css }
 import server/scenarios
-import ../share/samples { crown, large, manuscript_of, medium, small, the_hat, the_kep }
+import ../share/samples { crown, large, manuscript_of, medium, small, the_hat, the_kep, the_sleeve }
 import ./main { play }
 import ./scene { ann_knits, designer, publish, TestPattern }
-import ./screen { choices, written_lines }
+import ./screen { choices, rewording_tick, written_lines }
 
 test "the form shows what each size will be told, and the line then reads that way"
     with scenarios, test_tabs {
@@ -36,6 +36,55 @@ test "she may number the instruction for the ticked sizes, and leave the stitch 
     tab.type("Instruction", "*K 7 (6), k2tog* to end.")
     tab.click("Post correction")
     expect written_lines(tab)[4] == "*K 8 (7, 6), k2tog* to end. [72 (80, 88) sts]"
+  })
+}
+
+// ## Warnings and refusals
+
+fn warnings(tab: BrowserTab) -> List<Text> { tab.texts(css("form .alert.warning")) }
+
+// Posts the form, and expects to be refused in the words that it had warned of.
+fn warned_and_refused(tab: BrowserTab) -> Text {
+  [warning] = warnings(tab) else panic("there's one warning")
+  tab.click("Post correction")
+  expect tab.screen().split_text(warning).list().size == 3  // It's on the screen twice.
+  warning
+}
+
+test "the form warns of each mistake in turn, in the words that Post refuses it with"
+    with scenarios, test_tabs {
+  play(() => {
+    sleeve = publish(designer("ina"), the_sleeve)
+    tab = sleeve.open()
+    tab.click("Correct Top, line 1 for S, M, L")
+    tab.type("Instruction", "Decrease over 2 1/2 (3, 4) in.")
+    tab.type("Stitch count", "-24 (22, 24)")
+    tab.click(rewording_tick)
+    expect warned_and_refused(tab).starts_with("“/2 (3, 4)” may begin partway through a number.")
+    tab.type("Instruction", "Decrease.")
+    expect warned_and_refused(tab).starts_with("That changes the stitch count in size S,")
+    tab.click(rewording_tick)
+    expect warned_and_refused(tab)
+      .starts_with("Top, line 1: In size S, row 9 would end with -2 stitches.")
+    expect sleeve.sheet().corrections.is_empty()
+
+    tab.type("Stitch count", "-23 (22, 24)")
+    expect warnings(tab).is_empty()
+    tab.click("Post correction")
+    expect sleeve.sheet().corrections.size == 1
+  })
+}
+
+test "a line that she hasn't changed gets no warning, but can't be posted"
+    with scenarios, test_tabs {
+  play(() => {
+    tab = publish(designer("ina"), the_sleeve).open()
+    tab.click("Correct Gusset, line 1 for L")
+    expect tab.texts(css(".effects dd"))
+      == ["Skips this block", "Skips this block", "No change, so won't be told"]
+    expect warnings(tab).is_empty()
+    tab.click("Post correction")
+    expect tab.is_visible("That wouldn't change the line in any size that you've ticked.")
   })
 }
 

@@ -1,12 +1,13 @@
 import calls
 import test_tabs { css }
 import server/scenarios
-import ../share/samples { knit, large, medium, rib, small, the_hat }
+import ../share/samples { first_row, knit, large, medium, rib, small, the_hat, the_sleeve, top }
 import ./account { joined, signed_in }
 import ./main { play }
 import ./patterns
 import ./people { invited }
-import ./scene { designer, publish }
+import ./projects
+import ./scene { ann_knits, cast_on, designer, moving, publish }
 
 test "only its designer corrects a pattern, and only while she is one" with scenarios {
   play(() => {
@@ -24,6 +25,24 @@ test "only its designer corrects a pattern, and only while she is one" with scen
   })
 }
 
+test "a disabled designer's pattern can be knitted, but not even an admin can change it"
+    with scenarios {
+  play(() => {
+    ((ina, ina_id), ann, admin) = (invited("ina", :designer), joined("ann"), signed_in("admin"))
+    sleeve = publish(ina, the_sleeve)
+    project = cast_on(ann, sleeve, medium, 9)
+    admin.send(Server.people.set_disabled(ina_id, true))
+    ann.send(moving(ann, project, 10))
+    expect ann.send(Server.projects.one(project)).knitted.size == 10
+    _ = cast_on(joined("bo"), sleeve, small, 0)
+
+    refusal = "Only its designer can change this pattern."
+    expect sleeve.as_user(admin).correct(top, [medium], "Decrease.") fails e
+      and e.message == refusal
+    expect sleeve.as_user(admin).set_retired(true) fails e and e.message == refusal
+  })
+}
+
 test "a correction that changes nothing, or can't be read, is refused" with scenarios {
   play(() => {
     ina = designer("ina")
@@ -35,6 +54,19 @@ test "a correction that changes nothing, or can't be read, is refused" with scen
 
     expect hat.correct(knit, [], "Purl.") fails e and e.message == "Tick at least one size."
     expect hat.correct(knit, [small], " ") fails e and e.message.starts_with("Write an instruction")
+  })
+}
+
+test "more spaces aren't a correction, but adding one or taking the only one away is"
+    with scenarios {
+  play(() => {
+    scene = ann_knits(the_sleeve, 9)
+    expect scene.pattern.correct(first_row, [medium], "Cast  on.") fails e
+      and e.message.starts_with("That wouldn't change the line")
+    for (text, to_undo) in [("Caston.", 9), ("Cast on.", 0), ("Cast on .", 9)] {
+      scene.pattern.correct(first_row, [medium], text)
+      expect scene.rows_to_undo() == to_undo
+    }
   })
 }
 

@@ -93,3 +93,18 @@ test "fractions that she gave to one size at a time are shown whole" with scenar
       == ["for 2 1/2 in", "Rib for 2 1/4 in. [46 sts]"]
   })
 }
+
+test "sizes whose fractions were typed apart share a line again once they agree"
+    with scenarios, test_tabs {
+  play(() => {
+    sleeve = publish(designer("ina"), the_sleeve)
+    sleeve.correct(first_row, [small, large], "Rib for 2 1/2 in.")
+    sleeve.correct(first_row, [medium], "Rib for 2 1/4 in.")
+    expect sleeve.copy_to_draft().manuscript.lines.contains("WRITE ONE LINE FOR ALL SIZES")
+
+    sleeve.correct(first_row, [medium], "Rib for 2 1/2 in.")
+    line = "Rib for 2 1/2 in. [40 (44, 48) sts]"
+    expect written_lines(sleeve.open())[0] == line
+    expect sleeve.copy_to_draft().manuscript.lines.starts_with("# Start\n{line}\n")
+  })
+}

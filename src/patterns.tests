@@ -1,7 +1,7 @@
 import test_tabs { css, open_tab }
 import server/scenarios { anonymous }
 import ../share/details
-import ../share/samples { hat_lines, the_hat, three_sizes }
+import ../share/samples { hat_lines, manuscript_of, the_hat, three_sizes }
 import ./account { join_by_form, joined, signed_in }
 import ./drafts
 import ./main { play }
@@ -103,6 +103,36 @@ test "only its designer renames, copies or retires a pattern" with scenarios, te
       expect other.send(Server.drafts.copy_pattern(hat.id)) fails e and e.kind is :forbidden
       expect other.send(retiring) fails e and e.kind is :forbidden
     }
+  })
+}
+
+test "a pattern is copied only if its lines would fit in a draft" with scenarios {
+  play(() => {
+    ina = designer("ina")
+    longest = publish(ina, manuscript_of("Scarf", "Knit [1 st]\n".repeat(4_614), sizes: "Long"))
+    expect longest.copy_to_draft().manuscript.lines.char_count() == 59_989
+
+    too_long = publish(ina, manuscript_of("Scarf", "Knit [1 st]\n".repeat(4_615), sizes: "Long"))
+    expect too_long.copy_to_draft() fails e and e.message == "This pattern is too long to copy."
+    expect ina.send(Server.drafts.list()).size == 1
+  })
+}
+
+test "a pattern has up to 12 sizes, and its names are measured in characters" with scenarios {
+  play(() => {
+    (ina, row) = (designer("ina"), "Knit. [40 sts]")
+    names = List.filled_by(13, size => "Size {size}")
+    expect publish(ina, manuscript_of("Hap", row, sizes: names[..12].join(", "))) succeeds
+    expect publish(ina, manuscript_of("Hap", row, sizes: names.join(", "))) fails e
+      and e.message.starts_with("List from 1 to 12 sizes")
+
+    expect publish(ina, manuscript_of("Hap", row, sizes: "é".repeat(24))) succeeds
+    expect publish(ina, manuscript_of("Hap", row, sizes: "é".repeat(25))) fails e
+      and e.message == "Keep each size's name to 24 characters."
+
+    expect publish(ina, manuscript_of("Hap", "# {"é".repeat(60)}\n{row}")) succeeds
+    expect publish(ina, manuscript_of("Hap", "# {"é".repeat(61)}\n{row}")) fails e
+      and e.message == "Line 1: Give the block a name of up to 60 characters."
   })
 }
 

@@ -1,11 +1,13 @@
 // The owner's worked case, in which the sleeve is retired while Ann is knitting it.
-import calls { Seen }
+import calls { Edit, Seen }
 import test_tabs { css }
 import server/scenarios { wait }
+import ../share/details { Manuscript }
 import ../share/samples { first_row, medium, the_hat, the_sleeve, top }
+import ./drafts
 import ./main { play }
 import ./projects
-import ./scene { ann_knits, cast_on, publish, Scene }
+import ./scene { ann_knits, cast_on, publish, Scene, TestPattern }
 import ./screen { badges }
 
 // Waits for the open screens to hear of it.
@@ -32,6 +34,23 @@ test "a knitter's open screens say that her pattern is retired, and she can knit
 
     set_retired(scene, false)
     expect badges(list) == ["2 rows to undo"] and not tab.screen().contains("retired")
+  })
+}
+
+test "a copy with another repeat leaves the retired pattern's projects as they were"
+    with scenarios, test_tabs {
+  play(() => {
+    scene = ann_knits(the_sleeve, 9)
+    set_retired(scene, true)
+    draft = scene.pattern.copy_to_draft()
+    lines = draft.manuscript.lines.replace("[3 (4, 5) times]", "[4 (5, 6) times]")
+    longer = Edit.of(draft.manuscript, Manuscript { ..draft.manuscript, lines })
+    _ = scene.ina.send(Server.drafts.publish(draft.id, longer))
+    _ = cast_on(scene.ann, TestPattern { user: scene.ina, id: draft.id }, medium, 0)
+
+    expect scene.progress() == (9, 0)
+    expect scene.ann.open_tab("/").texts(css(".tile .muted, .tile .badge"))
+      == ["Size M · 0 of 14 rows", "All clear", "Size M · 9 of 12 rows", "Retired"]
   })
 }
 
