@@ -8,7 +8,7 @@ import ./guide { Fix, Place, Wording }
 import ./notation
 import ./proposal { Proposal }
 import ./samples { correction, cuff, fix, manuscript_of, says }
-import ./sheet { Correction }
+import ./sheet { Correction, no_change }
 import ./totals
 import ./work { Knitted, Work }
 
@@ -375,25 +375,19 @@ test "each size's board matches the model's" (drawn: DrawnPattern, events: List<
   for event in events {
     match event {
       :correct(line, ticked, stitch, is_rewording) => {
-        (place, proposal) = (pattern.place(line), pattern.proposal(ticked, stitch))
-        var corrected = sheet
-        proposed = Correction {
-          ..correction(place, proposal.wordings(knitters.size)),
-          is_rewording,
-        }
-
-        is_posted = corrected.correct(proposed)
-        refusals =
-          [sheet.rewording_refusal(proposed), totals.refusal(corrected)].filter_map(it => it)
+        (place, proposal) = (pattern.place(line), pattern.proposal(ticked, stitch, is_rewording))
         if refusal_of(knitters, proposal.sizes, place, stitch, is_rewording) is some(words) {
-          expect refusals.first()?.contains(words) == true
+          expect proposal.post_to(sheet, place, Moment.epoch()) fails e
+            and e.message.contains(words)
           continue
         }
 
-        expect refusals.is_empty()
-        sheet = corrected
         told = proposal.sizes.map(size => knitters[size].correct(place, stitch, is_rewording))
-        expect is_posted == told.has(true)
+        if told.has(true) {
+          sheet = proposal.post_to(sheet, place, Moment.epoch())
+        } else {
+          expect proposal.post_to(sheet, place, Moment.epoch()) fails e and e == no_change
+        }
       }
       :move(pick, row, printings_ago) => {
         size = Int(pick) % knitters.size
@@ -430,7 +424,9 @@ test "the same printings are right as in the model, however a line is reworded a
   for (pick, is_rewording) in history.first_items(20) {
     (place, stitch) = (pattern.place(0), [Stitch.knit, :purl, :slip][pick % 3])
     wordings = pattern.proposal(0, stitch).wordings(1)
-    _ = sheet.correct(Correction { ..correction(place, wordings), is_rewording })
+
+    // It may change nothing.
+    sheet.correct(Correction { ..correction(place, wordings), is_rewording }) catch _ {}
     _ = knitter.correct(place, stitch, is_rewording)
     for edition, page in knitter.printings {
       knitter.fabric = [Done { text: page[0] }]

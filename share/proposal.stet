@@ -1,10 +1,11 @@
-// A correction as its designer types it.
+// A correction as its designer types it, and whether it may be posted.
 import ./details { max_characters, Paragraph }
 import ./grading { Mistake }
-import ./guide { Wording }
+import ./guide { Place, Wording }
 import ./near_miss
 import ./notation
-import ./sheet { max_sizes }
+import ./sheet { Correction, max_sizes, Sheet }
+import ./totals
 
 // An instruction with every size's numbers in it, which may be as long as it could be in a draft.
 pub type GradedText = Text
@@ -22,6 +23,23 @@ pub data Proposal {
   text_for: Numbering = [],
   stitches_for: Numbering = [],
   is_rewording: Bool = false,
+}
+
+// Returns the sheet with this correction, or fails with the first Mistake in it. The server saves
+// that sheet, and the form shows what would come of it, so put any new check of a correction here.
+pub fn Proposal.post_to(self, take sheet: Sheet, place: Place, posted_at: Moment) -> Sheet {
+  correction = Correction {
+    place,
+    wordings: @wordings(sheet.grades.size),
+    reason: @reason.trim(),
+    posted_at,
+    is_rewording: @is_rewording,
+  }
+
+  sheet.check_rewording(correction)
+  sheet.correct(correction)
+  totals.check_limits(sheet)
+  sheet
 }
 
 // The new wording for each of a pattern's sizes, or none for one that isn't ticked.

@@ -1,6 +1,7 @@
 // A pattern's lines in all of its sizes, and the corrections that have been posted to them.
 //
 // What a correction does to a knitter's rows is proved in sheet_proofs.stet.
+import ./grading { Mistake }
 import ./guide { Block, Fix, Guide, Place, Row, Wording }
 
 part sheet_proofs
@@ -138,18 +139,22 @@ spec fn Sheet.is_untouched(self, size: Int, place: Place, from: Int, count: Int)
   }
 }
 
-// Posts a correction to just those of its sizes whose line it would change. Returns false if there
-// are none.
-pub fn Sheet.correct(edit self, proposed: Correction) -> Bool {
+pub const no_change = Mistake {
+  message: "That wouldn't change the line in any size that you've ticked.",
+}
+
+// Adds a correction for just those of its sizes whose line it would change, and fails with
+// `no_change` if there are none. The app reaches this by `Proposal.post_to`, which has every check.
+pub fn Sheet.correct(edit self, proposed: Correction) {
   claim @grades == old @grades and @corrections.starts_with(old @corrections)
-  claim result == any size in 0..@grades.size { (old self).is_changed_by(proposed, size) }
-  claim @corrections.size == old @corrections.size + (if result { 1 } else { 0 })
-  claim if result { @changed_its_sizes(old @corrections.size) }
-  claim if result {
+  claim succeeds == any size in 0..@grades.size { (old self).is_changed_by(proposed, size) }
+  claim @corrections.size == old @corrections.size + (if succeeds { 1 } else { 0 })
+  claim if succeeds { @changed_its_sizes(old @corrections.size) }
+  claim if succeeds {
     @corrections[old @corrections.size].is_rewording == proposed.is_rewording
   }
 
-  claim if result and proposed.is_rewording and (old self).rewording_refusal(proposed) is none {
+  claim if succeeds and proposed.is_rewording and not (old self).is_recounted_by(proposed) {
     @kept_its_counts(old @corrections.size)
   }
 
@@ -179,7 +184,7 @@ pub fn Sheet.correct(edit self, proposed: Correction) -> Bool {
     if @is_changed_by(proposed, size) { proposed.wordings[size] } else { none }
   })
 
-  if wordings.all(wording => wording is none) { return false }
+  if wordings.all(wording => wording is none) { fail no_change }
 
   @corrections.push(Correction { ..proposed, wordings })
   prove every size in 0..@grades.size {
@@ -196,8 +201,6 @@ pub fn Sheet.correct(edit self, proposed: Correction) -> Bool {
   } by {
     history_is_kept(old self, self, @corrections.size, size, proposed.place)
   }
-
-  true
 }
 
 pub fn Sheet.is_changed_by(self, proposed: Correction, size: Int) -> Bool {
@@ -219,25 +222,28 @@ pub fn Sheet.changed_its_sizes(self, index: Size) -> Bool {
   }
 }
 
-// Why this can't be posted as a rewording, if it's marked as one and changes a written count.
-pub fn Sheet.rewording_refusal(self, proposed: Correction) -> Text? {
-  claim (result is not none)
-    == (proposed.is_rewording and any size in 0..@grades.size {
-      proposed.is_for(size)
-        and @knits(size, proposed.place)
-        and @wording(size, proposed.place)?.count != proposed.wordings[size]?.count
-    })
+// Refuses a correction that's marked as a rewording, but changes a written count.
+pub fn Sheet.check_rewording(self, proposed: Correction) {
+  claim fails == (proposed.is_rewording and @is_recounted_by(proposed))
 
-  if not proposed.is_rewording { return none }
+  if not proposed.is_rewording { return }
   for size, grade in @grades {
     if proposed.for_size(size) is some(fix)
         and @wording(size, fix.place) is some(current)
         and fix.wording.count != current.count {
-      return "That changes the stitch count in size {grade.name}, so it isn't only a rewording. Post it as an ordinary correction."
+      fail Mistake {
+        message: "That changes the stitch count in size {grade.name}, so it isn't only a rewording. Post it as an ordinary correction.",
+      }
     }
   }
+}
 
-  none
+spec fn Sheet.is_recounted_by(self, proposed: Correction) -> Bool {
+  any size in 0..@grades.size {
+    proposed.is_for(size)
+      and @knits(size, proposed.place)
+      and @wording(size, proposed.place)?.count != proposed.wordings[size]?.count
+  }
 }
 
 // Whether a correction that has been posted left the written count alone in each size that got it.

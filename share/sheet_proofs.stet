@@ -16,7 +16,7 @@ pub fn correcting_reaches_every_pass(
   before = sheet.guide(size)
   row = before.rows().get(index) else return true
   proof designer_and_knitter_agree(sheet, size, before.fixes, row)
-  _ = sheet.correct(proposed)
+  sheet.correct(proposed) catch _ {}  // The rule holds even if no size would change.
   after = sheet.guide(size)
   now = row.wording(after.fixes, after.fixes.size)
   if row.place == proposed.place and proposed.wordings.get(size) is some(some(wording)) {
@@ -35,12 +35,13 @@ pub fn rewording_keeps_every_count(
 ) -> Bool {
   claim result
 
-  if not proposed.is_rewording or sheet.rewording_refusal(proposed) is not none { return true }
+  if not proposed.is_rewording { return true }
+  sheet.check_rewording(proposed) catch _ { return true }
   if size >= sheet.grades.size { return true }
   before = sheet.guide(size)
   row = before.rows().get(index) else return true
   proof designer_and_knitter_agree(sheet, size, before.fixes, row)
-  _ = sheet.correct(proposed)
+  sheet.correct(proposed) catch _ {}  // The rule holds even if no size would change.
   after = sheet.guide(size)
   row.wording(after.fixes, after.fixes.size).count
     == row.wording(before.fixes, before.fixes.size).count

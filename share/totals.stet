@@ -1,6 +1,7 @@
 // How many stitches are on the needles after each row. A total is always worked out and never
 // saved, so one that moves isn't a change to its row's text.
 import ./count { Count, Stitches }
+import ./grading { Mistake }
 import ./guide { Fix, Place, Row }
 import ./sheet { Sheet }
 
@@ -80,8 +81,8 @@ pub fn Overrun.sentence(self, sheet: Sheet) -> Text {
   "{row} would end with {@total.with_commas()} stitches. Keep every row from 0 to 9,999."
 }
 
-// Why a correction that left the sheet like this has to be refused, if it does.
-pub fn refusal(corrected: Sheet) -> Text? {
-  overrun = try first_overrun(corrected)
-  "{corrected.line_name(overrun.place)}: {overrun.sentence(corrected)}"
+// Refuses a correction that has left the sheet with a total outside the limits.
+pub fn check_limits(corrected: Sheet) {
+  overrun = first_overrun(corrected) else return
+  fail Mistake { message: "{corrected.line_name(overrun.place)}: {overrun.sentence(corrected)}" }
 }

@@ -4,8 +4,7 @@ import calls { Seen }
 import server/backend { Tx }
 import ../share/guide { Place, Wording }
 import ../share/proposal { Proposal }
-import ../share/sheet { Correction, max_corrections }
-import ../share/totals
+import ../share/sheet { max_corrections }
 import ./access
 import ./state { Pattern, State }
 
@@ -48,24 +47,9 @@ export mutation post(edit db: State, edit tx: Tx, seen: Seen<ShownLine>, proposa
     fail calls.invalid("This pattern has no room for more corrections. Publish it afresh.")
   }
 
-  wordings = proposal.wordings(pattern.sheet.grades.size) catch mistake {
+  pattern.sheet = proposal.post_to(pattern.sheet, place, tx.now) catch mistake {
     fail calls.invalid(mistake.message)
   }
-
-  correction = Correction {
-    place,
-    wordings,
-    reason: proposal.reason.trim(),
-    posted_at: tx.now,
-    is_rewording: proposal.is_rewording,
-  }
-
-  if pattern.sheet.rewording_refusal(correction) is some(why) { fail calls.invalid(why) }
-  if not pattern.sheet.correct(correction) {
-    fail calls.invalid("That wouldn't change the line in any size that you've ticked.")
-  }
-
-  if totals.refusal(pattern.sheet) is some(why) { fail calls.invalid(why) }
 
   db.patterns.put(pattern_id, pattern)
 }

@@ -6,7 +6,7 @@ import ../share/samples { correction, crown, hat_lines, says, three_sizes }
 
 test "a reprint has the same rows in each size, with corrected numbers" {
   var hat = notation.read(three_sizes, hat_lines)
-  expect hat.correct(correction(crown, [none, says("*K 7, k2tog* to end.", stitches: 80), none]))
+  hat.correct(correction(crown, [none, says("*K 7, k2tog* to end.", stitches: 80), none]))
   wanted = notation.read(three_sizes, hat_lines.replace("(9, 10)", "(7, 10)"))
   size = each(0..3)
   expect notation.read(three_sizes, lines(hat)).guide(size).rows() == wanted.guide(size).rows()
@@ -14,7 +14,7 @@ test "a reprint has the same rows in each size, with corrected numbers" {
 
 test "a line whose sizes have different words has to be settled before it's published" {
   var hat = notation.read(three_sizes, hat_lines)
-  expect hat.correct(correction(crown, [none, says("Ssk.", stitches: 80), none]))
+  hat.correct(correction(crown, [none, says("Ssk.", stitches: 80), none]))
   expect lines(hat).contains("S, L: *K 8 (10), k2tog* to end. [72 (88) sts] / M: Ssk. [80 sts]")
   expect notation.read(three_sizes, lines(hat)) fails e and e.line == 12
 }
@@ -45,7 +45,7 @@ test "a reprint reads back as all that she typed, with each correction written o
     if refusal_of(knitters, proposal.sizes, place, stitch) is not none { continue }
     for size in proposal.sizes { _ = knitters[size].correct(place, stitch) }
     typed = proposal.wordings(wanted.size)
-    _ = sheet.correct(correction(place, typed))
+    sheet.correct(correction(place, typed)) catch _ {}  // It may change nothing.
     for size, found in typed {
       edit block = wanted[size].blocks[place.block]
       if block.repeats > 0 and found is some(wording) { block.lines[place.line] = wording }
@@ -73,7 +73,8 @@ test "a reprint reads back, or asks for one line, whatever numbers each size was
   var hat = notation.read(three_sizes, hat_lines)
   for size, (is_longer, last) in numbers {
     text = "Rib {if is_longer { 3 } else { 2 }}{mark}{last % 3} in."
-    _ = hat.correct(correction(crown, Proposal { sizes: [size], text, stitches: "8" }.wordings(3)))
+    wordings = Proposal { sizes: [size], text, stitches: "8" }.wordings(3)
+    hat.correct(correction(crown, wordings))
   }
 
   if lines(hat).contains("WRITE ONE LINE") {

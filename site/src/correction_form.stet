@@ -5,8 +5,7 @@ import widgets/dialog
 import widgets/toasts
 import ../../share/guide { Place, Wording }
 import ../../share/proposal { numbering_of, Numbering, Proposal }
-import ../../share/sheet { Correction, Sheet }
-import ../../share/totals
+import ../../share/sheet { no_change, Sheet }
 import ../../share/variants { graded_stitches, Variant }
 import ../../src/corrections { ShownLine }
 import ../../src/patterns { Published }
@@ -102,22 +101,25 @@ pub view CorrectionForm(pattern: Published, place: Place, start: Variant, on.clo
   </dialog.Dialog>
 }
 
-type Reading = read(List<Wording?>) | refused(Text)
+// If it's allowed, this has how the line would then read in each size.
+type Outcome = allowed(List<Wording?>) | refused(Text)
 
-fn try_reading(take sheet: Sheet, place: Place, proposal: Proposal) -> Reading {
-  wordings = proposal.wordings(sheet.grades.size) catch mistake { return :refused(mistake.message) }
-  is_rewording = proposal.is_rewording
-  correction = Correction { place, wordings, reason: "", posted_at: Moment.epoch(), is_rewording }
-  if sheet.rewording_refusal(correction) is some(why) { return :refused(why) }
-  _ = sheet.correct(correction)
-  if totals.refusal(sheet) is some(why) { :refused(why) } else { :read(wordings) }
+// Posts the correction to a copy of the sheet. That's never saved, so any date will do.
+fn try_posting(sheet: Sheet, place: Place, proposal: Proposal) -> Outcome {
+  corrected = proposal.post_to(sheet, place, Moment.epoch()) catch mistake {
+    // The form opens with nothing changed, so that gets no warning until she posts it.
+    if mistake == no_change { return :allowed(sheet.wordings(place)) }
+    return :refused(mistake.message)
+  }
+
+  :allowed(corrected.wordings(place))
 }
 
 // What each size would be told.
 view Effects(sheet: Sheet, place: Place, proposal: Proposal) {
-  match try_reading(sheet, place, proposal) {
+  match try_posting(sheet, place, proposal) {
     :refused(why) => <p class="alert warning">{why}</p>
-    :read(wordings) => {
+    :allowed(wordings) => {
       <dl class="effects">
         for size, grade in sheet.grades key size {
           <dt>{grade.name}</dt>
