@@ -70,12 +70,16 @@ fn add_line(edit grades: List<Grade>, line: Str) -> Place? {
 
   (text, stitches) = cut_stitch_count(line)
     else fail Mistake { message: "End the row with its stitch count, as in [96 sts]." }
-  near_miss.check_lists(text)
   if grades[0].blocks.is_empty() { add_block(edit grades, "Start") }
-  (texts, counts) = (grading.read(text, grades.size), grading.read(stitches, grades.size))
-  for size in 0..grades.size {
+  wordings = read_wordings(
+    text,
+    stitches,
+    it => grading.read(it, grades.size),
+    it => grading.read(it, grades.size),
+  )
+  for size, wording in take wordings {
     edit blocks = grades[size].blocks
-    blocks[blocks.size - 1].lines.push(read_wording(texts[size], counts[size]))
+    blocks[blocks.size - 1].lines.push(wording)
   }
 
   block = grades[0].blocks.size - 1
@@ -112,12 +116,22 @@ fn cut_brackets(line: Str, units: [Str]) -> (Text, Text)? {
   (text.trim(), numbers)
 }
 
-// One size's wording, once its numbers have been picked out. A correction is read by this too.
-pub fn read_wording(text: Str, stitches: Str) -> Wording {
-  instruction = Instruction.of(text)
-    else fail Mistake { message: "Write an instruction of up to 400 characters." }
-  near_miss.check_instruction(instruction)
-  Wording { text: instruction, count: read_count(stitches) }
+// Reads a row of a draft or a correction, and refuses any near miss in it. The two functions pick
+// each size's numbers out of the instruction and out of the count, for the same sizes.
+pub fn read_wordings(
+  text: Str,
+  stitches: Str,
+  grade_text: fn(Str) -> List<Text> fails Mistake,
+  grade_stitches: fn(Str) -> List<Text> fails Mistake,
+) -> List<Wording> {
+  near_miss.check_lists(text)
+  (texts, counts) = (grade_text(text), grade_stitches(stitches))
+  List.filled_by(texts.size, at => {
+    instruction = Instruction.of(texts[at])
+      else fail Mistake { message: "Write an instruction of up to 400 characters." }
+    near_miss.check_instruction(instruction)
+    Wording { text: instruction, count: read_count(counts[at]) }
+  })
 }
 
 fn check_rows(grade: Grade) {

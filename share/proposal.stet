@@ -2,7 +2,6 @@
 import ./details { max_characters, Paragraph }
 import ./grading { Mistake }
 import ./guide { Place, Wording }
-import ./near_miss
 import ./notation
 import ./sheet { Correction, max_sizes, Sheet }
 import ./totals
@@ -53,26 +52,28 @@ pub fn Proposal.wordings(self, size_count: Size) -> List<Wording?> {
   ticked = sizes.filter(size => @sizes.has(size))
   if ticked.is_empty() { fail Mistake { message: "Tick at least one size." } }
 
-  near_miss.check_lists(notation.tidy(@text))
-  texts = for_ticked(@text, @text_for, ticked, size_count)
-  counts = for_ticked(@stitches, @stitches_for, ticked, size_count)
+  typed = notation.read_wordings(
+    notation.tidy(@text),
+    notation.tidy(@stitches),
+    text => for_ticked(text, @text_for, ticked, size_count),
+    stitches => for_ticked(stitches, @stitches_for, ticked, size_count),
+  )
   sizes.map(size => {
     at = ticked.count(other => other < size)
-    if @sizes.has(size) { some(notation.read_wording(texts[at], counts[at])) } else { none }
+    if @sizes.has(size) { some(typed[at]) } else { none }
   })
 }
 
 // How one field reads in each ticked size.
-fn for_ticked(field: Str, numbering: [Int], ticked: [Int], size_count: Size) -> List<Text> {
+fn for_ticked(typed: Str, numbering: [Int], ticked: [Int], size_count: Size) -> List<Text> {
   // A size gets the numbers that are for it, whichever others are ticked.
   claim if succeeds and not numbering.is_empty() {
-    texts = grading.read(notation.tidy(field), numbering.size)
+    texts = grading.read(typed, numbering.size)
     result.size == ticked.size and every i, size in ticked {
       any at, owner in numbering { owner == size and result[i] == texts[at] }
     }
   }
 
-  typed = notation.tidy(field)
   if not numbering.is_empty() {
     texts = grading.read(typed, numbering.size)
     message = "You typed “{typed}” with other sizes ticked. Type it again, with numbers for these."
