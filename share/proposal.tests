@@ -1,4 +1,4 @@
-import ./samples { says }
+import ./samples { first_row, one_row, says }
 import ./sheet { max_sizes }
 import ./variants { variants_of }
 
@@ -38,13 +38,14 @@ test "the longest lines fit in a correction, and read back as they were" {
   (size_count, digits) = (each(1..=max_sizes), each(1, 3, 399))
   wordings = List.filled_by(size_count, size => {
     number = "{size % 10}".repeat(digits)
-    some(says("k{number}".repeat(400 / (digits + 1)), stitches: 9_999 - size))
+    says("k{number}".repeat(400 / (digits + 1)), stitches: 9_999 - size)
   })
 
-  expect variants_of(wordings) is [line]
+  sheet = one_row(wordings)
+  expect variants_of(sheet, first_row, sheet.sizes()) is [line]
     and Proposal { sizes: line.sizes, text: line.text, stitches: line.stitches }.wordings(
       size_count
-    ) == wordings
+    ) == wordings.map(wording => some(wording))
 }
 
 expect Proposal { sizes: [3], text: "K", stitches: "4" }.wordings(3) fails e

@@ -122,6 +122,16 @@ pub fn cuffs() -> Sheet {
   Sheet { grades: [Grade { name: "S", blocks: cuff().blocks }, roomy] }
 }
 
+// A pattern of one row, with a size for each of these wordings.
+pub fn one_row(wordings: [Wording]) -> Sheet {
+  grades = List.filled_by(wordings.size, size => Grade {
+    name: "{size}",
+    blocks: [Block { name: "Start", repeats: 1, lines: [wordings[size]] }],
+  })
+
+  Sheet { grades }
+}
+
 // A cuff whose first rows were knitted as it was published.
 pub fn knitted_to(rows_done: Size) -> Work {
   var work = Work(cuff(), [])

@@ -82,11 +82,15 @@ pub fn Sheet.wordings(self, place: Place) -> List<Wording?> {
   @sizes().map(size => @wording(size, place))
 }
 
-// A line in every size. One that skips the block gets no corrections, so it's still as published.
-pub fn Sheet.as_written(self, place: Place) -> List<Wording> {
-  @sizes().map(size => {
-    @wording(size, place) else @grades[size].blocks[place.block].lines[place.line]
-  })
+// The sizes that don't skip this line's block.
+pub fn Sheet.sizes_knitting(self, place: Place) -> List<Int> {
+  @sizes().filter(size => @grades[size].blocks[place.block].repeats > 0)
+}
+
+// A line in any size, when `count` corrections had been posted. A size that skips the block gets no
+// corrections, so it's still as published.
+pub fn Sheet.as_written(self, count: Size, size: Int, place: Place) -> Wording {
+  @wording_after(count, size, place) else @grades[size].blocks[place.block].lines[place.line]
 }
 
 // How a line reads now, or none if this size never knits it.

@@ -1,9 +1,10 @@
 import ./count { Count }
 import ./proposal { Proposal }
+import ./samples { all_sizes, first_row, one_row }
 
 fn parted(counts: [Count]) -> Text {
-  variants = variants_of(counts.map(count => some(Wording { text: "Knit.", count })))
-  variants
+  sheet = one_row(counts.map(count => Wording { text: "Knit.", count }))
+  variants_of(sheet, first_row, all_sizes)
     .map(it => "{it.sizes.map(size => "SML"[size..size + 1]).join("")}: {it.stitches}")
     .join(" / ")
 }
@@ -23,8 +24,8 @@ test "a change of zero goes with either sign, but doesn't join the two" {
 test "each size is in one variant, which reads back with that size's own count" {
   choices: List<Count> = [:total(0), :total(2), :change(0), :change(2), :change(-2), :change(-3)]
   counts = [choices[each(0..6)], choices[each(0..6)], choices[each(0..6)]]
-  wordings = counts.map(count => some(Wording { text: "Knit.", count }))
-  variants = variants_of(wordings)
+  wordings = counts.map(count => Wording { text: "Knit.", count })
+  variants = variants_of(one_row(wordings), first_row, all_sizes)
   expect variants.flat_map(variant => variant.sizes).sorted() == [0, 1, 2]
   for variant in variants {
     Variant { sizes, text, stitches } = variant

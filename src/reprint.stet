@@ -1,7 +1,7 @@
 // Writes a published pattern out again as its designer would type it, with the corrections in.
 import ../share/guide { Place }
 import ../share/sheet { Sheet }
-import ../share/variants { graded_repeats, name_sizes, sources_of, variants_of }
+import ../share/variants { graded_repeats, name_sizes, variants_of }
 
 pub fn lines(sheet: Sheet) -> Text {
   var blocks = List<Text>()
@@ -16,8 +16,7 @@ pub fn lines(sheet: Sheet) -> Text {
 }
 
 fn one_line(sheet: Sheet, place: Place) -> Text {
-  wordings = sheet.as_written(place).map(wording => some(wording))
-  variants = variants_of(wordings, sources_of(sheet, place))
+  variants = variants_of(sheet, place, sheet.sizes())
   if variants is [only] { return only.line() }
 
   // In a draft the sizes have to share their words. This line has no stitch count at its end, so it

@@ -3,9 +3,10 @@ import calls
 import icons { Icon }
 import widgets/dialog
 import ../../share/board { Notice, Standing }
+import ../../share/variants { line_text }
 import ../../share/work { Work }
 import ../../src/projects { OpenProject, Position }
-import ./change { Change, line_text }
+import ./change { Change }
 import ./correction_log { Reason }
 
 // The one figure that puts every wrong row right.

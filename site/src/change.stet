@@ -1,7 +1,5 @@
 import extra/diff_view
 import extra/prose_diff
-import ../../share/count { write_counts }
-import ../../share/guide { Wording }
 
 // A line, with the words that were removed struck out and the new ones underlined.
 pub view Change(was: Str, now: Str) {
@@ -11,8 +9,4 @@ pub view Change(was: Str, now: Str) {
     after={prose_diff.from_text(now)}
     whole_text={true}
   />
-}
-
-pub fn line_text(wording: Wording) -> Text {
-  "{wording.text} [{write_counts([wording.count])} sts]"
 }

@@ -6,10 +6,10 @@ import widgets/toasts
 import ../../share/guide { Place, Wording }
 import ../../share/proposal { numbering_of, Numbering, Proposal }
 import ../../share/sheet { no_change, Sheet }
-import ../../share/variants { graded_stitches, Variant }
+import ../../share/variants { graded_stitches, line_text, Variant }
 import ../../src/corrections { ShownLine }
 import ../../src/patterns { Published }
-import ./change { Change, line_text }
+import ./change { Change }
 import ./layout { Field }
 
 pub view CorrectionForm(pattern: Published, place: Place, start: Variant, on.close) {

@@ -1,7 +1,7 @@
 // Every correction to a pattern, newest first, for someone who is marking up a printed copy.
 import locale
 import ../../share/sheet { Sheet }
-import ../../share/variants { name_sizes, sources_after, Variant, variants_of }
+import ../../share/variants { name_sizes, Variant, variants_after }
 import ./change { Change }
 
 pub view CorrectionLog(sheet: Sheet) {
@@ -16,9 +16,6 @@ pub view CorrectionLog(sheet: Sheet) {
 view Entry(sheet: Sheet, index: Size) {
   live correction = sheet.corrections[index]
   live sizes = sheet.sizes().filter(size => @correction.for_size(size) is not none)
-  live replaced = sheet.sizes().map(size => {
-    if @sizes.has(size) { sheet.wording_after(index, size, @correction.place) } else { none }
-  })
 
   <article class="correction">
     <div class="row">
@@ -33,8 +30,8 @@ view Entry(sheet: Sheet, index: Size) {
       </span>
     </div>
     <Change
-      was={graded_text(variants_of(@replaced, sources_after(sheet, index, @correction.place)))}
-      now={graded_text(variants_of(@correction.wordings))}
+      was={graded_text(variants_after(sheet, index, @correction.place, @sizes))}
+      now={graded_text(variants_after(sheet, index + 1, @correction.place, @sizes))}
     />
     <Reason reason={@correction.reason} posted_at={@correction.posted_at}/>
   </article>

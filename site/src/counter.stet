@@ -3,9 +3,9 @@ import calls { Seen }
 import icons { Icon }
 import widgets/dialog
 import ../../share/guide { Edition }
+import ../../share/variants { line_text }
 import ../../share/work { Work }
 import ../../src/projects { OpenProject, Position }
-import ./change { line_text }
 import ./rows_table { block_and_pass }
 import ./set_row_form { SetRowForm }
 

@@ -2,9 +2,9 @@
 import calls
 import locale
 import widgets/dialog
+import ../../share/variants { line_text }
 import ../../share/work { Work }
 import ../../src/projects { Position }
-import ./change { line_text }
 import ./layout { Field }
 
 pub view SetRowForm(position: Position, work: Work, on.close) {

@@ -1,7 +1,7 @@
 // A pattern as it would be printed, with every size together and the corrections written in.
 import icons { Icon }
 import ../../share/guide { Place }
-import ../../share/variants { graded_repeats, name_sizes, sources_of, Variant, variants_of }
+import ../../share/variants { graded_repeats, name_sizes, quote_count, Variant, variants_of }
 import ../../src/patterns { Published }
 import ./correction_form { CorrectionForm }
 
@@ -27,7 +27,7 @@ pub view WrittenLines(pattern: Published) {
 
 view Line(pattern: Published, place: Place) {
   live name = pattern.sheet.line_name(place)
-  live variants = variants_of(pattern.sheet.wordings(place), sources_of(pattern.sheet, place))
+  live variants = variants_of(pattern.sheet, place, pattern.sheet.sizes_knitting(place))
   var correcting: Variant? = none
 
   <li>
@@ -39,7 +39,7 @@ view Line(pattern: Published, place: Place) {
         </span>
         <p>
           if variant.sizes.size < pattern.sheet.grades.size { <b>"{sizes}: "</b> }
-          "{variant.text} " <span class="muted">"[{variant.stitches} sts]"</span>
+          "{variant.text} " <span class="muted">{quote_count(variant.stitches)}</span>
         </p>
         if pattern.may_change {
           <button
