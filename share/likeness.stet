@@ -4,13 +4,34 @@
 // ordinary correction that changes only the instruction, between two that are joined, removes every
 // link in that chain.
 //
-// To find a chain without a search, a line's instructions are kept as a tree, with the published
-// one at its root. Each branch is known by the number of the fix that made it, and only some
-// branches are links.
+// A plain list of links would have to be searched for a chain, and the app asks for one for each
+// knitted row: up to 5,000 in each of 100 projects, on a line with up to 500 corrections. So the
+// list is left to the model in model.tests, and here each instruction has a route, which answers
+// without a search.
+//
+// A route is a set of branches. Each branch is known by the number of the fix that made it,
+// counting this line's from 0, and only some branches are links. A route says nothing by itself.
+// What matters is the branches *between* two routes, which are those in just one of them:
+// - If two instructions are joined, those branches are exactly the links of their chain.
+// - If they aren't, at least one of those branches isn't a link.
+//
+// Here is one history, which likeness.tests follows too:
+//
+//     Fix                 A       B     C          Links    Joined
+//        published as A   {}                       {}       none
+//     0  corrected to B   {}      {0}              {}       none
+//     1  reworded to A    {0, 1}  {0}              {1}      A and B
+//     2  reworded to C    {0, 1}  {0}   {0, 1, 2}  {1, 2}   all three
+//     3  corrected to B   {0, 1}  {0}   {0, 1, 2}  {}       none
+//
+// A new instruction gets the last one's route and one more branch, as at 0 and 2. At 1, A has a
+// route already, but between it and B's lies 0, which isn't a link. So `link` gives A a new one, of
+// B's and one more branch, and from then on no instruction has the empty route. At 3, the branches
+// between C and B are 1 and 2, so those stop being links, and no route changes.
 import bitset { BitSet }
 import ./guide { Fix, Guide, Instruction, Place, Wording }
 
-// An instruction's route has the branches that lead to it from the root.
+// One line in one size. `latest` is how it reads today.
 pub type Likeness { routes: Map<Instruction, BitSet>, links: BitSet, pub readonly latest: Wording }
   claim @routes.has(@latest.text)
   claim are_distinct(@routes)
@@ -101,7 +122,14 @@ fn Likeness.after(take self, fix: Fix, branch: Size) -> Likeness {
   self
 }
 
-// Moves `now` to the end of a new link from `was`, along with all that are joined to it.
+// Links two instructions that both have routes, and aren't joined. `now` needs `was`'s route and
+// the new branch, and `shift` has the branches to toggle in its own to get that.
+//
+// Every route that's joined to `now` is toggled by `shift` too, and that keeps every chain.
+// Toggling a branch in both of two routes doesn't change whether it's between them, and no chain
+// ran from a route that moves to one that stays. Between a moved route and one that stays, there's
+// now the new link, and the ways from the first to `now` and from `was` to the second. So those two
+// are joined just if the second was joined to `was`.
 fn Likeness.link(edit self, was: Instruction, now: Instruction, branch: Size) {
   proved require @routes.has(was) and @routes.has(now) and not @has_chain(was, now)
   proved require @has_branches_below(branch)
@@ -126,7 +154,7 @@ fn Likeness.link(edit self, was: Instruction, now: Instruction, branch: Size) {
   @links.add(branch)
 }
 
-// Every route that's joined to `to` changes in the same way, so the chains among them are kept.
+// Toggles the branches of `shift` in each route that's joined to `to`, including `to` itself.
 fn shift_joined(edit routes: Map<Instruction, BitSet>, links: BitSet, to: BitSet, shift: BitSet) {
   claim every text: Instruction { routes.has(text) == (old routes).has(text) }
   claim every text, route in old routes {
@@ -163,8 +191,7 @@ fn with_branch(take route: BitSet, branch: Size) -> BitSet {
   route
 }
 
-// The branches from the end of one route to the end of another, which are those in just one of
-// them.
+// The branches that are in just one of two routes.
 fn between(take route: BitSet, other: BitSet) -> BitSet {
   claim every i: Int { result.has(i) == ((old route).has(i) != other.has(i)) }
 
@@ -172,7 +199,7 @@ fn between(take route: BitSet, other: BitSet) -> BitSet {
   route
 }
 
-// Whether every branch between two routes' ends is a link.
+// Whether every branch between two routes is a link.
 fn are_chained(links: BitSet, from: BitSet, to: BitSet) -> Bool {
   claim result == differ_only_in(links, from, to)
 
@@ -194,6 +221,8 @@ pub fn Likeness.joins(self, a: Wording, b: Wording) -> Bool {
 }
 
 // ## What each fix does to the chains
+//
+// The rest is only for proofs, chiefly those in work_proofs.stet.
 
 pub spec fn Likeness.has_chain(self, a: Instruction, b: Instruction) -> Bool {
   a == b

@@ -1,4 +1,4 @@
-import ./samples { cuff, fix, says }
+import ./samples { cuff, first_row, fix, says }
 import ./work { Knitted, RowState, Work }
 
 // In a history such as "A ~ B > C", the cast-on is published as A, reworded to B and corrected to
@@ -59,6 +59,30 @@ test "it removes every link in the chain between them, and no other" {
 
 test "a rewording between texts that are joined already adds no link" {
   expect right_texts("A ~ B ~ C ~ A > B") == "BC"
+}
+
+fn numbers_in(branches: BitSet) -> Text {
+  List
+    .filled_by(10, branch => branch)
+    .filter(branch => branches.has(branch))
+    .map(it => "{it}")
+    .join("")
+}
+
+// Each instruction's route, and then the links.
+fn routes_after(history: Str) -> Text {
+  guide = cuff_after(history)
+  line = of_line(guide.fixes, first_row, guide.blocks[0].lines[0])
+  routes = line.routes.map((text, route) => "{text}={numbers_in(route)}")
+  "{routes.join(" ")} links={numbers_in(line.links)}"
+}
+
+test "the routes are as in the history at the top of likeness.stet" {
+  expect routes_after("A") == "A= links="
+  expect routes_after("A > B") == "A= B=0 links="
+  expect routes_after("A > B ~ A") == "A=01 B=0 links=1"
+  expect routes_after("A > B ~ A ~ C") == "A=01 B=0 C=012 links=12"
+  expect routes_after("A > B ~ A ~ C > B") == "A=01 B=0 C=012 links="
 }
 
 fn left_in_after(history: Str) -> RowState {
