@@ -12,7 +12,7 @@ import ./screen { counter }
 // Starts the server and runs a scene.
 pub fn play(scene: fn()) { play_on(main, scene) }
 
-// Put any settings that the server needs here, as in "LIMIT=5".
+// The same, with another main. These settings give it its first admin and a simulated mail relay.
 pub fn play_on(server: concurrent fn() -> u8, scene: fn()) {
   settings: [Str] = [
     "ADMIN_EMAIL=admin@example.com",

@@ -4,7 +4,7 @@ import calls
 
 pub type Role = knitter | designer | admin
 
-// The gap is for roles that you add later, since a saved rank can't change its meaning.
+// A saved rank can't change its meaning, so the gap leaves room for a role between these.
 pub table Role.rank(self) -> Int {
   :knitter  => 0
   :designer => 1
