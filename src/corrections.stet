@@ -43,6 +43,8 @@ export mutation post(edit db: State, edit tx: Tx, seen: Seen<ShownLine>, proposa
     ShownLine { pattern_id, place, wordings: pattern.sheet.wordings(place) },
     message: "This line has been corrected since you opened it. Check it, and post again.",
   )
+
+  // This is about the pattern and not what she typed, so the form doesn't warn of it.
   if pattern.sheet.corrections.size >= max_corrections {
     fail calls.invalid("This pattern has no room for more corrections. Publish it afresh.")
   }
